@@ -1,0 +1,1 @@
+// Simulates a baggage carousel for an airport's planner.
