@@ -1,0 +1,112 @@
+// What the planner supplies. Lengths are in centimeters, and times are in seconds from a start that
+// the planner chooses. Records refer to each other by their indexes in these lists.
+
+import ./ring { Arc, Centimeters, Position }
+
+// A run takes a step for each second. The limit of 31 days keeps that short, and catches a Unix
+// time that's passed by mistake.
+pub type Seconds = Int where 0 <= it <= 2_678_400
+
+// Centimeters a second. Real belts run at about 50.
+pub type Speed = Int where 1 <= it <= 1000
+pub type Reach = Int where 0 <= it <= 1000
+
+// Positions are measured along the belt, in the direction that it moves.
+pub data Carousel {
+  length: Centimeters,
+  speed: Speed,
+  // Where bags are fed onto the belt.
+  chutes: List<Position>,
+  // The parts of the edge where nobody can stand, such as those behind a wall. They may overlap.
+  walls: List<Arc> = [],
+}
+
+// People who come through passport control together. It may be just one.
+pub data Family {
+  // Any number that the planner uses for the flight.
+  flight: Int,
+  // When they get to the carousel.
+  arrives: Seconds,
+  // How much of the edge they take up.
+  width: Centimeters,
+  // How far they can reach beyond that, to either side.
+  reach: Reach,
+  // How long after grabbing one bag they can grab another.
+  grab_time: Seconds,
+}
+
+pub data Cart {
+  // When it gets to its chute, where carts are unloaded one at a time.
+  arrives: Seconds,
+  chute: Size,
+  // How long after one of its bags enters the belt the next bag is ready.
+  feed_time: Seconds,
+}
+
+// A bag that was loaded. The bags of a cart are unloaded in the order that they're listed.
+pub data Bag { family: Size, cart: Size, length: Centimeters }
+
+// All that comes to one carousel, from any number of flights.
+pub data Traffic { families: List<Family>, carts: List<Cart>, bags: List<Bag> }
+
+// Why a plan was refused. A number is the index of the item that's at fault.
+pub type Problem =
+  | no_chute
+  | chute_off_belt(Int)
+  | wall_off_belt(Int)
+  | family_too_wide(Int)
+  | unknown_chute(Int)
+  | unknown_family(Int)
+  | unknown_cart(Int)
+  | bag_too_long(Int)
+
+Problem is Shown {
+  fn text(self) -> Text {
+    match self {
+      :no_chute => "the carousel has no chute"
+      :chute_off_belt(chute) => "chute {chute} is past the end of the belt"
+      :wall_off_belt(wall) => "wall {wall} starts past the end of the belt"
+      :family_too_wide(family) => "family {family} is wider than any open part of the edge"
+      :unknown_chute(cart) => "cart {cart} goes to a chute that doesn't exist"
+      :unknown_family(bag) => "bag {bag} belongs to a family that doesn't exist"
+      :unknown_cart(bag) => "bag {bag} is on a cart that doesn't exist"
+      :bag_too_long(bag) => "bag {bag} is longer than the belt"
+    }
+  }
+}
+
+// Fails unless the parts of a plan fit together.
+pub fn check(carousel: Carousel, traffic: Traffic) fails Problem {
+  check_carousel(carousel)
+  if traffic.families.find_where(family => not has_room_for(carousel, family)) is some(family) {
+    fail :family_too_wide(family)
+  }
+
+  if traffic.carts.find_where(cart => cart.chute >= carousel.chutes.size) is some(cart) {
+    fail :unknown_chute(cart)
+  }
+
+  for index, bag in traffic.bags {
+    if bag.family >= traffic.families.size { fail :unknown_family(index) }
+    if bag.cart >= traffic.carts.size { fail :unknown_cart(index) }
+    if bag.length > carousel.length { fail :bag_too_long(index) }
+  }
+}
+
+fn check_carousel(carousel: Carousel) fails Problem {
+  if carousel.chutes.is_empty() { fail :no_chute }
+  if carousel.chutes.find_where(position => position >= carousel.length) is some(chute) {
+    fail :chute_off_belt(chute)
+  }
+
+  if carousel.walls.find_where(arc => arc.start >= carousel.length) is some(wall) {
+    fail :wall_off_belt(wall)
+  }
+}
+
+// Whether a family could stand anywhere if it had the edge to itself.
+fn has_room_for(carousel: Carousel, family: Family) -> Bool {
+  whole_edge = Arc { start: 0, length: carousel.length }
+  family.width <= carousel.length
+    and ring.first_gap(carousel.walls, family.width, whole_edge, carousel.length) is not none
+}

@@ -1,0 +1,40 @@
+import ./samples { bag, cart, family, small_carousel }
+
+fn one_of_each() -> Traffic {
+  Traffic { families: [family(0)], carts: [cart(0)], bags: [bag(0)] }
+}
+
+test "a sound plan is accepted, even if nothing arrives" {
+  check(small_carousel(), one_of_each())
+  check(small_carousel(), Traffic { families: [], carts: [], bags: [] })
+}
+
+test "a carousel needs a chute, and its parts have to be on the belt" {
+  small = small_carousel()
+  expect check(Carousel { ..small, chutes: [] }, one_of_each()) fails :no_chute
+  expect check(Carousel { ..small, chutes: [999, 1000] }, one_of_each()) fails :chute_off_belt(1)
+
+  walled = Carousel { ..small, walls: [Arc { start: 1000, length: 1 }] }
+  expect check(walled, one_of_each()) fails :wall_off_belt(0)
+}
+
+test "a family has to fit between the walls" {
+  walled = Carousel { ..small_carousel(), walls: [Arc { start: 50, length: 900 }] }
+  traffic = Traffic { ..one_of_each(), families: [family(0, width: 100), family(0, width: 101)] }
+  expect check(walled, traffic) fails :family_too_wide(1)
+
+  giant = Traffic { ..one_of_each(), families: [family(0, width: 1001)] }
+  expect check(small_carousel(), giant) fails :family_too_wide(0)
+}
+
+test "an index has to refer to something" {
+  (small, sound) = (small_carousel(), one_of_each())
+  expect check(small, Traffic { ..sound, carts: [cart(0, chute: 1)] }) fails :unknown_chute(0)
+  expect check(small, Traffic { ..sound, bags: [bag(0), bag(1)] }) fails :unknown_family(1)
+  expect check(small, Traffic { ..sound, bags: [bag(0, on_cart: 1)] }) fails :unknown_cart(0)
+}
+
+test "a bag has to fit on the empty belt" {
+  traffic = Traffic { ..one_of_each(), bags: [bag(0, length: 1000), bag(0, length: 1001)] }
+  expect check(small_carousel(), traffic) fails :bag_too_long(1)
+}
