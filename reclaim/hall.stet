@@ -1,0 +1,126 @@
+// Keeps track of where each bag is and who has left. Nothing else can move a bag or let a family
+// go, so the rules hold whatever order the rest of the simulation does things in.
+
+import ./journey { Entry, Journey, Pickup }
+import ./plan { Bag }
+import ./ring { Arc, Centimeters }
+
+pub type Hall {
+  pub readonly length: Centimeters,
+  pub readonly bags: List<Bag>,
+  pub readonly now: Int,
+  pub readonly journeys: List<Journey>,
+  // When each family left.
+  pub readonly departures: List<Int?>,
+  // The spot of each bag that's on the belt.
+  belt: Map<Size, Arc>,
+  // The bags of each family.
+  pub readonly owned: List<List<Size>>,
+}
+  claim journey.all_rightful(@bags, @journeys, @now)
+  claim journey.all_apart(@journeys, @length)
+  claim journey.none_left_behind(@bags, @journeys, @departures)
+  claim lists_the_belt(@belt, @journeys)
+  claim @owned.size == @departures.size and lists_the_owners(@owned, @bags)
+
+// The belt holds the bags whose place is the belt, each where it entered, and no others.
+spec fn lists_the_belt(belt: Map<Size, Arc>, journeys: [Journey]) -> Bool {
+  (every bag, spot in belt {
+    bag < journeys.size and journeys[bag].entry is some(entry) and entry.spot == spot
+  }) and every bag in 0..journeys.size { belt.has(bag) == (journeys[bag].place() == :on_belt) }
+}
+
+spec fn lists_the_owners(owned: [List<Size>], bags: [Bag]) -> Bool {
+  (every bag in 0..bags.size {
+    bags[bag].family < owned.size and owned[bags[bag].family].has(bag)
+  })
+    and every family in 0..owned.size {
+      every bag in owned[family] { bag < bags.size and bags[bag].family == family }
+    }
+}
+
+// Returns a hall in which every bag is still on its cart.
+pub fn Hall.new(length: Centimeters, bags: [Bag], families: Size) -> Hall {
+  require every bag in bags { bag.family < families }
+
+  var owned = List.filled(families, List<Size>())
+  for index, bag in bags {
+    invariant owned.size == families and lists_the_owners(owned, bags[..index])
+
+    owned[bag.family].push(index)
+  }
+
+  Hall {
+    length,
+    bags,
+    now: 0,
+    journeys: List.filled(bags.size, Journey {}),
+    departures: List<Int?>.filled(families, none),
+    belt: Map(),
+    owned,
+  }
+}
+
+pub fn Hall.tick(edit self) { @now += 1 }
+
+// Puts a bag in the first gap that's long enough and starts in `passing`, the part of the belt that
+// goes by the chute in this second. Returns false if there's none.
+pub fn Hall.feed(edit self, bag: Size, passing: Arc) -> Bool {
+  require @journeys[bag].place() == :on_cart and passing.start < @length
+  claim result == (@journeys[bag].place() == :on_belt)
+
+  // A bag is only kept back if it would have landed on another.
+  claim every start: ring.Position {
+    if not result and ring.covers(passing, start, @length) {
+      not ring.is_free(@belt.values(), Arc { start, length: @bags[bag].length }, @length)
+    }
+  }
+
+  if @journeys[bag].offered is none { @journeys[bag].offered = @now }
+  spot = ring.first_gap(@belt.values(), @bags[bag].length, passing, @length) else return false
+  @journeys[bag].entry = Entry { time: @now, spot }
+  @belt[bag] = spot
+  true
+}
+
+// Whether a bag's length would fit anywhere on the belt.
+pub fn Hall.has_gap_for(self, bag: Size) -> Bool {
+  whole_belt = Arc { start: 0, length: @length }
+  ring.first_gap(@belt.values(), @bags[bag].length, whole_belt, @length) is not none
+}
+
+// Lets a family take the first of its bags that has any part in `passing`, the part of the belt
+// that goes by within its reach in this second. Returns false if there's none.
+pub fn Hall.grab(edit self, family: Size, passing: Arc) -> Bool {
+  claim result == any bag in @owned[family] { (old self).is_passing(bag, passing) }
+  claim every bag in 0..@bags.size {
+    @journeys[bag] == (old @journeys)[bag]
+      or (@bags[bag].family == family and (old self).is_passing(bag, passing))
+  }
+
+  bag = @owned[family].first_where(bag => @is_passing(bag, passing)) else return false
+  @journeys[bag].pickup = Pickup { time: @now, family }
+  _ = @belt.swap_remove(bag)
+  true
+}
+
+fn Hall.is_passing(self, bag: Size, passing: Arc) -> Bool {
+  @belt.get(bag) is some(spot) and ring.overlap(spot, passing, @length)
+}
+
+pub fn Hall.has_bag_on_belt(self, family: Size) -> Bool {
+  @owned[family].any(bag => @belt.has(bag))
+}
+
+// Lets a family go if it has all its bags, and otherwise returns false.
+pub fn Hall.leave(edit self, family: Size) -> Bool {
+  require @departures[family] is none
+  claim result == (@departures[family] is not none)
+  claim result == every bag in 0..@bags.size {
+    if @bags[bag].family == family { @journeys[bag].place() == :with_family }
+  }
+
+  if @owned[family].any(bag => @journeys[bag].pickup is none) { return false }
+  @departures[family] = @now
+  true
+}

@@ -1,0 +1,31 @@
+import ./samples { bag }
+
+fn around(start: ring.Position, length: Centimeters = 1) -> Arc { Arc { start, length } }
+
+test "a bag waits for a gap that's long enough" {
+  var hall = Hall(300, [bag(0), bag(1), bag(1, length: 101), bag(1)], 2)
+  expect hall.feed(0, around(0)) and hall.feed(1, around(200))
+  expect not hall.has_gap_for(2) and not hall.feed(2, around(0, 300))
+  expect hall.has_gap_for(3)
+
+  hall.tick()
+  expect hall.grab(0, around(0)) and hall.feed(2, around(0, 300))
+  expect hall.journeys[2] == Journey { offered: 0, entry: Entry { time: 1, spot: around(0, 101) } }
+}
+
+test "a family grabs only its own bags, and only those in reach" {
+  var hall = Hall(1000, [bag(0), bag(1)], 2)
+  expect hall.feed(0, around(0)) and hall.feed(1, around(100))
+  expect not hall.grab(1, around(0, 100))
+  expect hall.grab(1, around(0, 101))
+  expect hall.journeys.map(each => each.place()) == [:on_belt, :with_family]
+  expect hall.has_bag_on_belt(0) and not hall.has_bag_on_belt(1)
+}
+
+test "a family stays for a bag that's still on a cart" {
+  var hall = Hall(1000, [bag(0), bag(0)], 1)
+  expect hall.feed(0, around(0)) and hall.grab(0, around(0))
+  expect not hall.leave(0)
+  expect hall.feed(1, around(0)) and not hall.leave(0)
+  expect hall.grab(0, around(0)) and hall.leave(0)
+}

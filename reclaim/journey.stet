@@ -1,0 +1,72 @@
+// What happens to each bag, and the rules that it has to follow.
+
+import ./plan { Bag }
+import ./ring { Arc, Centimeters }
+
+// When a bag entered the belt, and the part of the belt that it lay on.
+pub data Entry { time: Int, spot: Arc }
+
+pub data Pickup { time: Int, family: Size }
+
+// The steps that a bag has taken so far.
+pub data Journey {
+  // When it was first ready at the chute. The feed was blocked from then until it entered.
+  offered: Int? = none,
+  entry: Entry? = none,
+  pickup: Pickup? = none,
+}
+
+pub type Place = on_cart | on_belt | with_family
+
+pub fn Journey.place(self) -> Place {
+  if @pickup is not none { return :with_family }
+  if @entry is not none { :on_belt } else { :on_cart }
+}
+
+// When it left the belt.
+pub fn Journey.removed(self) -> Int? { @pickup?.time }
+
+// A bag takes its steps in order and skips none, and only its own family takes it home.
+pub spec fn is_rightful(bag: Bag, journey: Journey, now: Int) -> Bool {
+  (if journey.entry is some(entry) {
+    entry.spot.length == bag.length
+      and journey.offered is some(offered)
+      and offered <= entry.time <= now
+  })
+    and (if journey.offered is some(offered) { offered <= now })
+    and (if journey.pickup is some(pickup) {
+      pickup.family == bag.family
+        and journey.entry is some(entry)
+        and entry.time <= pickup.time <= now
+    })
+}
+
+pub spec fn all_rightful(bags: [Bag], journeys: [Journey], now: Int) -> Bool {
+  journeys.size == bags.size and every i in 0..bags.size { is_rightful(bags[i], journeys[i], now) }
+}
+
+// Two bags lay on the same part of the belt only if one was gone before the other entered.
+pub spec fn are_apart(a: Journey, b: Journey, length: Centimeters) -> Bool {
+  if a.entry is some(first) and b.entry is some(second) {
+    not ring.overlap(first.spot, second.spot, length)
+      or (a.removed() is some(time) and time <= second.time)
+      or (b.removed() is some(time) and time <= first.time)
+  }
+}
+
+pub spec fn all_apart(journeys: [Journey], length: Centimeters) -> Bool {
+  every i in 0..journeys.size {
+    (if journeys[i].entry is some(entry) { entry.spot.start < length })
+      and every j in 0..journeys.size { i == j or are_apart(journeys[i], journeys[j], length) }
+  }
+}
+
+// A family that has left had picked up each of its bags by then.
+pub spec fn none_left_behind(bags: [Bag], journeys: [Journey], departures: [Int?]) -> Bool {
+  journeys.size == bags.size and every i in 0..bags.size {
+    bags[i].family < departures.size
+      and if departures[bags[i].family] is some(left) {
+        journeys[i].pickup is some(pickup) and pickup.time <= left
+      }
+  }
+}
