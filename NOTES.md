@@ -16,3 +16,13 @@
 5. A family stands only on a free, open part of the edge, and grabs only what it can reach.
 6. The feed is blocked only while no gap at the chute is long enough.
 7. Every run ends, and a family that never got its bags is never hidden in an average.
+
+## Other rules
+- A chute unloads one cart at a time, in order of arrival. A bag that doesn't fit holds up all those
+  behind it, even shorter ones.
+- A family takes the first free place downstream of the chute of its first listed bag, and doesn't
+  move again. Earlier arrivals choose first, but a narrow family may take a place that's too small
+  for them. Ties go to whichever is listed first.
+- A family can grab from the second after it takes its place, and grabs one bag at a time. It can
+  reach a bag if any part of it comes within reach during that second.
+- A family with no bags leaves as it arrives.

@@ -1,0 +1,164 @@
+// Runs a plan a second at a time. This decides who acts when, and the Hall decides what they may
+// do.
+
+import ./edge { Edge }
+import ./hall { Hall }
+import ./journey { Journey }
+import ./plan { Carousel, Problem, Traffic }
+import ./ring { Arc, Position }
+
+// When a family got to the edge, and where it stood until it left.
+pub data Stand { time: Int, place: Arc }
+
+// All that happened in a run. Each list is in the order of the plan's bags or families.
+pub data History {
+  journeys: List<Journey>,
+  // A family that never found room at the edge, or never needed it, has none.
+  stands: List<Stand?>,
+  // When each family left. One that was stranded by a gridlock has none.
+  departures: List<Int?>,
+  // When the last family left, or when gridlock set in.
+  ended: Int,
+}
+
+type Chute { position: Position, queue: Deque<Size>, busy_until: Int = 0 }
+
+type Run {
+  hall: Hall,
+  edge: Edge,
+  chutes: List<Chute>,
+  // The families that are still to come, and those in the hall, both in order of arrival.
+  expected: Deque<Size>,
+  present: List<Size> = [],
+  stands: List<Stand?>,
+  // When each family can grab again.
+  busy_until: List<Int>,
+  // No family this wide or wider can find room at the edge, until someone leaves.
+  too_wide: Int? = none,
+}
+
+pub fn run(carousel: Carousel, traffic: Traffic) -> History fails Problem {
+  claim if succeeds { follows_the_rules(carousel, traffic, result) }
+
+  plan.check(carousel, traffic)
+  var state = Run(carousel, traffic)
+  loop {
+    invariant state.hall.bags == traffic.bags and state.hall.length == carousel.length
+
+    state.admit_families(traffic)
+    state.grab_bags(carousel, traffic)
+    state.feed_bags(carousel, traffic)
+    state.release_families()
+    state.place_families(carousel, traffic)
+    if state.expected.is_empty() and (state.present.is_empty() or state.is_gridlocked()) { break }
+    state.hall.tick()
+  }
+
+  History {
+    journeys: state.hall.journeys,
+    stands: state.stands,
+    departures: state.hall.departures,
+    ended: state.hall.now,
+  }
+}
+
+pub spec fn follows_the_rules(carousel: Carousel, traffic: Traffic, history: History) -> Bool {
+  journey.all_apart(history.journeys, carousel.length)
+    and journey.all_rightful(traffic.bags, history.journeys, history.ended)
+    and journey.none_left_behind(traffic.bags, history.journeys, history.departures)
+}
+
+fn Run.new(carousel: Carousel, traffic: Traffic) -> Run {
+  var chutes = carousel.chutes.map(position => Chute { position, queue: Deque() })
+  for bag in unloading_order(traffic) { chutes[cart_of(traffic, bag).chute].queue.push_back(bag) }
+
+  families = traffic.families
+  var expected = Deque<Size>()
+  for family in indexes(families.size).sorted_by(family => families[family].arrives) {
+    expected.push_back(family)
+  }
+
+  Run {
+    hall: Hall(carousel.length, traffic.bags, families.size),
+    edge: Edge(carousel.length, carousel.walls),
+    chutes,
+    expected,
+    stands: List<Stand?>.filled(families.size, none),
+    busy_until: List.filled(families.size, 0),
+  }
+}
+
+// Carts go in order of arrival, and ties in the order that they're listed.
+fn unloading_order(traffic: Traffic) -> List<Size> {
+  indexes(traffic.bags.size)
+    .sorted_by(bag => (cart_of(traffic, bag).arrives, traffic.bags[bag].cart))
+}
+
+fn cart_of(traffic: Traffic, bag: Size) -> plan.Cart { traffic.carts[traffic.bags[bag].cart] }
+
+fn indexes(count: Size) -> List<Size> { List<Size>.filled_by(count, index => index) }
+
+fn Run.admit_families(edit self, traffic: Traffic) {
+  while @expected.first() is some(family) and traffic.families[family].arrives <= @hall.now {
+    @present.push(family)
+    _ = @expected.pop_front()
+  }
+}
+
+fn Run.grab_bags(edit self, carousel: Carousel, traffic: Traffic) {
+  for family in @present {
+    stand = @stands[family] else continue
+    if @hall.now < @busy_until[family] { continue }
+
+    party = traffic.families[family]
+    if @hall.grab(family, edge.passing(carousel, @hall.now, stand.place, party.reach)) {
+      @busy_until[family] = @hall.now + party.grab_time
+    }
+  }
+}
+
+fn Run.feed_bags(edit self, carousel: Carousel, traffic: Traffic) {
+  for edit chute in @chutes {
+    bag = chute.queue.first() else continue
+    cart = cart_of(traffic, bag)
+    if @hall.now < max(cart.arrives, chute.busy_until) { continue }
+
+    if @hall.feed(bag, edge.passing_point(carousel, @hall.now, chute.position)) {
+      _ = chute.queue.pop_front()
+      chute.busy_until = @hall.now + cart.feed_time
+    }
+  }
+}
+
+fn Run.release_families(edit self) {
+  for family in @present {
+    if @hall.leave(family) and @stands[family] is not none {
+      @edge.vacate(family)
+      @too_wide = none
+    }
+  }
+
+  @present.retain(family => @hall.departures[family] is none)
+}
+
+// Those who came first choose first, but a narrow family may take a place that's no use to them.
+fn Run.place_families(edit self, carousel: Carousel, traffic: Traffic) {
+  for family in @present {
+    width = traffic.families[family].width
+    if @stands[family] is not none or (@too_wide is some(limit) and width >= limit) { continue }
+
+    chute = cart_of(traffic, @hall.owned[family][0]).chute
+    if @edge.place(family, width, carousel.chutes[chute]) is some(place) {
+      @stands[family] = Stand { time: @hall.now, place }
+    } else {
+      @too_wide = width
+    }
+  }
+}
+
+// Whether nothing can ever change again, given that everyone has arrived: nobody at the edge has a
+// bag on the belt, and no chute's next bag fits anywhere.
+fn Run.is_gridlocked(self) -> Bool {
+  not @present.any(family => @stands[family] is not none and @hall.has_bag_on_belt(family))
+    and not @chutes.any(chute => chute.queue.first() is some(bag) and @hall.has_gap_for(bag))
+}

@@ -1,0 +1,74 @@
+import ./plan { Bag, Family }
+import ./samples { bag, cart, family, small_carousel }
+
+fn from_one_cart(families: [Family], bags: [Bag]) -> Traffic {
+  Traffic { families, carts: [cart(0)], bags }
+}
+
+fn entry_times(history: History) -> List<Int?> { history.journeys.map(each => each.entry?.time) }
+
+// The only open part of the edge is the meter that starts halfway round.
+fn with_one_place() -> Carousel {
+  Carousel { ..small_carousel(), walls: [Arc { start: 600, length: 900 }] }
+}
+
+test "a run with nobody in it ends at once" {
+  expect run(small_carousel(), from_one_cart([], [])).ended == 0
+}
+
+test "a family with no bags walks straight through" {
+  history = run(small_carousel(), from_one_cart([family(7)], []))
+  expect history.departures == [7] and history.stands == [none]
+}
+
+test "a bag rides to its family" {
+  history = run(with_one_place(), from_one_cart([family(0)], [bag(0)]))
+  expect history.stands == [Stand { time: 0, place: Arc { start: 500, length: 100 } }]
+  expect history.departures == [10] and history.ended == 10
+}
+
+test "a family with a longer reach gets its bag sooner" {
+  stretching = Family { ..family(0), reach: 100 }
+  expect run(with_one_place(), from_one_cart([stretching], [bag(0)])).departures == [8]
+}
+
+test "a bag that passes while its family is busy goes round again" {
+  slow = Family { ..family(0), grab_time: 6 }
+  history = run(with_one_place(), from_one_cart([slow], [bag(0), bag(0)]))
+  expect history.journeys.map(each => each.removed()) == [10, 32]
+}
+
+test "carts are unloaded in order of arrival, and each chute has its own" {
+  carousel = Carousel { ..small_carousel(), chutes: [0, 500] }
+  carts = [cart(1), cart(0), cart(0, chute: 1), cart(30)]
+  bags = [bag(0, on_cart: 3), bag(0, on_cart: 0), bag(0, on_cart: 1), bag(0, on_cart: 2)]
+  history = run(carousel, Traffic { families: [family(99)], carts, bags })
+
+  // The last cart's bag has to let the one from the other chute go by.
+  expect entry_times(history) == [32, 2, 0, 0]
+}
+
+test "unclaimed bags block the bag of a family that's already waiting" {
+  bags = List.filled(10, bag(0)) + [bag(1)]
+  history = run(small_carousel(), from_one_cart([family(600), family(0)], bags))
+  expect history.journeys[10].offered == 20
+  expect history.journeys[10].entry is some(entry) and entry.time > 600
+}
+
+test "a family waits behind a full edge, and steps up when someone leaves" {
+  history = run(with_one_place(), from_one_cart([family(1), family(0)], [bag(0), bag(1)]))
+  expect history.stands.map(stand => stand?.time) == [12, 0]
+  expect history.departures == [13, 12]
+}
+
+test "a narrow family takes a place that an earlier, wider one can't use" {
+  families = [family(0, width: 60), family(1, width: 60), family(2, width: 40)]
+  history = run(with_one_place(), from_one_cart(families, [bag(0), bag(1), bag(2)]))
+  expect history.stands.map(stand => stand?.time) == [0, 10, 2]
+}
+
+test "a run stops in gridlock when the belt is full of bags that nobody can reach" {
+  bags = List.filled(10, bag(0)) + [bag(1)]
+  history = run(with_one_place(), from_one_cart([family(600), family(0)], bags))
+  expect history.departures == [none, none] and history.ended == 600
+}
