@@ -26,3 +26,7 @@
 - A family can grab from the second after it takes its place, and grabs one bag at a time. It can
   reach a bag if any part of it comes within reach during that second.
 - A family with no bags leaves as it arrives.
+- A porter doesn't know whose bag is whose, so may lift one whose family is waiting. A family grabs
+  before a porter does, and a porter takes the bag that has ridden longest. Porters take up no room.
+- A family finds a bag on the floor `floor_time` after both are there, with or without a place at the
+  edge, and without missing anything on the belt.

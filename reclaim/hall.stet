@@ -1,7 +1,7 @@
 // Keeps track of where each bag is and who has left. Nothing else can move a bag or let a family
 // go, so the rules hold whatever order the rest of the simulation does things in.
 
-import ./journey { Entry, Journey, Pickup }
+import ./journey { Entry, Journey, Lift, Pickup }
 import ./plan { Bag }
 import ./ring { Arc, Centimeters }
 
@@ -17,7 +17,7 @@ pub type Hall {
   // The bags of each family.
   pub readonly owned: List<List<Size>>,
 }
-  claim journey.all_rightful(@bags, @journeys, @now)
+  claim @now >= 0 and journey.all_rightful(@bags, @journeys, @now)
   claim journey.all_apart(@journeys, @length)
   claim journey.none_left_behind(@bags, @journeys, @departures)
   claim lists_the_belt(@belt, @journeys)
@@ -110,6 +110,36 @@ fn Hall.is_passing(self, bag: Size, passing: Arc) -> Bool {
 
 pub fn Hall.has_bag_on_belt(self, family: Size) -> Bool {
   @owned[family].any(bag => @belt.has(bag))
+}
+
+// Has a porter lift a bag in `passing` that has been on the belt for at least `ride` seconds,
+// choosing the one that has been there longest. Returns false if there's none.
+pub fn Hall.lift(edit self, porter: Size, passing: Arc, ride: Int) -> Bool {
+  claim every bag in 0..@bags.size {
+    @journeys[bag] == (old @journeys)[bag]
+      or ((old self).is_passing(bag, passing) and @now - @entered(bag) >= ride)
+  }
+
+  overdue = @belt.keys().filter(bag => @is_passing(bag, passing) and @now - @entered(bag) >= ride)
+  bag = overdue.min_by(bag => (@entered(bag), bag)) else return false
+  @journeys[bag].lift = Lift { time: @now, porter }
+  _ = @belt.swap_remove(bag)
+  true
+}
+
+fn Hall.entered(self, bag: Size) -> Int {
+  @journeys[bag].entry?.time else panic("a bag on the belt has entered it")
+}
+
+// Lets a family pick up each of its bags that has been on the floor since `lifted_by` or before.
+pub fn Hall.collect_from_floor(edit self, family: Size, lifted_by: Int) {
+  for bag in @owned[family] {
+    if @journeys[bag].pickup is none
+        and @journeys[bag].lift is some(lift)
+        and lift.time <= lifted_by {
+      @journeys[bag].pickup = Pickup { time: @now, family }
+    }
+  }
 }
 
 // Lets a family go if it has all its bags, and otherwise returns false.

@@ -29,3 +29,20 @@ test "a family stays for a bag that's still on a cart" {
   expect hall.feed(1, around(0)) and not hall.leave(0)
   expect hall.grab(0, around(0)) and hall.leave(0)
 }
+
+test "a porter lifts the bag that has ridden longest, and only its family can then have it" {
+  var hall = Hall(1000, [bag(0), bag(1)], 2)
+  expect hall.feed(1, around(100))
+  hall.tick()
+  expect hall.feed(0, around(0))
+  hall.tick()
+  expect not hall.lift(0, around(0, 200), 3) and not hall.lift(0, around(200, 800), 1)
+  expect hall.lift(0, around(0, 200), 1)
+  expect not hall.grab(1, around(0, 1000))
+
+  hall.collect_from_floor(0, 2)
+  hall.collect_from_floor(1, 1)
+  expect hall.journeys.map(each => each.place()) == [:on_belt, :on_floor]
+  hall.collect_from_floor(1, 2)
+  expect hall.leave(1)
+}

@@ -6,6 +6,7 @@ import ./ring { Arc, Centimeters }
 // When a bag entered the belt, and the part of the belt that it lay on.
 pub data Entry { time: Int, spot: Arc }
 
+pub data Lift { time: Int, porter: Size }
 pub data Pickup { time: Int, family: Size }
 
 // The steps that a bag has taken so far.
@@ -13,32 +14,39 @@ pub data Journey {
   // When it was first ready at the chute. The feed was blocked from then until it entered.
   offered: Int? = none,
   entry: Entry? = none,
+  // Only a bag that a porter took off the belt has this.
+  lift: Lift? = none,
   pickup: Pickup? = none,
 }
 
-pub type Place = on_cart | on_belt | with_family
+pub type Place = on_cart | on_belt | on_floor | with_family
 
 pub fn Journey.place(self) -> Place {
   if @pickup is not none { return :with_family }
+  if @lift is not none { return :on_floor }
   if @entry is not none { :on_belt } else { :on_cart }
 }
 
 // When it left the belt.
-pub fn Journey.removed(self) -> Int? { @pickup?.time }
+pub fn Journey.removed(self) -> Int? { @lift?.time else @pickup?.time }
 
-// A bag takes its steps in order and skips none, and only its own family takes it home.
-pub spec fn is_rightful(bag: Bag, journey: Journey, now: Int) -> Bool {
-  (if journey.entry is some(entry) {
-    entry.spot.length == bag.length
-      and journey.offered is some(offered)
-      and offered <= entry.time <= now
-  })
-    and (if journey.offered is some(offered) { offered <= now })
-    and (if journey.pickup is some(pickup) {
-      pickup.family == bag.family
-        and journey.entry is some(entry)
-        and entry.time <= pickup.time <= now
-    })
+// A bag takes its steps in order and skips none, except that it needn't be lifted.
+spec fn is_in_order(steps: Journey, now: Int) -> Bool {
+  follows(steps.offered, 0, now)
+    and follows(steps.entry?.time, steps.offered, now)
+    and follows(steps.lift?.time, steps.entry?.time, now)
+    and follows(steps.pickup?.time, steps.lift?.time else steps.entry?.time, now)
+}
+
+spec fn follows(step: Int?, previous: Int?, now: Int) -> Bool {
+  if step is some(time) { previous is some(before) and before <= time <= now }
+}
+
+// A bag takes up its own length on the belt, and only its own family takes it home.
+spec fn is_rightful(bag: Bag, steps: Journey, now: Int) -> Bool {
+  is_in_order(steps, now)
+    and (if steps.entry is some(entry) { entry.spot.length == bag.length })
+    and (if steps.pickup is some(pickup) { pickup.family == bag.family })
 }
 
 pub spec fn all_rightful(bags: [Bag], journeys: [Journey], now: Int) -> Bool {

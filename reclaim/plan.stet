@@ -10,6 +10,16 @@ pub type Seconds = Int where 0 <= it <= 2_678_400
 // Centimeters a second. Real belts run at about 50.
 pub type Speed = Int where 1 <= it <= 1000
 pub type Reach = Int where 0 <= it <= 1000
+pub type Laps = Int where 1 <= it <= 1000
+
+// Lifts bags that have circled too long off the belt, and leaves them on the floor.
+pub data Porter {
+  position: Position,
+  // How many laps a bag has to have made.
+  laps: Laps,
+  // How long after lifting one bag they can lift another.
+  lift_time: Seconds,
+}
 
 // Positions are measured along the belt, in the direction that it moves.
 pub data Carousel {
@@ -19,6 +29,9 @@ pub data Carousel {
   chutes: List<Position>,
   // The parts of the edge where nobody can stand, such as those behind a wall. They may overlap.
   walls: List<Arc> = [],
+  porters: List<Porter> = [],
+  // How long a family in the hall takes to find a bag of theirs that's on the floor.
+  floor_time: Seconds = 0,
 }
 
 // People who come through passport control together. It may be just one.
@@ -54,6 +67,7 @@ pub type Problem =
   | no_chute
   | chute_off_belt(Int)
   | wall_off_belt(Int)
+  | porter_off_belt(Int)
   | family_too_wide(Int)
   | unknown_chute(Int)
   | unknown_family(Int)
@@ -66,6 +80,7 @@ Problem is Shown {
       :no_chute => "the carousel has no chute"
       :chute_off_belt(chute) => "chute {chute} is past the end of the belt"
       :wall_off_belt(wall) => "wall {wall} starts past the end of the belt"
+      :porter_off_belt(porter) => "porter {porter} is past the end of the belt"
       :family_too_wide(family) => "family {family} is wider than any open part of the edge"
       :unknown_chute(cart) => "cart {cart} goes to a chute that doesn't exist"
       :unknown_family(bag) => "bag {bag} belongs to a family that doesn't exist"
@@ -101,6 +116,10 @@ fn check_carousel(carousel: Carousel) fails Problem {
 
   if carousel.walls.find_where(arc => arc.start >= carousel.length) is some(wall) {
     fail :wall_off_belt(wall)
+  }
+
+  if carousel.porters.find_where(each => each.position >= carousel.length) is some(porter) {
+    fail :porter_off_belt(porter)
   }
 }
 

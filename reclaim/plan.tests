@@ -16,6 +16,9 @@ test "a carousel needs a chute, and its parts have to be on the belt" {
 
   walled = Carousel { ..small, walls: [Arc { start: 1000, length: 1 }] }
   expect check(walled, one_of_each()) fails :wall_off_belt(0)
+
+  staffed = Carousel { ..small, porters: [Porter { position: 1000, laps: 1, lift_time: 0 }] }
+  expect check(staffed, one_of_each()) fails :porter_off_belt(0)
 }
 
 test "a family has to fit between the walls" {

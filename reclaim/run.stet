@@ -33,6 +33,7 @@ type Run {
   stands: List<Stand?>,
   // When each family can grab again.
   busy_until: List<Int>,
+  porter_busy_until: List<Int>,
   // No family this wide or wider can find room at the edge, until someone leaves.
   too_wide: Int? = none,
 }
@@ -47,10 +48,12 @@ pub fn run(carousel: Carousel, traffic: Traffic) -> History fails Problem {
 
     state.admit_families(traffic)
     state.grab_bags(carousel, traffic)
+    state.lift_bags(carousel)
+    state.search_floor(carousel, traffic)
     state.feed_bags(carousel, traffic)
     state.release_families()
     state.place_families(carousel, traffic)
-    if state.expected.is_empty() and (state.present.is_empty() or state.is_gridlocked()) { break }
+    if state.is_over(carousel) { break }
     state.hall.tick()
   }
 
@@ -85,6 +88,7 @@ fn Run.new(carousel: Carousel, traffic: Traffic) -> Run {
     expected,
     stands: List<Stand?>.filled(families.size, none),
     busy_until: List.filled(families.size, 0),
+    porter_busy_until: List.filled(carousel.porters.size, 0),
   }
 }
 
@@ -114,6 +118,25 @@ fn Run.grab_bags(edit self, carousel: Carousel, traffic: Traffic) {
     if @hall.grab(family, edge.passing(carousel, @hall.now, stand.place, party.reach)) {
       @busy_until[family] = @hall.now + party.grab_time
     }
+  }
+}
+
+fn Run.lift_bags(edit self, carousel: Carousel) {
+  for index, porter in carousel.porters {
+    if @hall.now < @porter_busy_until[index] { continue }
+
+    ride = (porter.laps * carousel.length).ceil_div(carousel.speed)
+    if @hall.lift(index, edge.passing_point(carousel, @hall.now, porter.position), ride) {
+      @porter_busy_until[index] = @hall.now + porter.lift_time
+    }
+  }
+}
+
+// A family needs no place at the edge for this.
+fn Run.search_floor(edit self, carousel: Carousel, traffic: Traffic) {
+  since = @hall.now - carousel.floor_time
+  for family in @present {
+    if traffic.families[family].arrives <= since { @hall.collect_from_floor(family, since) }
   }
 }
 
@@ -156,7 +179,13 @@ fn Run.place_families(edit self, carousel: Carousel, traffic: Traffic) {
   }
 }
 
-// Whether nothing can ever change again, given that everyone has arrived: nobody at the edge has a
+// A porter rules out gridlock, by clearing the belt in the end.
+fn Run.is_over(self, carousel: Carousel) -> Bool {
+  if not @expected.is_empty() { return false }
+  @present.is_empty() or (carousel.porters.is_empty() and @is_gridlocked())
+}
+
+// Whether nothing can change, with no porters and nobody still to come: nobody at the edge has a
 // bag on the belt, and no chute's next bag fits anywhere.
 fn Run.is_gridlocked(self) -> Bool {
   not @present.any(family => @stands[family] is not none and @hall.has_bag_on_belt(family))

@@ -1,4 +1,4 @@
-import ./plan { Bag, Family }
+import ./plan { Bag, Family, Porter }
 import ./samples { bag, cart, family, small_carousel }
 
 fn from_one_cart(families: [Family], bags: [Bag]) -> Traffic {
@@ -71,4 +71,25 @@ test "a run stops in gridlock when the belt is full of bags that nobody can reac
   bags = List.filled(10, bag(0)) + [bag(1)]
   history = run(with_one_place(), from_one_cart([family(600), family(0)], bags))
   expect history.departures == [none, none] and history.ended == 600
+}
+
+fn with_porter(carousel: Carousel) -> Carousel {
+  Carousel {
+    ..carousel,
+    porters: [Porter { position: 250, laps: 2, lift_time: 10 }],
+    floor_time: 30,
+  }
+}
+
+test "a porter lifts bags that have made their laps, one at a time" {
+  history = run(with_porter(small_carousel()), from_one_cart([family(600)], [bag(0), bag(0)]))
+  expect history.journeys.map(each => each.lift?.time) == [45, 67]
+  expect history.departures == [630]
+}
+
+test "a porter breaks a gridlock, and a family far from the edge finds its bags on the floor" {
+  bags = List.filled(10, bag(0)) + [bag(1)]
+  history = run(with_porter(with_one_place()), from_one_cart([family(30), family(0)], bags))
+  expect history.departures.all(left => left is not none)
+  expect history.journeys[0].lift?.time == 45 and history.journeys[0].pickup?.time == 75
 }
