@@ -2,7 +2,8 @@
 
 ## Open questions
 - **What does "loaded" mean in "all its bags that were loaded"?** It's taken as loaded on the
-  aircraft, so every bag on a cart counts, even one that hasn't reached the belt yet.
+  aircraft, so every bag on a cart counts, even one that hasn't reached the belt yet. A family
+  whose checked bag wasn't loaded also stays until its flight's last bag is on the belt.
 - **What if nobody can move?** Without porters, the belt can fill with the bags of families who
   can't get to the edge, while those at the edge wait for bags that can't get on. The spec doesn't
   say that anyone gives way, so the run stops there and reports a gridlock.
@@ -25,7 +26,8 @@
   for them. Ties go to whichever is listed first.
 - A family can grab from the second after it takes its place, and grabs one bag at a time. It can
   reach a bag if any part of it comes within reach during that second.
-- A family with no bags leaves as it arrives.
+- A family with no bags leaves as it arrives, unless it's waiting for one that wasn't loaded. Then it
+  stands downstream of the first chute.
 - A porter doesn't know whose bag is whose, so may lift one whose family is waiting. A family grabs
   before a porter does, and a porter takes the bag that has ridden longest. Porters take up no room.
 - A family finds a bag on the floor `floor_time` after both are there, with or without a place at the

@@ -46,6 +46,9 @@ pub data Family {
   reach: Reach,
   // How long after grabbing one bag they can grab another.
   grab_time: Seconds,
+  // Whether they checked a bag that wasn't loaded. They only learn that when the last bag of their
+  // flight has entered the belt, so they stay until then.
+  has_missing_bag: Bool = false,
 }
 
 pub data Cart {

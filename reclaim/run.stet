@@ -27,6 +27,8 @@ type Run {
   hall: Hall,
   edge: Edge,
   chutes: List<Chute>,
+  // How many bags of each flight have yet to enter the belt.
+  unfed: Map<Int, Int>,
   // The families that are still to come, and those in the hall, both in order of arrival.
   expected: Deque<Size>,
   present: List<Size> = [],
@@ -51,7 +53,7 @@ pub fn run(carousel: Carousel, traffic: Traffic) -> History fails Problem {
     state.lift_bags(carousel)
     state.search_floor(carousel, traffic)
     state.feed_bags(carousel, traffic)
-    state.release_families()
+    state.release_families(traffic)
     state.place_families(carousel, traffic)
     if state.is_over(carousel) { break }
     state.hall.tick()
@@ -81,10 +83,14 @@ fn Run.new(carousel: Carousel, traffic: Traffic) -> Run {
     expected.push_back(family)
   }
 
+  var unfed = Map.of(families, family => (family.flight, 0))
+  for bag in traffic.bags { unfed[families[bag.family].flight] += 1 }
+
   Run {
     hall: Hall(carousel.length, traffic.bags, families.size),
     edge: Edge(carousel.length, carousel.walls),
     chutes,
+    unfed,
     expected,
     stands: List<Stand?>.filled(families.size, none),
     busy_until: List.filled(families.size, 0),
@@ -149,12 +155,16 @@ fn Run.feed_bags(edit self, carousel: Carousel, traffic: Traffic) {
     if @hall.feed(bag, edge.passing_point(carousel, @hall.now, chute.position)) {
       _ = chute.queue.pop_front()
       chute.busy_until = @hall.now + cart.feed_time
+      @unfed[traffic.families[traffic.bags[bag].family].flight] -= 1
     }
   }
 }
 
-fn Run.release_families(edit self) {
+fn Run.release_families(edit self, traffic: Traffic) {
   for family in @present {
+    party = traffic.families[family]
+    if party.has_missing_bag and @unfed[party.flight] > 0 { continue }
+
     if @hall.leave(family) and @stands[family] is not none {
       @edge.vacate(family)
       @too_wide = none
@@ -170,7 +180,7 @@ fn Run.place_families(edit self, carousel: Carousel, traffic: Traffic) {
     width = traffic.families[family].width
     if @stands[family] is not none or (@too_wide is some(limit) and width >= limit) { continue }
 
-    chute = cart_of(traffic, @hall.owned[family][0]).chute
+    chute = if @hall.owned[family].first() is some(bag) { cart_of(traffic, bag).chute } else { 0 }
     if @edge.place(family, width, carousel.chutes[chute]) is some(place) {
       @stands[family] = Stand { time: @hall.now, place }
     } else {

@@ -93,3 +93,22 @@ test "a porter breaks a gridlock, and a family far from the edge finds its bags 
   expect history.departures.all(left => left is not none)
   expect history.journeys[0].lift?.time == 45 and history.journeys[0].pickup?.time == 75
 }
+
+test "a family whose bag wasn't loaded waits for the last bag of its own flight" {
+  unlucky = Family { ..family(0), has_missing_bag: true }
+  families = [
+    unlucky,
+    unlucky,
+    family(500),
+    family(500, flight: 2),
+    Family { ..unlucky, flight: 3 },
+  ]
+  bags = [bag(0), bag(2, on_cart: 1), bag(3, on_cart: 2)]
+  history =
+    run(small_carousel(), Traffic { families, carts: [cart(0), cart(100), cart(210)], bags })
+  expect history.departures[0] == 100 and history.departures[1] == 100
+  expect history.stands[1] is not none
+
+  // Nothing at all was loaded on the third flight.
+  expect history.departures[4] == 0
+}
