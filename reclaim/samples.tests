@@ -1,7 +1,8 @@
 // Short ways for tests to write a plan.
 
-import ./plan { Bag, Carousel, Cart, Family, Seconds }
-import ./ring { Centimeters }
+import random
+import ./plan { Bag, Carousel, Cart, Family, Porter, Seconds, Traffic }
+import ./ring { Arc, Centimeters }
 
 // A belt of 10 m that goes round in 20 seconds, and is fed at its start.
 pub fn small_carousel() -> Carousel { Carousel { length: 1000, speed: 50, chutes: [0] } }
@@ -14,4 +15,45 @@ pub fn cart(arrives: Seconds, chute: Size = 0) -> Cart { Cart { arrives, chute, 
 
 pub fn bag(owner: Size, length: Centimeters = 100, on_cart: Size = 0) -> Bag {
   Bag { family: owner, cart: on_cart, length }
+}
+
+// A tiny random plan for up to three flights, in which things often tie, wrap round or don't fit.
+pub fn crowded_plan(seed: Int) -> (Carousel, Traffic) {
+  var rng = random.new(seed)
+  length = rng.between(1, 24)
+  wall = rng.below(length)
+  carousel = Carousel {
+    length,
+    speed: if rng.chance(0.1) { 30 } else { rng.between(1, 5) },
+    chutes: List<ring.Position>.filled_by(rng.between(1, 3), _ => rng.below(length)),
+    walls: if wall == 0 { [] } else { [Arc { start: rng.below(length), length: wall }] },
+    porters: List<Porter>.filled_by(
+      if rng.chance(0.5) { 0 } else { rng.between(1, 2) },
+      _ => Porter { position: rng.below(length), laps: rng.between(1, 3), lift_time: rng.below(9) },
+    ),
+    floor_time: rng.below(9),
+  }
+
+  families = List<Family>.filled_by(rng.between(1, 8), _ => Family {
+    flight: rng.below(3),
+    arrives: rng.below(9) * 10,
+    width: rng.between(1, length - wall),
+    reach: rng.below(3),
+    grab_time: rng.below(6),
+    has_missing_bag: rng.chance(0.15),
+  })
+
+  carts = List<Cart>.filled_by(rng.between(1, 4), _ => Cart {
+    arrives: rng.below(5) * 20,
+    chute: rng.below(carousel.chutes.size),
+    feed_time: rng.below(4),
+  })
+
+  bags = List<Bag>.filled_by(rng.below(17), _ => Bag {
+    family: rng.below(families.size),
+    cart: rng.below(carts.size),
+    length: rng.between(1, min(length, 8)),
+  })
+
+  (carousel, Traffic { families, carts, bags })
 }

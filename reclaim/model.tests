@@ -1,0 +1,205 @@
+// Compares a run with a slow model that shares none of its code. The model's belt and edge have a
+// cell for each centimeter, and the belt really moves.
+
+import ./journey { Entry, Journey, Lift, Pickup }
+import ./plan { Carousel, Traffic }
+import ./ring { Arc }
+import ./run { History, Stand }
+import ./samples
+
+type Model {
+  carousel: Carousel,
+  traffic: Traffic,
+  // The bag at each position, as this second begins.
+  cells: List<Int?>,
+  history: History,
+}
+
+fn Model.new(carousel: Carousel, traffic: Traffic) -> Model {
+  history = History {
+    journeys: traffic.bags.map(_ => Journey {}),
+    stands: List<Stand?>.filled(traffic.families.size, none),
+    departures: List<Int?>.filled(traffic.families.size, none),
+    ended: -1,
+  }
+
+  Model { carousel, traffic, cells: List<Int?>.filled(carousel.length, none), history }
+}
+
+fn upto(count: Int) -> List<Int> { List<Int>.filled_by(count, index => index) }
+fn Model.now(self) -> Int { @history.ended }
+fn Model.cell(self, position: Int) -> Int { position.floor_mod(@carousel.length) }
+
+fn Model.bags_of(self, family: Int) -> List<Int> {
+  upto(@traffic.bags.size).filter(bag => @traffic.bags[bag].family == family)
+}
+
+fn Model.goes_by(self, bag: Int, position: Int) -> Bool {
+  upto(@carousel.speed).any(moved => @cells[@cell(position - moved)] == bag)
+}
+
+fn Model.clear(edit self, bag: Int) {
+  for edit cell in @cells {
+    if cell == bag { cell = none }
+  }
+}
+
+fn Model.step(edit self) {
+  if @now() >= 0 {
+    @cells = upto(@carousel.length).map(at => @cells[@cell(at - @carousel.speed)])
+  }
+
+  @history.ended += 1
+
+  present = upto(@traffic.families.size)
+    .filter(each => @traffic.families[each].arrives <= @now() and @history.departures[each] is none)
+    .sorted_by(each => @traffic.families[each].arrives)
+
+  for family in present { @grab(family) }
+  for porter in 0..@carousel.porters.size { @lift(porter) }
+  for family in present { @search_floor(family) }
+  for chute in 0..@carousel.chutes.size { @feed(chute) }
+  for family in present { @leave(family) }
+  for family in present { @place(family) }
+}
+
+fn Model.grab(edit self, family: Size) {
+  party = @traffic.families[family]
+  stand = @history.stands[family] else return
+  for bag in @bags_of(family) {
+    steps = @history.journeys[bag]
+    if steps.lift is none and steps.pickup is some(last) and @now() < last.time + party.grab_time {
+      return
+    }
+  }
+
+  for bag in @bags_of(family) {
+    for offset in -party.reach..party.width + party.reach {
+      if @goes_by(bag, stand.place.start + offset) {
+        @clear(bag)
+        @history.journeys[bag].pickup = Pickup { time: @now(), family }
+        return
+      }
+    }
+  }
+}
+
+fn Model.lift(edit self, porter: Size) {
+  worker = @carousel.porters[porter]
+  for steps in @history.journeys {
+    if steps.lift is some(last)
+        and last.porter == porter
+        and @now() < last.time + worker.lift_time {
+      return
+    }
+  }
+
+  var oldest: (Int, Int)? = none
+  for bag, steps in @history.journeys {
+    entry = steps.entry else continue
+    laps = (@now() - entry.time) * @carousel.speed / @carousel.length
+    if laps < worker.laps or not @goes_by(bag, worker.position) { continue }
+    if not (oldest is some((time, _)) and time <= entry.time) { oldest = (entry.time, bag) }
+  }
+
+  (_, chosen) = oldest else return
+  @clear(chosen)
+  @history.journeys[chosen].lift = Lift { time: @now(), porter }
+}
+
+fn Model.search_floor(edit self, family: Size) {
+  for bag in @bags_of(family) {
+    lift = @history.journeys[bag].lift else continue
+    if @now() == max(lift.time, @traffic.families[family].arrives) + @carousel.floor_time {
+      @history.journeys[bag].pickup = Pickup { time: @now(), family }
+    }
+  }
+}
+
+fn Model.feed(edit self, chute: Int) {
+  var ready = 0
+  for cart in upto(@traffic.carts.size).sorted_by(each => @traffic.carts[each].arrives) {
+    load = @traffic.carts[cart]
+    for bag in upto(@traffic.bags.size).filter(each => @traffic.bags[each].cart == cart) {
+      if load.chute != chute { continue }
+      if @history.journeys[bag].entry is some(entry) {
+        ready = entry.time + load.feed_time
+        continue
+      }
+
+      if @now() >= max(ready, load.arrives) { @offer(bag, @carousel.chutes[chute]) }
+      return
+    }
+  }
+}
+
+fn Model.offer(edit self, bag: Int, chute: Int) {
+  if @history.journeys[bag].offered is none { @history.journeys[bag].offered = @now() }
+
+  length = @traffic.bags[bag].length
+  for moved in 0..@carousel.speed {
+    under = upto(length).map(back => @cell(chute - moved - back))
+    if under.any(at => @cells[at] is not none) { continue }
+
+    for at in under { @cells[at] = bag }
+    spot = Arc { start: @cell(@carousel.speed * @now() - under[0]), length }
+    @history.journeys[bag].entry = Entry { time: @now(), spot }
+    return
+  }
+}
+
+fn Model.leave(edit self, family: Int) {
+  party = @traffic.families[family]
+  for index, bag in @traffic.bags {
+    steps = @history.journeys[index]
+    if bag.family == family and steps.pickup is none { return }
+
+    is_same_flight = @traffic.families[bag.family].flight == party.flight
+    if party.has_missing_bag and is_same_flight and steps.entry is none { return }
+  }
+
+  @history.departures[family] = @now()
+}
+
+fn Model.place(edit self, family: Int) {
+  if @history.stands[family] is not none or @history.departures[family] is not none { return }
+
+  var used = copy @carousel.walls
+  for other, stand in @history.stands {
+    if stand is some(theirs) and @history.departures[other] is none { used.push(theirs.place) }
+  }
+
+  taken = Set.of(used.flat_map(arc => upto(arc.length).map(at => @cell(arc.start + at))))
+  chute = @bags_of(family).first().map(bag => @traffic.carts[@traffic.bags[bag].cart].chute) else 0
+  width = @traffic.families[family].width
+  for ahead in 0..@carousel.length {
+    start = @cell(@carousel.chutes[chute] + ahead)
+    if upto(width).any(at => taken.has(@cell(start + at))) { continue }
+
+    @history.stands[family] = Stand { time: @now(), place: Arc { start, length: width } }
+    return
+  }
+}
+
+// Returns whether the run ended in gridlock.
+fn expect_agreement(seed: Int) -> Bool {
+  (carousel, traffic) = samples.crowded_plan(seed)
+  history = run.run(carousel, traffic)
+  var model = Model(carousel, traffic)
+  while model.now() < history.ended { model.step() }
+  expect history == model.history
+
+  // Nothing would have moved later, so a gridlock isn't reported too soon.
+  for _ in 0..100 { model.step() }
+  expect history.departures == model.history.departures
+  for bag, steps in history.journeys { expect model.history.journeys[bag].place() == steps.place() }
+
+  history.departures.any(left => left is none)
+}
+
+test "a run agrees with the model" (seed: Int) { _ = expect_agreement(seed) }
+
+test "a run agrees with the model on plans that clear, and on plans that don't" {
+  gridlocks = upto(300).count(seed => expect_agreement(seed))
+  expect 10 <= gridlocks <= 150
+}
