@@ -1,1 +1,20 @@
-// Simulates a baggage carousel for an airport's planner.
+// Simulates a baggage carousel for an airport's planner. reclaim/plan.stet describes what goes in.
+
+import ./reclaim/plan { Carousel, Problem, Traffic }
+import ./reclaim/run { History }
+import ./reclaim/summary { Summary }
+
+pub data Report { history: History, flights: List<Summary> }
+
+// Runs all the traffic on one carousel, until every family has left or gridlock sets in. The same
+// plan always gives the same report.
+export fn simulate(carousel: Carousel, traffic: Traffic) -> Report fails Problem {
+  claim if succeeds { run.follows_the_rules(carousel, traffic, result.history) }
+  claim if succeeds {
+    every flight in result.flights { summary.is_honest(flight, traffic, result.history) }
+  }
+
+  history = run.run(carousel, traffic)
+  flights = summary.flights(traffic).map(flight => summary.summarize(traffic, history, flight))
+  Report { history, flights }
+}
