@@ -2,6 +2,7 @@
 
 import ./reclaim/plan { Carousel, Problem, Traffic }
 import ./reclaim/run { History }
+import ./reclaim/sharing { Effect }
 import ./reclaim/summary { Summary }
 
 pub data Report { history: History, flights: List<Summary> }
@@ -17,4 +18,14 @@ export fn simulate(carousel: Carousel, traffic: Traffic) -> Report fails Problem
   history = run.run(carousel, traffic)
   flights = summary.flights(traffic).map(flight => summary.summarize(traffic, history, flight))
   Report { history, flights }
+}
+
+// Runs the flights together, and then each with the carousel to itself, and says how they differ.
+export fn compare(carousel: Carousel, traffic: Traffic) -> List<Effect> fails Problem {
+  together = run.run(carousel, traffic)
+  summary.flights(traffic).map(flight => {
+    own = sharing.only(traffic, flight)
+    alone = summary.summarize(own, run.run(carousel, own), flight)
+    sharing.effect(alone, summary.summarize(traffic, together, flight))
+  })
 }

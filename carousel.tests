@@ -1,4 +1,7 @@
-import ./reclaim/samples
+import ./reclaim/plan { Family }
+import ./reclaim/ring { Arc }
+import ./reclaim/samples { bag, cart, family, small_carousel }
+import ./reclaim/sharing { Extra }
 
 test "the flights' summaries account for every family and bag" (seed: Int) {
   (carousel, traffic) = samples.crowded_plan(seed)
@@ -7,4 +10,40 @@ test "the flights' summaries account for every family and bag" (seed: Int) {
   expect report.flights.sum(flight => flight.bags) == traffic.bags.size
   expect report.flights.sum(flight => flight.stranded)
     == report.history.departures.count(left => left is none)
+}
+
+// Flight 1's bags fill the belt while its family is at passport control. Flight 2's family is
+// waiting for a cart that comes in second 40.
+fn two_flights() -> Traffic {
+  Traffic {
+    families: [family(100), family(0, flight: 2)],
+    carts: [cart(0), cart(40)],
+    bags: List.filled(10, bag(0)) + [bag(1, on_cart: 1)],
+  }
+}
+
+test "a flight pays for another's unclaimed bags" {
+  second = compare(small_carousel(), two_flights())[1]
+  expect second.alone.waits?.longest == 41 and second.alone.blocked == 0
+  expect second.extra == Extra { mean_wait: 76, longest_wait: 76, blocked: 76 }
+}
+
+test "a gridlock that sharing causes isn't given as a number of seconds" {
+  one_place = Carousel { ..small_carousel(), walls: [Arc { start: 100, length: 900 }] }
+  effects = compare(one_place, two_flights())
+  expect effects.map(each => (each.alone.stranded, each.shared.stranded)) == [(0, 1), (0, 1)]
+  expect effects.all(each => each.extra is none)
+}
+
+test "a flight that shares with nobody pays nothing" (seed: Int) {
+  (carousel, mixed) = samples.crowded_plan(seed)
+  traffic = Traffic { ..mixed, families: mixed.families.map(each => Family { ..each, flight: 7 }) }
+  effects = compare(carousel, traffic)
+  expect effects.size == 1 and effects[0].alone == effects[0].shared
+}
+
+test "both calls refuse a plan that doesn't fit together" {
+  traffic = Traffic { ..two_flights(), bags: [bag(2)] }
+  expect simulate(small_carousel(), traffic) fails :unknown_family(0)
+  expect compare(small_carousel(), traffic) fails :unknown_family(0)
 }
