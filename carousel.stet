@@ -4,8 +4,9 @@ import ./reclaim/plan { Carousel, Problem, Traffic }
 import ./reclaim/run { History }
 import ./reclaim/sharing { Effect }
 import ./reclaim/summary { Summary }
+import ./reclaim/timeline { Sample }
 
-pub data Report { history: History, flights: List<Summary> }
+pub data Report { history: History, flights: List<Summary>, timeline: List<Sample> }
 
 // Runs all the traffic on one carousel, until every family has left or gridlock sets in. The same
 // plan always gives the same report.
@@ -17,7 +18,7 @@ export fn simulate(carousel: Carousel, traffic: Traffic) -> Report fails Problem
 
   history = run.run(carousel, traffic)
   flights = summary.flights(traffic).map(flight => summary.summarize(traffic, history, flight))
-  Report { history, flights }
+  Report { history, flights, timeline: timeline.samples(traffic, history) }
 }
 
 // Runs the flights together, and then each with the carousel to itself, and says how they differ.

@@ -1,0 +1,87 @@
+// Shows how the hall filled and emptied, a minute at a time.
+
+import ./plan { Traffic }
+import ./run { History }
+
+// The time of a step that never came.
+const unending = Int.max_value()
+
+// The hall as it was at the end of one second. The first four counts add up to all the bags.
+pub data Sample {
+  time: Int,
+  on_carts: Int,
+  on_belt: Int,
+  on_floor: Int,
+  collected: Int,
+  // The bags on the belt whose families haven't arrived.
+  unclaimed: Int,
+  blocked_chutes: Int,
+  // The families in the hall.
+  waiting: Int,
+  // Those of them with a bag that has yet to enter the belt.
+  waiting_for_feed: Int,
+}
+
+// Returns a sample for each minute from time 0, up to the first that shows how the run ended.
+pub fn samples(traffic: Traffic, history: History) -> List<Sample> {
+  var on_carts = Periods {}, on_belt = Periods {}, on_floor = Periods {}, collected = Periods {}
+  var unclaimed = Periods {}, blocked = Periods {}
+  var last_entries = List.filled(traffic.families.size, 0)
+
+  for index, steps in history.journeys {
+    owner = traffic.bags[index].family
+    entered = steps.entry?.time else unending
+    removed = steps.removed() else unending
+    picked_up = steps.pickup?.time else unending
+
+    on_carts.add(0, entered)
+    on_belt.add(entered, removed)
+    on_floor.add(removed, picked_up)
+    collected.add(picked_up, unending)
+    unclaimed.add(entered, min(removed, traffic.families[owner].arrives))
+    blocked.add(steps.offered else unending, entered)
+    last_entries[owner] = max(last_entries[owner], entered)
+  }
+
+  var waiting = Periods {}, waiting_for_feed = Periods {}
+  for index, family in traffic.families {
+    waiting.add(family.arrives, history.departures[index] else unending)
+    waiting_for_feed.add(family.arrives, last_entries[index])
+  }
+
+  var timeline = List<Sample>()
+  for minute in 0..=minute_of(history.ended) {
+    timeline.push(Sample {
+      time: minute * 60,
+      on_carts: on_carts.advance(minute),
+      on_belt: on_belt.advance(minute),
+      on_floor: on_floor.advance(minute),
+      collected: collected.advance(minute),
+      unclaimed: unclaimed.advance(minute),
+      blocked_chutes: blocked.advance(minute),
+      waiting: waiting.advance(minute),
+      waiting_for_feed: waiting_for_feed.advance(minute),
+    })
+  }
+
+  timeline
+}
+
+// The first minute whose sample shows something that happened at `time`.
+fn minute_of(time: Int) -> Int { time.ceil_div(60) }
+
+// Counts the periods that are under way, from how that number changes in each minute.
+type Periods { changes: Map<Int, Int> = Map(), under_way: Int = 0 }
+
+// Adds the period that begins at `from` and is over at `until`, unless that's empty.
+fn Periods.add(edit self, from: Int, until: Int) {
+  if from >= until { return }
+  @changes.get_or_insert(minute_of(from), 0) += 1
+  @changes.get_or_insert(minute_of(until), 0) -= 1
+}
+
+// Returns the count for a minute. Call it once for each minute, in order.
+fn Periods.advance(edit self, minute: Int) -> Int {
+  if @changes.get(minute) is some(change) { @under_way += change }
+  @under_way
+}

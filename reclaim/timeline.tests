@@ -1,0 +1,69 @@
+import ./samples as plans { bag, cart, family, small_carousel }
+
+test "the timeline shows a belt that's full of unclaimed bags, and then empties" {
+  bags = List.filled(10, bag(0)) + [bag(1)]
+  traffic = Traffic { families: [family(100), family(0)], carts: [cart(0)], bags }
+  timeline = samples(traffic, run.run(small_carousel(), traffic))
+  expect timeline[1] == Sample {
+    time: 60,
+    on_carts: 1,
+    on_belt: 10,
+    on_floor: 0,
+    collected: 0,
+    unclaimed: 10,
+    blocked_chutes: 1,
+    waiting: 1,
+    waiting_for_feed: 1,
+  }
+
+  expect timeline.last() is some(last) and last.collected == 11 and last.waiting == 0
+}
+
+fn is_by(step: Int?, now: Int) -> Bool { step is some(time) and time <= now }
+
+test "each sample matches a count of the bags and families at that time" (seed: Int) {
+  (carousel, traffic) = plans.crowded_plan(seed)
+  history = run.run(carousel, traffic)
+  timeline = samples(traffic, history)
+  expect timeline.last() is some(last) and history.ended <= last.time < history.ended + 60
+
+  for minute, sample in timeline {
+    now = minute * 60
+    var counted = Sample {
+      time: now,
+      on_carts: 0,
+      on_belt: 0,
+      on_floor: 0,
+      collected: 0,
+      unclaimed: 0,
+      blocked_chutes: 0,
+      waiting: 0,
+      waiting_for_feed: 0,
+    }
+
+    var unfed = Set<Int>()
+    for index, steps in history.journeys {
+      owner = traffic.bags[index].family
+      if is_by(steps.pickup?.time, now) {
+        counted.collected += 1
+      } else if is_by(steps.lift?.time, now) {
+        counted.on_floor += 1
+      } else if is_by(steps.entry?.time, now) {
+        counted.on_belt += 1
+        if traffic.families[owner].arrives > now { counted.unclaimed += 1 }
+      } else {
+        counted.on_carts += 1
+        unfed.add(owner)
+        if is_by(steps.offered, now) { counted.blocked_chutes += 1 }
+      }
+    }
+
+    for index, party in traffic.families {
+      if party.arrives > now or is_by(history.departures[index], now) { continue }
+      counted.waiting += 1
+      if unfed.has(index) { counted.waiting_for_feed += 1 }
+    }
+
+    expect sample == counted
+  }
+}
