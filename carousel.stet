@@ -30,3 +30,6 @@ export fn compare(carousel: Carousel, traffic: Traffic) -> List<Effect> fails Pr
     sharing.effect(alone, summary.summarize(traffic, together, flight))
   })
 }
+
+// Says why a plan was refused. A caller in C or Go has no other way to get this text.
+export fn explain(problem: Problem) -> Text { "{problem}" }

@@ -1,0 +1,71 @@
+// Package carousel simulates a baggage carousel, by calling a library that's written in Stet.
+// It keeps no state, so any number of goroutines may call it at once.
+package carousel
+
+// #cgo LDFLAGS: ${SRCDIR}/lib/libcarousel.a
+// #include <stdlib.h>
+// #include "lib/carousel.h"
+import "C"
+
+import (
+	_ "embed"
+	"errors"
+	"runtime"
+	"unsafe"
+)
+
+// Go's build cache ignores an archive in LDFLAGS, but notices when an embedded file changes.
+//
+//go:embed lib/libcarousel.a
+var _ string
+
+// Simulate runs all the traffic on one carousel, until every family has left or gridlock sets in.
+// It returns an error if a number is out of range, or the parts of the plan don't fit together.
+func Simulate(carousel Carousel, traffic Traffic) (Report, error) {
+	c := beginCall()
+	defer c.end()
+
+	var result C.carousel_ReportOrProblem
+	status := C.carousel_try_simulate(c.heap, c.carousel(carousel), c.traffic(traffic), &result)
+	if status != C.carousel_RETURNED {
+		return Report{}, stopped()
+	}
+	payload := unsafe.Pointer(&result.anon0)
+	if result.kind != C.carousel_ReportOrProblem_ok {
+		return Report{}, c.refusal((*C.carousel_Problem)(payload))
+	}
+	return goReport((*C.carousel_Report)(payload)), nil
+}
+
+// A call holds the memory that the library uses, until its result has been copied into Go's.
+type call struct {
+	heap   *C.carousel_Heap
+	pinner runtime.Pinner
+}
+
+func beginCall() *call {
+	// The library keeps the reason that a call stopped with its thread.
+	runtime.LockOSThread()
+	heap := (*C.carousel_Heap)(C.malloc(C.sizeof_carousel_Heap))
+	*heap = C.carousel_Heap{}
+	return &call{heap: heap}
+}
+
+func (c *call) end() {
+	C.carousel_free_heap(c.heap)
+	C.free(unsafe.Pointer(c.heap))
+	c.pinner.Unpin()
+	runtime.UnlockOSThread()
+}
+
+func stopped() error {
+	return errors.New("carousel: " + C.GoString(C.carousel_stopped()))
+}
+
+func (c *call) refusal(problem *C.carousel_Problem) error {
+	var text C.carousel_Text
+	if C.carousel_try_explain(c.heap, problem, &text) != C.carousel_RETURNED {
+		return stopped()
+	}
+	return errors.New("carousel: " + C.GoStringN(text.data, C.int(text.size)))
+}

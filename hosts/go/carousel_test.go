@@ -1,0 +1,155 @@
+package carousel
+
+import (
+	"encoding/json"
+	"reflect"
+	"strings"
+	"sync"
+	"testing"
+)
+
+func at(time Seconds) *Seconds { return &time }
+
+func expectEqual(t *testing.T, got, want any) {
+	t.Helper()
+	if !reflect.DeepEqual(got, want) {
+		gotText, _ := json.Marshal(got)
+		wantText, _ := json.Marshal(want)
+		t.Errorf("got  %s\nwant %s", gotText, wantText)
+	}
+}
+
+// Each field of this plan changes the report, so that a slip in converting one is noticed.
+func smallPlan() (Carousel, Traffic) {
+	carousel := Carousel{
+		Length:    1000,
+		Speed:     50,
+		Chutes:    []Centimeters{900, 0},
+		Walls:     []Arc{{Start: 700, Length: 800}},
+		Porters:   []Porter{{Position: 1, Laps: 99}, {Position: 250, Laps: 2, LiftTime: 10}},
+		FloorTime: 30,
+	}
+	traffic := Traffic{
+		Families: []Family{
+			{Flight: 202, Arrives: 70, Width: 90},
+			{Flight: 7, Arrives: 1, Width: 120, Reach: 100, GrabTime: 6},
+			{Flight: 7, Arrives: 2, Width: 60, HasMissingBag: true},
+		},
+		Carts: []Cart{{Arrives: 10, Chute: 1, FeedTime: 3}, {Arrives: 0, Chute: 1, FeedTime: 2}},
+		Bags: []Bag{
+			{Family: 0, Cart: 1, Length: 80},
+			{Family: 0, Cart: 1, Length: 70},
+			{Family: 1, Cart: 0, Length: 60},
+			{Family: 1, Cart: 0, Length: 50},
+		},
+	}
+	return carousel, traffic
+}
+
+func smallReport() Report {
+	return Report{
+		Flights: []Summary{
+			{Flight: 202, Families: 1, Waits: &Waits{30, 30, 30, 30}, Bags: 2, Lifted: 2},
+			{Flight: 7, Families: 2, Waits: &Waits{17, 11, 23, 23}, Bags: 2},
+		},
+		Timeline: []Sample{
+			{Time: 0, OnCarts: 3, OnBelt: 1, Unclaimed: 1},
+			{Time: 60, OnBelt: 1, OnFloor: 1, Collected: 2, Unclaimed: 1},
+			{Time: 120, Collected: 4},
+		},
+		Journeys: []Journey{
+			{at(0), &Entry{0, Arc{0, 80}}, &Lift{45, 1}, &Pickup{100, 0}},
+			{at(2), &Entry{2, Arc{100, 70}}, &Lift{67, 1}, &Pickup{100, 0}},
+			{at(10), &Entry{10, Arc{500, 60}}, nil, &Pickup{18, 1}},
+			{at(13), &Entry{13, Arc{650, 50}}, nil, &Pickup{24, 1}},
+		},
+		Stands:     []*Stand{{70, Arc{500, 90}}, {1, Arc{500, 120}}, {2, Arc{620, 60}}},
+		Departures: []*Seconds{at(100), at(24), at(13)},
+		Ended:      100,
+	}
+}
+
+// Flight 1's bags fill the belt while its family is at passport control, and flight 2's family
+// waits for a cart that comes in second 40.
+func twoFlights(walls ...Arc) (Carousel, Traffic) {
+	traffic := Traffic{
+		Families: []Family{
+			{Flight: 1, Arrives: 100, Width: 100, GrabTime: 5},
+			{Flight: 2, Arrives: 0, Width: 100, GrabTime: 5},
+		},
+		Carts: []Cart{{Arrives: 0, FeedTime: 2}, {Arrives: 40, FeedTime: 2}},
+		Bags:  []Bag{{Family: 1, Cart: 1, Length: 100}},
+	}
+	for range 10 {
+		traffic.Bags = append(traffic.Bags, Bag{Family: 0, Cart: 0, Length: 100})
+	}
+	return Carousel{Length: 1000, Speed: 50, Chutes: []Centimeters{0}, Walls: walls}, traffic
+}
+
+func simulate(t *testing.T, carousel Carousel, traffic Traffic) Report {
+	t.Helper()
+	report, err := Simulate(carousel, traffic)
+	if err != nil {
+		t.Error(err)
+	}
+	return report
+}
+
+func TestSimulate(t *testing.T) {
+	carousel, traffic := smallPlan()
+	expectEqual(t, simulate(t, carousel, traffic), smallReport())
+}
+
+func TestNoTraffic(t *testing.T) {
+	carousel, _ := smallPlan()
+	report := simulate(t, carousel, Traffic{})
+	expectEqual(t, report.Flights, []Summary{})
+	expectEqual(t, report.Timeline, []Sample{{}})
+}
+
+func TestGridlock(t *testing.T) {
+	carousel, traffic := twoFlights(Arc{Start: 100, Length: 900})
+	report := simulate(t, carousel, traffic)
+	expectEqual(t, report.Departures, []*Seconds{nil, nil})
+	expectEqual(t, report.Stands, []*Stand{nil, {0, Arc{0, 100}}})
+	expectEqual(t, report.Journeys[0], Journey{Offered: at(40)})
+	expectEqual(t, report.Flights[1], Summary{Flight: 2, Families: 1, Stranded: 1, Bags: 1, Blocked: 60})
+	expectEqual(t, report.Timeline[2],
+		Sample{Time: 120, OnCarts: 1, OnBelt: 10, BlockedChutes: 1, Waiting: 2, WaitingForFeed: 1})
+}
+
+var badPlans = map[string]func(*Carousel, *Traffic){
+	"the carousel has no chute":                    func(c *Carousel, _ *Traffic) { c.Chutes = nil },
+	"bag 2 belongs to a family that doesn't exist": func(_ *Carousel, t *Traffic) { t.Bags[2].Family = 3 },
+	"isn't a valid Speed":                          func(c *Carousel, _ *Traffic) { c.Speed = 0 },
+	"isn't a valid Seconds":                        func(_ *Carousel, t *Traffic) { t.Families[1].Arrives = 1_800_000_000 },
+	"isn't a valid Size":                           func(_ *Carousel, t *Traffic) { t.Bags[1].Cart = -1 },
+}
+
+func expectRefusals(t *testing.T) {
+	for want, spoil := range badPlans {
+		carousel, traffic := smallPlan()
+		spoil(&carousel, &traffic)
+		if _, err := Simulate(carousel, traffic); err == nil || !strings.Contains(err.Error(), want) {
+			t.Errorf("got the error %v, want one with %q", err, want)
+		}
+	}
+}
+
+func TestBadPlans(t *testing.T) { expectRefusals(t) }
+
+func TestGoodAndBadCallsAtOnce(t *testing.T) {
+	carousel, traffic := smallPlan()
+	var callers sync.WaitGroup
+	for range 8 {
+		callers.Add(1)
+		go func() {
+			defer callers.Done()
+			for range 100 {
+				expectRefusals(t)
+				expectEqual(t, simulate(t, carousel, traffic), smallReport())
+			}
+		}()
+	}
+	callers.Wait()
+}

@@ -1,0 +1,152 @@
+package carousel
+
+// #include "lib/carousel.h"
+import "C"
+
+import "unsafe"
+
+// lend converts a slice for the library to read, and keeps it in place until the call ends.
+func lend[From, To any](c *call, items []From, convert func(From) To) (*To, C.size_t) {
+	if len(items) == 0 {
+		return nil, 0
+	}
+	converted := make([]To, len(items))
+	for i, item := range items {
+		converted[i] = convert(item)
+	}
+	c.pinner.Pin(&converted[0])
+	return &converted[0], C.size_t(len(converted))
+}
+
+func (c *call) carousel(from Carousel) *C.carousel_Carousel {
+	to := &C.carousel_Carousel{
+		length:     C.int64_t(from.Length),
+		speed:      C.int64_t(from.Speed),
+		floor_time: C.int64_t(from.FloorTime),
+	}
+	to.chutes.data, to.chutes.size = lend(c, from.Chutes, func(position Centimeters) C.int64_t {
+		return C.int64_t(position)
+	})
+	to.walls.data, to.walls.size = lend(c, from.Walls, func(wall Arc) C.carousel_Arc {
+		return C.carousel_Arc{start: C.int64_t(wall.Start), length: C.int64_t(wall.Length)}
+	})
+	to.porters.data, to.porters.size = lend(c, from.Porters, func(p Porter) C.carousel_Porter {
+		return C.carousel_Porter{
+			position:  C.int64_t(p.Position),
+			laps:      C.int64_t(p.Laps),
+			lift_time: C.int64_t(p.LiftTime),
+		}
+	})
+	return to
+}
+
+func (c *call) traffic(from Traffic) *C.carousel_Traffic {
+	to := &C.carousel_Traffic{}
+	to.families.data, to.families.size = lend(c, from.Families, func(f Family) C.carousel_Family {
+		return C.carousel_Family{
+			flight:          C.int64_t(f.Flight),
+			arrives:         C.int64_t(f.Arrives),
+			width:           C.int64_t(f.Width),
+			reach:           C.int64_t(f.Reach),
+			grab_time:       C.int64_t(f.GrabTime),
+			has_missing_bag: C.bool(f.HasMissingBag),
+		}
+	})
+	to.carts.data, to.carts.size = lend(c, from.Carts, func(cart Cart) C.carousel_Cart {
+		return C.carousel_Cart{
+			arrives:   C.int64_t(cart.Arrives),
+			chute:     C.int64_t(cart.Chute),
+			feed_time: C.int64_t(cart.FeedTime),
+		}
+	})
+	to.bags.data, to.bags.size = lend(c, from.Bags, func(bag Bag) C.carousel_Bag {
+		return C.carousel_Bag{
+			family: C.int64_t(bag.Family),
+			cart:   C.int64_t(bag.Cart),
+			length: C.int64_t(bag.Length),
+		}
+	})
+	return to
+}
+
+// goSlice copies one of the library's lists.
+func goSlice[From, To any](data *From, size C.size_t, convert func(From) To) []To {
+	converted := make([]To, size)
+	for i, item := range unsafe.Slice(data, size) {
+		converted[i] = convert(item)
+	}
+	return converted
+}
+
+func optional[T any](isSome C.bool, value T) *T {
+	if !isSome {
+		return nil
+	}
+	return &value
+}
+
+func goReport(from *C.carousel_Report) Report {
+	history := from.history
+	return Report{
+		Flights:    goSlice(from.flights.data, from.flights.size, goSummary),
+		Timeline:   goSlice(from.timeline.data, from.timeline.size, goSample),
+		Journeys:   goSlice(history.journeys.data, history.journeys.size, goJourney),
+		Stands:     goSlice(history.stands.data, history.stands.size, goStand),
+		Departures: goSlice(history.departures.data, history.departures.size, goTime),
+		Ended:      Seconds(history.ended),
+	}
+}
+
+func goSummary(from C.carousel_Summary) Summary {
+	waits := from.waits.value
+	return Summary{
+		Flight:   int(from.flight),
+		Families: int(from.families),
+		Stranded: int(from.stranded),
+		Waits: optional(from.waits.is_some, Waits{
+			Mean:    Seconds(waits.mean),
+			Median:  Seconds(waits.median),
+			P95:     Seconds(waits.p95),
+			Longest: Seconds(waits.longest),
+		}),
+		Bags:    int(from.bags),
+		Lifted:  int(from.lifted),
+		Blocked: Seconds(from.blocked),
+	}
+}
+
+func goSample(from C.carousel_Sample) Sample {
+	return Sample{
+		Time:           Seconds(from.time),
+		OnCarts:        int(from.on_carts),
+		OnBelt:         int(from.on_belt),
+		OnFloor:        int(from.on_floor),
+		Collected:      int(from.collected),
+		Unclaimed:      int(from.unclaimed),
+		BlockedChutes:  int(from.blocked_chutes),
+		Waiting:        int(from.waiting),
+		WaitingForFeed: int(from.waiting_for_feed),
+	}
+}
+
+func goJourney(from C.carousel_Journey) Journey {
+	entry, lift, pickup := from.entry.value, from.lift.value, from.pickup.value
+	return Journey{
+		Offered: goTime(from.offered),
+		Entry:   optional(from.entry.is_some, Entry{Seconds(entry.time), goArc(entry.spot)}),
+		Lift:    optional(from.lift.is_some, Lift{Seconds(lift.time), int(lift.porter)}),
+		Pickup:  optional(from.pickup.is_some, Pickup{Seconds(pickup.time), int(pickup.family)}),
+	}
+}
+
+func goStand(from C.carousel_StandOrNone) *Stand {
+	return optional(from.is_some, Stand{Seconds(from.value.time), goArc(from.value.place)})
+}
+
+func goTime(from C.carousel_IntOrNone) *Seconds {
+	return optional(from.is_some, Seconds(from.value))
+}
+
+func goArc(from C.carousel_Arc) Arc {
+	return Arc{Centimeters(from.start), Centimeters(from.length)}
+}

@@ -1,0 +1,3 @@
+// Has cgo compile the C files that come with the library.
+#include "lib/carousel_rt.c"
+#include "lib/carousel_try.c"

@@ -1,0 +1,70 @@
+package carousel
+
+// A Report is all that happened in a run. A nil pointer in it stands for a step that never came.
+type Report struct {
+	Flights    []Summary  // in the order that their first families are listed
+	Timeline   []Sample   // one for each minute from time 0
+	Journeys   []Journey  // in the order of Traffic.Bags
+	Stands     []*Stand   // in the order of Traffic.Families
+	Departures []*Seconds // likewise, and nil for a family that a gridlock stranded
+	Ended      Seconds    // when the last family left, or when gridlock set in
+}
+
+// A Summary is how one flight fared.
+type Summary struct {
+	Flight   int
+	Families int
+	Stranded int    // families that never left, because of a gridlock
+	Waits    *Waits // nil if any were stranded
+	Bags     int
+	Lifted   int     // bags that a porter lifted off
+	Blocked  Seconds // how long its bags were ready and found no gap, added up over the chutes
+}
+
+// Waits describes how long families took from getting to the carousel to leaving.
+type Waits struct {
+	Mean, Median, P95, Longest Seconds
+}
+
+// A Sample is the hall at one time. The first four counts add up to all the bags.
+type Sample struct {
+	Time                                Seconds
+	OnCarts, OnBelt, OnFloor, Collected int
+	Unclaimed                           int // bags on the belt whose families haven't arrived
+	BlockedChutes                       int
+	Waiting                             int // families in the hall
+	WaitingForFeed                      int // those with a bag that has yet to enter the belt
+}
+
+// A Journey is the steps that a bag took.
+type Journey struct {
+	Offered *Seconds // when it was first ready at the chute
+	Entry   *Entry
+	Lift    *Lift
+	Pickup  *Pickup
+}
+
+// An Entry is when a bag entered the belt, and where on the belt it lay. At time t its leading end
+// is at the position Speed*t - Spot.Start, modulo the carousel's length.
+type Entry struct {
+	Time Seconds
+	Spot Arc
+}
+
+// A Lift is when a bag was moved to the floor, and by which of Carousel.Porters.
+type Lift struct {
+	Time   Seconds
+	Porter int
+}
+
+// A Pickup is when a bag was taken from the belt or the floor, and by which of Traffic.Families.
+type Pickup struct {
+	Time   Seconds
+	Family int
+}
+
+// A Stand is when a family got to the edge, and where it stood until it left.
+type Stand struct {
+	Time  Seconds
+	Place Arc
+}
