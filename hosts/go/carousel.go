@@ -37,6 +37,25 @@ func Simulate(carousel Carousel, traffic Traffic) (Report, error) {
 	return goReport((*C.carousel_Report)(payload)), nil
 }
 
+// Compare runs the flights together, and then each with the carousel to itself. It returns an
+// Effect for each flight, in the order of Report.Flights, and refuses the plans that Simulate does.
+func Compare(carousel Carousel, traffic Traffic) ([]Effect, error) {
+	c := beginCall()
+	defer c.end()
+
+	var result C.carousel_EffectListOrProblem
+	status := C.carousel_try_compare(c.heap, c.carousel(carousel), c.traffic(traffic), &result)
+	if status != C.carousel_RETURNED {
+		return nil, stopped()
+	}
+	payload := unsafe.Pointer(&result.anon0)
+	if result.kind != C.carousel_EffectListOrProblem_ok {
+		return nil, c.refusal((*C.carousel_Problem)(payload))
+	}
+	effects := (*C.carousel_EffectList)(payload)
+	return goSlice(effects.data, effects.size, goEffect), nil
+}
+
 // A call holds the memory that the library uses, until its result has been copied into Go's.
 type call struct {
 	heap   *C.carousel_Heap

@@ -118,6 +118,29 @@ func TestGridlock(t *testing.T) {
 		Sample{Time: 120, OnCarts: 1, OnBelt: 10, BlockedChutes: 1, Waiting: 2, WaitingForFeed: 1})
 }
 
+func TestCompare(t *testing.T) {
+	carousel, traffic := twoFlights()
+	traffic.Families = append(traffic.Families, Family{Flight: 2, Width: 100})
+	traffic.Families[1].Arrives = 50
+	effects, err := Compare(carousel, traffic)
+	if err != nil {
+		t.Fatal(err)
+	}
+	expectEqual(t, effects[1], Effect{
+		Alone:  Summary{Flight: 2, Families: 2, Waits: &Waits{5, 0, 10, 10}, Bags: 1},
+		Shared: Summary{Flight: 2, Families: 2, Waits: &Waits{34, 0, 67, 67}, Bags: 1, Blocked: 76},
+		Extra:  &Extra{MeanWait: 29, LongestWait: 57, Blocked: 76},
+	})
+}
+
+func TestCompareInGridlock(t *testing.T) {
+	effects, err := Compare(twoFlights(Arc{Start: 100, Length: 900}))
+	if err != nil {
+		t.Fatal(err)
+	}
+	expectEqual(t, []*Extra{effects[0].Extra, effects[1].Extra}, []*Extra{nil, nil})
+}
+
 var badPlans = map[string]func(*Carousel, *Traffic){
 	"the carousel has no chute":                    func(c *Carousel, _ *Traffic) { c.Chutes = nil },
 	"bag 2 belongs to a family that doesn't exist": func(_ *Carousel, t *Traffic) { t.Bags[2].Family = 3 },
@@ -130,8 +153,12 @@ func expectRefusals(t *testing.T) {
 	for want, spoil := range badPlans {
 		carousel, traffic := smallPlan()
 		spoil(&carousel, &traffic)
-		if _, err := Simulate(carousel, traffic); err == nil || !strings.Contains(err.Error(), want) {
-			t.Errorf("got the error %v, want one with %q", err, want)
+		_, fromSimulate := Simulate(carousel, traffic)
+		_, fromCompare := Compare(carousel, traffic)
+		for _, err := range []error{fromSimulate, fromCompare} {
+			if err == nil || !strings.Contains(err.Error(), want) {
+				t.Errorf("got the error %v, want one with %q", err, want)
+			}
 		}
 	}
 }

@@ -115,6 +115,19 @@ func goSummary(from C.carousel_Summary) Summary {
 	}
 }
 
+func goEffect(from C.carousel_Effect) Effect {
+	extra := from.extra.value
+	return Effect{
+		Alone:  goSummary(from.alone),
+		Shared: goSummary(from.shared),
+		Extra: optional(from.extra.is_some, Extra{
+			MeanWait:    Seconds(extra.mean_wait),
+			LongestWait: Seconds(extra.longest_wait),
+			Blocked:     Seconds(extra.blocked),
+		}),
+	}
+}
+
 func goSample(from C.carousel_Sample) Sample {
 	return Sample{
 		Time:           Seconds(from.time),

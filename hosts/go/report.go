@@ -26,6 +26,17 @@ type Waits struct {
 	Mean, Median, P95, Longest Seconds
 }
 
+// An Effect is what it costs one flight to share the belt.
+type Effect struct {
+	Alone, Shared Summary
+	Extra         *Extra // nil if a family of the flight was stranded in either run
+}
+
+// Extra is the shared run's figures less those of the flight alone. They can be negative.
+type Extra struct {
+	MeanWait, LongestWait, Blocked Seconds
+}
+
 // A Sample is the hall at one time. The first four counts add up to all the bags.
 type Sample struct {
 	Time                                Seconds
