@@ -8,7 +8,7 @@ import ./reclaim/timeline { Sample }
 
 pub data Report { history: History, flights: List<Summary>, timeline: List<Sample> }
 
-// Runs all the traffic on one carousel, until every family has left or gridlock sets in. The same
+// Runs all the traffic on one carousel, until every family has left. The same
 // plan always gives the same report.
 export fn simulate(carousel: Carousel, traffic: Traffic) -> Report fails Problem {
   claim if succeeds { run.follows_the_rules(carousel, traffic, result.history) }

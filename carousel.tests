@@ -1,5 +1,4 @@
 import ./reclaim/plan { Family }
-import ./reclaim/ring { Arc }
 import ./reclaim/samples { bag, cart, family, small_carousel }
 import ./reclaim/sharing { Extra }
 
@@ -26,13 +25,6 @@ test "a flight pays for another's unclaimed bags" {
   second = compare(small_carousel(), two_flights())[1]
   expect second.alone.waits?.longest == 41 and second.alone.blocked == 0
   expect second.extra == Extra { mean_wait: 76, longest_wait: 76, blocked: 76 }
-}
-
-test "a gridlock that sharing causes isn't given as a number of seconds" {
-  one_place = Carousel { ..small_carousel(), walls: [Arc { start: 100, length: 900 }] }
-  effects = compare(one_place, two_flights())
-  expect effects.map(each => (each.alone.stranded, each.shared.stranded)) == [(0, 1), (0, 1)]
-  expect effects.all(each => each.extra is none)
 }
 
 test "a flight that shares with nobody pays nothing" (seed: Int) {

@@ -3,36 +3,78 @@
 import ./plan { Carousel, Reach }
 import ./ring { Arc, Centimeters, Position }
 
-pub type Edge { length: Centimeters, walls: List<Arc>, stands: Map<Size, Arc> }
+// A spell that a family spent at the edge. One that stepped back for others may have several.
+pub data Stand { family: Size, place: Arc, from: Int, until: Int }
+
+type Occupant { place: Arc, since: Int }
+
+pub type Edge {
+  length: Centimeters,
+  walls: List<Arc>,
+  occupants: Map<Size, Occupant>,
+  finished: List<Stand>,
+}
   claim every wall in @walls { wall.start < @length }
 
   // Nobody stands in a wall, or in another family's place.
-  claim every family, stand in @stands {
-    stand.start < @length
-      and ring.is_free(@walls, stand, @length)
-      and every other, theirs in @stands {
-        other == family or not ring.overlap(stand, theirs, @length)
+  claim every family, ours in @occupants {
+    ours.place.start < @length
+      and ring.is_free(@walls, ours.place, @length)
+      and every other, theirs in @occupants {
+        other == family or not ring.overlap(ours.place, theirs.place, @length)
       }
   }
 
 pub fn Edge.new(length: Centimeters, walls: [Arc]) -> Edge {
   require every wall in walls { wall.start < length }
 
-  Edge { length, walls, stands: Map() }
+  Edge { length, walls, occupants: Map(), finished: [] }
 }
 
-// Gives a family the first free place from `chute` onward, which is where its bags will get to
-// soonest. Returns none if the edge has no room for it.
-pub fn Edge.place(edit self, family: Size, width: Centimeters, chute: Position) -> Arc? {
-  claim if result is some(stand) { stand.length == width and @stands.get(family) == stand }
+pub fn Edge.place_of(self, family: Size) -> Arc? { @occupants.get(family)?.place }
+
+// Gives a family the first place from `chute` onward, which is where its bags will get to soonest.
+// The place may be taken from the families in `yielding`. Returns false if there's no room.
+pub fn Edge.place(
+  edit self,
+  family: Size,
+  width: Centimeters,
+  chute: Position,
+  yielding: Set<Size>,
+  now: Int,
+) -> Bool {
+  claim if result { @place_of(family)?.length == width }
+
+  var taken = copy @walls
+  for other, theirs in @occupants {
+    if not yielding.has(other) { taken.push(theirs.place) }
+  }
 
   onward = Arc { start: chute, length: @length }
-  stand = try ring.first_gap(@walls + @stands.values(), width, onward, @length)
-  @stands[family] = stand
-  stand
+  place = ring.first_gap(taken, width, onward, @length) else return false
+  others = @occupants.keys()
+  for at, other in others {
+    invariant every remaining, theirs in @occupants {
+      others[at..].has(remaining) or not ring.overlap(theirs.place, place, @length)
+    }
+
+    if @place_of(other) is some(theirs) and ring.overlap(theirs, place, @length) {
+      @vacate(other, now)
+    }
+  }
+
+  @occupants[family] = Occupant { place, since: now }
+  true
 }
 
-pub fn Edge.vacate(edit self, family: Size) { _ = @stands.swap_remove(family) }
+// Frees a family's place, if it has one.
+pub fn Edge.vacate(edit self, family: Size, now: Int) {
+  gone = @occupants.swap_remove(family) else return
+  @finished.push(Stand { family, place: gone.place, from: gone.since, until: now })
+}
+
+// Returns the spells that have ended, in the order that they began.
+pub fn Edge.stands(self) -> List<Stand> { @finished.sorted_by(stand => (stand.from, stand.family)) }
 
 // Returns the part of the belt that goes by `area`, or within `reach` of it, in the second `now`.
 //

@@ -83,12 +83,6 @@ pub fn Hall.feed(edit self, bag: Size, passing: Arc) -> Bool {
   true
 }
 
-// Whether a bag's length would fit anywhere on the belt.
-pub fn Hall.has_gap_for(self, bag: Size) -> Bool {
-  whole_belt = Arc { start: 0, length: @length }
-  ring.first_gap(@belt.values(), @bags[bag].length, whole_belt, @length) is not none
-}
-
 // Lets a family take the first of its bags that has any part in `passing`, the part of the belt
 // that goes by within its reach in this second. Returns false if there's none.
 pub fn Hall.grab(edit self, family: Size, passing: Arc) -> Bool {

@@ -3,10 +3,9 @@ import ./samples { bag }
 fn around(start: ring.Position, length: Centimeters = 1) -> Arc { Arc { start, length } }
 
 test "a bag waits for a gap that's long enough" {
-  var hall = Hall(300, [bag(0), bag(1), bag(1, length: 101), bag(1)], 2)
+  var hall = Hall(300, [bag(0), bag(1), bag(1, length: 101)], 2)
   expect hall.feed(0, around(0)) and hall.feed(1, around(200))
-  expect not hall.has_gap_for(2) and not hall.feed(2, around(0, 300))
-  expect hall.has_gap_for(3)
+  expect not hall.feed(2, around(0, 300))
 
   hall.tick()
   expect hall.grab(0, around(0)) and hall.feed(2, around(0, 300))

@@ -1,10 +1,11 @@
 // Compares a run with a slow model that shares none of its code. The model's belt and edge have a
 // cell for each centimeter, and the belt really moves.
 
+import ./edge { Stand }
 import ./journey { Entry, Journey, Lift, Pickup }
 import ./plan { Carousel, Traffic }
 import ./ring { Arc }
-import ./run { History, Stand }
+import ./run { History }
 import ./samples
 
 type Model {
@@ -18,7 +19,7 @@ type Model {
 fn Model.new(carousel: Carousel, traffic: Traffic) -> Model {
   history = History {
     journeys: traffic.bags.map(_ => Journey {}),
-    stands: List<Stand?>.filled(traffic.families.size, none),
+    stands: [],
     departures: List<Int?>.filled(traffic.families.size, none),
     ended: -1,
   }
@@ -60,12 +61,37 @@ fn Model.step(edit self) {
   for family in present { @search_floor(family) }
   for chute in 0..@carousel.chutes.size { @feed(chute) }
   for family in present { @leave(family) }
-  for family in present { @place(family) }
+  for family in present.filter(each => @has_bag_on_belt(each)) {
+    @place(family, may_push: false)
+    @place(family, may_push: true)
+  }
+
+  for family in present {
+    if not @has_bag_on_belt(family) { @place(family, may_push: false) }
+  }
+}
+
+// The `until` of a family that's still at the edge.
+const still_there = -1
+
+fn Model.has_bag_on_belt(self, family: Int) -> Bool {
+  @cells.any(cell => cell is some(bag) and @traffic.bags[bag].family == family)
+}
+
+fn Model.stand_of(self, family: Int) -> Stand? {
+  @history.stands.first_where(stand => stand.family == family and stand.until == still_there)
+}
+
+fn Model.step_back(edit self, family: Int) {
+  now = @now()
+  for edit stand in @history.stands {
+    if stand.family == family and stand.until == still_there { stand.until = now }
+  }
 }
 
 fn Model.grab(edit self, family: Size) {
   party = @traffic.families[family]
-  stand = @history.stands[family] else return
+  stand = @stand_of(family) else return
   for bag in @bags_of(family) {
     steps = @history.journeys[bag]
     if steps.lift is none and steps.pickup is some(last) and @now() < last.time + party.grab_time {
@@ -159,47 +185,47 @@ fn Model.leave(edit self, family: Int) {
   }
 
   @history.departures[family] = @now()
+  @step_back(family)
 }
 
-fn Model.place(edit self, family: Int) {
-  if @history.stands[family] is not none or @history.departures[family] is not none { return }
+fn Model.cells_of(self, arc: Arc) -> List<Int> { upto(arc.length).map(at => @cell(arc.start + at)) }
 
-  var used = copy @carousel.walls
-  for other, stand in @history.stands {
-    if stand is some(theirs) and @history.departures[other] is none { used.push(theirs.place) }
-  }
+fn Model.place(edit self, family: Size, may_push: Bool) {
+  if @stand_of(family) is not none or @history.departures[family] is not none { return }
 
-  taken = Set.of(used.flat_map(arc => upto(arc.length).map(at => @cell(arc.start + at))))
+  standing = @history.stands.filter(stand => stand.until == still_there)
+  firm = standing.filter(stand => not may_push or @has_bag_on_belt(stand.family))
+  taken = (@carousel.walls + firm.map(stand => stand.place)).flat_map(arc => @cells_of(arc))
   chute = @bags_of(family).first().map(bag => @traffic.carts[@traffic.bags[bag].cart].chute) else 0
-  width = @traffic.families[family].width
   for ahead in 0..@carousel.length {
     start = @cell(@carousel.chutes[chute] + ahead)
-    if upto(width).any(at => taken.has(@cell(start + at))) { continue }
+    place = Arc { start, length: @traffic.families[family].width }
+    wanted = @cells_of(place)
+    if wanted.any(at => taken.has(at)) { continue }
 
-    @history.stands[family] = Stand { time: @now(), place: Arc { start, length: width } }
+    for stand in standing {
+      if @cells_of(stand.place).any(at => wanted.has(at)) { @step_back(stand.family) }
+    }
+
+    @history.stands.push(Stand { family, place, from: @now(), until: still_there })
     return
   }
 }
 
-// Returns whether the run ended in gridlock.
+// Returns whether any family stepped back for another.
 fn expect_agreement(seed: Int) -> Bool {
   (carousel, traffic) = samples.crowded_plan(seed)
   history = run.run(carousel, traffic)
   var model = Model(carousel, traffic)
-  while model.now() < history.ended { model.step() }
+  while model.history.departures.any(left => left is none) { model.step() }
+  model.history.stands.sort_by(stand => (stand.from, stand.family))
   expect history == model.history
 
-  // Nothing would have moved later, so a gridlock isn't reported too soon.
-  for _ in 0..100 { model.step() }
-  expect history.departures == model.history.departures
-  for bag, steps in history.journeys { expect model.history.journeys[bag].place() == steps.place() }
-
-  history.departures.any(left => left is none)
+  history.stands.any(stand => history.departures[stand.family] != stand.until)
 }
 
 test "a run agrees with the model" (seed: Int) { _ = expect_agreement(seed) }
 
-test "a run agrees with the model on plans that clear, and on plans that don't" {
-  gridlocks = upto(300).count(seed => expect_agreement(seed))
-  expect 10 <= gridlocks <= 150
+test "a run agrees with the model on plans with and without families that step back" {
+  expect 50 <= upto(300).count(seed => expect_agreement(seed)) <= 250
 }

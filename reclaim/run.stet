@@ -1,23 +1,21 @@
 // Runs a plan a second at a time. This decides who acts when, and the Hall decides what they may
 // do.
 
-import ./edge { Edge }
+import ./edge { Edge, Stand }
 import ./hall { Hall }
 import ./journey { Journey }
 import ./plan { Carousel, Problem, Traffic }
-import ./ring { Arc, Position }
+import ./ring { Position }
 
-// When a family got to the edge, and where it stood until it left.
-pub data Stand { time: Int, place: Arc }
-
-// All that happened in a run. Each list is in the order of the plan's bags or families.
+// All that happened in a run.
 pub data History {
+  // One for each of the plan's bags.
   journeys: List<Journey>,
-  // A family that never found room at the edge, or never needed it, has none.
-  stands: List<Stand?>,
-  // When each family left. One that was stranded by a gridlock has none.
+  // When each of the plan's families left.
   departures: List<Int?>,
-  // When the last family left, or when gridlock set in.
+  // Who stood where at the edge.
+  stands: List<Stand>,
+  // When the last family left.
   ended: Int,
 }
 
@@ -32,13 +30,13 @@ type Run {
   // The families that are still to come, and those in the hall, both in order of arrival.
   expected: Deque<Size>,
   present: List<Size> = [],
-  stands: List<Stand?>,
   // When each family can grab again.
   busy_until: List<Int>,
   porter_busy_until: List<Int>,
-  // No family this wide or wider can find room at the edge, until someone leaves.
-  too_wide: Int? = none,
 }
+  claim every method {
+    @hall.bags == old @hall.bags and @hall.length == old @hall.length
+  }
 
 pub fn run(carousel: Carousel, traffic: Traffic) -> History fails Problem {
   claim if succeeds { follows_the_rules(carousel, traffic, result) }
@@ -55,14 +53,14 @@ pub fn run(carousel: Carousel, traffic: Traffic) -> History fails Problem {
     state.feed_bags(carousel, traffic)
     state.release_families(traffic)
     state.place_families(carousel, traffic)
-    if state.is_over(carousel) { break }
+    if state.expected.is_empty() and state.present.is_empty() { break }
     state.hall.tick()
   }
 
   History {
     journeys: state.hall.journeys,
-    stands: state.stands,
     departures: state.hall.departures,
+    stands: state.edge.stands(),
     ended: state.hall.now,
   }
 }
@@ -92,7 +90,6 @@ fn Run.new(carousel: Carousel, traffic: Traffic) -> Run {
     chutes,
     unfed,
     expected,
-    stands: List<Stand?>.filled(families.size, none),
     busy_until: List.filled(families.size, 0),
     porter_busy_until: List.filled(carousel.porters.size, 0),
   }
@@ -117,11 +114,11 @@ fn Run.admit_families(edit self, traffic: Traffic) {
 
 fn Run.grab_bags(edit self, carousel: Carousel, traffic: Traffic) {
   for family in @present {
-    stand = @stands[family] else continue
+    place = @edge.place_of(family) else continue
     if @hall.now < @busy_until[family] { continue }
 
     party = traffic.families[family]
-    if @hall.grab(family, edge.passing(carousel, @hall.now, stand.place, party.reach)) {
+    if @hall.grab(family, edge.passing(carousel, @hall.now, place, party.reach)) {
       @busy_until[family] = @hall.now + party.grab_time
     }
   }
@@ -164,40 +161,46 @@ fn Run.release_families(edit self, traffic: Traffic) {
   for family in @present {
     party = traffic.families[family]
     if party.has_missing_bag and @unfed[party.flight] > 0 { continue }
-
-    if @hall.leave(family) and @stands[family] is not none {
-      @edge.vacate(family)
-      @too_wide = none
-    }
+    if @hall.leave(family) { @edge.vacate(family, @hall.now) }
   }
 
   @present.retain(family => @hall.departures[family] is none)
 }
 
-// Those who came first choose first, but a narrow family may take a place that's no use to them.
+// Families with a bag on the belt choose first, and the others step back for them if there's no
+// room. Otherwise the edge could fill with people whose bags can't get on until those behind take
+// theirs.
 fn Run.place_families(edit self, carousel: Carousel, traffic: Traffic) {
-  for family in @present {
+  crowd = @present.filter(family => @edge.place_of(family) is none)
+  if crowd.is_empty() { return }
+
+  idle = Set.of(@present.filter(family => not @hall.has_bag_on_belt(family)))
+  @offer_places(carousel, traffic, crowd.filter(family => not idle.has(family)), idle)
+
+  // This includes any who have just stepped back.
+  rest = @present.filter(family => idle.has(family) and @edge.place_of(family) is none)
+  @offer_places(carousel, traffic, rest, Set())
+}
+
+// Each family in turn takes a free place, or else one from the families in `yielding`.
+fn Run.offer_places(
+  edit self,
+  carousel: Carousel,
+  traffic: Traffic,
+  families: [Size],
+  yielding: Set<Size>,
+) {
+  // Once a family finds no room, nor will a later one that's at least as wide.
+  var widest: Int = carousel.length
+  for family in families {
     width = traffic.families[family].width
-    if @stands[family] is not none or (@too_wide is some(limit) and width >= limit) { continue }
+    if width > widest { continue }
 
     chute = if @hall.owned[family].first() is some(bag) { cart_of(traffic, bag).chute } else { 0 }
-    if @edge.place(family, width, carousel.chutes[chute]) is some(place) {
-      @stands[family] = Stand { time: @hall.now, place }
-    } else {
-      @too_wide = width
+    near = carousel.chutes[chute]
+    if @edge.place(family, width, near, Set(), @hall.now) { continue }
+    if yielding.is_empty() or not @edge.place(family, width, near, yielding, @hall.now) {
+      widest = width - 1
     }
   }
-}
-
-// A porter rules out gridlock, by clearing the belt in the end.
-fn Run.is_over(self, carousel: Carousel) -> Bool {
-  if not @expected.is_empty() { return false }
-  @present.is_empty() or (carousel.porters.is_empty() and @is_gridlocked())
-}
-
-// Whether nothing can change, with no porters and nobody still to come: nobody at the edge has a
-// bag on the belt, and no chute's next bag fits anywhere.
-fn Run.is_gridlocked(self) -> Bool {
-  not @present.any(family => @stands[family] is not none and @hall.has_bag_on_belt(family))
-    and not @chutes.any(chute => chute.queue.first() is some(bag) and @hall.has_gap_for(bag))
 }

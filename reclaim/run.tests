@@ -1,4 +1,5 @@
 import ./plan { Bag, Family, Porter }
+import ./ring { Arc }
 import ./samples { bag, cart, family, small_carousel }
 
 fn from_one_cart(families: [Family], bags: [Bag]) -> Traffic {
@@ -6,6 +7,11 @@ fn from_one_cart(families: [Family], bags: [Bag]) -> Traffic {
 }
 
 fn entry_times(history: History) -> List<Int?> { history.journeys.map(each => each.entry?.time) }
+
+// Who stood at the edge, from when and until when.
+fn spells(history: History) -> List<(Int, Int, Int)> {
+  history.stands.map(stand => (Int(stand.family), stand.from, stand.until))
+}
 
 // The only open part of the edge is the meter that starts halfway round.
 fn with_one_place() -> Carousel {
@@ -18,12 +24,13 @@ test "a run with nobody in it ends at once" {
 
 test "a family with no bags walks straight through" {
   history = run(small_carousel(), from_one_cart([family(7)], []))
-  expect history.departures == [7] and history.stands == [none]
+  expect history.departures == [7] and history.stands.is_empty()
 }
 
 test "a bag rides to its family" {
   history = run(with_one_place(), from_one_cart([family(0)], [bag(0)]))
-  expect history.stands == [Stand { time: 0, place: Arc { start: 500, length: 100 } }]
+  expect history.stands
+    == [Stand { family: 0, place: Arc { start: 500, length: 100 }, from: 0, until: 10 }]
   expect history.departures == [10] and history.ended == 10
 }
 
@@ -56,21 +63,23 @@ test "unclaimed bags block the bag of a family that's already waiting" {
 }
 
 test "a family waits behind a full edge, and steps up when someone leaves" {
-  history = run(with_one_place(), from_one_cart([family(1), family(0)], [bag(0), bag(1)]))
-  expect history.stands.map(stand => stand?.time) == [12, 0]
+  history = run(with_one_place(), from_one_cart([family(2), family(0)], [bag(0), bag(1)]))
+  expect spells(history) == [(1, 0, 12), (0, 12, 13)]
   expect history.departures == [13, 12]
 }
 
 test "a narrow family takes a place that an earlier, wider one can't use" {
   families = [family(0, width: 60), family(1, width: 60), family(2, width: 40)]
   history = run(with_one_place(), from_one_cart(families, [bag(0), bag(1), bag(2)]))
-  expect history.stands.map(stand => stand?.time) == [0, 10, 2]
+  expect spells(history).map(spell => (spell.0, spell.1)) == [(0, 0), (2, 2), (1, 10)]
 }
 
-test "a run stops in gridlock when the belt is full of bags that nobody can reach" {
+test "a family with nothing on the belt steps back for one whose bags are in the way" {
   bags = List.filled(10, bag(0)) + [bag(1)]
   history = run(with_one_place(), from_one_cart([family(600), family(0)], bags))
-  expect history.departures == [none, none] and history.ended == 600
+  [first, second, third] = spells(history) else panic("the second family steps up again")
+  expect first == (1, 0, 600) and second.0 == 0 and second.1 == 600
+  expect third.0 == 1 and third.1 == second.2
 }
 
 fn with_porter(carousel: Carousel) -> Carousel {
@@ -87,10 +96,8 @@ test "a porter lifts bags that have made their laps, one at a time" {
   expect history.departures == [630]
 }
 
-test "a porter breaks a gridlock, and a family far from the edge finds its bags on the floor" {
-  bags = List.filled(10, bag(0)) + [bag(1)]
-  history = run(with_porter(with_one_place()), from_one_cart([family(30), family(0)], bags))
-  expect history.departures.all(left => left is not none)
+test "a family in the hall finds a lifted bag on the floor" {
+  history = run(with_porter(with_one_place()), from_one_cart([family(40)], [bag(0)]))
   expect history.journeys[0].lift?.time == 45 and history.journeys[0].pickup?.time == 75
 }
 
@@ -107,7 +114,7 @@ test "a family whose bag wasn't loaded waits for the last bag of its own flight"
   history =
     run(small_carousel(), Traffic { families, carts: [cart(0), cart(100), cart(210)], bags })
   expect history.departures[0] == 100 and history.departures[1] == 100
-  expect history.stands[1] is not none
+  expect spells(history).has((1, 0, 100))
 
   // Nothing at all was loaded on the third flight.
   expect history.departures[4] == 0

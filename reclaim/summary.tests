@@ -39,10 +39,3 @@ test "lifted bags are counted" {
   expect summarize(late_and_early(), history, 9).lifted == 10
   expect summarize(late_and_early(), history, 4).lifted == 0
 }
-
-test "a flight with a stranded family has no waits, though another of its families left" {
-  one_place = Carousel { ..small_carousel(), walls: [Arc { start: 100, length: 900 }] }
-  history = run.run(one_place, late_and_early())
-  expect summarize(late_and_early(), history, 4)
-    == Summary { flight: 4, families: 2, stranded: 1, waits: none, bags: 1, lifted: 0, blocked: 80 }
-}

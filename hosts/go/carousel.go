@@ -19,7 +19,7 @@ import (
 //go:embed lib/libcarousel.a
 var _ string
 
-// Simulate runs all the traffic on one carousel, until every family has left or gridlock sets in.
+// Simulate runs all the traffic on one carousel, until every family has left.
 // It returns an error if a number is out of range, or the parts of the plan don't fit together.
 func Simulate(carousel Carousel, traffic Traffic) (Report, error) {
 	c := beginCall()

@@ -63,7 +63,7 @@ func smallReport() Report {
 			{at(10), &Entry{10, Arc{500, 60}}, nil, &Pickup{18, 1}},
 			{at(13), &Entry{13, Arc{650, 50}}, nil, &Pickup{24, 1}},
 		},
-		Stands:     []*Stand{{70, Arc{500, 90}}, {1, Arc{500, 120}}, {2, Arc{620, 60}}},
+		Stands:     []Stand{{1, Arc{500, 120}, 1, 24}, {2, Arc{620, 60}, 2, 13}, {0, Arc{500, 90}, 70, 100}},
 		Departures: []*Seconds{at(100), at(24), at(13)},
 		Ended:      100,
 	}
@@ -71,7 +71,7 @@ func smallReport() Report {
 
 // Flight 1's bags fill the belt while its family is at passport control, and flight 2's family
 // waits for a cart that comes in second 40.
-func twoFlights(walls ...Arc) (Carousel, Traffic) {
+func twoFlights() (Carousel, Traffic) {
 	traffic := Traffic{
 		Families: []Family{
 			{Flight: 1, Arrives: 100, Width: 100, GrabTime: 5},
@@ -83,7 +83,7 @@ func twoFlights(walls ...Arc) (Carousel, Traffic) {
 	for range 10 {
 		traffic.Bags = append(traffic.Bags, Bag{Family: 0, Cart: 0, Length: 100})
 	}
-	return Carousel{Length: 1000, Speed: 50, Chutes: []Centimeters{0}, Walls: walls}, traffic
+	return Carousel{Length: 1000, Speed: 50, Chutes: []Centimeters{0}}, traffic
 }
 
 func simulate(t *testing.T, carousel Carousel, traffic Traffic) Report {
@@ -107,15 +107,12 @@ func TestNoTraffic(t *testing.T) {
 	expectEqual(t, report.Timeline, []Sample{{}})
 }
 
-func TestGridlock(t *testing.T) {
-	carousel, traffic := twoFlights(Arc{Start: 100, Length: 900})
+func TestBlockedFeed(t *testing.T) {
+	carousel, traffic := twoFlights()
 	report := simulate(t, carousel, traffic)
-	expectEqual(t, report.Departures, []*Seconds{nil, nil})
-	expectEqual(t, report.Stands, []*Stand{nil, {0, Arc{0, 100}}})
-	expectEqual(t, report.Journeys[0], Journey{Offered: at(40)})
-	expectEqual(t, report.Flights[1], Summary{Flight: 2, Families: 1, Stranded: 1, Bags: 1, Blocked: 60})
-	expectEqual(t, report.Timeline[2],
-		Sample{Time: 120, OnCarts: 1, OnBelt: 10, BlockedChutes: 1, Waiting: 2, WaitingForFeed: 1})
+	expectEqual(t, report.Journeys[0], Journey{at(40), &Entry{116, Arc{800, 100}}, nil, &Pickup{117, 1}})
+	expectEqual(t, report.Timeline[1],
+		Sample{Time: 60, OnCarts: 1, OnBelt: 10, Unclaimed: 10, BlockedChutes: 1, Waiting: 1, WaitingForFeed: 1})
 }
 
 func TestCompare(t *testing.T) {
@@ -131,14 +128,6 @@ func TestCompare(t *testing.T) {
 		Shared: Summary{Flight: 2, Families: 2, Waits: &Waits{34, 0, 67, 67}, Bags: 1, Blocked: 76},
 		Extra:  &Extra{MeanWait: 29, LongestWait: 57, Blocked: 76},
 	})
-}
-
-func TestCompareInGridlock(t *testing.T) {
-	effects, err := Compare(twoFlights(Arc{Start: 100, Length: 900}))
-	if err != nil {
-		t.Fatal(err)
-	}
-	expectEqual(t, []*Extra{effects[0].Extra, effects[1].Extra}, []*Extra{nil, nil})
 }
 
 var badPlans = map[string]func(*Carousel, *Traffic){

@@ -152,8 +152,8 @@ func goJourney(from C.carousel_Journey) Journey {
 	}
 }
 
-func goStand(from C.carousel_StandOrNone) *Stand {
-	return optional(from.is_some, Stand{Seconds(from.value.time), goArc(from.value.place)})
+func goStand(from C.carousel_Stand) Stand {
+	return Stand{int(from.family), goArc(from.place), Seconds(from.from), Seconds(from.until)}
 }
 
 func goTime(from C.carousel_IntOrNone) *Seconds {

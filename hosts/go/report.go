@@ -5,9 +5,9 @@ type Report struct {
 	Flights    []Summary  // in the order that their first families are listed
 	Timeline   []Sample   // one for each minute from time 0
 	Journeys   []Journey  // in the order of Traffic.Bags
-	Stands     []*Stand   // in the order of Traffic.Families
-	Departures []*Seconds // likewise, and nil for a family that a gridlock stranded
-	Ended      Seconds    // when the last family left, or when gridlock set in
+	Departures []*Seconds // when each of Traffic.Families left
+	Stands     []Stand    // in the order that they began
+	Ended      Seconds    // when the last family left
 }
 
 // A Summary is how one flight fared.
@@ -74,8 +74,9 @@ type Pickup struct {
 	Family int
 }
 
-// A Stand is when a family got to the edge, and where it stood until it left.
+// A Stand is a spell that a family spent at the edge. One that stepped back may have several.
 type Stand struct {
-	Time  Seconds
-	Place Arc
+	Family      int
+	Place       Arc
+	From, Until Seconds
 }
