@@ -1,7 +1,8 @@
 // Simulates a baggage carousel for an airport's planner. reclaim/plan.stet describes what goes in.
 
+import ./reclaim/history { History }
 import ./reclaim/plan { Carousel, Problem, Traffic }
-import ./reclaim/run { History }
+import ./reclaim/run
 import ./reclaim/sharing { Effect }
 import ./reclaim/summary { Summary }
 import ./reclaim/timeline { Sample }
@@ -11,10 +12,9 @@ pub data Report { history: History, flights: List<Summary>, timeline: List<Sampl
 // Runs all the traffic on one carousel, until every family has left. The same
 // plan always gives the same report.
 export fn simulate(carousel: Carousel, traffic: Traffic) -> Report fails Problem {
-  claim if succeeds { run.follows_the_rules(carousel, traffic, result.history) }
-  claim if succeeds {
-    every flight in result.flights { summary.is_honest(flight, traffic, result.history) }
-  }
+  claim if succeeds { result.history.accounts_for_every_bag(traffic) }
+  claim if succeeds { result.history.reunites_every_bag(traffic) }
+  claim if succeeds { result.history.keeps_bags_apart(carousel, traffic) }
 
   history = run.run(carousel, traffic)
   flights = summary.flights(traffic).map(flight => summary.summarize(traffic, history, flight))

@@ -7,8 +7,6 @@ test "the flights' summaries account for every family and bag" (seed: Int) {
   report = simulate(carousel, traffic)
   expect report.flights.sum(flight => flight.families) == traffic.families.size
   expect report.flights.sum(flight => flight.bags) == traffic.bags.size
-  expect report.flights.sum(flight => flight.stranded)
-    == report.history.departures.count(left => left is none)
 }
 
 // Flight 1's bags fill the belt while its family is at passport control. Flight 2's family is
@@ -23,7 +21,7 @@ fn two_flights() -> Traffic {
 
 test "a flight pays for another's unclaimed bags" {
   second = compare(small_carousel(), two_flights())[1]
-  expect second.alone.waits?.longest == 41 and second.alone.blocked == 0
+  expect second.alone.waits.longest == 41 and second.alone.blocked == 0
   expect second.extra == Extra { mean_wait: 76, longest_wait: 76, blocked: 76 }
 }
 

@@ -5,7 +5,7 @@ import ./edge { Stand }
 import ./journey { Entry, Journey, Lift, Pickup }
 import ./plan { Carousel, Traffic }
 import ./ring { Arc }
-import ./run { History }
+import ./run
 import ./samples
 
 type Model {
@@ -13,22 +13,23 @@ type Model {
   traffic: Traffic,
   // The bag at each position, as this second begins.
   cells: List<Int?>,
-  history: History,
+  now: Int = -1,
+  journeys: List<Journey>,
+  departures: List<Int?>,
+  stands: List<Stand> = [],
 }
 
 fn Model.new(carousel: Carousel, traffic: Traffic) -> Model {
-  history = History {
+  Model {
+    carousel,
+    traffic,
+    cells: List<Int?>.filled(carousel.length, none),
     journeys: traffic.bags.map(_ => Journey {}),
-    stands: [],
     departures: List<Int?>.filled(traffic.families.size, none),
-    ended: -1,
   }
-
-  Model { carousel, traffic, cells: List<Int?>.filled(carousel.length, none), history }
 }
 
 fn upto(count: Int) -> List<Int> { List<Int>.filled_by(count, index => index) }
-fn Model.now(self) -> Int { @history.ended }
 fn Model.cell(self, position: Int) -> Int { position.floor_mod(@carousel.length) }
 
 fn Model.bags_of(self, family: Int) -> List<Int> {
@@ -46,14 +47,14 @@ fn Model.clear(edit self, bag: Int) {
 }
 
 fn Model.step(edit self) {
-  if @now() >= 0 {
+  if @now >= 0 {
     @cells = upto(@carousel.length).map(at => @cells[@cell(at - @carousel.speed)])
   }
 
-  @history.ended += 1
+  @now += 1
 
   present = upto(@traffic.families.size)
-    .filter(each => @traffic.families[each].arrives <= @now() and @history.departures[each] is none)
+    .filter(each => @traffic.families[each].arrives <= @now and @departures[each] is none)
     .sorted_by(each => @traffic.families[each].arrives)
 
   for family in present { @grab(family) }
@@ -79,13 +80,12 @@ fn Model.has_bag_on_belt(self, family: Int) -> Bool {
 }
 
 fn Model.stand_of(self, family: Int) -> Stand? {
-  @history.stands.first_where(stand => stand.family == family and stand.until == still_there)
+  @stands.first_where(stand => stand.family == family and stand.until == still_there)
 }
 
 fn Model.step_back(edit self, family: Int) {
-  now = @now()
-  for edit stand in @history.stands {
-    if stand.family == family and stand.until == still_there { stand.until = now }
+  for edit stand in @stands {
+    if stand.family == family and stand.until == still_there { stand.until = @now }
   }
 }
 
@@ -93,8 +93,8 @@ fn Model.grab(edit self, family: Size) {
   party = @traffic.families[family]
   stand = @stand_of(family) else return
   for bag in @bags_of(family) {
-    steps = @history.journeys[bag]
-    if steps.lift is none and steps.pickup is some(last) and @now() < last.time + party.grab_time {
+    steps = @journeys[bag]
+    if steps.lift is none and steps.pickup is some(last) and @now < last.time + party.grab_time {
       return
     }
   }
@@ -103,7 +103,7 @@ fn Model.grab(edit self, family: Size) {
     for offset in -party.reach..party.width + party.reach {
       if @goes_by(bag, stand.place.start + offset) {
         @clear(bag)
-        @history.journeys[bag].pickup = Pickup { time: @now(), family }
+        @journeys[bag].pickup = Pickup { time: @now, family }
         return
       }
     }
@@ -112,32 +112,30 @@ fn Model.grab(edit self, family: Size) {
 
 fn Model.lift(edit self, porter: Size) {
   worker = @carousel.porters[porter]
-  for steps in @history.journeys {
-    if steps.lift is some(last)
-        and last.porter == porter
-        and @now() < last.time + worker.lift_time {
+  for steps in @journeys {
+    if steps.lift is some(last) and last.porter == porter and @now < last.time + worker.lift_time {
       return
     }
   }
 
   var oldest: (Int, Int)? = none
-  for bag, steps in @history.journeys {
+  for bag, steps in @journeys {
     entry = steps.entry else continue
-    laps = (@now() - entry.time) * @carousel.speed / @carousel.length
+    laps = (@now - entry.time) * @carousel.speed / @carousel.length
     if laps < worker.laps or not @goes_by(bag, worker.position) { continue }
     if not (oldest is some((time, _)) and time <= entry.time) { oldest = (entry.time, bag) }
   }
 
   (_, chosen) = oldest else return
   @clear(chosen)
-  @history.journeys[chosen].lift = Lift { time: @now(), porter }
+  @journeys[chosen].lift = Lift { time: @now, porter }
 }
 
 fn Model.search_floor(edit self, family: Size) {
   for bag in @bags_of(family) {
-    lift = @history.journeys[bag].lift else continue
-    if @now() == max(lift.time, @traffic.families[family].arrives) + @carousel.floor_time {
-      @history.journeys[bag].pickup = Pickup { time: @now(), family }
+    lift = @journeys[bag].lift else continue
+    if @now == max(lift.time, @traffic.families[family].arrives) + @carousel.floor_time {
+      @journeys[bag].pickup = Pickup { time: @now, family }
     }
   }
 }
@@ -148,19 +146,19 @@ fn Model.feed(edit self, chute: Int) {
     load = @traffic.carts[cart]
     for bag in upto(@traffic.bags.size).filter(each => @traffic.bags[each].cart == cart) {
       if load.chute != chute { continue }
-      if @history.journeys[bag].entry is some(entry) {
+      if @journeys[bag].entry is some(entry) {
         ready = entry.time + load.feed_time
         continue
       }
 
-      if @now() >= max(ready, load.arrives) { @offer(bag, @carousel.chutes[chute]) }
+      if @now >= max(ready, load.arrives) { @offer(bag, @carousel.chutes[chute]) }
       return
     }
   }
 }
 
 fn Model.offer(edit self, bag: Int, chute: Int) {
-  if @history.journeys[bag].offered is none { @history.journeys[bag].offered = @now() }
+  if @journeys[bag].offered is none { @journeys[bag].offered = @now }
 
   length = @traffic.bags[bag].length
   for moved in 0..@carousel.speed {
@@ -168,8 +166,8 @@ fn Model.offer(edit self, bag: Int, chute: Int) {
     if under.any(at => @cells[at] is not none) { continue }
 
     for at in under { @cells[at] = bag }
-    spot = Arc { start: @cell(@carousel.speed * @now() - under[0]), length }
-    @history.journeys[bag].entry = Entry { time: @now(), spot }
+    spot = Arc { start: @cell(@carousel.speed * @now - under[0]), length }
+    @journeys[bag].entry = Entry { time: @now, spot }
     return
   }
 }
@@ -177,23 +175,23 @@ fn Model.offer(edit self, bag: Int, chute: Int) {
 fn Model.leave(edit self, family: Int) {
   party = @traffic.families[family]
   for index, bag in @traffic.bags {
-    steps = @history.journeys[index]
+    steps = @journeys[index]
     if bag.family == family and steps.pickup is none { return }
 
     is_same_flight = @traffic.families[bag.family].flight == party.flight
     if party.has_missing_bag and is_same_flight and steps.entry is none { return }
   }
 
-  @history.departures[family] = @now()
+  @departures[family] = @now
   @step_back(family)
 }
 
 fn Model.cells_of(self, arc: Arc) -> List<Int> { upto(arc.length).map(at => @cell(arc.start + at)) }
 
 fn Model.place(edit self, family: Size, may_push: Bool) {
-  if @stand_of(family) is not none or @history.departures[family] is not none { return }
+  if @stand_of(family) is not none or @departures[family] is not none { return }
 
-  standing = @history.stands.filter(stand => stand.until == still_there)
+  standing = @stands.filter(stand => stand.until == still_there)
   firm = standing.filter(stand => not may_push or @has_bag_on_belt(stand.family))
   taken = (@carousel.walls + firm.map(stand => stand.place)).flat_map(arc => @cells_of(arc))
   chute = @bags_of(family).first().map(bag => @traffic.carts[@traffic.bags[bag].cart].chute) else 0
@@ -207,7 +205,7 @@ fn Model.place(edit self, family: Size, may_push: Bool) {
       if @cells_of(stand.place).any(at => wanted.has(at)) { @step_back(stand.family) }
     }
 
-    @history.stands.push(Stand { family, place, from: @now(), until: still_there })
+    @stands.push(Stand { family, place, from: @now, until: still_there })
     return
   }
 }
@@ -217,9 +215,16 @@ fn expect_agreement(seed: Int) -> Bool {
   (carousel, traffic) = samples.crowded_plan(seed)
   history = run.run(carousel, traffic)
   var model = Model(carousel, traffic)
-  while model.history.departures.any(left => left is none) { model.step() }
-  model.history.stands.sort_by(stand => (stand.from, stand.family))
-  expect history == model.history
+  while model.departures.any(left => left is none) { model.step() }
+  model.stands.sort_by(stand => (stand.from, stand.family))
+  expect history.stands == model.stands and history.ended == model.now
+  expect history.departures.map(left => some(left)) == model.departures
+  expect model.journeys == history.trips.map(trip => Journey {
+    offered: trip.offered,
+    entry: trip.entry,
+    lift: trip.lift,
+    pickup: trip.pickup,
+  })
 
   history.stands.any(stand => history.departures[stand.family] != stand.until)
 }

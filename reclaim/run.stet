@@ -1,23 +1,12 @@
 // Runs a plan a second at a time. This decides who acts when, and the Hall decides what they may
 // do.
 
-import ./edge { Edge, Stand }
+import ./edge { Edge }
 import ./hall { Hall }
+import ./history { History, Trip }
 import ./journey { Journey }
 import ./plan { Carousel, Problem, Traffic }
 import ./ring { Position }
-
-// All that happened in a run.
-pub data History {
-  // One for each of the plan's bags.
-  journeys: List<Journey>,
-  // When each of the plan's families left.
-  departures: List<Int?>,
-  // Who stood where at the edge.
-  stands: List<Stand>,
-  // When the last family left.
-  ended: Int,
-}
 
 type Chute { position: Position, queue: Deque<Size>, busy_until: Int = 0 }
 
@@ -39,7 +28,9 @@ type Run {
   }
 
 pub fn run(carousel: Carousel, traffic: Traffic) -> History fails Problem {
-  claim if succeeds { follows_the_rules(carousel, traffic, result) }
+  claim if succeeds { result.accounts_for_every_bag(traffic) }
+  claim if succeeds { result.reunites_every_bag(traffic) }
+  claim if succeeds { result.keeps_bags_apart(carousel, traffic) }
 
   plan.check(carousel, traffic)
   var state = Run(carousel, traffic)
@@ -58,17 +49,18 @@ pub fn run(carousel: Carousel, traffic: Traffic) -> History fails Problem {
   }
 
   History {
-    journeys: state.hall.journeys,
-    departures: state.hall.departures,
+    trips: state.hall.journeys.map(finished),
+    departures: state.hall.departures.map(left => left else panic("a run ends when all have left")),
     stands: state.edge.stands(),
     ended: state.hall.now,
   }
 }
 
-pub spec fn follows_the_rules(carousel: Carousel, traffic: Traffic, history: History) -> Bool {
-  journey.all_apart(history.journeys, carousel.length)
-    and journey.all_rightful(traffic.bags, history.journeys, history.ended)
-    and journey.none_left_behind(traffic.bags, history.journeys, history.departures)
+fn finished(steps: Journey) -> Trip {
+  Journey { offered: some(offered), entry: some(entry), lift, pickup: some(pickup) } =
+    steps else panic("a run ends only when every bag has been picked up")
+
+  Trip { offered, entry, lift, pickup }
 }
 
 fn Run.new(carousel: Carousel, traffic: Traffic) -> Run {

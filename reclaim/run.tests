@@ -6,7 +6,7 @@ fn from_one_cart(families: [Family], bags: [Bag]) -> Traffic {
   Traffic { families, carts: [cart(0)], bags }
 }
 
-fn entry_times(history: History) -> List<Int?> { history.journeys.map(each => each.entry?.time) }
+fn entry_times(history: History) -> List<Int> { history.trips.map(each => each.entry.time) }
 
 // Who stood at the edge, from when and until when.
 fn spells(history: History) -> List<(Int, Int, Int)> {
@@ -30,7 +30,7 @@ test "a family with no bags walks straight through" {
 test "a bag rides to its family" {
   history = run(with_one_place(), from_one_cart([family(0)], [bag(0)]))
   expect history.stands
-    == [Stand { family: 0, place: Arc { start: 500, length: 100 }, from: 0, until: 10 }]
+    == [edge.Stand { family: 0, place: Arc { start: 500, length: 100 }, from: 0, until: 10 }]
   expect history.departures == [10] and history.ended == 10
 }
 
@@ -42,7 +42,7 @@ test "a family with a longer reach gets its bag sooner" {
 test "a bag that passes while its family is busy goes round again" {
   slow = Family { ..family(0), grab_time: 6 }
   history = run(with_one_place(), from_one_cart([slow], [bag(0), bag(0)]))
-  expect history.journeys.map(each => each.removed()) == [10, 32]
+  expect history.trips.map(each => each.removed()) == [10, 32]
 }
 
 test "carts are unloaded in order of arrival, and each chute has its own" {
@@ -58,8 +58,8 @@ test "carts are unloaded in order of arrival, and each chute has its own" {
 test "unclaimed bags block the bag of a family that's already waiting" {
   bags = List.filled(10, bag(0)) + [bag(1)]
   history = run(small_carousel(), from_one_cart([family(600), family(0)], bags))
-  expect history.journeys[10].offered == 20
-  expect history.journeys[10].entry is some(entry) and entry.time > 600
+  expect history.trips[10].offered == 20
+  expect history.trips[10].entry.time > 600
 }
 
 test "a family waits behind a full edge, and steps up when someone leaves" {
@@ -92,13 +92,13 @@ fn with_porter(carousel: Carousel) -> Carousel {
 
 test "a porter lifts bags that have made their laps, one at a time" {
   history = run(with_porter(small_carousel()), from_one_cart([family(600)], [bag(0), bag(0)]))
-  expect history.journeys.map(each => each.lift?.time) == [45, 67]
+  expect history.trips.map(each => each.lift?.time) == [45, 67]
   expect history.departures == [630]
 }
 
 test "a family in the hall finds a lifted bag on the floor" {
   history = run(with_porter(with_one_place()), from_one_cart([family(40)], [bag(0)]))
-  expect history.journeys[0].lift?.time == 45 and history.journeys[0].pickup?.time == 75
+  expect history.trips[0].lift?.time == 45 and history.trips[0].pickup.time == 75
 }
 
 test "a family whose bag wasn't loaded waits for the last bag of its own flight" {

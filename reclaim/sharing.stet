@@ -7,25 +7,16 @@ import ./summary { Summary }
 // pushed along the edge may happen to meet its bag sooner.
 pub data Extra { mean_wait: Int, longest_wait: Int, blocked: Int }
 
-pub data Effect {
-  alone: Summary,
-  shared: Summary,
-  // This is none if a family of the flight was stranded in either run.
-  extra: Extra?,
-}
+pub data Effect { alone: Summary, shared: Summary, extra: Extra }
 
 pub fn effect(alone: Summary, shared: Summary) -> Effect {
-  Effect { alone, shared, extra: extra(alone, shared) }
-}
-
-fn extra(alone: Summary, shared: Summary) -> Extra? {
-  before = try alone.waits
-  after = try shared.waits
-  Extra {
-    mean_wait: after.mean - before.mean,
-    longest_wait: after.longest - before.longest,
+  extra = Extra {
+    mean_wait: shared.waits.mean - alone.waits.mean,
+    longest_wait: shared.waits.longest - alone.waits.longest,
     blocked: shared.blocked - alone.blocked,
   }
+
+  Effect { alone, shared, extra }
 }
 
 // Returns the traffic without any other flight's families and bags. Their carts stay, but an empty

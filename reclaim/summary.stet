@@ -1,8 +1,7 @@
 // Sums up a run for each flight. Times are in seconds.
 
-import ./journey { Journey }
+import ./history { History, Trip }
 import ./plan { Traffic }
-import ./run { History }
 
 // A family's wait lasts from when it gets to the carousel until it leaves.
 pub data Waits {
@@ -18,10 +17,7 @@ pub data Waits {
 pub data Summary {
   flight: Int,
   families: Size,
-  // How many of them never left, because of a gridlock.
-  stranded: Size,
-  // This is none if any were stranded, since leaving them out would flatter the flight.
-  waits: Waits?,
+  waits: Waits,
   bags: Size,
   // How many of them a porter lifted off.
   lifted: Size,
@@ -36,39 +32,24 @@ pub fn flights(traffic: Traffic) -> List<Int> {
 
 pub fn summarize(traffic: Traffic, history: History, flight: Int) -> Summary {
   require traffic.families.any(family => family.flight == flight)
-  claim result.flight == flight and is_honest(result, traffic, history)
 
-  var waits = List<Int>(), stranded = 0
+  var waits = List<Int>()
   for index, family in traffic.families {
-    if family.flight != flight { continue }
-    match history.departures[index] {
-      some(left) => waits.push(left - family.arrives)
-      none => stranded += 1
-    }
+    if family.flight == flight { waits.push(history.departures[index] - family.arrives) }
   }
 
-  var journeys = List<Journey>()
+  var trips = List<Trip>()
   for index, bag in traffic.bags {
-    if traffic.families[bag.family].flight == flight { journeys.push(history.journeys[index]) }
+    if traffic.families[bag.family].flight == flight { trips.push(history.trips[index]) }
   }
 
   Summary {
     flight,
-    families: waits.size + stranded,
-    stranded,
-    waits: if stranded == 0 { describe(waits) } else { none },
-    bags: journeys.size,
-    lifted: journeys.count(steps => steps.lift is not none),
-    blocked: journeys.sum(steps => blocked_time(steps, history.ended)),
-  }
-}
-
-// A flight has waits exactly when all of its families left.
-pub spec fn is_honest(summary: Summary, traffic: Traffic, history: History) -> Bool {
-  (summary.waits is not none) == every index in 0..traffic.families.size {
-    if traffic.families[index].flight == summary.flight {
-      index < history.departures.size and history.departures[index] is not none
-    }
+    families: waits.size,
+    waits: describe(waits),
+    bags: trips.size,
+    lifted: trips.count(trip => trip.lift is not none),
+    blocked: trips.sum(trip => trip.entry.time - trip.offered),
   }
 }
 
@@ -86,10 +67,4 @@ fn describe(waits: [Int]) -> Waits {
 
 fn percentile(ranked: [Int], percent: Int) -> Int {
   ranked[(ranked.size * percent).ceil_div(100) - 1]
-}
-
-// A bag that never entered is counted until the run ended.
-fn blocked_time(steps: Journey, ended: Int) -> Int {
-  offered = steps.offered else return 0
-  (steps.entry?.time else ended) - offered
 }

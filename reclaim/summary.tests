@@ -1,5 +1,5 @@
 import ./plan { Carousel, Porter }
-import ./ring { Arc }
+import ./run
 import ./samples { bag, cart, family, small_carousel }
 
 expect describe([7]) == Waits { mean: 7, median: 7, p95: 7, longest: 7 }
@@ -26,7 +26,7 @@ test "blocked time goes to the flight whose bag was kept back" {
   // In second 101 the bag at 800 is grabbed, and its gap gets round to the chute in second 116.
   waits = Waits { mean: 59, median: 0, p95: 117, longest: 117 }
   expect summarize(late_and_early(), history, 4)
-    == Summary { flight: 4, families: 2, stranded: 0, waits, bags: 1, lifted: 0, blocked: 96 }
+    == Summary { flight: 4, families: 2, waits, bags: 1, lifted: 0, blocked: 96 }
 }
 
 test "lifted bags are counted" {

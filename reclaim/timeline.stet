@@ -1,10 +1,7 @@
 // Shows how the hall filled and emptied, a minute at a time.
 
+import ./history { History }
 import ./plan { Traffic }
-import ./run { History }
-
-// The time of a step that never came.
-const unending = Int.max_value()
 
 // The hall as it was at the end of one second. The first four counts add up to all the bags.
 pub data Sample {
@@ -27,30 +24,28 @@ pub fn samples(traffic: Traffic, history: History) -> List<Sample> {
   var on_carts = Periods {}, on_belt = Periods {}, on_floor = Periods {}, collected = Periods {}
   var unclaimed = Periods {}, blocked = Periods {}
   var last_entries = List.filled(traffic.families.size, 0)
+  last_minute = minute_of(history.ended)
 
-  for index, steps in history.journeys {
+  for index, trip in history.trips {
     owner = traffic.bags[index].family
-    entered = steps.entry?.time else unending
-    removed = steps.removed() else unending
-    picked_up = steps.pickup?.time else unending
-
+    entered = trip.entry.time
     on_carts.add(0, entered)
-    on_belt.add(entered, removed)
-    on_floor.add(removed, picked_up)
-    collected.add(picked_up, unending)
-    unclaimed.add(entered, min(removed, traffic.families[owner].arrives))
-    blocked.add(steps.offered else unending, entered)
+    on_belt.add(entered, trip.removed())
+    on_floor.add(trip.removed(), trip.pickup.time)
+    collected.add(trip.pickup.time, (last_minute + 1) * 60)
+    unclaimed.add(entered, min(trip.removed(), traffic.families[owner].arrives))
+    blocked.add(trip.offered, entered)
     last_entries[owner] = max(last_entries[owner], entered)
   }
 
   var waiting = Periods {}, waiting_for_feed = Periods {}
   for index, family in traffic.families {
-    waiting.add(family.arrives, history.departures[index] else unending)
+    waiting.add(family.arrives, history.departures[index])
     waiting_for_feed.add(family.arrives, last_entries[index])
   }
 
   var timeline = List<Sample>()
-  for minute in 0..=minute_of(history.ended) {
+  for minute in 0..=last_minute {
     timeline.push(Sample {
       time: minute * 60,
       on_carts: on_carts.advance(minute),

@@ -1,3 +1,4 @@
+import ./run
 import ./samples as plans { bag, cart, family, small_carousel }
 
 test "the timeline shows a belt that's full of unclaimed bags, and then empties" {
@@ -18,8 +19,6 @@ test "the timeline shows a belt that's full of unclaimed bags, and then empties"
 
   expect timeline.last() is some(last) and last.collected == 11 and last.waiting == 0
 }
-
-fn is_by(step: Int?, now: Int) -> Bool { step is some(time) and time <= now }
 
 test "each sample matches a count of the bags and families at that time" (seed: Int) {
   (carousel, traffic) = plans.crowded_plan(seed)
@@ -42,24 +41,24 @@ test "each sample matches a count of the bags and families at that time" (seed: 
     }
 
     var unfed = Set<Int>()
-    for index, steps in history.journeys {
+    for index, trip in history.trips {
       owner = traffic.bags[index].family
-      if is_by(steps.pickup?.time, now) {
+      if trip.pickup.time <= now {
         counted.collected += 1
-      } else if is_by(steps.lift?.time, now) {
+      } else if trip.lift is some(lift) and lift.time <= now {
         counted.on_floor += 1
-      } else if is_by(steps.entry?.time, now) {
+      } else if trip.entry.time <= now {
         counted.on_belt += 1
         if traffic.families[owner].arrives > now { counted.unclaimed += 1 }
       } else {
         counted.on_carts += 1
         unfed.add(owner)
-        if is_by(steps.offered, now) { counted.blocked_chutes += 1 }
+        if trip.offered <= now { counted.blocked_chutes += 1 }
       }
     }
 
     for index, party in traffic.families {
-      if party.arrives > now or is_by(history.departures[index], now) { continue }
+      if party.arrives > now or history.departures[index] <= now { continue }
       counted.waiting += 1
       if unfed.has(index) { counted.waiting_for_feed += 1 }
     }

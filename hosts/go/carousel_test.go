@@ -8,8 +8,6 @@ import (
 	"testing"
 )
 
-func at(time Seconds) *Seconds { return &time }
-
 func expectEqual(t *testing.T, got, want any) {
 	t.Helper()
 	if !reflect.DeepEqual(got, want) {
@@ -49,22 +47,22 @@ func smallPlan() (Carousel, Traffic) {
 func smallReport() Report {
 	return Report{
 		Flights: []Summary{
-			{Flight: 202, Families: 1, Waits: &Waits{30, 30, 30, 30}, Bags: 2, Lifted: 2},
-			{Flight: 7, Families: 2, Waits: &Waits{17, 11, 23, 23}, Bags: 2},
+			{Flight: 202, Families: 1, Waits: Waits{30, 30, 30, 30}, Bags: 2, Lifted: 2},
+			{Flight: 7, Families: 2, Waits: Waits{17, 11, 23, 23}, Bags: 2},
 		},
 		Timeline: []Sample{
 			{Time: 0, OnCarts: 3, OnBelt: 1, Unclaimed: 1},
 			{Time: 60, OnBelt: 1, OnFloor: 1, Collected: 2, Unclaimed: 1},
 			{Time: 120, Collected: 4},
 		},
-		Journeys: []Journey{
-			{at(0), &Entry{0, Arc{0, 80}}, &Lift{45, 1}, &Pickup{100, 0}},
-			{at(2), &Entry{2, Arc{100, 70}}, &Lift{67, 1}, &Pickup{100, 0}},
-			{at(10), &Entry{10, Arc{500, 60}}, nil, &Pickup{18, 1}},
-			{at(13), &Entry{13, Arc{650, 50}}, nil, &Pickup{24, 1}},
+		Trips: []Trip{
+			{0, Entry{0, Arc{0, 80}}, &Lift{45, 1}, Pickup{100, 0}},
+			{2, Entry{2, Arc{100, 70}}, &Lift{67, 1}, Pickup{100, 0}},
+			{10, Entry{10, Arc{500, 60}}, nil, Pickup{18, 1}},
+			{13, Entry{13, Arc{650, 50}}, nil, Pickup{24, 1}},
 		},
 		Stands:     []Stand{{1, Arc{500, 120}, 1, 24}, {2, Arc{620, 60}, 2, 13}, {0, Arc{500, 90}, 70, 100}},
-		Departures: []*Seconds{at(100), at(24), at(13)},
+		Departures: []Seconds{100, 24, 13},
 		Ended:      100,
 	}
 }
@@ -110,7 +108,7 @@ func TestNoTraffic(t *testing.T) {
 func TestBlockedFeed(t *testing.T) {
 	carousel, traffic := twoFlights()
 	report := simulate(t, carousel, traffic)
-	expectEqual(t, report.Journeys[0], Journey{at(40), &Entry{116, Arc{800, 100}}, nil, &Pickup{117, 1}})
+	expectEqual(t, report.Trips[0], Trip{40, Entry{116, Arc{800, 100}}, nil, Pickup{117, 1}})
 	expectEqual(t, report.Timeline[1],
 		Sample{Time: 60, OnCarts: 1, OnBelt: 10, Unclaimed: 10, BlockedChutes: 1, Waiting: 1, WaitingForFeed: 1})
 }
@@ -124,9 +122,9 @@ func TestCompare(t *testing.T) {
 		t.Fatal(err)
 	}
 	expectEqual(t, effects[1], Effect{
-		Alone:  Summary{Flight: 2, Families: 2, Waits: &Waits{5, 0, 10, 10}, Bags: 1},
-		Shared: Summary{Flight: 2, Families: 2, Waits: &Waits{34, 0, 67, 67}, Bags: 1, Blocked: 76},
-		Extra:  &Extra{MeanWait: 29, LongestWait: 57, Blocked: 76},
+		Alone:  Summary{Flight: 2, Families: 2, Waits: Waits{5, 0, 10, 10}, Bags: 1},
+		Shared: Summary{Flight: 2, Families: 2, Waits: Waits{34, 0, 67, 67}, Bags: 1, Blocked: 76},
+		Extra:  Extra{MeanWait: 29, LongestWait: 57, Blocked: 76},
 	})
 }
 

@@ -78,19 +78,12 @@ func goSlice[From, To any](data *From, size C.size_t, convert func(From) To) []T
 	return converted
 }
 
-func optional[T any](isSome C.bool, value T) *T {
-	if !isSome {
-		return nil
-	}
-	return &value
-}
-
 func goReport(from *C.carousel_Report) Report {
 	history := from.history
 	return Report{
 		Flights:    goSlice(from.flights.data, from.flights.size, goSummary),
 		Timeline:   goSlice(from.timeline.data, from.timeline.size, goSample),
-		Journeys:   goSlice(history.journeys.data, history.journeys.size, goJourney),
+		Trips:      goSlice(history.trips.data, history.trips.size, goTrip),
 		Stands:     goSlice(history.stands.data, history.stands.size, goStand),
 		Departures: goSlice(history.departures.data, history.departures.size, goTime),
 		Ended:      Seconds(history.ended),
@@ -98,17 +91,16 @@ func goReport(from *C.carousel_Report) Report {
 }
 
 func goSummary(from C.carousel_Summary) Summary {
-	waits := from.waits.value
+	waits := from.waits
 	return Summary{
 		Flight:   int(from.flight),
 		Families: int(from.families),
-		Stranded: int(from.stranded),
-		Waits: optional(from.waits.is_some, Waits{
+		Waits: Waits{
 			Mean:    Seconds(waits.mean),
 			Median:  Seconds(waits.median),
 			P95:     Seconds(waits.p95),
 			Longest: Seconds(waits.longest),
-		}),
+		},
 		Bags:    int(from.bags),
 		Lifted:  int(from.lifted),
 		Blocked: Seconds(from.blocked),
@@ -116,15 +108,15 @@ func goSummary(from C.carousel_Summary) Summary {
 }
 
 func goEffect(from C.carousel_Effect) Effect {
-	extra := from.extra.value
+	extra := from.extra
 	return Effect{
 		Alone:  goSummary(from.alone),
 		Shared: goSummary(from.shared),
-		Extra: optional(from.extra.is_some, Extra{
+		Extra: Extra{
 			MeanWait:    Seconds(extra.mean_wait),
 			LongestWait: Seconds(extra.longest_wait),
 			Blocked:     Seconds(extra.blocked),
-		}),
+		},
 	}
 }
 
@@ -142,23 +134,23 @@ func goSample(from C.carousel_Sample) Sample {
 	}
 }
 
-func goJourney(from C.carousel_Journey) Journey {
-	entry, lift, pickup := from.entry.value, from.lift.value, from.pickup.value
-	return Journey{
-		Offered: goTime(from.offered),
-		Entry:   optional(from.entry.is_some, Entry{Seconds(entry.time), goArc(entry.spot)}),
-		Lift:    optional(from.lift.is_some, Lift{Seconds(lift.time), int(lift.porter)}),
-		Pickup:  optional(from.pickup.is_some, Pickup{Seconds(pickup.time), int(pickup.family)}),
+func goTrip(from C.carousel_Trip) Trip {
+	trip := Trip{
+		Offered: Seconds(from.offered),
+		Entry:   Entry{Seconds(from.entry.time), goArc(from.entry.spot)},
+		Pickup:  Pickup{Seconds(from.pickup.time), int(from.pickup.family)},
 	}
+	if from.lift.is_some {
+		trip.Lift = &Lift{Seconds(from.lift.value.time), int(from.lift.value.porter)}
+	}
+	return trip
 }
 
 func goStand(from C.carousel_Stand) Stand {
 	return Stand{int(from.family), goArc(from.place), Seconds(from.from), Seconds(from.until)}
 }
 
-func goTime(from C.carousel_IntOrNone) *Seconds {
-	return optional(from.is_some, Seconds(from.value))
-}
+func goTime(from C.int64_t) Seconds { return Seconds(from) }
 
 func goArc(from C.carousel_Arc) Arc {
 	return Arc{Centimeters(from.start), Centimeters(from.length)}

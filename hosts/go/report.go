@@ -1,21 +1,20 @@
 package carousel
 
-// A Report is all that happened in a run. A nil pointer in it stands for a step that never came.
+// A Report is all that happened in a run.
 type Report struct {
-	Flights    []Summary  // in the order that their first families are listed
-	Timeline   []Sample   // one for each minute from time 0
-	Journeys   []Journey  // in the order of Traffic.Bags
-	Departures []*Seconds // when each of Traffic.Families left
-	Stands     []Stand    // in the order that they began
-	Ended      Seconds    // when the last family left
+	Flights    []Summary // in the order that their first families are listed
+	Timeline   []Sample  // one for each minute from time 0
+	Trips      []Trip    // one for each of Traffic.Bags
+	Departures []Seconds // when each of Traffic.Families left
+	Stands     []Stand   // in the order that they began
+	Ended      Seconds   // when the last family left
 }
 
 // A Summary is how one flight fared.
 type Summary struct {
 	Flight   int
 	Families int
-	Stranded int    // families that never left, because of a gridlock
-	Waits    *Waits // nil if any were stranded
+	Waits    Waits
 	Bags     int
 	Lifted   int     // bags that a porter lifted off
 	Blocked  Seconds // how long its bags were ready and found no gap, added up over the chutes
@@ -29,7 +28,7 @@ type Waits struct {
 // An Effect is what it costs one flight to share the belt.
 type Effect struct {
 	Alone, Shared Summary
-	Extra         *Extra // nil if a family of the flight was stranded in either run
+	Extra         Extra
 }
 
 // Extra is the shared run's figures less those of the flight alone. They can be negative.
@@ -47,12 +46,12 @@ type Sample struct {
 	WaitingForFeed                      int // those with a bag that has yet to enter the belt
 }
 
-// A Journey is the steps that a bag took.
-type Journey struct {
-	Offered *Seconds // when it was first ready at the chute
-	Entry   *Entry
-	Lift    *Lift
-	Pickup  *Pickup
+// A Trip is a bag's way from its cart to its family.
+type Trip struct {
+	Offered Seconds // when it was first ready at the chute
+	Entry   Entry
+	Lift    *Lift // nil unless a porter took it off the belt
+	Pickup  Pickup
 }
 
 // An Entry is when a bag entered the belt, and where on the belt it lay. At time t its leading end

@@ -1,0 +1,62 @@
+// The record of a finished run, and the rules that it follows.
+
+import ./edge { Stand }
+import ./journey { Entry, Lift, Pickup }
+import ./plan { Carousel, Traffic }
+import ./ring
+
+// A bag's whole way from its cart to its family.
+pub data Trip {
+  // When it was first ready at the chute. The feed was blocked from then until it entered.
+  offered: Int,
+  entry: Entry,
+  // Only a bag that a porter took off the belt has this.
+  lift: Lift?,
+  pickup: Pickup,
+}
+
+// When it left the belt.
+pub fn Trip.removed(self) -> Int { @lift?.time else @pickup.time }
+
+pub data History {
+  // One for each of the plan's bags.
+  trips: List<Trip>,
+  // When each of the plan's families left.
+  departures: List<Int>,
+  // Who stood where at the edge.
+  stands: List<Stand>,
+  // When the last family left.
+  ended: Int,
+}
+
+// Each bag has one trip, whose steps are in order, so at any time it's in exactly one place.
+pub spec fn History.accounts_for_every_bag(self, traffic: Traffic) -> Bool {
+  @trips.size == traffic.bags.size and every trip in @trips {
+    0 <= trip.offered <= trip.entry.time <= trip.removed() <= trip.pickup.time <= @ended
+  }
+}
+
+// Each bag went home with its own family, which didn't leave before then.
+pub spec fn History.reunites_every_bag(self, traffic: Traffic) -> Bool {
+  @trips.size == traffic.bags.size and every bag in 0..@trips.size {
+    owner = traffic.bags[bag].family
+    pickup = @trips[bag].pickup
+    pickup.family == owner and owner < @departures.size and pickup.time <= @departures[owner]
+  }
+}
+
+// Each bag had its whole length of the belt to itself, for as long as it was there.
+pub spec fn History.keeps_bags_apart(self, carousel: Carousel, traffic: Traffic) -> Bool {
+  @trips.size == traffic.bags.size and every bag in 0..@trips.size {
+    ours = @trips[bag]
+    ours.entry.spot.start < carousel.length
+      and ours.entry.spot.length == traffic.bags[bag].length
+      and every other in 0..@trips.size {
+        theirs = @trips[other]
+        other == bag
+          or ours.removed() <= theirs.entry.time
+          or theirs.removed() <= ours.entry.time
+          or not ring.overlap(ours.entry.spot, theirs.entry.spot, carousel.length)
+      }
+  }
+}
