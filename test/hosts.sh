@@ -6,3 +6,4 @@ stet build carousel.stet --lib c -o hosts/go/lib
 cd hosts/go
 go vet ./...
 GOEXPERIMENT=cgocheck2 go test -count=1 ./...
+go run ./planner
