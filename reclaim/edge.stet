@@ -50,6 +50,9 @@ pub fn Edge.place(
     if not yielding.has(other) { taken.push(theirs.place) }
   }
 
+  // The search is much faster if it meets these in order.
+  taken.sort_by_int(arc => ring.distance(chute, arc.start, @length))
+
   onward = Arc { start: chute, length: @length }
   place = ring.first_gap(taken, width, onward, @length) else return false
   others = @occupants.keys()

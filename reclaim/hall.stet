@@ -61,7 +61,7 @@ pub fn Hall.new(length: Centimeters, bags: [Bag], families: Size) -> Hall {
   }
 }
 
-pub fn Hall.tick(edit self) { @now += 1 }
+pub fn Hall.advance(edit self, seconds: Size = 1) { @now += seconds }
 
 // Puts a bag in the first gap that's long enough and starts in `passing`, the part of the belt that
 // goes by the chute in this second. Returns false if there's none.

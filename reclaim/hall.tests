@@ -7,7 +7,7 @@ test "a bag waits for a gap that's long enough" {
   expect hall.feed(0, around(0)) and hall.feed(1, around(200))
   expect not hall.feed(2, around(0, 300))
 
-  hall.tick()
+  hall.advance()
   expect hall.grab(0, around(0)) and hall.feed(2, around(0, 300))
   expect hall.journeys[2] == Journey { offered: 0, entry: Entry { time: 1, spot: around(0, 101) } }
 }
@@ -32,9 +32,9 @@ test "a family stays for a bag that's still on a cart" {
 test "a porter lifts the bag that has ridden longest, and only its family can then have it" {
   var hall = Hall(1000, [bag(0), bag(1)], 2)
   expect hall.feed(1, around(100))
-  hall.tick()
+  hall.advance()
   expect hall.feed(0, around(0))
-  hall.tick()
+  hall.advance()
   expect not hall.lift(0, around(0, 200), 3) and not hall.lift(0, around(200, 800), 1)
   expect hall.lift(0, around(0, 200), 1)
   expect not hall.grab(1, around(0, 1000))

@@ -51,28 +51,54 @@ pub fn first_gap(taken: [Arc], size: Centimeters, search: Arc, length: Centimete
   }
 
   var offset = 0
-  while offset < min(search.length, length) {
-    invariant offset >= 0
-    invariant every start: Position {
-      if start < length and distance(search.start, start, length) < offset {
-        not is_free(taken, Arc { start, length: size }, length)
+  loop {
+    invariant 0 <= offset < min(search.length, length)
+    invariant are_blocked(taken, size, search.start, offset, length)
+
+    // One pass gets by a whole row of obstacles if they're listed in order.
+    before = offset
+    for at, obstacle in taken {
+      invariant before <= offset < min(search.length, length)
+      invariant are_blocked(taken, size, search.start, offset, length)
+      invariant offset > before
+        or is_free(taken[..at], placed(search, offset, size, length), length)
+
+      gap = placed(search, offset, size, length)
+      if not overlap(obstacle, gap, length) { continue }
+
+      // Every start from here to the obstacle's end would hit it too.
+      inside = distance(obstacle.start, gap.start, length)
+      offset += if inside < obstacle.length {
+        obstacle.length - inside
+      } else {
+        distance(gap.start, obstacle.start, length) + obstacle.length
       }
+
+      if offset >= min(search.length, length) { return none }
     }
 
-    ahead = search.start + offset
-    gap = Arc { start: if ahead < length { ahead } else { ahead - length }, length: size }
-    obstacle = taken.first_where(arc => overlap(arc, gap, length)) else return gap
+    if offset == before { return placed(search, offset, size, length) }
+  }
+}
 
-    // Every start from here to the obstacle's end would hit it too.
-    inside = distance(obstacle.start, gap.start, length)
-    offset += if inside < obstacle.length {
-      obstacle.length - inside
-    } else {
-      distance(gap.start, obstacle.start, length) + obstacle.length
+fn placed(search: Arc, offset: Int, size: Centimeters, length: Centimeters) -> Arc {
+  ahead = search.start + offset
+  Arc { start: if ahead < length { ahead } else { ahead - length }, length: size }
+}
+
+// Whether something of `size` would hit an obstacle at each of the `count` starts from `from` on.
+spec fn are_blocked(
+  taken: [Arc],
+  size: Centimeters,
+  from: Position,
+  count: Int,
+  length: Centimeters,
+) -> Bool {
+  every start: Position {
+    if start < length and distance(from, start, length) < count {
+      not is_free(taken, Arc { start, length: size }, length)
     }
   }
-
-  none
 }
 
 pub spec fn is_free(taken: [Arc], place: Arc, length: Centimeters) -> Bool {

@@ -5,7 +5,7 @@ import ./edge { Edge }
 import ./hall { Hall }
 import ./history { History, Trip }
 import ./journey { Journey }
-import ./plan { Carousel, Problem, Traffic }
+import ./plan { Carousel, Problem, Seconds, Traffic }
 import ./ring { Position }
 
 type Chute { position: Position, queue: Deque<Size>, busy_until: Int = 0 }
@@ -34,6 +34,7 @@ pub fn run(carousel: Carousel, traffic: Traffic) -> History fails Problem {
 
   plan.check(carousel, traffic)
   var state = Run(carousel, traffic)
+  state.hall.advance(first_arrival(traffic))
   loop {
     invariant state.hall.bags == traffic.bags and state.hall.length == carousel.length
 
@@ -45,7 +46,7 @@ pub fn run(carousel: Carousel, traffic: Traffic) -> History fails Problem {
     state.release_families(traffic)
     state.place_families(carousel, traffic)
     if state.expected.is_empty() and state.present.is_empty() { break }
-    state.hall.tick()
+    state.hall.advance()
   }
 
   History {
@@ -85,6 +86,15 @@ fn Run.new(carousel: Carousel, traffic: Traffic) -> Run {
     busy_until: List.filled(families.size, 0),
     porter_busy_until: List.filled(carousel.porters.size, 0),
   }
+}
+
+// Nothing happens before this. Skipping to it keeps a flight late in a long schedule quick to run
+// by itself.
+fn first_arrival(traffic: Traffic) -> Seconds {
+  times = traffic.families.map(family => family.arrives)
+    + traffic.bags.map(bag => traffic.carts[bag.cart].arrives)
+
+  times.min() else 0
 }
 
 // Carts go in order of arrival, and ties in the order that they're listed.
