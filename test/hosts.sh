@@ -5,5 +5,5 @@ set -e
 stet build carousel.stet --lib c -o hosts/go/lib
 cd hosts/go
 go vet ./...
-GOEXPERIMENT=cgocheck2 go test -count=1 ./...
+GOEXPERIMENT=cgocheck2 go test -short -count=1 ./...
 go run ./planner

@@ -41,3 +41,35 @@ func TestTheLaterFlightWaitsLongerOnASharedBelt(t *testing.T) {
 		t.Errorf("sharing costs it %+v", extra)
 	}
 }
+
+func TestADayOnOneBelt(t *testing.T) { expectAllCollected(t, 24, 60*minute) }
+
+func TestTenFlightsAtOnce(t *testing.T) { expectAllCollected(t, 10, 0) }
+
+// This is about the longest plan that the library takes.
+func TestAMonthOnOneBelt(t *testing.T) {
+	if testing.Short() {
+		t.Skip("slow/month.sh runs this")
+	}
+	expectAllCollected(t, 31*24, 60*minute)
+}
+
+func expectAllCollected(t *testing.T, flights int, interval carousel.Seconds) {
+	var schedule []flight
+	for number := range flights {
+		schedule = append(schedule, flight{number, carousel.Seconds(number) * interval, 240})
+	}
+	traffic := arrivals(manyDesks, schedule...)
+	report, err := carousel.Simulate(belt(2), traffic)
+	if err != nil {
+		t.Fatal(err)
+	}
+	if last := report.Timeline[len(report.Timeline)-1]; last.Collected != len(traffic.Bags) || last.Waiting != 0 {
+		t.Errorf("of %d bags, the run ended with %+v", len(traffic.Bags), last)
+	}
+
+	effects, err := carousel.Compare(belt(2), traffic)
+	if err != nil || len(effects) != len(schedule) {
+		t.Fatal(err, len(effects))
+	}
+}

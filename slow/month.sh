@@ -1,0 +1,7 @@
+#!/bin/sh
+# Runs a month of hourly flights from Go, which takes about a minute. Start it in the project's top
+# folder, once the library is built.
+set -e
+
+cd hosts/go
+go test -count=1 -v -run Month ./planner
