@@ -20,7 +20,7 @@
 
 ## Other rules
 - A chute unloads one cart at a time, in order of arrival. A bag that doesn't fit holds up all those
-  behind it, even shorter ones.
+  behind it, even shorter ones. A chute feeds at most one bag a second.
 - A family takes the first free place downstream of the chute of its first listed bag, and keeps it
   unless it has to step back. Those with a bag on the belt choose first, and then earlier arrivals,
   but a narrow family may take a place that's too small for them. Ties go to the first listed.
@@ -32,3 +32,5 @@
   before a porter does, and a porter takes the bag that has ridden longest. Porters take up no room.
 - A family finds a bag on the floor `floor_time` after both are there, with or without a place at the
   edge, and without missing anything on the belt.
+- A flight's waits include its families that have no bags. Its blocked time counts only its own bags
+  at the head of a chute, so time spent behind another flight's bags shows in its waits alone.
