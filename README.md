@@ -51,7 +51,7 @@ func main() {
 	if err != nil {
 		log.Fatal(err)
 	}
-	fmt.Println(report.Flights[0].Waits.Longest, "seconds") // 183 seconds
+	fmt.Println(report.Flights[0].Waits.Longest, "seconds") // 65 seconds
 }
 ```
 
