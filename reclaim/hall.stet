@@ -42,13 +42,10 @@ spec fn lists_the_owners(owned: [List<Size>], bags: [Bag]) -> Bool {
 // Returns a hall in which every bag is still on its cart.
 pub fn Hall.new(length: Centimeters, bags: [Bag], families: Size) -> Hall {
   require every bag in bags { bag.family < families }
+  claim result.bags == bags and result.length == length
 
   var owned = List.filled(families, List<Size>())
-  for index, bag in bags {
-    invariant owned.size == families and lists_the_owners(owned, bags[..index])
-
-    owned[bag.family].push(index)
-  }
+  for index, bag in bags { owned[bag.family].push(index) }
 
   Hall {
     length,

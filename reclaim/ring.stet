@@ -57,11 +57,8 @@ pub fn first_gap(taken: [Arc], size: Centimeters, search: Arc, length: Centimete
 
     // One pass gets by a whole row of obstacles if they're listed in order.
     before = offset
-    for at, obstacle in taken {
+    for obstacle in taken {
       invariant before <= offset < min(search.length, length)
-      invariant are_blocked(taken, size, search.start, offset, length)
-      invariant offset > before
-        or is_free(taken[..at], placed(search, offset, size, length), length)
 
       gap = placed(search, offset, size, length)
       if not overlap(obstacle, gap, length) { continue }

@@ -65,6 +65,8 @@ fn finished(steps: Journey) -> Trip {
 }
 
 fn Run.new(carousel: Carousel, traffic: Traffic) -> Run {
+  claim result.hall.bags == traffic.bags and result.hall.length == carousel.length
+
   var chutes = carousel.chutes.map(position => Chute { position, queue: Deque() })
   for bag in unloading_order(traffic) { chutes[cart_of(traffic, bag).chute].queue.push_back(bag) }
 
