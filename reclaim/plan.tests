@@ -17,6 +17,9 @@ test "a carousel needs a chute, and its parts have to be on the belt" {
   walled = Carousel { ..small, walls: [Arc { start: 1000, length: 1 }] }
   expect check(walled, one_of_each()) fails :wall_off_belt(0)
 
+  walls = [Arc { start: 999, length: 1 }, Arc { start: 1000, length: 1 }]
+  expect check(Carousel { ..small, walls }, one_of_each()) fails :wall_off_belt(1)
+
   staffed = Carousel { ..small, porters: [Porter { position: 1000, laps: 1, lift_time: 0 }] }
   expect check(staffed, one_of_each()) fails :porter_off_belt(0)
 }
@@ -28,6 +31,26 @@ test "a family has to fit between the walls" {
 
   giant = Traffic { ..one_of_each(), families: [family(0, width: 1001)] }
   expect check(small_carousel(), giant) fails :family_too_wide(0)
+}
+
+test "a family has to fit between all the walls, in whatever order they're listed" {
+  // The first two overlap, and the last runs past the end. They leave 400 to 500, and 600 to 680.
+  var walls: List<Arc> = [
+    Arc { start: 100, length: 200 },
+    Arc { start: 250, length: 150 },
+    Arc { start: 500, length: 100 },
+    Arc { start: 680, length: 420 },
+  ]
+
+  walls.swap(0, each(0..4))
+  traffic = Traffic { ..one_of_each(), families: [family(0, width: 100), family(0, width: 101)] }
+  expect check(Carousel { ..small_carousel(), walls }, traffic) fails :family_too_wide(1)
+}
+
+test "walls that close the whole edge between them leave room for nobody" {
+  walls = [Arc { start: 0, length: 500 }, Arc { start: 500, length: 500 }]
+  traffic = Traffic { ..one_of_each(), families: [family(0, width: 1)] }
+  expect check(Carousel { ..small_carousel(), walls }, traffic) fails :family_too_wide(0)
 }
 
 test "an index has to refer to something" {

@@ -34,6 +34,20 @@ test "a bag rides to its family" {
   expect history.departures == [10] and history.ended == 10
 }
 
+test "families stand clear of every wall, and pass over a gap that's too narrow" {
+  // These leave 300 to 350, 500 to 600 and 800 to 900.
+  walls = [
+    Arc { start: 600, length: 200 },
+    Arc { start: 900, length: 300 },
+    Arc { start: 350, length: 150 },
+    Arc { start: 100, length: 200 },
+  ]
+
+  traffic = from_one_cart([family(0), family(0), family(0, width: 50)], [bag(0), bag(1), bag(2)])
+  history = run(Carousel { ..small_carousel(), walls }, traffic)
+  expect history.stands.map(stand => stand.place.start) == [500, 800, 300]
+}
+
 test "a family with a longer reach gets its bag sooner" {
   stretching = Family { ..family(0), reach: 100 }
   expect run(with_one_place(), from_one_cart([stretching], [bag(0)])).departures == [8]

@@ -21,12 +21,12 @@ pub fn bag(owner: Size, length: Centimeters = 100, on_cart: Size = 0) -> Bag {
 pub fn crowded_plan(seed: Int) -> (Carousel, Traffic) {
   var rng = random.new(seed)
   length = rng.between(1, 24)
-  wall = rng.below(length)
+  closed = rng.below(length)
   carousel = Carousel {
     length,
     speed: if rng.chance(0.1) { 30 } else { rng.between(1, 5) },
     chutes: List<ring.Position>.filled_by(rng.between(1, 3), _ => rng.below(length)),
-    walls: if wall == 0 { [] } else { [Arc { start: rng.below(length), length: wall }] },
+    walls: random_walls(edit rng, closed, length),
     porters: List<Porter>.filled_by(
       if rng.chance(0.5) { 0 } else { rng.between(1, 2) },
       _ => Porter { position: rng.below(length), laps: rng.between(1, 3), lift_time: rng.below(9) },
@@ -37,7 +37,7 @@ pub fn crowded_plan(seed: Int) -> (Carousel, Traffic) {
   families = List<Family>.filled_by(rng.between(1, 8), _ => Family {
     flight: rng.below(3),
     arrives: rng.below(9) * 10,
-    width: rng.between(1, length - wall),
+    width: rng.between(1, length - closed),
     reach: rng.below(3),
     grab_time: rng.below(6),
     has_missing_bag: rng.chance(0.15),
@@ -56,4 +56,20 @@ pub fn crowded_plan(seed: Int) -> (Carousel, Traffic) {
   })
 
   (carousel, Traffic { families, carts, bags })
+}
+
+// Walls in no order, which may overlap or leave gaps, and all lie within `closed` centimeters. In
+// half of the plans, one of them fills that whole stretch.
+fn random_walls(edit rng: random.Rng, closed: Int, length: Int) -> List<Arc> {
+  if closed == 0 { return [] }
+
+  from = rng.below(length)
+  var walls = List<Arc>.filled_by(rng.below(5), _ => {
+    offset = rng.below(closed)
+    Arc { start: (from + offset) % length, length: rng.between(1, closed - offset) }
+  })
+
+  if rng.chance(0.5) { walls.push(Arc { start: from, length: closed }) }
+  rng.shuffle(edit walls)
+  walls
 }

@@ -23,7 +23,7 @@ func smallPlan() (Carousel, Traffic) {
 		Length:    1000,
 		Speed:     50,
 		Chutes:    []Centimeters{900, 0},
-		Walls:     []Arc{{Start: 700, Length: 800}},
+		Walls:     []Arc{{Start: 700, Length: 500}, {Start: 100, Length: 400}},
 		Porters:   []Porter{{Position: 1, Laps: 99}, {Position: 250, Laps: 2, LiftTime: 10}},
 		FloorTime: 30,
 	}
