@@ -1,3 +1,4 @@
+import ./reclaim/model
 import ./reclaim/plan { Family }
 import ./reclaim/samples { bag, cart, family, small_carousel }
 import ./reclaim/sharing { Extra }
@@ -23,6 +24,37 @@ test "a flight pays for another's unclaimed bags" {
   second = compare(small_carousel(), two_flights())[1]
   expect second.alone.waits.longest == 41 and second.alone.blocked == 0
   expect second.extra == Extra { mean_wait: 76, longest_wait: 76, blocked: 76 }
+}
+
+// Returns whether sharing made a difference to any flight.
+fn expect_figures_of_model(seed: Int) -> Bool {
+  (carousel, traffic) = samples.crowded_plan(seed)
+  var flights = List<Int>()
+  for party in traffic.families { _ = flights.push_unique(party.flight) }
+
+  expected = flights.map(flight => {
+    alone = model.fares(carousel, traffic, flight, is_alone: true)
+    shared = model.fares(carousel, traffic, flight, is_alone: false)
+    extra = Extra {
+      mean_wait: shared.waits.mean - alone.waits.mean,
+      longest_wait: shared.waits.longest - alone.waits.longest,
+      blocked: shared.blocked - alone.blocked,
+    }
+
+    Effect { alone, shared, extra }
+  })
+
+  expect compare(carousel, traffic) == expected
+  expect simulate(carousel, traffic).flights == expected.map(effect => effect.shared)
+  expected.any(effect => effect.alone != effect.shared)
+}
+
+test "each flight's figures, alone and shared, are the model's" (seed: Int) {
+  _ = expect_figures_of_model(seed)
+}
+
+test "the figures are the model's on plans where sharing does and doesn't matter" {
+  expect 30 <= List<Int>.filled_by(100, seed => seed).count(expect_figures_of_model) <= 90
 }
 
 test "a flight that shares with nobody pays nothing" (seed: Int) {

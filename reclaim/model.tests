@@ -7,6 +7,7 @@ import ./plan { Carousel, Traffic }
 import ./ring { Arc }
 import ./run
 import ./samples
+import ./summary { Summary, Waits }
 
 type Model {
   carousel: Carousel,
@@ -17,6 +18,8 @@ type Model {
   journeys: List<Journey>,
   departures: List<Int?>,
   stands: List<Stand> = [],
+  // If this is set, the other flights' families never come, and their bags are never unloaded.
+  only_flight: Int? = none,
 }
 
 fn Model.new(carousel: Carousel, traffic: Traffic) -> Model {
@@ -31,6 +34,10 @@ fn Model.new(carousel: Carousel, traffic: Traffic) -> Model {
 
 fn upto(count: Int) -> List<Int> { List<Int>.filled_by(count, index => index) }
 fn Model.cell(self, position: Int) -> Int { position.floor_mod(@carousel.length) }
+
+fn Model.takes_part(self, family: Int) -> Bool {
+  @only_flight is none or @only_flight == @traffic.families[family].flight
+}
 
 fn Model.bags_of(self, family: Int) -> List<Int> {
   upto(@traffic.bags.size).filter(bag => @traffic.bags[bag].family == family)
@@ -54,6 +61,7 @@ fn Model.step(edit self) {
   @now += 1
 
   present = upto(@traffic.families.size)
+    .filter(each => @takes_part(each))
     .filter(each => @traffic.families[each].arrives <= @now and @departures[each] is none)
     .sorted_by(each => @traffic.families[each].arrives)
 
@@ -145,7 +153,7 @@ fn Model.feed(edit self, chute: Int) {
   for cart in upto(@traffic.carts.size).sorted_by(each => @traffic.carts[each].arrives) {
     load = @traffic.carts[cart]
     for bag in upto(@traffic.bags.size).filter(each => @traffic.bags[each].cart == cart) {
-      if load.chute != chute { continue }
+      if load.chute != chute or not @takes_part(@traffic.bags[bag].family) { continue }
       if @journeys[bag].entry is some(entry) {
         ready = entry.time + load.feed_time
         continue
@@ -210,12 +218,51 @@ fn Model.place(edit self, family: Size, may_push: Bool) {
   }
 }
 
+fn Model.finish(edit self) {
+  while upto(@departures.size).any(each => @takes_part(each) and @departures[each] is none) {
+    @step()
+  }
+}
+
+// Returns how a flight fares in the model, either with the others or on its own.
+pub fn fares(carousel: Carousel, traffic: Traffic, flight: Int, is_alone: Bool) -> Summary {
+  var model = Model(carousel, traffic)
+  if is_alone { model.only_flight = flight }
+  model.finish()
+
+  families = upto(traffic.families.size).filter(each => traffic.families[each].flight == flight)
+  journeys = families.flat_map(each => model.bags_of(each)).map(bag => model.journeys[bag])
+  waits = families.map(each => happened(model.departures[each]) - traffic.families[each].arrives)
+  Summary {
+    flight,
+    families: families.size,
+    waits: Waits {
+      mean: (2 * waits.sum() + waits.size) / (2 * waits.size),
+      median: time_to_clear(waits, 50),
+      p95: time_to_clear(waits, 95),
+      longest: time_to_clear(waits, 100),
+    },
+    bags: journeys.size,
+    lifted: journeys.count(steps => steps.lift is not none),
+    blocked: journeys.sum(steps => happened(steps.entry?.time) - happened(steps.offered)),
+  }
+}
+
+fn happened(time: Int?) -> Int { time else panic("the model ran to its end") }
+
+// The shortest time that `percent` of the families waited no longer than.
+fn time_to_clear(waits: [Int], percent: Int) -> Int {
+  var time = 0
+  while 100 * waits.count(wait => wait <= time) < percent * waits.size { time += 1 }
+  time
+}
+
 // Returns whether any family stepped back for another.
 fn expect_agreement(seed: Int) -> Bool {
   (carousel, traffic) = samples.crowded_plan(seed)
   history = run.run(carousel, traffic)
   var model = Model(carousel, traffic)
-  while model.departures.any(left => left is none) { model.step() }
+  model.finish()
   model.stands.sort_by(stand => (stand.from, stand.family))
   expect history.stands == model.stands and history.ended == model.now
   expect history.departures.map(left => some(left)) == model.departures
