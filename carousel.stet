@@ -12,6 +12,7 @@ pub data Report { history: History, flights: List<Summary>, timeline: List<Sampl
 // Runs all the traffic on one carousel, until every family has left. The same
 // plan always gives the same report.
 export fn simulate(carousel: Carousel, traffic: Traffic) -> Report fails Problem {
+  claim succeeds == plan.is_sound(carousel, traffic)
   claim if succeeds { result.history.accounts_for_every_bag(traffic) }
   claim if succeeds { result.history.reunites_every_bag(traffic) }
   claim if succeeds { result.history.keeps_bags_apart(carousel, traffic) }

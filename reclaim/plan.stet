@@ -93,8 +93,35 @@ Problem is Shown {
   }
 }
 
-// Fails unless the parts of a plan fit together.
+// Whether the parts of a plan fit together.
+pub spec fn is_sound(carousel: Carousel, traffic: Traffic) -> Bool {
+  carousel.is_sound()
+    and (every family in traffic.families { carousel.has_place_for(family.width) })
+    and (every cart in traffic.carts { cart.chute < carousel.chutes.size })
+    and every bag in traffic.bags {
+      bag.family < traffic.families.size
+        and bag.cart < traffic.carts.size
+        and bag.length <= carousel.length
+    }
+}
+
+pub spec fn Carousel.is_sound(self) -> Bool {
+  @chutes.size > 0
+    and (every chute in @chutes { chute < @length })
+    and (every wall in @walls { wall.start < @length })
+    and every porter in @porters { porter.position < @length }
+}
+
+// Whether some part of the edge that's this wide is clear of every wall.
+pub spec fn Carousel.has_place_for(self, width: Centimeters) -> Bool {
+  width <= @length and any start: Position {
+    start < @length and ring.is_free(@walls, Arc { start, length: width }, @length)
+  }
+}
+
 pub fn check(carousel: Carousel, traffic: Traffic) fails Problem {
+  claim succeeds == is_sound(carousel, traffic)
+
   check_carousel(carousel)
   if traffic.families.find_where(family => not has_room_for(carousel, family)) is some(family) {
     fail :family_too_wide(family)
@@ -112,6 +139,8 @@ pub fn check(carousel: Carousel, traffic: Traffic) fails Problem {
 }
 
 fn check_carousel(carousel: Carousel) fails Problem {
+  claim succeeds == carousel.is_sound()
+
   if carousel.chutes.is_empty() { fail :no_chute }
   if carousel.chutes.find_where(position => position >= carousel.length) is some(chute) {
     fail :chute_off_belt(chute)
@@ -128,6 +157,9 @@ fn check_carousel(carousel: Carousel) fails Problem {
 
 // Whether a family could stand anywhere if it had the edge to itself.
 fn has_room_for(carousel: Carousel, family: Family) -> Bool {
+  proved require carousel.is_sound()
+  claim result == carousel.has_place_for(family.width)
+
   whole_edge = Arc { start: 0, length: carousel.length }
   family.width <= carousel.length
     and ring.first_gap(carousel.walls, family.width, whole_edge, carousel.length) is not none

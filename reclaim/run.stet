@@ -28,6 +28,7 @@ type Run {
   }
 
 pub fn run(carousel: Carousel, traffic: Traffic) -> History fails Problem {
+  claim succeeds == plan.is_sound(carousel, traffic)
   claim if succeeds { result.accounts_for_every_bag(traffic) }
   claim if succeeds { result.reunites_every_bag(traffic) }
   claim if succeeds { result.keeps_bags_apart(carousel, traffic) }
