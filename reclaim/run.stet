@@ -11,6 +11,8 @@ import ./ring { Position }
 type Chute { position: Position, queue: Deque<Size>, busy_until: Int = 0 }
 
 type Run {
+  carousel: read Carousel,
+  traffic: read Traffic,
   hall: Hall,
   edge: Edge,
   chutes: List<Chute>,
@@ -24,8 +26,10 @@ type Run {
   porter_busy_until: List<Int>,
 }
   claim every method {
-    @hall.bags == old @hall.bags and @hall.length == old @hall.length
+    identical(@carousel, old @carousel) and identical(@traffic, old @traffic)
   }
+  claim plan.is_sound(@carousel, @traffic)
+  claim @hall.bags == @traffic.bags and @hall.length == @carousel.length
 
 pub fn run(carousel: Carousel, traffic: Traffic) -> History fails Problem {
   claim succeeds == plan.is_sound(carousel, traffic)
@@ -37,15 +41,15 @@ pub fn run(carousel: Carousel, traffic: Traffic) -> History fails Problem {
   var state = Run(carousel, traffic)
   state.hall.advance(first_arrival(traffic))
   loop {
-    invariant state.hall.bags == traffic.bags and state.hall.length == carousel.length
+    invariant identical(state.carousel, carousel) and identical(state.traffic, traffic)
 
-    state.admit_families(traffic)
-    state.grab_bags(carousel, traffic)
-    state.lift_bags(carousel)
-    state.search_floor(carousel, traffic)
-    state.feed_bags(carousel, traffic)
-    state.release_families(traffic)
-    state.place_families(carousel, traffic)
+    state.admit_families()
+    state.grab_bags()
+    state.lift_bags()
+    state.search_floor()
+    state.feed_bags()
+    state.release_families()
+    state.place_families()
     if state.expected.is_empty() and state.present.is_empty() { break }
     state.hall.advance()
   }
@@ -66,7 +70,8 @@ fn finished(steps: Journey) -> Trip {
 }
 
 fn Run.new(carousel: Carousel, traffic: Traffic) -> Run {
-  claim result.hall.bags == traffic.bags and result.hall.length == carousel.length
+  proved require plan.is_sound(carousel, traffic)
+  claim identical(result.carousel, carousel) and identical(result.traffic, traffic)
 
   var chutes = carousel.chutes.map(position => Chute { position, queue: Deque() })
   for bag in unloading_order(traffic) { chutes[cart_of(traffic, bag).chute].queue.push_back(bag) }
@@ -81,6 +86,8 @@ fn Run.new(carousel: Carousel, traffic: Traffic) -> Run {
   for bag in traffic.bags { unfed[families[bag.family].flight] += 1 }
 
   Run {
+    carousel,
+    traffic,
     hall: Hall(carousel.length, traffic.bags, families.size),
     edge: Edge(carousel.length, carousel.walls),
     chutes,
@@ -110,61 +117,61 @@ fn cart_of(traffic: Traffic, bag: Size) -> plan.Cart { traffic.carts[traffic.bag
 
 fn indexes(count: Size) -> List<Size> { List<Size>.filled_by(count, index => index) }
 
-fn Run.admit_families(edit self, traffic: Traffic) {
-  while @expected.first() is some(family) and traffic.families[family].arrives <= @hall.now {
+fn Run.admit_families(edit self) {
+  while @expected.first() is some(family) and @traffic.families[family].arrives <= @hall.now {
     @present.push(family)
     _ = @expected.pop_front()
   }
 }
 
-fn Run.grab_bags(edit self, carousel: Carousel, traffic: Traffic) {
+fn Run.grab_bags(edit self) {
   for family in @present {
     place = @edge.place_of(family) else continue
     if @hall.now < @busy_until[family] { continue }
 
-    party = traffic.families[family]
-    if @hall.grab(family, edge.passing(carousel, @hall.now, place, party.reach)) {
+    party = @traffic.families[family]
+    if @hall.grab(family, edge.passing(@carousel, @hall.now, place, party.reach)) {
       @busy_until[family] = @hall.now + party.grab_time
     }
   }
 }
 
-fn Run.lift_bags(edit self, carousel: Carousel) {
-  for index, porter in carousel.porters {
+fn Run.lift_bags(edit self) {
+  for index, porter in @carousel.porters {
     if @hall.now < @porter_busy_until[index] { continue }
 
-    ride = (porter.laps * carousel.length).ceil_div(carousel.speed)
-    if @hall.lift(index, edge.passing_point(carousel, @hall.now, porter.position), ride) {
+    ride = (porter.laps * @carousel.length).ceil_div(@carousel.speed)
+    if @hall.lift(index, edge.passing_point(@carousel, @hall.now, porter.position), ride) {
       @porter_busy_until[index] = @hall.now + porter.lift_time
     }
   }
 }
 
 // A family needs no place at the edge for this.
-fn Run.search_floor(edit self, carousel: Carousel, traffic: Traffic) {
-  since = @hall.now - carousel.floor_time
+fn Run.search_floor(edit self) {
+  since = @hall.now - @carousel.floor_time
   for family in @present {
-    if traffic.families[family].arrives <= since { @hall.collect_from_floor(family, since) }
+    if @traffic.families[family].arrives <= since { @hall.collect_from_floor(family, since) }
   }
 }
 
-fn Run.feed_bags(edit self, carousel: Carousel, traffic: Traffic) {
+fn Run.feed_bags(edit self) {
   for edit chute in @chutes {
     bag = chute.queue.first() else continue
-    cart = cart_of(traffic, bag)
+    cart = cart_of(@traffic, bag)
     if @hall.now < max(cart.arrives, chute.busy_until) { continue }
 
-    if @hall.feed(bag, edge.passing_point(carousel, @hall.now, chute.position)) {
+    if @hall.feed(bag, edge.passing_point(@carousel, @hall.now, chute.position)) {
       _ = chute.queue.pop_front()
       chute.busy_until = @hall.now + cart.feed_time
-      @unfed[traffic.families[traffic.bags[bag].family].flight] -= 1
+      @unfed[@traffic.families[@traffic.bags[bag].family].flight] -= 1
     }
   }
 }
 
-fn Run.release_families(edit self, traffic: Traffic) {
+fn Run.release_families(edit self) {
   for family in @present {
-    party = traffic.families[family]
+    party = @traffic.families[family]
     if party.has_missing_bag and @unfed[party.flight] > 0 { continue }
     if @hall.leave(family) { @edge.vacate(family, @hall.now) }
   }
@@ -175,34 +182,28 @@ fn Run.release_families(edit self, traffic: Traffic) {
 // Families with a bag on the belt choose first, and the others step back for them if there's no
 // room. Otherwise the edge could fill with people whose bags can't get on until those behind take
 // theirs.
-fn Run.place_families(edit self, carousel: Carousel, traffic: Traffic) {
+fn Run.place_families(edit self) {
   crowd = @present.filter(family => @edge.place_of(family) is none)
   if crowd.is_empty() { return }
 
   idle = Set.of(@present.filter(family => not @hall.has_bag_on_belt(family)))
-  @offer_places(carousel, traffic, crowd.filter(family => not idle.has(family)), idle)
+  @offer_places(crowd.filter(family => not idle.has(family)), idle)
 
   // This includes any who have just stepped back.
   rest = @present.filter(family => idle.has(family) and @edge.place_of(family) is none)
-  @offer_places(carousel, traffic, rest, Set())
+  @offer_places(rest, Set())
 }
 
 // Each family in turn takes a free place, or else one from the families in `yielding`.
-fn Run.offer_places(
-  edit self,
-  carousel: Carousel,
-  traffic: Traffic,
-  families: [Size],
-  yielding: Set<Size>,
-) {
+fn Run.offer_places(edit self, families: [Size], yielding: Set<Size>) {
   // Once a family finds no room, nor will a later one that's at least as wide.
-  var widest: Int = carousel.length
+  var widest: Int = @carousel.length
   for family in families {
-    width = traffic.families[family].width
+    width = @traffic.families[family].width
     if width > widest { continue }
 
-    chute = if @hall.owned[family].first() is some(bag) { cart_of(traffic, bag).chute } else { 0 }
-    near = carousel.chutes[chute]
+    chute = if @hall.owned[family].first() is some(bag) { cart_of(@traffic, bag).chute } else { 0 }
+    near = @carousel.chutes[chute]
     if @edge.place(family, width, near, Set(), @hall.now) { continue }
     if yielding.is_empty() or not @edge.place(family, width, near, yielding, @hall.now) {
       widest = width - 1
