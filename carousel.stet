@@ -15,6 +15,7 @@ export fn simulate(carousel: Carousel, traffic: Traffic) -> Report fails Problem
   claim succeeds == plan.is_sound(carousel, traffic)
   claim if succeeds { result.history.accounts_for_every_bag(traffic) }
   claim if succeeds { result.history.reunites_every_bag(traffic) }
+  claim if succeeds { result.history.waits_for_arrivals(traffic) }
   claim if succeeds { result.history.keeps_bags_apart(carousel, traffic) }
 
   history = run.run(carousel, traffic)

@@ -45,6 +45,15 @@ pub spec fn History.reunites_every_bag(self, traffic: Traffic) -> Bool {
   }
 }
 
+// Each family left, and none picked up a bag or left before it had arrived.
+pub spec fn History.waits_for_arrivals(self, traffic: Traffic) -> Bool {
+  @departures.size == traffic.families.size
+    and (every family, left in @departures { traffic.families[family].arrives <= left <= @ended })
+    and every trip in @trips {
+      traffic.families.get(trip.pickup.family) is some(party) and party.arrives <= trip.pickup.time
+    }
+}
+
 // Each bag had its whole length of the belt to itself, for as long as it was there.
 pub spec fn History.keeps_bags_apart(self, carousel: Carousel, traffic: Traffic) -> Bool {
   @trips.size == traffic.bags.size and every bag in 0..@trips.size {

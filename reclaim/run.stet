@@ -1,6 +1,8 @@
 // Runs a plan a second at a time. This decides who acts when, and the Hall decides what they may
 // do.
 
+part run_rules
+
 import ./edge { Edge }
 import ./hall { Hall }
 import ./history { History, Trip }
@@ -30,11 +32,16 @@ type Run {
   }
   claim plan.is_sound(@carousel, @traffic)
   claim @hall.bags == @traffic.bags and @hall.length == @carousel.length
+  claim tracks_families(@expected.items(), @present, @hall.departures)
+  claim have_arrived(@traffic, @present, @hall.now)
+  claim left_after_arriving(@traffic, @hall.departures, @hall.now)
+  claim picked_up_after_arriving(@traffic, @hall.journeys)
 
 pub fn run(carousel: Carousel, traffic: Traffic) -> History fails Problem {
   claim succeeds == plan.is_sound(carousel, traffic)
   claim if succeeds { result.accounts_for_every_bag(traffic) }
   claim if succeeds { result.reunites_every_bag(traffic) }
+  claim if succeeds { result.waits_for_arrivals(traffic) }
   claim if succeeds { result.keeps_bags_apart(carousel, traffic) }
 
   plan.check(carousel, traffic)
@@ -77,10 +84,7 @@ fn Run.new(carousel: Carousel, traffic: Traffic) -> Run {
   for bag in unloading_order(traffic) { chutes[cart_of(traffic, bag).chute].queue.push_back(bag) }
 
   families = traffic.families
-  var expected = Deque<Size>()
-  for family in indexes(families.size).sorted_by(family => families[family].arrives) {
-    expected.push_back(family)
-  }
+  expected = Deque.of(indexes(families.size).sorted_by(family => families[family].arrives))
 
   var unfed = Map.of(families, family => (family.flight, 0))
   for bag in traffic.bags { unfed[families[bag.family].flight] += 1 }
@@ -115,10 +119,18 @@ fn unloading_order(traffic: Traffic) -> List<Size> {
 
 fn cart_of(traffic: Traffic, bag: Size) -> plan.Cart { traffic.carts[traffic.bags[bag].cart] }
 
-fn indexes(count: Size) -> List<Size> { List<Size>.filled_by(count, index => index) }
+fn indexes(count: Size) -> List<Size> {
+  claim result.size == count
+    and every index in 0..count { result[index] == index and result.has(index) }
+
+  List<Size>.filled_by(count, index => index)
+}
 
 fn Run.admit_families(edit self) {
   while @expected.first() is some(family) and @traffic.families[family].arrives <= @hall.now {
+    invariant tracks_families(@expected.items(), @present, @hall.departures)
+    invariant have_arrived(@traffic, @present, @hall.now)
+
     @present.push(family)
     _ = @expected.pop_front()
   }
@@ -170,7 +182,12 @@ fn Run.feed_bags(edit self) {
 }
 
 fn Run.release_families(edit self) {
-  for family in @present {
+  for at, family in @present {
+    invariant left_after_arriving(@traffic, @hall.departures, @hall.now)
+    invariant every other in 0..@traffic.families.size {
+      @hall.departures[other] == (old @hall).departures[other] or @present[..at].has(other)
+    }
+
     party = @traffic.families[family]
     if party.has_missing_bag and @unfed[party.flight] > 0 { continue }
     if @hall.leave(family) { @edge.vacate(family, @hall.now) }

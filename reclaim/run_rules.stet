@@ -1,0 +1,37 @@
+// What a Run keeps true between its steps. The rules in history.stet follow from these.
+
+part of run
+
+// Each family is either still to come, or in the hall, or gone.
+spec fn tracks_families(expected: [Size], present: [Size], departures: [Int?]) -> Bool {
+  (every family in expected { family < departures.size and departures[family] is none })
+    and (every family in present { family < departures.size and departures[family] is none })
+    and has_no_repeats(expected)
+    and has_no_repeats(present)
+    and (every family in expected { not present.has(family) })
+    and every family in 0..departures.size {
+      departures[family] is not none or present.has(family) or expected.has(family)
+    }
+}
+
+spec fn has_no_repeats(items: [Size]) -> Bool { items.all_distinct(item => item) }
+
+spec fn left_after_arriving(traffic: Traffic, departures: [Int?], now: Int) -> Bool {
+  departures.size == traffic.families.size and every family in 0..departures.size {
+    if departures[family] is some(left) { traffic.families[family].arrives <= left <= now }
+  }
+}
+
+spec fn have_arrived(traffic: Traffic, families: [Size], now: Int) -> Bool {
+  every family in families {
+    family < traffic.families.size and traffic.families[family].arrives <= now
+  }
+}
+
+spec fn picked_up_after_arriving(traffic: Traffic, journeys: [Journey]) -> Bool {
+  every steps in journeys {
+    if steps.pickup is some(pickup) {
+      traffic.families.get(pickup.family) is some(party) and party.arrives <= pickup.time
+    }
+  }
+}
