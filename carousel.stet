@@ -16,6 +16,7 @@ export fn simulate(carousel: Carousel, traffic: Traffic) -> Report fails Problem
   claim if succeeds { result.history.accounts_for_every_bag(traffic) }
   claim if succeeds { result.history.reunites_every_bag(traffic) }
   claim if succeeds { result.history.waits_for_arrivals(traffic) }
+  claim if succeeds { result.history.keeps_families_apart(carousel, traffic) }
   claim if succeeds { result.history.keeps_bags_apart(carousel, traffic) }
 
   history = run.run(carousel, traffic)

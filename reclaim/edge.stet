@@ -6,13 +6,26 @@ import ./ring { Arc, Centimeters, Position }
 // A spell that a family spent at the edge. One that stepped back for others may have several.
 pub data Stand { family: Size, place: Arc, from: Int, until: Int }
 
-type Occupant { place: Arc, since: Int }
+// Two spells clash if they share some time, and either a family or a part of the edge.
+pub spec fn clash(a: Stand, b: Stand, length: Centimeters) -> Bool {
+  a.from < b.until
+    and b.from < a.until
+    and (a.family == b.family or ring.overlap(a.place, b.place, length))
+}
+
+pub spec fn none_clash(stands: [Stand], length: Centimeters) -> Bool {
+  every i in 0..stands.size, j in 0..stands.size {
+    i == j or not clash(stands[i], stands[j], length)
+  }
+}
+
+pub data Occupant { place: Arc, since: Int }
 
 pub type Edge {
-  length: Centimeters,
-  walls: List<Arc>,
-  occupants: Map<Size, Occupant>,
-  finished: List<Stand>,
+  pub readonly length: Centimeters,
+  pub readonly walls: List<Arc>,
+  pub readonly occupants: Map<Size, Occupant>,
+  pub readonly finished: List<Stand>,
 }
   claim every wall in @walls { wall.start < @length }
 
@@ -24,6 +37,45 @@ pub type Edge {
         other == family or not ring.overlap(ours.place, theirs.place, @length)
       }
   }
+
+  // Nor did they in the spells that have ended.
+  claim every stand in @finished {
+    stand.from <= stand.until
+      and stand.place.start < @length
+      and ring.is_free(@walls, stand.place, @length)
+      and every family, ours in @occupants {
+        stand.until <= ours.since
+          or (stand.family != family and not ring.overlap(stand.place, ours.place, @length))
+      }
+  }
+  claim none_clash(@finished, @length)
+
+// Whether nothing has happened at the edge since `time`.
+pub spec fn Edge.is_as_of(self, time: Int) -> Bool {
+  (every _, ours in @occupants { ours.since <= time })
+    and every stand in @finished { stand.until <= time }
+}
+
+// Whether all that happened since `before` is that some families gave up their places at `now`, and
+// perhaps `newcomer` took one.
+pub spec fn Edge.follows(self, before: Edge, now: Int, newcomer: Size?) -> Bool {
+  @length == before.length
+    and @walls == before.walls
+    and (every family, ours in @occupants {
+      family == newcomer or before.occupants.get(family) == ours
+    })
+    and (every stand in before.finished { @finished.has(stand) })
+    and (every family, ours in before.occupants {
+      @occupants.get(family) == ours
+        or @finished.has(Stand { family, place: ours.place, from: ours.since, until: now })
+    })
+    and every stand in @finished {
+      before.finished.has(stand)
+        or (stand.until == now
+          and before.occupants.get(stand.family)
+            == Occupant { place: stand.place, since: stand.from })
+    }
+}
 
 pub fn Edge.new(length: Centimeters, walls: [Arc]) -> Edge {
   require every wall in walls { wall.start < length }
@@ -43,7 +95,13 @@ pub fn Edge.place(
   yielding: Set<Size>,
   now: Int,
 ) -> Bool {
-  claim if result { @place_of(family)?.length == width }
+  proved require @is_as_of(now) and not @occupants.has(family)
+  claim @follows(old self, now, newcomer: family) and @is_as_of(now)
+  claim if result {
+    @occupants.get(family) is some(ours) and ours.place.length == width and ours.since == now
+  } else {
+    identical(self, old self)
+  }
 
   var taken = copy @walls
   for other, theirs in @occupants {
@@ -57,6 +115,7 @@ pub fn Edge.place(
   place = ring.first_gap(taken, width, onward, @length) else return false
   others = @occupants.keys()
   for at, other in others {
+    invariant @follows(old self, now, newcomer: none) and @is_as_of(now)
     invariant every remaining, theirs in @occupants {
       others[at..].has(remaining) or not ring.overlap(theirs.place, place, @length)
     }
@@ -72,12 +131,19 @@ pub fn Edge.place(
 
 // Frees a family's place, if it has one.
 pub fn Edge.vacate(edit self, family: Size, now: Int) {
+  proved require @is_as_of(now)
+  claim @follows(old self, now, newcomer: none) and @is_as_of(now) and not @occupants.has(family)
+
   gone = @occupants.swap_remove(family) else return
   @finished.push(Stand { family, place: gone.place, from: gone.since, until: now })
 }
 
 // Returns the spells that have ended, in the order that they began.
-pub fn Edge.stands(self) -> List<Stand> { @finished.sorted_by(stand => (stand.from, stand.family)) }
+pub fn Edge.stands(self) -> List<Stand> {
+  claim is_permutation(result, @finished) and none_clash(result, @length)
+
+  @finished.sorted_by(stand => (stand.from, stand.family))
+}
 
 // Returns the part of the belt that goes by `area`, or within `reach` of it, in the second `now`.
 //

@@ -54,6 +54,19 @@ pub spec fn History.waits_for_arrivals(self, traffic: Traffic) -> Bool {
     }
 }
 
+// A family stood at the edge only while it was in the hall, and in one place at a time. That place
+// had its whole width, clear of every wall and of every other family.
+pub spec fn History.keeps_families_apart(self, carousel: Carousel, traffic: Traffic) -> Bool {
+  edge.none_clash(@stands, carousel.length) and every stand in @stands {
+    traffic.families.get(stand.family) is some(party)
+      and @departures.get(stand.family) is some(left)
+      and party.arrives <= stand.from <= stand.until <= left
+      and stand.place.start < carousel.length
+      and stand.place.length == party.width
+      and ring.is_free(carousel.walls, stand.place, carousel.length)
+  }
+}
+
 // Each bag had its whole length of the belt to itself, for as long as it was there.
 pub spec fn History.keeps_bags_apart(self, carousel: Carousel, traffic: Traffic) -> Bool {
   @trips.size == traffic.bags.size and every bag in 0..@trips.size {

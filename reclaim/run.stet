@@ -36,12 +36,15 @@ type Run {
   claim have_arrived(@traffic, @present, @hall.now)
   claim left_after_arriving(@traffic, @hall.departures, @hall.now)
   claim picked_up_after_arriving(@traffic, @hall.journeys)
+  claim @edge.length == @carousel.length and @edge.walls == @carousel.walls
+  claim @edge.is_as_of(@hall.now) and stood_while_present(@traffic, @edge, @hall.departures)
 
 pub fn run(carousel: Carousel, traffic: Traffic) -> History fails Problem {
   claim succeeds == plan.is_sound(carousel, traffic)
   claim if succeeds { result.accounts_for_every_bag(traffic) }
   claim if succeeds { result.reunites_every_bag(traffic) }
   claim if succeeds { result.waits_for_arrivals(traffic) }
+  claim if succeeds { result.keeps_families_apart(carousel, traffic) }
   claim if succeeds { result.keeps_bags_apart(carousel, traffic) }
 
   plan.check(carousel, traffic)
@@ -183,6 +186,8 @@ fn Run.feed_bags(edit self) {
 
 fn Run.release_families(edit self) {
   for at, family in @present {
+    invariant @edge.length == @carousel.length and @edge.walls == @carousel.walls
+    invariant @edge.is_as_of(@hall.now) and stood_while_present(@traffic, @edge, @hall.departures)
     invariant left_after_arriving(@traffic, @hall.departures, @hall.now)
     invariant every other in 0..@traffic.families.size {
       @hall.departures[other] == (old @hall).departures[other] or @present[..at].has(other)
@@ -213,9 +218,18 @@ fn Run.place_families(edit self) {
 
 // Each family in turn takes a free place, or else one from the families in `yielding`.
 fn Run.offer_places(edit self, families: [Size], yielding: Set<Size>) {
+  proved require has_no_repeats(families)
+  proved require every family in families {
+    @present.has(family) and not @edge.occupants.has(family)
+  }
+
   // Once a family finds no room, nor will a later one that's at least as wide.
   var widest: Int = @carousel.length
-  for family in families {
+  for at, family in families {
+    invariant @edge.length == @carousel.length and @edge.walls == @carousel.walls
+    invariant @edge.is_as_of(@hall.now) and stood_while_present(@traffic, @edge, @hall.departures)
+    invariant every later in at..families.size { not @edge.occupants.has(families[later]) }
+
     width = @traffic.families[family].width
     if width > widest { continue }
 

@@ -35,3 +35,21 @@ spec fn picked_up_after_arriving(traffic: Traffic, journeys: [Journey]) -> Bool 
     }
   }
 }
+
+// A family is at the edge only between arriving and leaving, and takes up its own width.
+spec fn stood_while_present(traffic: Traffic, edge: Edge, departures: [Int?]) -> Bool {
+  departures.size == traffic.families.size
+    and (every family, ours in edge.occupants {
+      could_stand(traffic, family, ours.place, ours.since) and departures[family] is none
+    })
+    and every stand in edge.finished {
+      could_stand(traffic, stand.family, stand.place, stand.from)
+        and if departures[stand.family] is some(left) { stand.until <= left }
+    }
+}
+
+spec fn could_stand(traffic: Traffic, family: Size, place: ring.Arc, from: Int) -> Bool {
+  traffic.families.get(family) is some(party)
+    and party.arrives <= from
+    and place.length == party.width
+}
