@@ -1,5 +1,7 @@
 // Where families stand, and which part of the belt goes by them.
 
+part proofs/edge
+
 import ./plan { Carousel, Reach }
 import ./ring { Arc, Centimeters, Position }
 
@@ -145,17 +147,55 @@ pub fn Edge.stands(self) -> List<Stand> {
   @finished.sorted_by(stand => (stand.from, stand.family))
 }
 
-// Returns the part of the belt that goes by `area`, or within `reach` of it, in the second `now`.
+// How far a point of the belt has to travel to get to a position, as the second `time` begins.
 //
 // A point of the belt is named by how far the belt has to run to bring it to position 0. So point p
-// is at position `speed * time - p`, and a fixed position sees the points in rising order. A whole
-// second's travel is included, so that a fast belt can't carry a bag or a gap past unseen.
+// is at position `speed * time - p`, and a fixed position sees the points in rising order.
+pub spec fn way_to(carousel: Carousel, time: Int, point: Int, position: Int) -> Int {
+  (position - (carousel.speed * time - point)).floor_mod(carousel.length)
+}
+
+// Whether a point of the belt goes by `area`, or within `reach` of it, in the second `time`.
+pub spec fn goes_by(carousel: Carousel, time: Int, point: Int, area: Arc, reach: Reach) -> Bool {
+  opaque
+
+  any position in area.start - reach..area.start + area.length + reach {
+    way_to(carousel, time, point, position) < carousel.speed
+  }
+}
+
+// Whether any part of a bag that lies on `spot` does.
+pub spec fn is_in_reach(carousel: Carousel, time: Int, spot: Arc, area: Arc, reach: Reach) -> Bool {
+  opaque
+
+  any point: Position {
+    ring.covers(spot, point, carousel.length) and goes_by(carousel, time, point, area, reach)
+  }
+}
+
+// Returns the part of the belt that goes by `area`, or within `reach` of it, in the second `now`. A
+// whole second's travel is included, so that a fast belt can't carry a bag or a gap past unseen.
 pub fn passing(carousel: Carousel, now: Int, area: Arc, reach: Reach = 0) -> Arc {
+  claim result.start < carousel.length
+  claim every point: Position {
+    ring.covers(result, point, carousel.length)
+      == (point < carousel.length and goes_by(carousel, now, point, area, reach))
+  }
+
+  claim every spot: Arc {
+    if spot.start < carousel.length {
+      ring.overlap(spot, result, carousel.length) == is_in_reach(carousel, now, spot, area, reach)
+    }
+  }
+
   last_position = area.start + area.length - 1 + reach
-  Arc {
+  part = Arc {
     start: (carousel.speed * now - last_position).floor_mod(carousel.length),
     length: min(area.length + 2 * reach + carousel.speed - 1, carousel.length),
   }
+
+  proof sees_all_that_goes_by(carousel, now, area, reach, part)
+  part
 }
 
 // Returns the part of the belt that goes by one position in the second `now`.

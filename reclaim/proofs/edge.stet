@@ -1,0 +1,73 @@
+// Shows that the arc which `passing` works out is just the part of the belt that goes by.
+
+part of edge
+
+spec fn is_passing(carousel: Carousel, now: Int, area: Arc, reach: Reach, part: Arc) -> Bool {
+  last = area.start + area.length - 1 + reach
+  part.start == (carousel.speed * now - last).floor_mod(carousel.length)
+    and part.length == min(area.length + 2 * reach + carousel.speed - 1, carousel.length)
+}
+
+proof fn sees_all_that_goes_by(carousel: Carousel, now: Int, area: Arc, reach: Reach, part: Arc) {
+  require is_passing(carousel, now, area, reach, part)
+  claim every point: Position {
+    ring.covers(part, point, carousel.length)
+      == (point < carousel.length and goes_by(carousel, now, point, area, reach))
+  } by {
+    sees_point(carousel, now, point, area, reach, part)
+  }
+
+  claim every spot: Arc {
+    if spot.start < carousel.length {
+      ring.overlap(spot, part, carousel.length) == is_in_reach(carousel, now, spot, area, reach)
+    }
+  } by {
+    sees_point(carousel, now, spot.start, area, reach, part)
+    sees_point(carousel, now, part.start, area, reach, part)
+    ring.overlap_is_sharing(spot, part, spot.start, carousel.length)
+  }
+}
+
+proof fn sees_point(
+  carousel: Carousel,
+  now: Int,
+  point: Position,
+  area: Arc,
+  reach: Reach,
+  part: Arc,
+) {
+  require is_passing(carousel, now, area, reach, part)
+  claim ring.covers(part, point, carousel.length)
+    == (point < carousel.length and goes_by(carousel, now, point, area, reach))
+
+  if point < carousel.length {
+    last = area.start + area.length - 1 + reach
+    ahead = ring.distance(part.start, point, carousel.length)
+    prove every position in area.start - reach..area.start + area.length + reach {
+      way = way_to(carousel, now, point, position)
+      ahead <= way + last - position
+        and if last - position <= ahead { way == ahead - (last - position) }
+    } by {
+      shifted(carousel.speed * now - last, point, last - position, carousel.length)
+    }
+
+    nearest = max(last - ahead, area.start - reach)
+    prove way_to(carousel, now, point, nearest) == ahead - (last - nearest)
+  }
+}
+
+// How the distance forward to a point changes when it's measured from `step` further on.
+proof fn shifted(from: Int, point: Position, step: Int, length: Centimeters) {
+  require point < length and step >= 0
+
+  spec ahead = (point - from).floor_mod(length)
+  claim ahead
+    == if point >= from.floor_mod(length) {
+      point - from.floor_mod(length)
+    } else {
+      point + length - from.floor_mod(length)
+    }
+
+  claim ahead <= (point - from - step).floor_mod(length) + step
+  claim if step <= ahead { (point - from - step).floor_mod(length) == ahead - step }
+}
