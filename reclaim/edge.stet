@@ -58,6 +58,14 @@ pub spec fn Edge.is_as_of(self, time: Int) -> Bool {
     and every stand in @finished { stand.until <= time }
 }
 
+// Whether a family had a place before the second `time`, and still had it as that began.
+pub spec fn Edge.had(self, family: Size, place: Arc, time: Int) -> Bool {
+  (@occupants.get(family) is some(ours) and ours.place == place and ours.since < time)
+    or any stand in @finished {
+      stand.family == family and stand.place == place and stand.from < time <= stand.until
+    }
+}
+
 // Whether all that happened since `before` is that some families gave up their places at `now`, and
 // perhaps `newcomer` took one.
 pub spec fn Edge.follows(self, before: Edge, now: Int, newcomer: Size?) -> Bool {

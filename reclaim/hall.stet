@@ -108,7 +108,10 @@ pub fn Hall.has_bag_on_belt(self, family: Size) -> Bool {
 pub fn Hall.lift(edit self, porter: Size, passing: Arc, ride: Int) -> Bool {
   claim every bag in 0..@bags.size {
     @journeys[bag] == (old @journeys)[bag]
-      or ((old self).is_passing(bag, passing) and @now - @entered(bag) >= ride)
+      or ((old self).is_passing(bag, passing)
+        and @journeys[bag] == Journey { ..(old @journeys)[bag], lift: Lift { time: @now, porter } }
+        and @journeys[bag].entry is some(entry)
+        and @now - entry.time >= ride)
   }
 
   overdue = @belt.keys().filter(bag => @is_passing(bag, passing) and @now - @entered(bag) >= ride)

@@ -67,6 +67,44 @@ pub spec fn History.keeps_families_apart(self, carousel: Carousel, traffic: Traf
   }
 }
 
+// A bag that no porter lifted was grabbed by a family that had its place before that second, and
+// from which some part of the bag was within its reach.
+pub spec fn History.grabs_within_reach(self, carousel: Carousel, traffic: Traffic) -> Bool {
+  every trip in @trips {
+    Pickup { time, family } = trip.pickup
+    trip.lift is not none
+      or (traffic.families.get(family) is some(party) and any stand in @stands {
+        stand.family == family
+          and stand.from < time <= stand.until
+          and edge.is_in_reach(carousel, time, trip.entry.spot, stand.place, party.reach)
+      })
+  }
+}
+
+// A porter lifted only a bag that was going by and had made its laps, and its family then took the
+// carousel's `floor_time` to find it.
+pub spec fn History.lifts_only_overdue_bags(self, carousel: Carousel, traffic: Traffic) -> Bool {
+  every trip in @trips {
+    if trip.lift is some(lift) {
+      is_fair_lift(carousel, trip.entry, lift)
+        and traffic.families.get(trip.pickup.family) is some(party)
+        and max(lift.time, party.arrives) + carousel.floor_time <= trip.pickup.time
+    }
+  }
+}
+
+pub spec fn is_fair_lift(carousel: Carousel, entry: Entry, lift: Lift) -> Bool {
+  carousel.porters.get(lift.porter) is some(porter)
+    and (lift.time - entry.time) * carousel.speed >= porter.laps * carousel.length
+    and edge.is_in_reach(
+      carousel,
+      lift.time,
+      entry.spot,
+      ring.Arc { start: porter.position, length: 1 },
+      0,
+    )
+}
+
 // Each bag had its whole length of the belt to itself, for as long as it was there.
 pub spec fn History.keeps_bags_apart(self, carousel: Carousel, traffic: Traffic) -> Bool {
   @trips.size == traffic.bags.size and every bag in 0..@trips.size {

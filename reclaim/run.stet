@@ -38,6 +38,8 @@ type Run {
   claim picked_up_after_arriving(@traffic, @hall.journeys)
   claim @edge.length == @carousel.length and @edge.walls == @carousel.walls
   claim @edge.is_as_of(@hall.now) and stood_while_present(@traffic, @edge, @hall.departures)
+  claim grabbed_within_reach(@carousel, @traffic, @edge, @hall.journeys)
+  claim lifted_fairly(@carousel, @traffic, @hall.journeys)
 
 pub fn run(carousel: Carousel, traffic: Traffic) -> History fails Problem {
   claim succeeds == plan.is_sound(carousel, traffic)
@@ -45,6 +47,8 @@ pub fn run(carousel: Carousel, traffic: Traffic) -> History fails Problem {
   claim if succeeds { result.reunites_every_bag(traffic) }
   claim if succeeds { result.waits_for_arrivals(traffic) }
   claim if succeeds { result.keeps_families_apart(carousel, traffic) }
+  claim if succeeds { result.grabs_within_reach(carousel, traffic) }
+  claim if succeeds { result.lifts_only_overdue_bags(carousel, traffic) }
   claim if succeeds { result.keeps_bags_apart(carousel, traffic) }
 
   plan.check(carousel, traffic)
@@ -52,6 +56,7 @@ pub fn run(carousel: Carousel, traffic: Traffic) -> History fails Problem {
   state.hall.advance(first_arrival(traffic))
   loop {
     invariant identical(state.carousel, carousel) and identical(state.traffic, traffic)
+    invariant state.edge.is_as_of(state.hall.now - 1)
 
     state.admit_families()
     state.grab_bags()
@@ -140,6 +145,8 @@ fn Run.admit_families(edit self) {
 }
 
 fn Run.grab_bags(edit self) {
+  proved require @edge.is_as_of(@hall.now - 1)
+
   for family in @present {
     place = @edge.place_of(family) else continue
     if @hall.now < @busy_until[family] { continue }
@@ -153,9 +160,15 @@ fn Run.grab_bags(edit self) {
 
 fn Run.lift_bags(edit self) {
   for index, porter in @carousel.porters {
+    invariant lifted_fairly(@carousel, @traffic, @hall.journeys)
+
     if @hall.now < @porter_busy_until[index] { continue }
 
     ride = (porter.laps * @carousel.length).ceil_div(@carousel.speed)
+    prove every time: Int {
+      if time >= ride { time * @carousel.speed >= porter.laps * @carousel.length }
+    }
+
     if @hall.lift(index, edge.passing_point(@carousel, @hall.now, porter.position), ride) {
       @porter_busy_until[index] = @hall.now + porter.lift_time
     }

@@ -53,3 +53,34 @@ spec fn could_stand(traffic: Traffic, family: Size, place: ring.Arc, from: Int) 
     and party.arrives <= from
     and place.length == party.width
 }
+
+spec fn grabbed_within_reach(
+  carousel: Carousel,
+  traffic: Traffic,
+  edge_now: Edge,
+  journeys: [Journey],
+) -> Bool {
+  every steps in journeys {
+    if steps.lift is none and steps.pickup is some(pickup) {
+      steps.entry is some(entry)
+        and traffic.families.get(pickup.family) is some(party)
+        and any place: ring.Arc {
+          edge_now.had(pickup.family, place, pickup.time)
+            and edge.is_in_reach(carousel, pickup.time, entry.spot, place, party.reach)
+        }
+    }
+  }
+}
+
+spec fn lifted_fairly(carousel: Carousel, traffic: Traffic, journeys: [Journey]) -> Bool {
+  every steps in journeys {
+    if steps.lift is some(lift) {
+      steps.entry is some(entry)
+        and history.is_fair_lift(carousel, entry, lift)
+        and if steps.pickup is some(pickup) {
+          traffic.families.get(pickup.family) is some(party)
+            and max(lift.time, party.arrives) + carousel.floor_time <= pickup.time
+        }
+    }
+  }
+}
