@@ -2,7 +2,7 @@
 
 part proofs/edge
 
-import ./plan { Carousel, Reach }
+import ./plan { Carousel, Reach, Time }
 import ./ring { Arc, Centimeters, Position }
 
 // A spell that a family spent at the edge. One that stepped back for others may have several.
@@ -105,7 +105,8 @@ pub fn Edge.place(
   yielding: Set<Size>,
   now: Int,
 ) -> Bool {
-  proved require @is_as_of(now) and not @occupants.has(family)
+  proved require @is_as_of(now) and not @occupants.has(family) and chute < @length
+  claim never panics
   claim @follows(old self, now, newcomer: family) and @is_as_of(now)
   claim if result {
     @occupants.get(family) is some(ours) and ours.place.length == width and ours.since == now
@@ -183,7 +184,7 @@ pub spec fn is_in_reach(carousel: Carousel, time: Int, spot: Arc, area: Arc, rea
 
 // Returns the part of the belt that goes by `area`, or within `reach` of it, in the second `now`. A
 // whole second's travel is included, so that a fast belt can't carry a bag or a gap past unseen.
-pub fn passing(carousel: Carousel, now: Int, area: Arc, reach: Reach = 0) -> Arc {
+pub fn passing(carousel: Carousel, now: Time, area: Arc, reach: Reach = 0) -> Arc {
   claim result.start < carousel.length
   claim every point: Position {
     ring.covers(result, point, carousel.length)
@@ -207,6 +208,6 @@ pub fn passing(carousel: Carousel, now: Int, area: Arc, reach: Reach = 0) -> Arc
 }
 
 // Returns the part of the belt that goes by one position in the second `now`.
-pub fn passing_point(carousel: Carousel, now: Int, position: Position) -> Arc {
+pub fn passing_point(carousel: Carousel, now: Time, position: Position) -> Arc {
   passing(carousel, now, Arc { start: position, length: 1 })
 }

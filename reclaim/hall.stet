@@ -2,13 +2,13 @@
 // go, so the rules hold whatever order the rest of the simulation does things in.
 
 import ./journey { Entry, Journey, Lift, Pickup }
-import ./plan { Bag }
+import ./plan { Bag, Time }
 import ./ring { Arc, Centimeters }
 
 pub type Hall {
   pub readonly length: Centimeters,
   pub readonly bags: List<Bag>,
-  pub readonly now: Int,
+  pub readonly now: Time,
   pub readonly journeys: List<Journey>,
   // When each family left.
   pub readonly departures: List<Int?>,
@@ -17,7 +17,7 @@ pub type Hall {
   // The bags of each family.
   pub readonly owned: List<List<Size>>,
 }
-  claim @now >= 0 and journey.all_rightful(@bags, @journeys, @now)
+  claim journey.all_rightful(@bags, @journeys, @now)
   claim journey.all_apart(@journeys, @length)
   claim journey.none_left_behind(@bags, @journeys, @departures)
   claim lists_the_belt(@belt, @journeys)
@@ -58,6 +58,7 @@ pub fn Hall.new(length: Centimeters, bags: [Bag], families: Size) -> Hall {
   }
 }
 
+// This is the one place where a run can panic, if its clock gets past the range of a Time.
 pub fn Hall.advance(edit self, seconds: Size = 1) { @now += seconds }
 
 // Puts a bag in the first gap that's long enough and starts in `passing`, the part of the belt that
@@ -83,6 +84,8 @@ pub fn Hall.feed(edit self, bag: Size, passing: Arc) -> Bool {
 // Lets a family take the first of its bags that has any part in `passing`, the part of the belt
 // that goes by within its reach in this second. Returns false if there's none.
 pub fn Hall.grab(edit self, family: Size, passing: Arc) -> Bool {
+  proved require family < @departures.size
+  claim never panics
   claim result == any bag in @owned[family] { (old self).is_passing(bag, passing) }
   claim every bag in 0..@bags.size {
     @journeys[bag] == (old @journeys)[bag]
@@ -100,6 +103,9 @@ fn Hall.is_passing(self, bag: Size, passing: Arc) -> Bool {
 }
 
 pub fn Hall.has_bag_on_belt(self, family: Size) -> Bool {
+  proved require family < @departures.size
+  claim never panics
+
   @owned[family].any(bag => @belt.has(bag))
 }
 

@@ -7,6 +7,10 @@ import ./ring { Arc, Centimeters, Position }
 // time that's passed by mistake.
 pub type Seconds = Int where 0 <= it <= 2_678_400
 
+// A time in a run, which may go on past the plan's last arrival. This is over 100 million years,
+// and about as far as the belt's travel fits in an Int.
+pub type Time = Int where 0 <= it <= 1 << 52
+
 // Centimeters a second. Real belts run at about 50.
 pub type Speed = Int where 1 <= it <= 1000
 pub type Reach = Int where 0 <= it <= 1000

@@ -40,8 +40,13 @@ type Run {
   claim @edge.is_as_of(@hall.now) and stood_while_present(@traffic, @edge, @hall.departures)
   claim grabbed_within_reach(@carousel, @traffic, @edge, @hall.journeys)
   claim lifted_fairly(@carousel, @traffic, @hall.journeys)
+  claim queues_the_carts(@carousel, @traffic, @chutes, @hall.journeys)
+  claim counts_the_carts(@traffic, @unfed, @hall.journeys)
+  claim @busy_until.size == @traffic.families.size
+    and @porter_busy_until.size == @carousel.porters.size
 
 pub fn run(carousel: Carousel, traffic: Traffic) -> History fails Problem {
+  claim never panics except [Hall.advance]
   claim succeeds == plan.is_sound(carousel, traffic)
   claim if succeeds { result.accounts_for_every_bag(traffic) }
   claim if succeeds { result.reunites_every_bag(traffic) }
@@ -53,27 +58,58 @@ pub fn run(carousel: Carousel, traffic: Traffic) -> History fails Problem {
 
   plan.check(carousel, traffic)
   var state = Run(carousel, traffic)
-  state.hall.advance(first_arrival(traffic))
-  loop {
-    invariant identical(state.carousel, carousel) and identical(state.traffic, traffic)
-    invariant state.edge.is_as_of(state.hall.now - 1)
+  state.finish()
+  state.history()
+}
 
-    state.admit_families()
-    state.grab_bags()
-    state.lift_bags()
-    state.search_floor()
-    state.feed_bags()
-    state.release_families()
-    state.place_families()
-    if state.expected.is_empty() and state.present.is_empty() { break }
-    state.hall.advance()
+fn Run.finish(edit self) {
+  proved require @edge.is_as_of(-1) and @hall.now == 0
+  claim never panics except [Hall.advance]
+  claim @is_over()
+
+  @hall.advance(first_arrival(@traffic))
+  loop {
+    invariant identical(@carousel, old @carousel) and identical(@traffic, old @traffic)
+    invariant @edge.is_as_of(@hall.now - 1)
+
+    @step()
+    if @is_over() { break }
+    @hall.advance()
   }
+}
+
+// Plays out one second.
+fn Run.step(edit self) {
+  proved require @edge.is_as_of(@hall.now - 1)
+  claim never panics
+
+  @admit_families()
+  @grab_bags()
+  @lift_bags()
+  @search_floor()
+  @feed_bags()
+  @release_families()
+  @place_families()
+}
+
+fn Run.is_over(self) -> Bool { @expected.is_empty() and @present.is_empty() }
+
+fn Run.history(self) -> History {
+  proved require @is_over()
+  claim never panics
+  claim result.accounts_for_every_bag(@traffic)
+  claim result.reunites_every_bag(@traffic)
+  claim result.waits_for_arrivals(@traffic)
+  claim result.keeps_families_apart(@carousel, @traffic)
+  claim result.grabs_within_reach(@carousel, @traffic)
+  claim result.lifts_only_overdue_bags(@carousel, @traffic)
+  claim result.keeps_bags_apart(@carousel, @traffic)
 
   History {
-    trips: state.hall.journeys.map(finished),
-    departures: state.hall.departures.map(left => left else panic("a run ends when all have left")),
-    stands: state.edge.stands(),
-    ended: state.hall.now,
+    trips: @hall.journeys.map(finished),
+    departures: @hall.departures.map(left => left else panic("a run ends when all have left")),
+    stands: @edge.stands(),
+    ended: @hall.now,
   }
 }
 
@@ -86,33 +122,79 @@ fn finished(steps: Journey) -> Trip {
 
 fn Run.new(carousel: Carousel, traffic: Traffic) -> Run {
   proved require plan.is_sound(carousel, traffic)
+  claim never panics
+  claim result.edge.is_as_of(-1) and result.hall.now == 0
   claim identical(result.carousel, carousel) and identical(result.traffic, traffic)
 
-  var chutes = carousel.chutes.map(position => Chute { position, queue: Deque() })
-  for bag in unloading_order(traffic) { chutes[cart_of(traffic, bag).chute].queue.push_back(bag) }
-
   families = traffic.families
-  expected = Deque.of(indexes(families.size).sorted_by(family => families[family].arrives))
-
-  var unfed = Map.of(families, family => (family.flight, 0))
-  for bag in traffic.bags { unfed[families[bag.family].flight] += 1 }
-
   Run {
     carousel,
     traffic,
     hall: Hall(carousel.length, traffic.bags, families.size),
     edge: Edge(carousel.length, carousel.walls),
-    chutes,
-    unfed,
-    expected,
+    chutes: loaded_chutes(carousel, traffic),
+    unfed: bags_by_flight(traffic),
+    expected: Deque.of(indexes(families.size).sorted_by(family => families[family].arrives)),
     busy_until: List.filled(families.size, 0),
     porter_busy_until: List.filled(carousel.porters.size, 0),
   }
 }
 
+fn loaded_chutes(carousel: Carousel, traffic: Traffic) -> List<Chute> {
+  proved require plan.is_sound(carousel, traffic)
+  claim queues_the_carts(carousel, traffic, result, List.filled(traffic.bags.size, Journey {}))
+  claim every chute in result { chute.busy_until == 0 }
+
+  var chutes = carousel.chutes.map(position => Chute { position, queue: Deque() })
+  order = unloading_order(traffic)
+  for at, bag in order {
+    invariant chutes.size == carousel.chutes.size
+    invariant every index, chute in chutes {
+      chute.position == carousel.chutes[index]
+        and chute.busy_until == 0
+        and has_no_repeats(chute.queue.items())
+        and every queued in chute.queue.items() {
+          order[..at].has(queued) and cart_of(traffic, queued).chute == index
+        }
+    }
+
+    invariant every done in order[..at] {
+      chutes[cart_of(traffic, done).chute].queue.items().has(done)
+    }
+
+    chutes[cart_of(traffic, bag).chute].queue.push_back(bag)
+  }
+
+  chutes
+}
+
+fn bags_by_flight(traffic: Traffic) -> Map<Int, Int> {
+  proved require every bag in traffic.bags { bag.family < traffic.families.size }
+  claim every party in traffic.families {
+    result.get(party.flight) is some(count)
+      and count
+        == range_list(0, traffic.bags.size).count(bag => is_on_flight(traffic, bag, party.flight))
+  }
+
+  var counts = Map.of(traffic.families, family => (family.flight, 0))
+  for at, bag in traffic.bags {
+    invariant every party in traffic.families {
+      counts.get(party.flight) is some(count)
+        and count == range_list(0, at).count(each => is_on_flight(traffic, each, party.flight))
+    }
+
+    counts[traffic.families[bag.family].flight] += 1
+  }
+
+  counts
+}
+
 // Nothing happens before this. Skipping to it keeps a flight late in a long schedule quick to run
 // by itself.
 fn first_arrival(traffic: Traffic) -> Seconds {
+  proved require every bag in traffic.bags { bag.cart < traffic.carts.size }
+  claim never panics
+
   times = traffic.families.map(family => family.arrives)
     + traffic.bags.map(bag => traffic.carts[bag.cart].arrives)
 
@@ -121,6 +203,9 @@ fn first_arrival(traffic: Traffic) -> Seconds {
 
 // Carts go in order of arrival, and ties in the order that they're listed.
 fn unloading_order(traffic: Traffic) -> List<Size> {
+  claim has_no_repeats(result) and (every bag in result { bag < traffic.bags.size })
+  claim every bag in 0..traffic.bags.size { result.has(bag) }
+
   indexes(traffic.bags.size)
     .sorted_by(bag => (cart_of(traffic, bag).arrives, traffic.bags[bag].cart))
 }
@@ -135,6 +220,8 @@ fn indexes(count: Size) -> List<Size> {
 }
 
 fn Run.admit_families(edit self) {
+  claim never panics
+
   while @expected.first() is some(family) and @traffic.families[family].arrives <= @hall.now {
     invariant tracks_families(@expected.items(), @present, @hall.departures)
     invariant have_arrived(@traffic, @present, @hall.now)
@@ -146,6 +233,7 @@ fn Run.admit_families(edit self) {
 
 fn Run.grab_bags(edit self) {
   proved require @edge.is_as_of(@hall.now - 1)
+  claim never panics
 
   for family in @present {
     place = @edge.place_of(family) else continue
@@ -159,6 +247,8 @@ fn Run.grab_bags(edit self) {
 }
 
 fn Run.lift_bags(edit self) {
+  claim never panics
+
   for index, porter in @carousel.porters {
     invariant lifted_fairly(@carousel, @traffic, @hall.journeys)
 
@@ -177,6 +267,8 @@ fn Run.lift_bags(edit self) {
 
 // A family needs no place at the edge for this.
 fn Run.search_floor(edit self) {
+  claim never panics
+
   since = @hall.now - @carousel.floor_time
   for family in @present {
     if @traffic.families[family].arrives <= since { @hall.collect_from_floor(family, since) }
@@ -184,20 +276,30 @@ fn Run.search_floor(edit self) {
 }
 
 fn Run.feed_bags(edit self) {
-  for edit chute in @chutes {
-    bag = chute.queue.first() else continue
-    cart = cart_of(@traffic, bag)
-    if @hall.now < max(cart.arrives, chute.busy_until) { continue }
+  claim never panics
 
-    if @hall.feed(bag, edge.passing_point(@carousel, @hall.now, chute.position)) {
-      _ = chute.queue.pop_front()
-      chute.busy_until = @hall.now + cart.feed_time
-      @unfed[@traffic.families[@traffic.bags[bag].family].flight] -= 1
-    }
+  for index in 0..@chutes.size { @feed_bag(index) }
+}
+
+fn Run.feed_bag(edit self, index: Size) {
+  proved require index < @chutes.size
+  claim never panics
+
+  edit chute = @chutes[index]
+  bag = chute.queue.first() else return
+  cart = cart_of(@traffic, bag)
+  if @hall.now < max(cart.arrives, chute.busy_until) { return }
+
+  if @hall.feed(bag, edge.passing_point(@carousel, @hall.now, chute.position)) {
+    _ = chute.queue.pop_front()
+    chute.busy_until = @hall.now + cart.feed_time
+    @unfed[@traffic.families[@traffic.bags[bag].family].flight] -= 1
   }
 }
 
 fn Run.release_families(edit self) {
+  claim never panics
+
   for at, family in @present {
     invariant @edge.length == @carousel.length and @edge.walls == @carousel.walls
     invariant @edge.is_as_of(@hall.now) and stood_while_present(@traffic, @edge, @hall.departures)
@@ -218,6 +320,8 @@ fn Run.release_families(edit self) {
 // room. Otherwise the edge could fill with people whose bags can't get on until those behind take
 // theirs.
 fn Run.place_families(edit self) {
+  claim never panics
+
   crowd = @present.filter(family => @edge.place_of(family) is none)
   if crowd.is_empty() { return }
 
@@ -235,6 +339,8 @@ fn Run.offer_places(edit self, families: [Size], yielding: Set<Size>) {
   proved require every family in families {
     @present.has(family) and not @edge.occupants.has(family)
   }
+
+  claim never panics
 
   // Once a family finds no room, nor will a later one that's at least as wide.
   var widest: Int = @carousel.length

@@ -4,6 +4,8 @@ part of run
 
 // Each family is either still to come, or in the hall, or gone.
 spec fn tracks_families(expected: [Size], present: [Size], departures: [Int?]) -> Bool {
+  opaque
+
   (every family in expected { family < departures.size and departures[family] is none })
     and (every family in present { family < departures.size and departures[family] is none })
     and has_no_repeats(expected)
@@ -29,6 +31,8 @@ spec fn have_arrived(traffic: Traffic, families: [Size], now: Int) -> Bool {
 }
 
 spec fn picked_up_after_arriving(traffic: Traffic, journeys: [Journey]) -> Bool {
+  opaque
+
   every steps in journeys {
     if steps.pickup is some(pickup) {
       traffic.families.get(pickup.family) is some(party) and party.arrives <= pickup.time
@@ -38,6 +42,8 @@ spec fn picked_up_after_arriving(traffic: Traffic, journeys: [Journey]) -> Bool 
 
 // A family is at the edge only between arriving and leaving, and takes up its own width.
 spec fn stood_while_present(traffic: Traffic, edge: Edge, departures: [Int?]) -> Bool {
+  opaque
+
   departures.size == traffic.families.size
     and (every family, ours in edge.occupants {
       could_stand(traffic, family, ours.place, ours.since) and departures[family] is none
@@ -60,6 +66,8 @@ spec fn grabbed_within_reach(
   edge_now: Edge,
   journeys: [Journey],
 ) -> Bool {
+  opaque
+
   every steps in journeys {
     if steps.lift is none and steps.pickup is some(pickup) {
       steps.entry is some(entry)
@@ -73,6 +81,8 @@ spec fn grabbed_within_reach(
 }
 
 spec fn lifted_fairly(carousel: Carousel, traffic: Traffic, journeys: [Journey]) -> Bool {
+  opaque
+
   every steps in journeys {
     if steps.lift is some(lift) {
       steps.entry is some(entry)
@@ -83,4 +93,54 @@ spec fn lifted_fairly(carousel: Carousel, traffic: Traffic, journeys: [Journey])
         }
     }
   }
+}
+
+// Each bag that's still on a cart is queued once, at its cart's chute, and no other bag is.
+spec fn queues_the_carts(
+  carousel: Carousel,
+  traffic: Traffic,
+  chutes: [Chute],
+  journeys: [Journey],
+) -> Bool {
+  opaque
+
+  chutes.size == carousel.chutes.size
+    and (every index, chute in chutes {
+      chute.position == carousel.chutes[index]
+        and has_no_repeats(chute.queue.items())
+        and every bag in chute.queue.items() {
+          bag < journeys.size and journeys[bag].entry is none and chute_of(traffic, bag) == index
+        }
+    })
+    and every bag, steps in journeys {
+      steps.entry is not none
+        or (chutes.get(chute_of(traffic, bag)) is some(chute) and chute.queue.items().has(bag))
+    }
+}
+
+spec fn chute_of(traffic: Traffic, bag: Int) -> Int {
+  if traffic.bags.get(bag) is some(piece) and traffic.carts.get(piece.cart) is some(cart) {
+    cart.chute
+  } else {
+    -1
+  }
+}
+
+spec fn counts_the_carts(traffic: Traffic, unfed: Map<Int, Int>, journeys: [Journey]) -> Bool {
+  opaque
+
+  every party in traffic.families {
+    unfed.get(party.flight) is some(count) and count == on_carts(traffic, journeys, party.flight)
+  }
+}
+
+spec fn on_carts(traffic: Traffic, journeys: [Journey], flight: Int) -> Int {
+  range_list(0, journeys.size)
+    .count(bag => journeys[bag].entry is none and is_on_flight(traffic, bag, flight))
+}
+
+spec fn is_on_flight(traffic: Traffic, bag: Int, flight: Int) -> Bool {
+  traffic.bags.get(bag) is some(piece)
+    and traffic.families.get(piece.family) is some(party)
+    and party.flight == flight
 }
