@@ -12,6 +12,7 @@ pub data Report { history: History, flights: List<Summary>, timeline: List<Sampl
 // Runs all the traffic on one carousel, until every family has left. The same
 // plan always gives the same report.
 export fn simulate(carousel: Carousel, traffic: Traffic) -> Report fails Problem {
+  claim terminates
   claim succeeds == plan.is_sound(carousel, traffic)
   claim if succeeds { result.history.accounts_for_every_bag(traffic) }
   claim if succeeds { result.history.reunites_every_bag(traffic) }
@@ -28,6 +29,8 @@ export fn simulate(carousel: Carousel, traffic: Traffic) -> Report fails Problem
 
 // Runs the flights together, and then each with the carousel to itself, and says how they differ.
 export fn compare(carousel: Carousel, traffic: Traffic) -> List<Effect> fails Problem {
+  claim terminates
+
   together = run.run(carousel, traffic)
   summary.flights(traffic).map(flight => {
     own = sharing.only(traffic, flight)

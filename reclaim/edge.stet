@@ -108,6 +108,19 @@ pub fn Edge.place(
   proved require @is_as_of(now) and not @occupants.has(family) and chute < @length
   claim never panics
   claim @follows(old self, now, newcomer: family) and @is_as_of(now)
+  claim every other, theirs in old @occupants {
+    yielding.has(other) or @occupants.get(other) == theirs
+  }
+
+  // A family that only has walls to avoid finds a place, if there is one.
+  claim every start: Position {
+    if not result
+        and start < @length
+        and ring.is_free(@walls, Arc { start, length: width }, @length) {
+      any other, _ in @occupants { not yielding.has(other) }
+    }
+  }
+
   claim if result {
     @occupants.get(family) is some(ours) and ours.place.length == width and ours.since == now
   } else {
@@ -116,6 +129,14 @@ pub fn Edge.place(
 
   var taken = copy @walls
   for other, theirs in @occupants {
+    invariant every arc in taken { arc.start < @length }
+    invariant every wall in @walls { taken.has(wall) }
+    invariant every firm, its in @occupants {
+      _rest.has(firm) or yielding.has(firm) or taken.has(its.place)
+    }
+
+    invariant taken == @walls or any firm, _ in @occupants { not yielding.has(firm) }
+
     if not yielding.has(other) { taken.push(theirs.place) }
   }
 
@@ -123,10 +144,24 @@ pub fn Edge.place(
   taken.sort_by_int(arc => ring.distance(chute, arc.start, @length))
 
   onward = Arc { start: chute, length: @length }
+  prove every start: Position {
+    if start < @length { ring.covers(onward, start, @length) }
+  }
+
+  prove (every arc in taken { @walls.has(arc) })
+    or any firm, _ in @occupants { not yielding.has(firm) }
   place = ring.first_gap(taken, width, onward, @length) else return false
+  prove every firm, its in @occupants {
+    yielding.has(firm) or not ring.overlap(its.place, place, @length)
+  }
+
   others = @occupants.keys()
   for at, other in others {
     invariant @follows(old self, now, newcomer: none) and @is_as_of(now)
+    invariant every staying, theirs in old @occupants {
+      yielding.has(staying) or @occupants.get(staying) == theirs
+    }
+
     invariant every remaining, theirs in @occupants {
       others[at..].has(remaining) or not ring.overlap(theirs.place, place, @length)
     }
@@ -143,6 +178,7 @@ pub fn Edge.place(
 // Frees a family's place, if it has one.
 pub fn Edge.vacate(edit self, family: Size, now: Int) {
   proved require @is_as_of(now)
+  claim every other, theirs in old @occupants { other == family or @occupants.get(other) == theirs }
   claim @follows(old self, now, newcomer: none) and @is_as_of(now) and not @occupants.has(family)
 
   gone = @occupants.swap_remove(family) else return
@@ -161,6 +197,10 @@ pub fn Edge.stands(self) -> List<Stand> {
 // A point of the belt is named by how far the belt has to run to bring it to position 0. So point p
 // is at position `speed * time - p`, and a fixed position sees the points in rising order.
 pub spec fn way_to(carousel: Carousel, time: Int, point: Int, position: Int) -> Int {
+  opaque
+
+  claim 0 <= result < carousel.length
+
   (position - (carousel.speed * time - point)).floor_mod(carousel.length)
 }
 
@@ -189,6 +229,12 @@ pub fn passing(carousel: Carousel, now: Time, area: Arc, reach: Reach = 0) -> Ar
   claim every point: Position {
     ring.covers(result, point, carousel.length)
       == (point < carousel.length and goes_by(carousel, now, point, area, reach))
+  }
+
+  claim every point: Position {
+    if point < carousel.length and way_to(carousel, now, point, area.start) < carousel.speed {
+      ring.covers(result, point, carousel.length)
+    }
   }
 
   claim every spot: Arc {

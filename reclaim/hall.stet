@@ -66,6 +66,17 @@ pub fn Hall.advance(edit self, seconds: Size = 1) { @now += seconds }
 pub fn Hall.feed(edit self, bag: Size, passing: Arc) -> Bool {
   require @journeys[bag].place() == :on_cart and passing.start < @length
   claim result == (@journeys[bag].place() == :on_belt)
+  claim result == (@journeys[bag].entry is not none)
+  claim every other in 0..@bags.size { other == bag or @journeys[other] == (old @journeys)[other] }
+  claim if result {
+    journey.have_moved(@journeys, old @journeys)
+  } else {
+    journey.are_still(@journeys, old @journeys)
+  }
+
+  claim result
+    or any steps in @journeys { steps.place() == :on_belt }
+    or @bags[bag].length > @length
 
   // A bag is only kept back if it would have landed on another.
   claim every start: ring.Position {
@@ -86,10 +97,19 @@ pub fn Hall.feed(edit self, bag: Size, passing: Arc) -> Bool {
 pub fn Hall.grab(edit self, family: Size, passing: Arc) -> Bool {
   proved require family < @departures.size
   claim never panics
+  claim if result {
+    journey.have_moved(@journeys, old @journeys)
+  } else {
+    identical(self, old self)
+  }
+
   claim result == any bag in @owned[family] { (old self).is_passing(bag, passing) }
   claim every bag in 0..@bags.size {
     @journeys[bag] == (old @journeys)[bag]
-      or (@bags[bag].family == family and (old self).is_passing(bag, passing))
+      or (@bags[bag].family == family
+        and (old self).is_passing(bag, passing)
+        and @journeys[bag]
+          == Journey { ..(old @journeys)[bag], pickup: Pickup { time: @now, family } })
   }
 
   bag = @owned[family].first_where(bag => @is_passing(bag, passing)) else return false
@@ -102,9 +122,18 @@ fn Hall.is_passing(self, bag: Size, passing: Arc) -> Bool {
   @belt.get(bag) is some(spot) and ring.overlap(spot, passing, @length)
 }
 
+pub spec fn Hall.is_carrying_for(self, family: Size) -> Bool {
+  opaque
+
+  any bag in 0..@bags.size {
+    @bags[bag].family == family and @journeys[bag].place() == :on_belt
+  }
+}
+
 pub fn Hall.has_bag_on_belt(self, family: Size) -> Bool {
   proved require family < @departures.size
   claim never panics
+  claim result == @is_carrying_for(family)
 
   @owned[family].any(bag => @belt.has(bag))
 }
@@ -112,6 +141,12 @@ pub fn Hall.has_bag_on_belt(self, family: Size) -> Bool {
 // Has a porter lift a bag in `passing` that has been on the belt for at least `ride` seconds,
 // choosing the one that has been there longest. Returns false if there's none.
 pub fn Hall.lift(edit self, porter: Size, passing: Arc, ride: Int) -> Bool {
+  claim if result {
+    journey.have_moved(@journeys, old @journeys)
+  } else {
+    identical(self, old self)
+  }
+
   claim every bag in 0..@bags.size {
     @journeys[bag] == (old @journeys)[bag]
       or ((old self).is_passing(bag, passing)
@@ -133,13 +168,40 @@ fn Hall.entered(self, bag: Size) -> Int {
 
 // Lets a family pick up each of its bags that has been on the floor since `lifted_by` or before.
 pub fn Hall.collect_from_floor(edit self, family: Size, lifted_by: Int) {
-  for bag in @owned[family] {
+  proved require family < @departures.size
+  claim never panics
+  claim journey.have_moved(@journeys, old @journeys) or @journeys == old @journeys
+  claim every bag in 0..@bags.size {
+    @journeys[bag] == (old self).after_search(bag, family, lifted_by)
+  }
+
+  for at, bag in @owned[family] {
+    invariant every each in 0..@bags.size {
+      @journeys[each]
+        == if @owned[family][..at].has(each) {
+          (old self).after_search(each, family, lifted_by)
+        } else {
+          (old @journeys)[each]
+        }
+    }
+
+    invariant journey.have_moved(@journeys, old @journeys) or @journeys == old @journeys
+
     if @journeys[bag].pickup is none
         and @journeys[bag].lift is some(lift)
         and lift.time <= lifted_by {
       @journeys[bag].pickup = Pickup { time: @now, family }
     }
   }
+}
+
+pub spec fn Hall.after_search(self, bag: Int, family: Size, lifted_by: Int) -> Journey {
+  steps = @journeys.get(bag) else return Journey {}
+  is_found = @bags[bag].family == family
+    and steps.pickup is none
+    and steps.lift is some(lift)
+    and lift.time <= lifted_by
+  if is_found { Journey { ..steps, pickup: Pickup { time: @now, family } } } else { steps }
 }
 
 // Lets a family go if it has all its bags, and otherwise returns false.

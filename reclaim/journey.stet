@@ -30,6 +30,33 @@ pub fn Journey.place(self) -> Place {
 // When it left the belt.
 pub fn Journey.removed(self) -> Int? { @lift?.time else @pickup?.time }
 
+// The most moves that the bags could still make. Each move makes this smaller.
+pub spec fn moves_left(journeys: [Journey]) -> Int {
+  claim result >= 0
+
+  journeys.sum(steps => match steps.place() {
+    :on_cart => 3
+    :on_belt => 2
+    :on_floor => 1
+    :with_family => 0
+  })
+}
+
+pub spec fn have_moved(journeys: [Journey], before: [Journey]) -> Bool {
+  moves_left(journeys) < moves_left(before)
+}
+
+// No bag has moved, though some may have been offered.
+pub spec fn are_still(journeys: [Journey], before: [Journey]) -> Bool {
+  moves_left(journeys) == moves_left(before)
+    and journeys.size == before.size
+    and every bag in 0..before.size {
+      journeys[bag].entry == before[bag].entry
+        and journeys[bag].lift == before[bag].lift
+        and journeys[bag].pickup == before[bag].pickup
+    }
+}
+
 // A bag takes its steps in order and skips none, except that it needn't be lifted.
 spec fn is_in_order(steps: Journey, now: Int) -> Bool {
   follows(steps.offered, 0, now)

@@ -5,7 +5,8 @@ import ./ring { Arc, Centimeters, Position }
 
 // A run takes a step for each second. The limit of 31 days keeps that short, and catches a Unix
 // time that's passed by mistake.
-pub type Seconds = Int where 0 <= it <= 2_678_400
+pub const max_seconds = 2_678_400
+pub type Seconds = Int where 0 <= it <= max_seconds
 
 // A time in a run, which may go on past the plan's last arrival. This is over 100 million years,
 // and about as far as the belt's travel fits in an Int.

@@ -1,7 +1,7 @@
 // Runs a plan a second at a time. This decides who acts when, and the Hall decides what they may
 // do.
 
-part run_rules
+part run_rules, run_ending
 
 import ./edge { Edge }
 import ./hall { Hall }
@@ -44,9 +44,11 @@ type Run {
   claim counts_the_carts(@traffic, @unfed, @hall.journeys)
   claim @busy_until.size == @traffic.families.size
     and @porter_busy_until.size == @carousel.porters.size
+  claim are_free_by(@busy_until, @chutes, @hall.now + plan.max_seconds)
 
 pub fn run(carousel: Carousel, traffic: Traffic) -> History fails Problem {
   claim never panics except [Hall.advance]
+  claim terminates
   claim succeeds == plan.is_sound(carousel, traffic)
   claim if succeeds { result.accounts_for_every_bag(traffic) }
   claim if succeeds { result.reunites_every_bag(traffic) }
@@ -65,15 +67,31 @@ pub fn run(carousel: Carousel, traffic: Traffic) -> History fails Problem {
 fn Run.finish(edit self) {
   proved require @edge.is_as_of(-1) and @hall.now == 0
   claim never panics except [Hall.advance]
+  claim terminates
   claim @is_over()
 
   @hall.advance(first_arrival(@traffic))
+
+  // run_ending.stet explains why this loop ends.
+  spec var rested = @hall.now + 2 * plan.max_seconds
   loop {
+    decreases (journey.moves_left(@hall.journeys), rested + @carousel.length + 1 - @hall.now)
+    invariant @is_rested_by(rested)
+    invariant @hall.now <= rested
+      or @has_bag_coming(@hall.now, rested + @carousel.length + 1 - @hall.now)
     invariant identical(@carousel, old @carousel) and identical(@traffic, old @traffic)
     invariant @edge.is_as_of(@hall.now - 1)
 
+    spec before = self
     @step()
     if @is_over() { break }
+    prove @has_moved_since(before)
+        or @hall.now < rested
+        or @has_bag_coming(@hall.now + 1, rested + @carousel.length - @hall.now) by {
+      if not @has_moved_since(before) and @hall.now >= rested { comes_closer(before, self, rested) }
+    }
+
+    spec rested = if @has_moved_since(before) { @hall.now + 2 * plan.max_seconds } else { rested }
     @hall.advance()
   }
 }
@@ -82,6 +100,12 @@ fn Run.finish(edit self) {
 fn Run.step(edit self) {
   proved require @edge.is_as_of(@hall.now - 1)
   claim never panics
+  claim terminates
+  claim @hall.now == old @hall.now
+  claim @has_moved_since(old self) or @is_still_since(old self)
+  claim if (old self).is_rested_by(@hall.now) and not @has_moved_since(old self) {
+    (old self).has_none_in_reach() and (@is_over() or @is_awaiting_a_bag())
+  }
 
   @admit_families()
   @grab_bags()
@@ -221,8 +245,11 @@ fn indexes(count: Size) -> List<Size> {
 
 fn Run.admit_families(edit self) {
   claim never panics
+  claim terminates
+  claim if @hall.now >= plan.max_seconds { @expected.is_empty() }
 
   while @expected.first() is some(family) and @traffic.families[family].arrives <= @hall.now {
+    decreases @expected.size
     invariant tracks_families(@expected.items(), @present, @hall.departures)
     invariant have_arrived(@traffic, @present, @hall.now)
 
@@ -234,22 +261,57 @@ fn Run.admit_families(edit self) {
 fn Run.grab_bags(edit self) {
   proved require @edge.is_as_of(@hall.now - 1)
   claim never panics
+  claim @has_moved_since(old self) or @is_still_since(old self)
+  claim if (old self).is_rested_by(@hall.now)
+      and @expected.is_empty()
+      and not @has_moved_since(old self) {
+    @has_none_in_reach()
+  }
 
-  for family in @present {
-    place = @edge.place_of(family) else continue
-    if @hall.now < @busy_until[family] { continue }
-
-    party = @traffic.families[family]
-    if @hall.grab(family, edge.passing(@carousel, @hall.now, place, party.reach)) {
-      @busy_until[family] = @hall.now + party.grab_time
+  for at in 0..@present.size {
+    invariant @has_moved_since(old self)
+      or (identical(@hall, old @hall) and @busy_until == old @busy_until)
+    invariant if (old self).is_rested_by(@hall.now) and not @has_moved_since(old self) {
+      every bag in 0..@traffic.bags.size {
+        if @present[..at].has(@traffic.bags[bag].family) { not @is_in_reach(bag) }
+      }
     }
+
+    @grab_bag(@present[at])
+  }
+
+  prove if @expected.is_empty() {
+    every family, _ in @edge.occupants { @present.has(family) }
+  }
+}
+
+fn Run.grab_bag(edit self, family: Size) {
+  proved require @edge.is_as_of(@hall.now - 1)
+  claim never panics
+  claim @has_moved_since(old self)
+    or (identical(@hall, old @hall) and @busy_until == old @busy_until)
+  claim if (old self).is_rested_by(@hall.now) and not @has_moved_since(old self) {
+    every bag in 0..@traffic.bags.size {
+      if @traffic.bags[bag].family == family { not @is_in_reach(bag) }
+    }
+  }
+
+  place = @edge.place_of(family) else return
+  if @hall.now < @busy_until[family] { return }
+
+  party = @traffic.families[family]
+  prove party.arrives <= @hall.now
+  if @hall.grab(family, edge.passing(@carousel, @hall.now, place, party.reach)) {
+    @busy_until[family] = @hall.now + party.grab_time
   }
 }
 
 fn Run.lift_bags(edit self) {
   claim never panics
+  claim @has_moved_since(old self) or @is_still_since(old self)
 
   for index, porter in @carousel.porters {
+    invariant @has_moved_since(old self) or identical(@hall, old @hall)
     invariant lifted_fairly(@carousel, @traffic, @hall.journeys)
 
     if @hall.now < @porter_busy_until[index] { continue }
@@ -268,22 +330,54 @@ fn Run.lift_bags(edit self) {
 // A family needs no place at the edge for this.
 fn Run.search_floor(edit self) {
   claim never panics
+  claim @has_moved_since(old self) or @is_still_since(old self)
+  claim if (old self).is_rested_by(@hall.now) and @expected.is_empty() { @has_none(:on_floor) }
 
   since = @hall.now - @carousel.floor_time
-  for family in @present {
+  for at, family in @present {
+    invariant @has_moved_since(old self) or @hall.journeys == old @hall.journeys
+    invariant every bag, steps in @hall.journeys {
+      steps.lift == (old @hall).journeys[bag].lift
+        and if (old self).is_rested_by(@hall.now)
+            and @present[..at].has(@traffic.bags[bag].family) {
+              steps.place() != :on_floor
+            }
+    }
+
     if @traffic.families[family].arrives <= since { @hall.collect_from_floor(family, since) }
   }
 }
 
 fn Run.feed_bags(edit self) {
   claim never panics
+  claim @has_moved_since(old self) or @is_still_since(old self)
+  claim if (old self).is_rested_by(@hall.now)
+      and (old self).has_none(:on_belt)
+      and not @has_moved_since(old self) {
+    @has_none(:on_cart)
+  }
 
-  for index in 0..@chutes.size { @feed_bag(index) }
+  for index in 0..@chutes.size {
+    invariant @has_moved_since(old self) or @is_still_since(old self)
+    invariant if (old self).is_rested_by(@hall.now)
+        and (old self).has_none(:on_belt)
+        and not @has_moved_since(old self) {
+      every done in 0..index { @chutes[done].queue.is_empty() }
+    }
+
+    @feed_bag(index)
+  }
 }
 
 fn Run.feed_bag(edit self, index: Size) {
   proved require index < @chutes.size
   claim never panics
+  claim @has_moved_since(old self) or @is_still_since(old self)
+  claim if (old self).is_rested_by(@hall.now)
+      and (old self).has_none(:on_belt)
+      and not @has_moved_since(old self) {
+    @chutes[index].queue.is_empty()
+  }
 
   edit chute = @chutes[index]
   bag = chute.queue.first() else return
@@ -295,12 +389,27 @@ fn Run.feed_bag(edit self, index: Size) {
     chute.busy_until = @hall.now + cart.feed_time
     @unfed[@traffic.families[@traffic.bags[bag].family].flight] -= 1
   }
+
+  prove every party in @traffic.families {
+    is_fed = @hall.journeys[bag].entry is not none and is_on_flight(@traffic, bag, party.flight)
+    on_carts(@traffic, @hall.journeys, party.flight)
+      == on_carts(@traffic, old @hall.journeys, party.flight) - if is_fed { 1 } else { 0 }
+  } by {
+    count_after_feeding(@traffic, old @hall.journeys, @hall.journeys, bag, party.flight)
+  }
 }
 
 fn Run.release_families(edit self) {
   claim never panics
+  claim @is_still_since(old self)
+  claim if (old self).has_all_collected() { @present.is_empty() }
 
   for at, family in @present {
+    invariant keeps_places(@hall, @edge, old @edge)
+    invariant if (old self).has_all_collected() {
+      every done in @present[..at] { @hall.departures[done] is not none }
+    }
+
     invariant @edge.length == @carousel.length and @edge.walls == @carousel.walls
     invariant @edge.is_as_of(@hall.now) and stood_while_present(@traffic, @edge, @hall.departures)
     invariant left_after_arriving(@traffic, @hall.departures, @hall.now)
@@ -321,16 +430,58 @@ fn Run.release_families(edit self) {
 // theirs.
 fn Run.place_families(edit self) {
   claim never panics
+  claim @is_still_since(old self)
+  claim if @expected.is_empty() { @has_none(:on_belt) or @is_awaiting_a_bag() }
 
   crowd = @present.filter(family => @edge.place_of(family) is none)
+  prove if @expected.is_empty() {
+    every bag, piece in @hall.bags {
+      if @hall.journeys[bag].place() == :on_belt {
+        @present.has(piece.family) and (@is_awaited(bag) or crowd.has(piece.family))
+      }
+    }
+  }
+
   if crowd.is_empty() { return }
 
-  idle = Set.of(@present.filter(family => not @hall.has_bag_on_belt(family)))
-  @offer_places(crowd.filter(family => not idle.has(family)), idle)
+  idle = @idle_families()
+  prove every bag, piece in @hall.bags {
+    if @hall.journeys[bag].place() == :on_belt { not idle.has(piece.family) }
+  }
+
+  urgent = crowd.filter(family => not idle.has(family))
+  prove if @expected.is_empty() {
+    @has_none(:on_belt) or @is_awaiting_a_bag() or urgent.size > 0
+  } by {
+    prove every bag, piece in @hall.bags {
+      if @hall.journeys[bag].place() == :on_belt {
+        @present.has(piece.family) and (@is_awaited(bag) or urgent.has(piece.family))
+      }
+    }
+  }
+
+  @offer_places(urgent, idle)
+  prove keeps_places(@hall, @edge, old @edge)
+  prove if @expected.is_empty() { @has_none(:on_belt) or @is_awaiting_a_bag() } by {
+    prove every family, _ in @edge.occupants { @present.has(family) }
+    prove every family, _ in @edge.occupants { idle.has(family) or @hall.is_carrying_for(family) }
+  }
 
   // This includes any who have just stepped back.
   rest = @present.filter(family => idle.has(family) and @edge.place_of(family) is none)
   @offer_places(rest, Set())
+}
+
+// The families in the hall that have no bag on the belt.
+fn Run.idle_families(self) -> Set<Size> {
+  claim never panics
+  claim every family: Size {
+    result.has(family) == (@present.has(family) and not @hall.is_carrying_for(family))
+  }
+
+  idle = @present.filter(family => not @hall.has_bag_on_belt(family))
+  prove every family in @present { idle.has(family) == not @hall.is_carrying_for(family) }
+  Set.of(idle)
 }
 
 // Each family in turn takes a free place, or else one from the families in `yielding`.
@@ -341,12 +492,29 @@ fn Run.offer_places(edit self, families: [Size], yielding: Set<Size>) {
   }
 
   claim never panics
+  claim every other, theirs in (old @edge).occupants {
+    yielding.has(other) or @edge.occupants.get(other) == theirs
+  }
+
+  claim if families.size > 0 and every family in families { not yielding.has(family) } {
+    any other, _ in @edge.occupants { not yielding.has(other) }
+  }
 
   // Once a family finds no room, nor will a later one that's at least as wide.
   var widest: Int = @carousel.length
   for at, family in families {
     invariant @edge.length == @carousel.length and @edge.walls == @carousel.walls
     invariant @edge.is_as_of(@hall.now) and stood_while_present(@traffic, @edge, @hall.departures)
+    invariant every other, theirs in (old @edge).occupants {
+      yielding.has(other) or @edge.occupants.get(other) == theirs
+    }
+
+    invariant if at == 0 {
+      widest == @carousel.length
+    } else if every each in families { not yielding.has(each) } {
+      any other, _ in @edge.occupants { not yielding.has(other) }
+    }
+
     invariant every later in at..families.size { not @edge.occupants.has(families[later]) }
 
     width = @traffic.families[family].width

@@ -144,3 +144,18 @@ spec fn is_on_flight(traffic: Traffic, bag: Int, flight: Int) -> Bool {
     and traffic.families.get(piece.family) is some(party)
     and party.flight == flight
 }
+
+proof fn count_after_feeding(
+  traffic: Traffic,
+  before: [Journey],
+  after: [Journey],
+  bag: Size,
+  flight: Int,
+) {
+  require bag < before.size and after.size == before.size and before[bag].entry is none
+  require every other in 0..before.size { other == bag or after[other] == before[other] }
+
+  spec is_fed = after[bag].entry is not none and is_on_flight(traffic, bag, flight)
+  claim on_carts(traffic, after, flight)
+    == on_carts(traffic, before, flight) - if is_fed { 1 } else { 0 }
+}

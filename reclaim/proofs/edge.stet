@@ -71,3 +71,13 @@ proof fn shifted(from: Int, point: Position, step: Int, length: Centimeters) {
   claim ahead <= (point - from - step).floor_mod(length) + step
   claim if step <= ahead { (point - from - step).floor_mod(length) == ahead - step }
 }
+
+// A point that doesn't get to a position in one second is closer to it in the next.
+pub proof fn moves_on(carousel: Carousel, time: Int, point: Int, position: Int) {
+  spec way = way_to(carousel, time, point, position)
+  claim if way >= carousel.speed {
+    way_to(carousel, time + 1, point, position) == way - carousel.speed
+  }
+
+  shifted(carousel.speed * time - point - position, 0, carousel.speed, carousel.length)
+}
