@@ -21,6 +21,10 @@ export fn simulate(carousel: Carousel, traffic: Traffic) -> Report fails Problem
   claim if succeeds { result.history.grabs_within_reach(carousel, traffic) }
   claim if succeeds { result.history.lifts_only_overdue_bags(carousel, traffic) }
   claim if succeeds { result.history.keeps_bags_apart(carousel, traffic) }
+  claim if succeeds {
+    result.flights.map(each => each.flight) == summary.flights(traffic)
+      and every each in result.flights { each.is_true_of(traffic, result.history) }
+  }
 
   history = run.run(carousel, traffic)
   flights = summary.flights(traffic).map(flight => summary.summarize(traffic, history, flight))

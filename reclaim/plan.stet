@@ -70,6 +70,13 @@ pub data Bag { family: Size, cart: Size, length: Centimeters }
 // All that comes to one carousel, from any number of flights.
 pub data Traffic { families: List<Family>, carts: List<Cart>, bags: List<Bag> }
 
+// Whether the bag at this index belongs to a family on this flight.
+pub spec fn Traffic.has_bag_on(self, flight: Int, bag: Int) -> Bool {
+  @bags.get(bag) is some(piece)
+    and @families.get(piece.family) is some(party)
+    and party.flight == flight
+}
+
 // Why a plan was refused. A number is the index of the item that's at fault.
 pub type Problem =
   | no_chute

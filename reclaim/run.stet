@@ -197,14 +197,14 @@ fn bags_by_flight(traffic: Traffic) -> Map<Int, Int> {
   claim every party in traffic.families {
     result.get(party.flight) is some(count)
       and count
-        == range_list(0, traffic.bags.size).count(bag => is_on_flight(traffic, bag, party.flight))
+        == range_list(0, traffic.bags.size).count(bag => traffic.has_bag_on(party.flight, bag))
   }
 
   var counts = Map.of(traffic.families, family => (family.flight, 0))
   for at, bag in traffic.bags {
     invariant every party in traffic.families {
       counts.get(party.flight) is some(count)
-        and count == range_list(0, at).count(each => is_on_flight(traffic, each, party.flight))
+        and count == range_list(0, at).count(each => traffic.has_bag_on(party.flight, each))
     }
 
     counts[traffic.families[bag.family].flight] += 1
@@ -391,7 +391,7 @@ fn Run.feed_bag(edit self, index: Size) {
   }
 
   prove every party in @traffic.families {
-    is_fed = @hall.journeys[bag].entry is not none and is_on_flight(@traffic, bag, party.flight)
+    is_fed = @hall.journeys[bag].entry is not none and @traffic.has_bag_on(party.flight, bag)
     on_carts(@traffic, @hall.journeys, party.flight)
       == on_carts(@traffic, old @hall.journeys, party.flight) - if is_fed { 1 } else { 0 }
   } by {

@@ -136,13 +136,7 @@ spec fn counts_the_carts(traffic: Traffic, unfed: Map<Int, Int>, journeys: [Jour
 
 spec fn on_carts(traffic: Traffic, journeys: [Journey], flight: Int) -> Int {
   range_list(0, journeys.size)
-    .count(bag => journeys[bag].entry is none and is_on_flight(traffic, bag, flight))
-}
-
-spec fn is_on_flight(traffic: Traffic, bag: Int, flight: Int) -> Bool {
-  traffic.bags.get(bag) is some(piece)
-    and traffic.families.get(piece.family) is some(party)
-    and party.flight == flight
+    .count(bag => journeys[bag].entry is none and traffic.has_bag_on(flight, bag))
 }
 
 proof fn count_after_feeding(
@@ -155,7 +149,7 @@ proof fn count_after_feeding(
   require bag < before.size and after.size == before.size and before[bag].entry is none
   require every other in 0..before.size { other == bag or after[other] == before[other] }
 
-  spec is_fed = after[bag].entry is not none and is_on_flight(traffic, bag, flight)
+  spec is_fed = after[bag].entry is not none and traffic.has_bag_on(flight, bag)
   claim on_carts(traffic, after, flight)
     == on_carts(traffic, before, flight) - if is_fed { 1 } else { 0 }
 }

@@ -25,21 +25,74 @@ pub data Summary {
   blocked: Int,
 }
 
+// Whether a summary's figures are those of its flight in `history`. This leaves out the median and
+// the 95th percentile.
+pub spec fn Summary.is_true_of(self, traffic: Traffic, history: History) -> Bool {
+  opaque
+
+  waits = waits_of(traffic, history, @flight, traffic.families.size)
+  trips = trips_of(traffic, history, @flight, traffic.bags.size)
+  @families == waits.size
+    and @waits.describes(waits)
+    and @bags == trips.size
+    and @lifted == trips.count(trip => trip.lift is not none)
+    and @blocked == trips.sum(trip => trip.entry.time - trip.offered)
+}
+
+spec fn Waits.describes(self, waits: [Int]) -> Bool {
+  waits.has(@longest)
+    and (every wait in waits { wait <= @longest })
+    and 2 * (@mean * waits.size - waits.sum()).abs() <= waits.size
+}
+
+// The waits of those of the first `count` families that are on a flight.
+spec fn waits_of(traffic: Traffic, history: History, flight: Int, count: Int) -> [Int] {
+  range_list(0, count)
+    .filter(family => traffic.families.get(family)?.flight == flight)
+    .map(
+      family => (history.departures.get(family) else 0)
+        - (traffic.families.get(family)?.arrives else 0)
+    )
+}
+
+// The trips of those of the first `count` bags that are on a flight.
+spec fn trips_of(traffic: Traffic, history: History, flight: Int, count: Int) -> [Trip] {
+  if count <= 0 { return [] }
+  earlier = trips_of(traffic, history, flight, count - 1)
+  if traffic.has_bag_on(flight, count - 1) and history.trips.get(count - 1) is some(trip) {
+    earlier + [trip]
+  } else {
+    earlier
+  }
+}
+
 // Returns the flights in the order that their first families are listed.
 pub fn flights(traffic: Traffic) -> List<Int> {
+  claim result.all_distinct(flight => flight)
+  claim every flight: Int {
+    result.has(flight) == any party in traffic.families { party.flight == flight }
+  }
+
   Set.of(traffic.families.map(family => family.flight)).keys()
 }
 
 pub fn summarize(traffic: Traffic, history: History, flight: Int) -> Summary {
   require traffic.families.any(family => family.flight == flight)
+  proved require history.waits_for_arrivals(traffic)
+  claim result.flight == flight and result.is_true_of(traffic, history)
 
   var waits = List<Int>()
   for index, family in traffic.families {
+    invariant waits == waits_of(traffic, history, flight, index)
+      and every wait in waits { wait >= 0 }
+
     if family.flight == flight { waits.push(history.departures[index] - family.arrives) }
   }
 
   var trips = List<Trip>()
   for index, bag in traffic.bags {
+    invariant trips == trips_of(traffic, history, flight, index)
+
     if traffic.families[bag.family].flight == flight { trips.push(history.trips[index]) }
   }
 
@@ -55,6 +108,7 @@ pub fn summarize(traffic: Traffic, history: History, flight: Int) -> Summary {
 
 fn describe(waits: [Int]) -> Waits {
   require not waits.is_empty()
+  claim if every wait in waits { wait >= 0 } { result.describes(waits) }
 
   ranked = waits.sorted()
   Waits {
