@@ -34,13 +34,45 @@ export fn simulate(carousel: Carousel, traffic: Traffic) -> Report fails Problem
 // Runs the flights together, and then each with the carousel to itself, and says how they differ.
 export fn compare(carousel: Carousel, traffic: Traffic) -> List<Effect> fails Problem {
   claim terminates
+  claim succeeds == plan.is_sound(carousel, traffic)
+  claim if succeeds {
+    every effect in result { effect.adds_up() }
+  }
+
+  // The shared figures are those that `simulate` gives for this plan.
+  claim if succeeds and simulate(carousel, traffic) returns report {
+    result.size == report.flights.size
+      and every i, effect in result { effect.shared == report.flights[i] }
+  }
+
+  claim if succeeds {
+    every effect in result {
+      if fare_alone(carousel, traffic, effect.shared.flight) returns alone { effect.alone == alone }
+    }
+  }
 
   together = run.run(carousel, traffic)
   summary.flights(traffic).map(flight => {
-    own = sharing.only(traffic, flight)
-    alone = summary.summarize(own, run.run(carousel, own), flight)
-    sharing.effect(alone, summary.summarize(traffic, together, flight))
+    sharing.effect(
+      fare_alone(carousel, traffic, flight),
+      summary.summarize(traffic, together, flight),
+    )
   })
+}
+
+fn fare_alone(carousel: Carousel, traffic: Traffic, flight: Int) -> Summary fails Problem {
+  claim if plan.is_sound(carousel, traffic) { succeeds }
+
+  // These figures are true of what `simulate` gives for just the flight's families and bags.
+  claim if succeeds { result.flight == flight }
+  claim if succeeds
+      and sharing.only(traffic, flight) returns only
+      and simulate(carousel, only) returns report {
+    result.is_true_of(only, report.history)
+  }
+
+  own = sharing.only(traffic, flight)
+  summary.summarize(own, run.run(carousel, own), flight)
 }
 
 // Says why a plan was refused. A caller in C or Go has no other way to get this text.
