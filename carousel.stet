@@ -20,6 +20,10 @@ export fn simulate(carousel: Carousel, traffic: Traffic) -> Report fails Problem
   claim if succeeds { result.history.keeps_families_apart(carousel, traffic) }
   claim if succeeds { result.history.grabs_within_reach(carousel, traffic) }
   claim if succeeds { result.history.lifts_only_overdue_bags(carousel, traffic) }
+  claim if succeeds {
+    result.history.blocks_only_for_lack_of_a_gap(carousel, traffic)
+  }
+
   claim if succeeds { result.history.keeps_bags_apart(carousel, traffic) }
   claim if succeeds {
     result.flights.map(each => each.flight) == summary.flights(traffic)

@@ -58,8 +58,12 @@ pub fn Hall.new(length: Centimeters, bags: [Bag], families: Size) -> Hall {
   }
 }
 
-// This is the one place where a run can panic, if its clock gets past the range of a Time.
-pub fn Hall.advance(edit self, seconds: Size = 1) { @now += seconds }
+pub fn Hall.advance(edit self, seconds: Size = 1) {
+  @now = Time.of(@now + seconds) else out_of_time()
+}
+
+// This is the only panic that a run can reach.
+pub fn out_of_time() -> never { panic("the run has lasted over 100 million years") }
 
 // Puts a bag in the first gap that's long enough and starts in `passing`, the part of the belt that
 // goes by the chute in this second. Returns false if there's none.
@@ -67,6 +71,11 @@ pub fn Hall.feed(edit self, bag: Size, passing: Arc) -> Bool {
   require @journeys[bag].place() == :on_cart and passing.start < @length
   claim result == (@journeys[bag].place() == :on_belt)
   claim result == (@journeys[bag].entry is not none)
+  claim @journeys[bag].offered == ((old @journeys)[bag].offered else @now)
+  claim if @journeys[bag].entry is some(entry) {
+    entry.time == @now and ring.covers(passing, entry.spot.start, @length)
+  }
+
   claim every other in 0..@bags.size { other == bag or @journeys[other] == (old @journeys)[other] }
   claim if result {
     journey.have_moved(@journeys, old @journeys)
@@ -82,6 +91,11 @@ pub fn Hall.feed(edit self, bag: Size, passing: Arc) -> Bool {
   claim every start: ring.Position {
     if not result and ring.covers(passing, start, @length) {
       not ring.is_free(@belt.values(), Arc { start, length: @bags[bag].length }, @length)
+        and any other in 0..@bags.size {
+          @journeys[other].place() == :on_belt
+            and @journeys[other].entry is some(entry)
+            and ring.overlap(entry.spot, Arc { start, length: @bags[bag].length }, @length)
+        }
     }
   }
 

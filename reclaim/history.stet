@@ -3,7 +3,7 @@
 import ./edge { Stand }
 import ./journey { Entry, Lift, Pickup }
 import ./plan { Carousel, Traffic }
-import ./ring
+import ./ring { Arc, Position }
 
 // A bag's whole way from its cart to its family.
 pub data Trip {
@@ -100,9 +100,42 @@ pub spec fn is_fair_lift(carousel: Carousel, entry: Entry, lift: Lift) -> Bool {
       carousel,
       lift.time,
       entry.spot,
-      ring.Arc { start: porter.position, length: 1 },
+      Arc { start: porter.position, length: 1 },
       0,
     )
+}
+
+// Each bag entered at its cart's chute, after that cart had arrived. In every second that it was
+// blocked, it would have landed on another bag wherever it had been put.
+pub spec fn History.blocks_only_for_lack_of_a_gap(
+  self,
+  carousel: Carousel,
+  traffic: Traffic,
+) -> Bool {
+  @trips.size == traffic.bags.size and every bag, trip in @trips {
+    traffic.carts.get(traffic.bags[bag].cart) is some(cart)
+      and cart.arrives <= trip.offered
+      and is_at_chute(carousel, cart.chute, trip.entry.time, trip.entry.spot.start)
+      and every time in trip.offered..trip.entry.time, start: Position {
+        if is_at_chute(carousel, cart.chute, time, start) {
+          any other in @trips {
+            other.entry.time <= time < other.removed()
+              and ring.overlap(
+                other.entry.spot,
+                Arc { start, length: traffic.bags[bag].length },
+                carousel.length,
+              )
+          }
+        }
+      }
+  }
+}
+
+// Whether a point of the belt goes by a chute in the second `time`.
+pub spec fn is_at_chute(carousel: Carousel, chute: Int, time: Int, point: Position) -> Bool {
+  point < carousel.length
+    and carousel.chutes.get(chute) is some(position)
+    and edge.goes_by(carousel, time, point, Arc { start: position, length: 1 }, 0)
 }
 
 // Each bag had its whole length of the belt to itself, for as long as it was there.

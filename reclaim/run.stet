@@ -41,13 +41,15 @@ type Run {
   claim grabbed_within_reach(@carousel, @traffic, @edge, @hall.journeys)
   claim lifted_fairly(@carousel, @traffic, @hall.journeys)
   claim queues_the_carts(@carousel, @traffic, @chutes, @hall.journeys)
+  claim offered_at_chutes(@carousel, @traffic, @chutes, @hall.journeys, @hall.now)
+  claim blocked_for_cause(@carousel, @traffic, @hall.journeys, @hall.now)
   claim counts_the_carts(@traffic, @unfed, @hall.journeys)
   claim @busy_until.size == @traffic.families.size
     and @porter_busy_until.size == @carousel.porters.size
   claim are_free_by(@busy_until, @chutes, @hall.now + plan.max_seconds)
 
 pub fn run(carousel: Carousel, traffic: Traffic) -> History fails Problem {
-  claim never panics except [Hall.advance]
+  claim never panics except [hall.out_of_time]
   claim terminates
   claim succeeds == plan.is_sound(carousel, traffic)
   claim if succeeds { result.accounts_for_every_bag(traffic) }
@@ -56,6 +58,7 @@ pub fn run(carousel: Carousel, traffic: Traffic) -> History fails Problem {
   claim if succeeds { result.keeps_families_apart(carousel, traffic) }
   claim if succeeds { result.grabs_within_reach(carousel, traffic) }
   claim if succeeds { result.lifts_only_overdue_bags(carousel, traffic) }
+  claim if succeeds { result.blocks_only_for_lack_of_a_gap(carousel, traffic) }
   claim if succeeds { result.keeps_bags_apart(carousel, traffic) }
 
   plan.check(carousel, traffic)
@@ -66,7 +69,8 @@ pub fn run(carousel: Carousel, traffic: Traffic) -> History fails Problem {
 
 fn Run.finish(edit self) {
   proved require @edge.is_as_of(-1) and @hall.now == 0
-  claim never panics except [Hall.advance]
+  proved require every steps in @hall.journeys { steps.offered is none }
+  claim never panics except [hall.out_of_time]
   claim terminates
   claim @is_over()
 
@@ -92,6 +96,7 @@ fn Run.finish(edit self) {
     }
 
     spec rested = if @has_moved_since(before) { @hall.now + 2 * plan.max_seconds } else { rested }
+    proof still_blocked_for_cause(self)
     @hall.advance()
   }
 }
@@ -102,6 +107,7 @@ fn Run.step(edit self) {
   claim never panics
   claim terminates
   claim @hall.now == old @hall.now
+  claim every chute in 0..@chutes.size { @has_no_gap_at(chute) }
   claim @has_moved_since(old self) or @is_still_since(old self)
   claim if (old self).is_rested_by(@hall.now) and not @has_moved_since(old self) {
     (old self).has_none_in_reach() and (@is_over() or @is_awaiting_a_bag())
@@ -127,6 +133,7 @@ fn Run.history(self) -> History {
   claim result.keeps_families_apart(@carousel, @traffic)
   claim result.grabs_within_reach(@carousel, @traffic)
   claim result.lifts_only_overdue_bags(@carousel, @traffic)
+  claim result.blocks_only_for_lack_of_a_gap(@carousel, @traffic)
   claim result.keeps_bags_apart(@carousel, @traffic)
 
   History {
@@ -148,6 +155,7 @@ fn Run.new(carousel: Carousel, traffic: Traffic) -> Run {
   proved require plan.is_sound(carousel, traffic)
   claim never panics
   claim result.edge.is_as_of(-1) and result.hall.now == 0
+  claim every steps in result.hall.journeys { steps.offered is none }
   claim identical(result.carousel, carousel) and identical(result.traffic, traffic)
 
   families = traffic.families
@@ -350,6 +358,7 @@ fn Run.search_floor(edit self) {
 
 fn Run.feed_bags(edit self) {
   claim never panics
+  claim every chute in 0..@chutes.size { @has_no_gap_at(chute) }
   claim @has_moved_since(old self) or @is_still_since(old self)
   claim if (old self).is_rested_by(@hall.now)
       and (old self).has_none(:on_belt)
@@ -358,6 +367,7 @@ fn Run.feed_bags(edit self) {
   }
 
   for index in 0..@chutes.size {
+    invariant every chute in 0..index { @has_no_gap_at(chute) }
     invariant @has_moved_since(old self) or @is_still_since(old self)
     invariant if (old self).is_rested_by(@hall.now)
         and (old self).has_none(:on_belt)
@@ -372,6 +382,11 @@ fn Run.feed_bags(edit self) {
 fn Run.feed_bag(edit self, index: Size) {
   proved require index < @chutes.size
   claim never panics
+  claim @has_no_gap_at(index)
+  claim every chute in 0..@chutes.size {
+    if (old self).has_no_gap_at(chute) { @has_no_gap_at(chute) }
+  }
+
   claim @has_moved_since(old self) or @is_still_since(old self)
   claim if (old self).is_rested_by(@hall.now)
       and (old self).has_none(:on_belt)
