@@ -60,10 +60,19 @@ pub spec fn Edge.is_as_of(self, time: Int) -> Bool {
 
 // Whether a family had a place before the second `time`, and still had it as that began.
 pub spec fn Edge.had(self, family: Size, place: Arc, time: Int) -> Bool {
+  opaque
+
   (@occupants.get(family) is some(ours) and ours.place == place and ours.since < time)
     or any stand in @finished {
       stand.family == family and stand.place == place and stand.from < time <= stand.until
     }
+}
+
+// Whether this edge still shows everyone who stood at `before`, up to the second `now`.
+pub spec fn Edge.remembers(self, before: Edge, now: Int) -> Bool {
+  every family: Size, place: Arc, time: Int {
+    if time <= now and before.had(family, place, time) { @had(family, place, time) }
+  }
 }
 
 // Whether all that happened since `before` is that some families gave up their places at `now`, and
@@ -107,6 +116,7 @@ pub fn Edge.place(
 ) -> Bool {
   proved require @is_as_of(now) and not @occupants.has(family) and chute < @length
   claim never panics
+  claim @remembers(old self, now)
   claim @follows(old self, now, newcomer: family) and @is_as_of(now)
   claim every other, theirs in old @occupants {
     yielding.has(other) or @occupants.get(other) == theirs
@@ -157,6 +167,7 @@ pub fn Edge.place(
 
   others = @occupants.keys()
   for at, other in others {
+    invariant @remembers(old self, now)
     invariant @follows(old self, now, newcomer: none) and @is_as_of(now)
     invariant every staying, theirs in old @occupants {
       yielding.has(staying) or @occupants.get(staying) == theirs
@@ -179,6 +190,7 @@ pub fn Edge.place(
 pub fn Edge.vacate(edit self, family: Size, now: Int) {
   proved require @is_as_of(now)
   claim every other, theirs in old @occupants { other == family or @occupants.get(other) == theirs }
+  claim @remembers(old self, now)
   claim @follows(old self, now, newcomer: none) and @is_as_of(now) and not @occupants.has(family)
 
   gone = @occupants.swap_remove(family) else return

@@ -426,6 +426,7 @@ fn Run.release_families(edit self) {
     }
 
     invariant @edge.length == @carousel.length and @edge.walls == @carousel.walls
+    invariant @edge.remembers(old @edge, @hall.now)
     invariant @edge.is_as_of(@hall.now) and stood_while_present(@traffic, @edge, @hall.departures)
     invariant left_after_arriving(@traffic, @hall.departures, @hall.now)
     invariant every other in 0..@traffic.families.size {
@@ -437,6 +438,7 @@ fn Run.release_families(edit self) {
     if @hall.leave(family) { @edge.vacate(family, @hall.now) }
   }
 
+  proof still_grabbed_within_reach(old self, @edge)
   @present.retain(family => @hall.departures[family] is none)
 }
 
@@ -519,6 +521,7 @@ fn Run.offer_places(edit self, families: [Size], yielding: Set<Size>) {
   var widest: Int = @carousel.length
   for at, family in families {
     invariant @edge.length == @carousel.length and @edge.walls == @carousel.walls
+    invariant @edge.remembers(old @edge, @hall.now)
     invariant @edge.is_as_of(@hall.now) and stood_while_present(@traffic, @edge, @hall.departures)
     invariant every other, theirs in (old @edge).occupants {
       yielding.has(other) or @edge.occupants.get(other) == theirs
@@ -542,4 +545,6 @@ fn Run.offer_places(edit self, families: [Size], yielding: Set<Size>) {
       widest = width - 1
     }
   }
+
+  proof still_grabbed_within_reach(old self, @edge)
 }
