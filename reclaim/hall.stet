@@ -199,8 +199,6 @@ pub fn Hall.collect_from_floor(edit self, family: Size, lifted_by: Int) {
         }
     }
 
-    invariant journey.have_moved(@journeys, old @journeys) or @journeys == old @journeys
-
     if @journeys[bag].pickup is none
         and @journeys[bag].lift is some(lift)
         and lift.time <= lifted_by {

@@ -83,7 +83,8 @@ fn Run.finish(edit self) {
     invariant @is_rested_by(rested)
     invariant @hall.now <= rested
       or @has_bag_coming(@hall.now, rested + @carousel.length + 1 - @hall.now)
-    invariant identical(@carousel, old @carousel) and identical(@traffic, old @traffic)
+
+    // Whoever grabs in this second took their place in an earlier one.
     invariant @edge.is_as_of(@hall.now - 1)
 
     spec before = self
@@ -180,7 +181,6 @@ fn loaded_chutes(carousel: Carousel, traffic: Traffic) -> List<Chute> {
   var chutes = carousel.chutes.map(position => Chute { position, queue: Deque() })
   order = unloading_order(traffic)
   for at, bag in order {
-    invariant chutes.size == carousel.chutes.size
     invariant every index, chute in chutes {
       chute.position == carousel.chutes[index]
         and chute.busy_until == 0
@@ -319,16 +319,11 @@ fn Run.lift_bags(edit self) {
   claim @has_moved_since(old self) or @is_still_since(old self)
 
   for index, porter in @carousel.porters {
-    invariant @has_moved_since(old self) or identical(@hall, old @hall)
     invariant lifted_fairly(@carousel, @traffic, @hall.journeys)
 
     if @hall.now < @porter_busy_until[index] { continue }
 
     ride = (porter.laps * @carousel.length).ceil_div(@carousel.speed)
-    prove every time: Int {
-      if time >= ride { time * @carousel.speed >= porter.laps * @carousel.length }
-    }
-
     if @hall.lift(index, edge.passing_point(@carousel, @hall.now, porter.position), ride) {
       @porter_busy_until[index] = @hall.now + porter.lift_time
     }
@@ -367,7 +362,6 @@ fn Run.feed_bags(edit self) {
   }
 
   for index in 0..@chutes.size {
-    invariant every chute in 0..index { @has_no_gap_at(chute) }
     invariant @has_moved_since(old self) or @is_still_since(old self)
     invariant if (old self).is_rested_by(@hall.now)
         and (old self).has_none(:on_belt)

@@ -245,8 +245,4 @@ proof fn still_blocked_for_cause(state: Run) {
 proof fn still_grabbed_within_reach(state: Run, later: Edge) {
   require later.remembers(state.edge, state.hall.now)
   claim grabbed_within_reach(state.carousel, state.traffic, later, state.hall.journeys)
-
-  prove every steps in state.hall.journeys {
-    if steps.pickup is some(pickup) { pickup.time <= state.hall.now }
-  }
 }

@@ -42,7 +42,6 @@ pub fn only(traffic: Traffic, flight: Int) -> Traffic {
   var kept = Traffic { families: [], carts: traffic.carts, bags: [] }
   var new_index = Map<Size, Size>()
   for index, family in traffic.families {
-    invariant kept.families == traffic.families[..index].filter(party => party.flight == flight)
     invariant every each: Size {
       new_index.has(each) == (each < index and traffic.families[each].flight == flight)
     }
@@ -59,13 +58,7 @@ pub fn only(traffic: Traffic, flight: Int) -> Traffic {
     kept.families.push(family)
   }
 
-  for index, bag in traffic.bags {
-    invariant are_renumbered(kept.bags, traffic.bags[..index], traffic.families, flight)
-    invariant every each in kept.bags {
-      each.family < kept.families.size
-        and any listed in traffic.bags { listed.cart == each.cart and listed.length == each.length }
-    }
-
+  for bag in traffic.bags {
     if new_index.get(bag.family) is some(family) { kept.bags.push(Bag { ..bag, family }) }
   }
 

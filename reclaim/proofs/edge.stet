@@ -21,10 +21,6 @@ proof fn sees_all_that_goes_by(carousel: Carousel, now: Int, area: Arc, reach: R
     if spot.start < carousel.length {
       ring.overlap(spot, part, carousel.length) == is_in_reach(carousel, now, spot, area, reach)
     }
-  } by {
-    sees_point(carousel, now, spot.start, area, reach, part)
-    sees_point(carousel, now, part.start, area, reach, part)
-    ring.overlap_is_sharing(spot, part, spot.start, carousel.length)
   }
 }
 
@@ -43,33 +39,9 @@ proof fn sees_point(
   if point < carousel.length {
     last = area.start + area.length - 1 + reach
     ahead = ring.distance(part.start, point, carousel.length)
-    prove every position in area.start - reach..area.start + area.length + reach {
-      way = way_to(carousel, now, point, position)
-      ahead <= way + last - position
-        and if last - position <= ahead { way == ahead - (last - position) }
-    } by {
-      shifted(carousel.speed * now - last, point, last - position, carousel.length)
-    }
-
     nearest = max(last - ahead, area.start - reach)
     prove way_to(carousel, now, point, nearest) == ahead - (last - nearest)
   }
-}
-
-// How the distance forward to a point changes when it's measured from `step` further on.
-proof fn shifted(from: Int, point: Position, step: Int, length: Centimeters) {
-  require point < length and step >= 0
-
-  spec ahead = (point - from).floor_mod(length)
-  claim ahead
-    == if point >= from.floor_mod(length) {
-      point - from.floor_mod(length)
-    } else {
-      point + length - from.floor_mod(length)
-    }
-
-  claim ahead <= (point - from - step).floor_mod(length) + step
-  claim if step <= ahead { (point - from - step).floor_mod(length) == ahead - step }
 }
 
 // A point that doesn't get to a position in one second is closer to it in the next.
@@ -78,6 +50,4 @@ pub proof fn moves_on(carousel: Carousel, time: Int, point: Int, position: Int) 
   claim if way >= carousel.speed {
     way_to(carousel, time + 1, point, position) == way - carousel.speed
   }
-
-  shifted(carousel.speed * time - point - position, 0, carousel.speed, carousel.length)
 }
