@@ -7,6 +7,8 @@
 - **Does anyone give way at a full edge?** The spec doesn't say. Here a family with no bag on the
   belt steps back for one that has a bag there and can't find room. Without that, one large flight
   can lock the hall for good.
+- **Should a run have a limit on its length, or a way to cancel it?** The spec gives neither, so any
+  plan that fits together is run to its end, even if its delays add up to years.
 
 ## Rules that must always hold
 1. A bag enters only a gap that's long enough for it, so no bag ever lies on another.
@@ -14,7 +16,8 @@
    home.
 3. Every bag is in exactly one place: on a cart, on the belt, on the floor or with its family.
 4. A family leaves only after collecting all its bags that were loaded.
-5. A family stands only on a free, open part of the edge, and grabs only what it can reach.
+5. A family stands only on a free, open part of the edge, and grabs only what it can reach. It
+   does nothing before it has arrived.
 6. The feed is blocked only while no gap at the chute is long enough.
 7. Every run ends, with every family gone.
 

@@ -60,27 +60,53 @@ to 31 days. A plan that's out of range or doesn't fit together gives an error. T
 gives the same report, and goroutines may call at the same time. One large flight takes about 20 ms,
 and a month of hourly ones about 20 s.
 
+A call can't be canceled, and takes a step for each second that it simulates. The 31 days limit each
+time in the plan and not the run, since delays add up. With a `FeedTime` of 31 days, each bag adds
+about 0.2 s and 45,000 samples to the timeline, so check such delays if they come from outside.
+
 hosts/go/plan.go and report.go describe each field, and NOTES.md says how people and porters behave.
 The library's exports are in carousel.stet, and the simulation is in reclaim/.
 
 ## What's proved
-Of every report that the library's `simulate` returns:
-- No two bags ever lay on the same part of the belt, and each took up its full length.
+Of every call of the library's `simulate` or `compare`:
+- **It ends.** No plan can lock the hall. The proof doesn't say how soon: see the limits above.
+- **It refuses a plan exactly when its parts don't fit together,** such as a family that's wider than
+  every stretch between the walls.
+- **The run itself never panics,** unless its clock passes 100 million years. That doesn't cover
+  working out the figures and the timeline afterward, or running out of memory.
+
+Of every report that `simulate` returns:
 - Each bag has exactly one trip, with its steps in order: cart, belt, perhaps a porter's lift to the
   floor, and family. So it's in exactly one place at any time.
-- Each bag was picked up by its own family, and no family left before it had all its loaded bags.
+- No two bags ever lay on the same part of the belt, and each took up its full length.
+- Each bag entered at its cart's chute, no sooner than the cart arrived. In every second that it's
+  reported as blocked, no gap that was long enough went by that chute.
+- Each bag was picked up by its own family. Every family left, and none before it had all its loaded
+  bags. None picked up a bag or left before it had arrived.
+- A family stood at the edge only while it was in the hall, and in one place at a time. That place had
+  its full width, and was clear of every wall and every other family.
+- A bag that a family took off the belt was within reach, in that second, of a place that the family
+  already held. A bag that a porter lifted was going by that porter and had made its laps, and its
+  family took at least `floor_time` to find it.
+- Each flight has one summary, whose counts, blocked time, and mean and longest waits are those of the
+  reported trips and departures.
 
-Of the steps within a run:
-- A bag that's offered is kept back only if no long enough gap is passing the chute, and a family
-  grabs only its own bags that are passing within reach. Working out which part of the belt is
-  passing is only tested.
-- No family stands in a wall or in another's place.
+Of every list that `compare` returns:
+- The shared figures are the ones that `simulate` gives for the same plan.
+- A flight's counts, blocked time, and mean and longest waits alone are those of a run with just its
+  own families and bags, and the extras are the differences.
+
+The claims are in carousel.stet, and reclaim/history.stet spells out most of them.
+reclaim/run_ending.stet explains why a run ends. The proofs take Stet's standard library on trust.
 
 ## What's only tested or checked
-- **Timing and behavior:** who acts when, where families stand, who steps back and what porters lift.
-  Whole runs are compared with a separate model that moves the belt a centimeter at a time.
-- **That every run ends,** and that sound plans are accepted. That every bag has been collected and
-  every family has left by the end is checked on every call.
-- **The figures:** waits, blocked time, the timeline and the comparison.
+- **Timing and choices:** that people and chutes act as soon as they can and no faster than their
+  `grab_time`, `lift_time` and `feed_time` allow, the order of unloading, which free place a family
+  takes, who steps back, which bag a porter picks, and the wait for a bag that wasn't loaded. Whole
+  runs, with several walls and with each flight alone, are compared with a separate model that moves
+  the belt a centimeter at a time. Its plans are small, and large ones are only run to their end.
+- **The other figures:** the median and 95th percentile of the waits, the timeline, the order of the
+  flights and the stands, and that `Ended` is no later than the last departure.
+- **Which item an error names,** and its words.
 - **The Go package,** which copies plans in and reports out. Numbers' ranges are checked on every
   call, and a panic in the library comes back as an error.
