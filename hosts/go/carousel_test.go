@@ -113,6 +113,18 @@ func TestBlockedFeed(t *testing.T) {
 		Sample{Time: 60, OnCarts: 1, OnBelt: 10, Unclaimed: 10, BlockedChutes: 1, Waiting: 1, WaitingForFeed: 1})
 }
 
+// Each delay is at its limit, so the run lasts longer than any time that a plan can name.
+func TestLongestDelays(t *testing.T) {
+	const month = 31 * 24 * 60 * 60
+	carousel := Carousel{Length: 1000, Speed: 50, Chutes: []Centimeters{0}}
+	traffic := Traffic{
+		Families: []Family{{Arrives: month, Width: 100, GrabTime: month}},
+		Carts:    []Cart{{Arrives: month, FeedTime: month}},
+		Bags:     []Bag{{Length: 100}, {Length: 100}},
+	}
+	expectEqual(t, simulate(t, carousel, traffic).Departures, []Seconds{2*month + 1})
+}
+
 func TestCompare(t *testing.T) {
 	carousel, traffic := twoFlights()
 	traffic.Families = append(traffic.Families, Family{Flight: 2, Width: 100})
