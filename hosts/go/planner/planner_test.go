@@ -2,8 +2,10 @@ package main
 
 import (
 	"testing"
+	"time"
 
 	"carousel"
+	"carousel/internal/cpu"
 )
 
 type outcome struct{ smartGateWait, blocked carousel.Seconds }
@@ -54,11 +56,31 @@ func TestAMonthOnOneBelt(t *testing.T) {
 	expectAllCollected(t, 31*24, 60*minute)
 }
 
-func expectAllCollected(t *testing.T, flights int, interval carousel.Seconds) {
+// With three desks and no porters the belt can't keep up, and some 3,000 families end up waiting.
+func TestAJammedDayIsAboutAsQuickToRunAsAClearOne(t *testing.T) {
+	runDay := func(desks int) time.Duration {
+		traffic := arrivals(desks, regularFlights(24, 60*minute)...)
+		return cpu.Time(func() {
+			if _, err := carousel.Simulate(belt(0), traffic); err != nil {
+				t.Fatal(err)
+			}
+		})
+	}
+	if flowing, jammed := runDay(manyDesks), runDay(3); jammed > 10*flowing {
+		t.Errorf("the clear day took %v, and the jammed one %v", flowing, jammed)
+	}
+}
+
+func regularFlights(count int, interval carousel.Seconds) []flight {
 	var schedule []flight
-	for number := range flights {
+	for number := range count {
 		schedule = append(schedule, flight{number, carousel.Seconds(number) * interval, 240})
 	}
+	return schedule
+}
+
+func expectAllCollected(t *testing.T, flights int, interval carousel.Seconds) {
+	schedule := regularFlights(flights, interval)
 	traffic := arrivals(manyDesks, schedule...)
 	report, err := carousel.Simulate(belt(2), traffic)
 	if err != nil {
