@@ -1,0 +1,77 @@
+package carousel
+
+import (
+	"math/rand/v2"
+	"testing"
+	"time"
+
+	"carousel/internal/cpu"
+)
+
+// Each of these keeps a crowd in the hall for about `wait`. The crowd's bags are all on cart 0.
+var holdups = map[string]func(traffic *Traffic, wait Seconds){
+	"a late cart": func(traffic *Traffic, wait Seconds) {
+		traffic.Carts[0].Arrives = wait
+	},
+	"a slow cart ahead of theirs": func(traffic *Traffic, wait Seconds) {
+		traffic.Carts = append(traffic.Carts, Cart{FeedTime: wait})
+		traffic.Bags = append(traffic.Bags, Bag{Family: 0, Cart: 1, Length: 50})
+	},
+	"a belt full of unclaimed bags": func(traffic *Traffic, wait Seconds) {
+		traffic.Carts = append(traffic.Carts, Cart{})
+		for range 40 {
+			traffic.Bags = append(traffic.Bags, Bag{Family: len(traffic.Families), Cart: 1, Length: 50})
+		}
+		traffic.Families = append(traffic.Families, Family{Arrives: wait, Width: 80})
+	},
+	"bags that weren't loaded": func(traffic *Traffic, wait Seconds) {
+		traffic.Carts[0].Arrives = wait
+		traffic.Bags = traffic.Bags[:1]
+		for index := range traffic.Families {
+			traffic.Families[index].Flight = 0
+			traffic.Families[index].HasMissingBag = true
+		}
+	},
+}
+
+// crowd draws families of many widths and flights, who all get to the hall in its first minutes.
+func crowd(seed uint64, size int) Traffic {
+	rng := rand.New(rand.NewPCG(seed, 0))
+	traffic := Traffic{Carts: []Cart{{Arrives: 1, FeedTime: 1}}}
+	for family := range size {
+		traffic.Families = append(traffic.Families, Family{
+			Flight:   rng.IntN(20),
+			Arrives:  Seconds(rng.IntN(300)),
+			Width:    Centimeters(1 + rng.IntN(200)),
+			Reach:    Centimeters(rng.IntN(60)),
+			GrabTime: Seconds(rng.IntN(8)),
+		})
+		for range 1 + rng.IntN(2) {
+			traffic.Bags = append(traffic.Bags, Bag{Family: family, Length: Centimeters(50 + rng.IntN(50))})
+		}
+	}
+	return traffic
+}
+
+// The work for a large crowd and the work for a long wait should add up, and not multiply.
+func TestFamiliesCostNothingWhileTheyWaitForTheFeed(t *testing.T) {
+	const few, many, brief, long = 20, 2000, 600, 24 * 60 * 60
+	belt := Carousel{Length: 1500, Speed: 50, Chutes: []Centimeters{0}}
+	seed := rand.Uint64()
+	for name, holdUp := range holdups {
+		cost := func(size int, wait Seconds) time.Duration {
+			traffic := crowd(seed, size)
+			holdUp(&traffic, wait)
+			var report Report
+			spent := cpu.Time(func() { report = simulate(t, belt, traffic) })
+			if waiting := report.Timeline[wait/60-1].Waiting; waiting != size {
+				t.Fatalf("%s, seed %d: only %d of %d families were held up", name, seed, waiting, size)
+			}
+			return spent
+		}
+		if apart, together := cost(many, brief)+cost(few, long), cost(many, long); together > 5*apart {
+			t.Errorf("%s, seed %d: a large crowd and a long wait took %v apart, and %v together",
+				name, seed, apart, together)
+		}
+	}
+}
