@@ -152,6 +152,16 @@ pub fn Hall.has_bag_on_belt(self, family: Size) -> Bool {
   @owned[family].any(bag => @belt.has(bag))
 }
 
+// Whether a family has a bag on the belt or the floor.
+pub fn Hall.has_bag_out(self, family: Size) -> Bool {
+  proved require family < @departures.size
+  claim never panics
+  claim result
+    == any bag in 0..@bags.size { @bags[bag].family == family and @journeys[bag].is_out() }
+
+  @owned[family].any(bag => @journeys[bag].is_out())
+}
+
 // Has a porter lift a bag in `passing` that has been on the belt for at least `ride` seconds,
 // choosing the one that has been there longest. Returns false if there's none.
 pub fn Hall.lift(edit self, porter: Size, passing: Arc, ride: Int) -> Bool {

@@ -27,6 +27,9 @@ pub fn Journey.place(self) -> Place {
   if @entry is not none { :on_belt } else { :on_cart }
 }
 
+// Whether it's on the belt or the floor.
+pub fn Journey.is_out(self) -> Bool { @entry is not none and @pickup is none }
+
 // When it left the belt.
 pub fn Journey.removed(self) -> Int? { @lift?.time else @pickup?.time }
 

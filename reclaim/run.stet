@@ -3,6 +3,7 @@
 
 part run_rules, run_ending
 
+import ./crowd { Crowd }
 import ./edge { Edge }
 import ./hall { Hall }
 import ./history { History, Trip }
@@ -20,9 +21,9 @@ type Run {
   chutes: List<Chute>,
   // How many bags of each flight have yet to enter the belt.
   unfed: Map<Int, Int>,
-  // The families that are still to come, and those in the hall, both in order of arrival.
+  // The families that are still to come, in order of arrival.
   expected: Deque<Size>,
-  present: List<Size> = [],
+  crowd: Crowd,
   // When each family can grab again.
   busy_until: List<Int>,
   porter_busy_until: List<Int>,
@@ -32,8 +33,9 @@ type Run {
   }
   claim plan.is_sound(@carousel, @traffic)
   claim @hall.bags == @traffic.bags and @hall.length == @carousel.length
-  claim tracks_families(@expected.items(), @present, @hall.departures)
-  claim have_arrived(@traffic, @present, @hall.now)
+  claim tracks_families(@expected.items(), @crowd.present, @hall.departures)
+  claim wait_for_the_feed(@traffic, @crowd.dormant, @unfed, @hall.journeys)
+  claim have_arrived(@traffic, @crowd.present, @hall.now)
   claim left_after_arriving(@traffic, @hall.departures, @hall.now)
   claim picked_up_after_arriving(@traffic, @hall.journeys)
   claim @edge.length == @carousel.length and @edge.walls == @carousel.walls
@@ -114,16 +116,26 @@ fn Run.step(edit self) {
     (old self).has_none_in_reach() and (@is_over() or @is_awaiting_a_bag())
   }
 
+  expected_before = @expected.size
+  stands_before = @edge.finished.size
+
   @admit_families()
   @grab_bags()
   @lift_bags()
   @search_floor()
   @feed_bags()
   @release_families()
-  @place_families()
+  @place_urgent_families()
+
+  // Unless someone has arrived or given up a place, the others still won't find room.
+  if @expected.size < expected_before or @edge.finished.size > stands_before {
+    @place_other_families()
+  }
+
+  @set_families_aside()
 }
 
-fn Run.is_over(self) -> Bool { @expected.is_empty() and @present.is_empty() }
+fn Run.is_over(self) -> Bool { @expected.is_empty() and @crowd.present.is_empty() }
 
 fn Run.history(self) -> History {
   proved require @is_over()
@@ -168,6 +180,7 @@ fn Run.new(carousel: Carousel, traffic: Traffic) -> Run {
     chutes: loaded_chutes(carousel, traffic),
     unfed: bags_by_flight(traffic),
     expected: Deque.of(indexes(families.size).sorted_by(family => families[family].arrives)),
+    crowd: Crowd(),
     busy_until: List.filled(families.size, 0),
     porter_busy_until: List.filled(carousel.porters.size, 0),
   }
@@ -258,10 +271,10 @@ fn Run.admit_families(edit self) {
 
   while @expected.first() is some(family) and @traffic.families[family].arrives <= @hall.now {
     decreases @expected.size
-    invariant tracks_families(@expected.items(), @present, @hall.departures)
-    invariant have_arrived(@traffic, @present, @hall.now)
+    invariant tracks_families(@expected.items(), @crowd.present, @hall.departures)
+    invariant have_arrived(@traffic, @crowd.present, @hall.now)
 
-    @present.push(family)
+    @crowd.admit(family)
     _ = @expected.pop_front()
   }
 }
@@ -276,20 +289,20 @@ fn Run.grab_bags(edit self) {
     @has_none_in_reach()
   }
 
-  for at in 0..@present.size {
+  for at in 0..@crowd.active.size {
     invariant @has_moved_since(old self)
       or (identical(@hall, old @hall) and @busy_until == old @busy_until)
     invariant if (old self).is_rested_by(@hall.now) and not @has_moved_since(old self) {
       every bag in 0..@traffic.bags.size {
-        if @present[..at].has(@traffic.bags[bag].family) { not @is_in_reach(bag) }
+        if @crowd.active[..at].has(@traffic.bags[bag].family) { not @is_in_reach(bag) }
       }
     }
 
-    @grab_bag(@present[at])
+    @grab_bag(@crowd.active[at])
   }
 
   prove if @expected.is_empty() {
-    every family, _ in @edge.occupants { @present.has(family) }
+    every family, _ in @edge.occupants { @crowd.present.has(family) }
   }
 }
 
@@ -337,12 +350,12 @@ fn Run.search_floor(edit self) {
   claim if (old self).is_rested_by(@hall.now) and @expected.is_empty() { @has_none(:on_floor) }
 
   since = @hall.now - @carousel.floor_time
-  for at, family in @present {
+  for at, family in @crowd.active {
     invariant @has_moved_since(old self) or @hall.journeys == old @hall.journeys
     invariant every bag, steps in @hall.journeys {
       steps.lift == (old @hall).journeys[bag].lift
         and if (old self).is_rested_by(@hall.now)
-            and @present[..at].has(@traffic.bags[bag].family) {
+            and @crowd.active[..at].has(@traffic.bags[bag].family) {
               steps.place() != :on_floor
             }
     }
@@ -396,7 +409,12 @@ fn Run.feed_bag(edit self, index: Size) {
   if @hall.feed(bag, edge.passing_point(@carousel, @hall.now, chute.position)) {
     _ = chute.queue.pop_front()
     chute.busy_until = @hall.now + cart.feed_time
-    @unfed[@traffic.families[@traffic.bags[bag].family].flight] -= 1
+
+    owner = @traffic.bags[bag].family
+    flight = @traffic.families[owner].flight
+    @unfed[flight] -= 1
+    @crowd.wake(owner)
+    if @unfed[flight] == 0 { @crowd.wake_flight(@traffic.families, flight) }
   }
 
   prove every party in @traffic.families {
@@ -411,20 +429,31 @@ fn Run.feed_bag(edit self, index: Size) {
 fn Run.release_families(edit self) {
   claim never panics
   claim @is_still_since(old self)
-  claim if (old self).has_all_collected() { @present.is_empty() }
+  claim if (old self).has_all_collected() { @crowd.present.is_empty() }
 
-  for at, family in @present {
+  prove if @has_all_collected() {
+    every family in @crowd.present { @crowd.active.has(family) }
+  } by {
+    prove every party in @traffic.families { on_carts(@traffic, @hall.journeys, party.flight) == 0 }
+    prove every family in @crowd.present { not @crowd.dormant.has(family) }
+  }
+
+  for at, family in @crowd.active {
     invariant keeps_places(@hall, @edge, old @edge)
     invariant if (old self).has_all_collected() {
-      every done in @present[..at] { @hall.departures[done] is not none }
+      every done in @crowd.active[..at] { @hall.departures[done] is not none }
     }
 
     invariant @edge.length == @carousel.length and @edge.walls == @carousel.walls
     invariant @edge.remembers(old @edge, @hall.now)
     invariant @edge.is_as_of(@hall.now) and stood_while_present(@traffic, @edge, @hall.departures)
     invariant left_after_arriving(@traffic, @hall.departures, @hall.now)
+    invariant every later in at..@crowd.active.size {
+      @hall.departures[@crowd.active[later]] is none
+    }
+
     invariant every other in 0..@traffic.families.size {
-      @hall.departures[other] == (old @hall).departures[other] or @present[..at].has(other)
+      @hall.departures[other] == (old @hall).departures[other] or @crowd.active[..at].has(other)
     }
 
     party = @traffic.families[family]
@@ -433,78 +462,128 @@ fn Run.release_families(edit self) {
   }
 
   proof still_grabbed_within_reach(old self, @edge)
-  @present.retain(family => @hall.departures[family] is none)
+  @crowd.drop_departed(@hall.departures)
 }
 
 // Families with a bag on the belt choose first, and the others step back for them if there's no
 // room. Otherwise the edge could fill with people whose bags can't get on until those behind take
 // theirs.
-fn Run.place_families(edit self) {
+fn Run.place_urgent_families(edit self) {
   claim never panics
   claim @is_still_since(old self)
   claim if @expected.is_empty() { @has_none(:on_belt) or @is_awaiting_a_bag() }
 
-  crowd = @present.filter(family => @edge.place_of(family) is none)
-  prove if @expected.is_empty() {
-    every bag, piece in @hall.bags {
-      if @hall.journeys[bag].place() == :on_belt {
-        @present.has(piece.family) and (@is_awaited(bag) or crowd.has(piece.family))
-      }
-    }
-  }
-
-  if crowd.is_empty() { return }
-
-  idle = @idle_families()
-  prove every bag, piece in @hall.bags {
-    if @hall.journeys[bag].place() == :on_belt { not idle.has(piece.family) }
-  }
-
-  urgent = crowd.filter(family => not idle.has(family))
+  urgent = @urgent_families()
   prove if @expected.is_empty() {
     @has_none(:on_belt) or @is_awaiting_a_bag() or urgent.size > 0
   } by {
     prove every bag, piece in @hall.bags {
       if @hall.journeys[bag].place() == :on_belt {
-        @present.has(piece.family) and (@is_awaited(bag) or urgent.has(piece.family))
+        @crowd.present.has(piece.family) and not @crowd.dormant.has(piece.family)
       }
     }
+
+    prove every bag, piece in @hall.bags {
+      if @hall.journeys[bag].place() == :on_belt {
+        @crowd.active.has(piece.family) and @hall.is_carrying_for(piece.family)
+      }
+    }
+
+    prove every bag, piece in @hall.bags {
+      if @hall.journeys[bag].place() == :on_belt { @is_awaited(bag) or urgent.has(piece.family) }
+    }
+  }
+
+  if urgent.is_empty() { return }
+
+  idle = @idle_occupants()
+  prove every bag, piece in @hall.bags {
+    if @hall.journeys[bag].place() == :on_belt { not idle.has(piece.family) }
   }
 
   @offer_places(urgent, idle)
   prove keeps_places(@hall, @edge, old @edge)
   prove if @expected.is_empty() { @has_none(:on_belt) or @is_awaiting_a_bag() } by {
-    prove every family, _ in @edge.occupants { @present.has(family) }
+    prove every family, _ in @edge.occupants {
+      (old @edge).occupants.has(family) or urgent.has(family)
+    }
+
     prove every family, _ in @edge.occupants { idle.has(family) or @hall.is_carrying_for(family) }
   }
-
-  // This includes any who have just stepped back.
-  rest = @present.filter(family => idle.has(family) and @edge.place_of(family) is none)
-  @offer_places(rest, Set())
 }
 
-// The families in the hall that have no bag on the belt.
-fn Run.idle_families(self) -> Set<Size> {
+// The families in the hall that have a bag on the belt and no place, in order of arrival.
+fn Run.urgent_families(self) -> List<Size> {
   claim never panics
   claim every family: Size {
-    result.has(family) == (@present.has(family) and not @hall.is_carrying_for(family))
+    result.has(family)
+      == (@crowd.active.has(family)
+        and @hall.is_carrying_for(family)
+        and not @edge.occupants.has(family))
   }
 
-  idle = @present.filter(family => not @hall.has_bag_on_belt(family))
-  prove every family in @present { idle.has(family) == not @hall.is_carrying_for(family) }
+  var urgent = List<Size>()
+  for at, family in @crowd.active {
+    invariant every other: Size {
+      urgent.has(other)
+        == (@crowd.active[..at].has(other)
+          and @hall.is_carrying_for(other)
+          and not @edge.occupants.has(other))
+    }
+
+    if @hall.has_bag_on_belt(family) and not @edge.occupants.has(family) { urgent.push(family) }
+  }
+
+  urgent.sorted_by(family => (@traffic.families[family].arrives, family))
+}
+
+// The families at the edge that have no bag on the belt.
+fn Run.idle_occupants(self) -> Set<Size> {
+  claim never panics
+  claim every family: Size {
+    result.has(family) == (@edge.occupants.has(family) and not @hall.is_carrying_for(family))
+  }
+
+  standing = @edge.occupants.keys()
+  idle = standing.filter(family => not @hall.has_bag_on_belt(family))
+  prove every family in standing { idle.has(family) == not @hall.is_carrying_for(family) }
   Set.of(idle)
 }
 
-// Each family in turn takes a free place, or else one from the families in `yielding`.
-fn Run.offer_places(edit self, families: [Size], yielding: Set<Size>) {
-  proved require has_no_repeats(families)
-  proved require every family in families {
-    @present.has(family) and not @edge.occupants.has(family)
-  }
+// Offers the free places to everyone else, including any who have just stepped back.
+fn Run.place_other_families(edit self) {
+  claim never panics
+  claim @is_still_since(old self)
+  claim if (old self).is_awaiting_a_bag() { @is_awaiting_a_bag() }
 
+  @offer_places(@crowd.present, Set())
+}
+
+// Whoever is still here with no bag on the belt or the floor has nothing to do until the feed
+// brings one, or brings the last of their flight's.
+fn Run.set_families_aside(edit self) {
+  claim never panics
+
+  @crowd.set_aside(@crowd.active.filter(family => @can_only_wait(family)))
+}
+
+fn Run.can_only_wait(self, family: Size) -> Bool {
+  proved require family < @traffic.families.size
+  claim never panics
+
+  @unfed[@traffic.families[family].flight] > 0 and not @hall.has_bag_out(family)
+}
+
+// Each family in turn that has no place takes a free one, or else one from those in `yielding`.
+fn Run.offer_places(edit self, families: [Size], yielding: Set<Size>) {
+  proved require every family in families { @crowd.present.has(family) }
   claim never panics
   claim every other, theirs in (old @edge).occupants {
     yielding.has(other) or @edge.occupants.get(other) == theirs
+  }
+
+  claim every other, _ in @edge.occupants {
+    (old @edge).occupants.has(other) or families.has(other)
   }
 
   claim if families.size > 0 and every family in families { not yielding.has(family) } {
@@ -521,16 +600,18 @@ fn Run.offer_places(edit self, families: [Size], yielding: Set<Size>) {
       yielding.has(other) or @edge.occupants.get(other) == theirs
     }
 
+    invariant every other, _ in @edge.occupants {
+      (old @edge).occupants.has(other) or families.has(other)
+    }
+
     invariant if at == 0 {
       widest == @carousel.length
     } else if every each in families { not yielding.has(each) } {
       any other, _ in @edge.occupants { not yielding.has(other) }
     }
 
-    invariant every later in at..families.size { not @edge.occupants.has(families[later]) }
-
     width = @traffic.families[family].width
-    if width > widest { continue }
+    if width > widest or @edge.occupants.has(family) { continue }
 
     chute = if @hall.owned[family].first() is some(bag) { cart_of(@traffic, bag).chute } else { 0 }
     near = @carousel.chutes[chute]

@@ -16,6 +16,27 @@ spec fn tracks_families(expected: [Size], present: [Size], departures: [Int?]) -
     }
 }
 
+// No dormant family has a bag that it could pick up, and each has a flight that's still unloading.
+spec fn wait_for_the_feed(
+  traffic: Traffic,
+  dormant: Set<Size>,
+  unfed: Map<Int, Int>,
+  journeys: [Journey],
+) -> Bool {
+  opaque
+
+  (every bag, steps in journeys {
+    if steps.is_out() {
+      traffic.bags.get(bag) is some(piece) and not dormant.has(piece.family)
+    }
+  })
+    and every family in dormant {
+      traffic.families.get(family) is some(party)
+        and unfed.get(party.flight) is some(left)
+        and left > 0
+    }
+}
+
 spec fn has_no_repeats(items: [Size]) -> Bool { items.all_distinct(item => item) }
 
 spec fn left_after_arriving(traffic: Traffic, departures: [Int?], now: Int) -> Bool {
