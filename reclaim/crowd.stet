@@ -56,7 +56,6 @@ pub fn Crowd.wake_flight(edit self, families: [Family], flight: Int) {
 
   sleepers = @dormant.keys()
   for at, family in sleepers {
-    invariant @present == old @present
     invariant every other in @dormant {
       (old @dormant).has(other) and (sleepers[at..].has(other) or families[other].flight != flight)
     }

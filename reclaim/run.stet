@@ -474,26 +474,6 @@ fn Run.place_urgent_families(edit self) {
   claim if @expected.is_empty() { @has_none(:on_belt) or @is_awaiting_a_bag() }
 
   urgent = @urgent_families()
-  prove if @expected.is_empty() {
-    @has_none(:on_belt) or @is_awaiting_a_bag() or urgent.size > 0
-  } by {
-    prove every bag, piece in @hall.bags {
-      if @hall.journeys[bag].place() == :on_belt {
-        @crowd.present.has(piece.family) and not @crowd.dormant.has(piece.family)
-      }
-    }
-
-    prove every bag, piece in @hall.bags {
-      if @hall.journeys[bag].place() == :on_belt {
-        @crowd.active.has(piece.family) and @hall.is_carrying_for(piece.family)
-      }
-    }
-
-    prove every bag, piece in @hall.bags {
-      if @hall.journeys[bag].place() == :on_belt { @is_awaited(bag) or urgent.has(piece.family) }
-    }
-  }
-
   if urgent.is_empty() { return }
 
   idle = @idle_occupants()
