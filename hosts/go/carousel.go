@@ -65,9 +65,7 @@ type call struct {
 func beginCall() *call {
 	// The library keeps the reason that a call stopped with its thread.
 	runtime.LockOSThread()
-	heap := (*C.carousel_Heap)(C.malloc(C.sizeof_carousel_Heap))
-	*heap = C.carousel_Heap{}
-	return &call{heap: heap}
+	return &call{heap: (*C.carousel_Heap)(C.calloc(1, C.sizeof_carousel_Heap))}
 }
 
 func (c *call) end() {
