@@ -55,6 +55,9 @@ func main() {
 }
 ```
 
+**Give each landing its own `Flight` number.** If a daily service keeps one number, its days count as
+one flight, and a family whose bag wasn't loaded waits for the last day's last bag.
+
 Lengths are whole centimeters, up to 1 km. Times are whole seconds from a start that you choose, up
 to 31 days. A plan that's out of range or doesn't fit together gives an error. The same plan always
 gives the same report, and goroutines may call at the same time. One large flight takes about 20 ms,

@@ -41,7 +41,7 @@ pub data Carousel {
 
 // People who come through passport control together. It may be just one.
 pub data Family {
-  // Any number that the planner uses for the flight.
+  // Any number that's unique to one landing, so a daily service needs a new one for each day.
   flight: Int,
   // When they get to the carousel.
   arrives: Seconds,

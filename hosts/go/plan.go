@@ -37,8 +37,10 @@ type Traffic struct {
 }
 
 // A Family is one or more people who come through passport control together.
+// Families with the same Flight are on the same aircraft, so a daily service needs a new number
+// for each day.
 type Family struct {
-	Flight        int         // any number that the planner uses for it
+	Flight        int         // any number that's unique to one landing
 	Arrives       Seconds     // when they get to the carousel
 	Width         Centimeters // how much of the edge they take up
 	Reach         Centimeters // how far they reach beyond that to either side, up to 1000
