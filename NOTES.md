@@ -8,7 +8,15 @@
   belt steps back for one that has a bag there and can't find room. Without that, one large flight
   can lock the hall for good.
 - **Should a run have a limit on its length, or a way to cancel it?** The spec gives neither, so any
-  plan that fits together is run to its end, even if its delays add up to years.
+  plan that fits together is run to its end, even if its delays add up to years and its timeline
+  fills the planner's memory.
+- **Is a flight "blocked" while its cart waits behind another flight's stuck bag?** Here it isn't. Its
+  blocked time counts only its own bags at the head of a chute, so sharing can add an hour to its
+  waits and nothing to its blocked time. Counting it would charge the same second to both flights.
+- **Can a family reach past the end of a wall?** Here it can, since a wall only says where nobody
+  stands. If walls also hide the belt, those beside one get their bags a little too easily.
+- **Should a porter leave a bag whose family is in the hall?** Here a porter doesn't know whose bag is
+  whose, so may lift one whose family is waiting.
 
 ## Rules that must always hold
 1. A bag enters only a gap that's long enough for it, so no bag ever lies on another.
@@ -31,9 +39,8 @@
   reach a bag if any part of it comes within reach during that second.
 - A family with no bags leaves as it arrives, unless it's waiting for one that wasn't loaded. Then it
   stands downstream of the first chute.
-- A porter doesn't know whose bag is whose, so may lift one whose family is waiting. A family grabs
-  before a porter does, and a porter takes the bag that has ridden longest. Porters take up no room.
+- A family grabs before a porter does, and a porter takes the bag that has ridden longest. Porters
+  take up no room.
 - A family finds a bag on the floor `floor_time` after both are there, with or without a place at the
   edge, and without missing anything on the belt.
-- A flight's waits include its families that have no bags. Its blocked time counts only its own bags
-  at the head of a chute, so time spent behind another flight's bags shows in its waits alone.
+- A flight's waits include its families that have no bags.

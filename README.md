@@ -60,12 +60,16 @@ one flight, and a family whose bag wasn't loaded waits for the last day's last b
 
 Lengths are whole centimeters, up to 1 km. Times are whole seconds from a start that you choose, up
 to 31 days. A plan that's out of range or doesn't fit together gives an error. The same plan always
-gives the same report, and goroutines may call at the same time. One large flight takes about 20 ms,
-and a month of hourly ones about 20 s.
+gives the same report, and goroutines may call at the same time.
 
-A call can't be canceled, and takes a step for each second that it simulates. The 31 days limit each
-time in the plan and not the run, since delays add up. With a `FeedTime` of 31 days, each bag adds
-about 0.2 s and 45,000 samples to the timeline, so check such delays if they come from outside.
+One large flight takes about 10 ms, and a month of hourly ones about 10 s. `Compare` takes twice as
+long. A jammed day that leaves 3,000 families waiting takes under 1 s, and a week that leaves 20,000
+about 8 s.
+
+A call can't be canceled, has no limit on its memory, and takes a step for each second that it
+simulates. The 31 days limit each time in the plan and not the run, since delays add up. With a
+`FeedTime` of 31 days, each bag adds about 0.1 s and 6 MB, so check such delays if they come from
+outside.
 
 hosts/go/plan.go and report.go describe each field, and NOTES.md says how people and porters behave.
 The library's exports are in carousel.stet, and the simulation is in reclaim/.
@@ -89,8 +93,9 @@ Of every report that `simulate` returns:
 - A family stood at the edge only while it was in the hall, and in one place at a time. That place had
   its full width, and was clear of every wall and every other family.
 - A bag that a family took off the belt was within reach, in that second, of a place that the family
-  already held. A bag that a porter lifted was going by that porter and had made its laps, and its
-  family took at least `floor_time` to find it.
+  already held. Walls don't shorten reach.
+- A bag that a porter lifted was going by that porter and had made its laps, and its family took at
+  least `floor_time` to find it.
 - Each flight has one summary, whose counts, blocked time, and mean and longest waits are those of the
   reported trips and departures.
 
@@ -103,13 +108,17 @@ The claims are in carousel.stet, and reclaim/history.stet spells out most of the
 reclaim/run_ending.stet explains why a run ends. The proofs take Stet's standard library on trust.
 
 ## What's only tested or checked
-- **Timing and choices:** that people and chutes act as soon as they can and no faster than their
-  `grab_time`, `lift_time` and `feed_time` allow, the order of unloading, which free place a family
-  takes, who steps back, which bag a porter picks, and the wait for a bag that wasn't loaded. Whole
-  runs, with several walls and with each flight alone, are compared with a separate model that moves
-  the belt a centimeter at a time. Its plans are small, and large ones are only run to their end.
+- **Timing:** that families, porters and chutes act as soon as they can, and no faster than their
+  `grab_time`, `lift_time` and `feed_time` allow. The proofs alone would allow a wait that's too long
+  or too short, a blocked time that's too short, or a porter who never lifts a bag.
+- **Choices:** the order of unloading, which free place a family takes, who steps back, which bag a
+  porter picks, and the wait for a bag that wasn't loaded. For both timing and choices, whole runs are
+  compared with a separate model that moves the belt a centimeter at a time. Its plans are small, and
+  large ones are only run to their end.
+- **Speed:** that a large crowd doesn't make each second slower to run while it waits for the feed.
 - **The other figures:** the median and 95th percentile of the waits, the timeline, the order of the
   flights and the stands, and that `Ended` is no later than the last departure.
 - **Which item an error names,** and its words.
 - **The Go package,** which copies plans in and reports out. Numbers' ranges are checked on every
-  call, and a panic in the library comes back as an error.
+  call, though that error doesn't say which item is out of range. A panic in the library comes back as
+  an error too.

@@ -1,5 +1,5 @@
 #!/bin/sh
-# Runs a month of hourly flights from Go, which takes about a minute. Start it in the project's top
+# Runs a month of hourly flights from Go, which takes about half a minute. Start it in the project's top
 # folder, once the library is built.
 set -e
 
