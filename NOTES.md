@@ -1,22 +1,9 @@
 # Notes
 
 ## Open questions
-- **What does "loaded" mean in "all its bags that were loaded"?** It's taken as loaded on the
-  aircraft, so every bag on a cart counts, even one that hasn't reached the belt yet. A family
-  whose checked bag wasn't loaded also stays until its flight's last bag is on the belt.
-- **Does anyone give way at a full edge?** The spec doesn't say. Here a family with no bag on the
-  belt steps back for one that has a bag there and can't find room. Without that, one large flight
-  can lock the hall for good.
-- **Should a run have a limit on its length, or a way to cancel it?** The spec gives neither, so any
-  plan that fits together is run to its end, even if its delays add up to years and its timeline
-  fills the planner's memory.
 - **Is a flight "blocked" while its cart waits behind another flight's stuck bag?** Here it isn't. Its
   blocked time counts only its own bags at the head of a chute, so sharing can add an hour to its
   waits and nothing to its blocked time. Counting it would charge the same second to both flights.
-- **Can a family reach past the end of a wall?** Here it can, since a wall only says where nobody
-  stands. If walls also hide the belt, those beside one get their bags a little too easily.
-- **Should a porter leave a bag whose family is in the hall?** Here a porter doesn't know whose bag is
-  whose, so may lift one whose family is waiting.
 
 ## Rules that must always hold
 1. A bag enters only a gap that's long enough for it, so no bag ever lies on another.
@@ -30,17 +17,22 @@
 7. Every run ends, with every family gone.
 
 ## Other rules
+- `FeedTime`, `GrabTime`, `LiftTime` and `FloorTime` are from 0 to 3600.
+- "Loaded" means on the aircraft, so every bag on a cart counts, even one that hasn't reached the belt
+  yet. A family whose checked bag wasn't loaded also stays until its flight's last bag is on the belt.
 - A chute unloads one cart at a time, in order of arrival. A bag that doesn't fit holds up all those
   behind it, even shorter ones. A chute feeds at most one bag a second.
 - A family takes the first free place downstream of the chute of its first listed bag, and keeps it
   unless it has to step back. Those with a bag on the belt choose first, and then earlier arrivals,
   but a narrow family may take a place that's too small for them. Ties go to the first listed.
+- A family with no bag on the belt steps back for one that has a bag there and can't find room.
+- A wall only says where nobody stands, so reach goes past its end.
 - A family can grab from the second after it takes its place, and grabs one bag at a time. It can
   reach a bag if any part of it comes within reach during that second.
 - A family with no bags leaves as it arrives, unless it's waiting for one that wasn't loaded. Then it
   stands downstream of the first chute.
 - A family grabs before a porter does, and a porter takes the bag that has ridden longest. Porters
-  take up no room.
+  take up no room, and may lift a bag whose family is waiting.
 - A family finds a bag on the floor `floor_time` after both are there, with or without a place at the
   edge, and without missing anything on the belt.
 - A flight's waits include its families that have no bags.
