@@ -1,5 +1,5 @@
 import ./reclaim/model
-import ./reclaim/plan { Family }
+import ./reclaim/plan { Family, Seconds }
 import ./reclaim/samples { bag, cart, family, small_carousel }
 import ./reclaim/sharing { Extra }
 
@@ -24,6 +24,27 @@ test "a flight pays for another's unclaimed bags" {
   second = compare(small_carousel(), two_flights())[1]
   expect second.alone.waits.longest == 41 and second.alone.blocked == 0
   expect second.extra == Extra { mean_wait: 76, longest_wait: 76, blocked: 76 }
+}
+
+fn brisk_family(arrives: Seconds, flight: Int) -> Family {
+  Family { ..family(arrives, flight: flight), grab_time: 0 }
+}
+
+// Flight 1's last bag is stuck at the chute until its family comes, after an hour. Flight 2's cart
+// stands behind it from second 60.
+fn jammed() -> Traffic {
+  Traffic {
+    families: [brisk_family(3600, 1), brisk_family(60, 2)],
+    carts: [cart(0), cart(60)],
+    bags: List.filled(11, bag(0)) + [bag(1, on_cart: 1)],
+  }
+}
+
+test "a flight is blocked while its cart stands behind another's stuck bag" {
+  report = simulate(small_carousel(), jammed())
+  expect report.history.trips[10].offered == 20 and report.history.trips[10].entry.time == 3616
+  expect report.flights.map(each => each.blocked) == [3596, 3556]
+  expect compare(small_carousel(), jammed()).map(each => each.extra.blocked) == [14, 3556]
 }
 
 // Returns whether sharing made a difference to any flight.
