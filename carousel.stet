@@ -30,6 +30,12 @@ export fn simulate(carousel: Carousel, traffic: Traffic) -> Report fails Problem
       and every each in result.flights { each.is_true_of(traffic, result.history) }
   }
 
+  claim if succeeds {
+    every each in result.flights {
+      each.blocked == result.history.blocked_time(carousel, traffic, each.flight)
+    }
+  }
+
   history = run.run(carousel, traffic)
   flights = summary.flights(traffic).map(flight => summary.summarize(traffic, history, flight))
   Report { history, flights, timeline: timeline.samples(traffic, history) }
@@ -73,6 +79,7 @@ fn fare_alone(carousel: Carousel, traffic: Traffic, flight: Int) -> Summary fail
       and sharing.only(traffic, flight) returns only
       and simulate(carousel, only) returns report {
     result.is_true_of(only, report.history)
+      and result.blocked == report.history.blocked_time(carousel, only, flight)
   }
 
   own = sharing.only(traffic, flight)

@@ -131,6 +131,40 @@ pub spec fn History.blocks_only_for_lack_of_a_gap(
   }
 }
 
+// The seconds, chute by chute, in which a flight had a bag waiting at a blocked chute.
+pub spec fn History.blocked_time(self, carousel: Carousel, traffic: Traffic, flight: Int) -> Int {
+  range_list(0, carousel.chutes.size).sum(chute => {
+    range_list(0, @ended).count(time => {
+      @is_blocked(traffic, chute, time) and @has_bag_waiting(traffic, flight, chute, time)
+    })
+  })
+}
+
+// Whether a bag was ready at a chute in the second `time`, and didn't enter.
+pub spec fn History.is_blocked(self, traffic: Traffic, chute: Int, time: Int) -> Bool {
+  any bag, trip in @trips {
+    traffic.cart_of(bag) is some(cart)
+      and cart.chute == chute
+      and trip.offered <= time < trip.entry.time
+  }
+}
+
+// Whether one of a flight's bags had yet to enter, on a cart that had arrived at a chute.
+pub spec fn History.has_bag_waiting(
+  self,
+  traffic: Traffic,
+  flight: Int,
+  chute: Int,
+  time: Int,
+) -> Bool {
+  any bag, trip in @trips {
+    traffic.has_bag_on(flight, bag)
+      and traffic.cart_of(bag) is some(cart)
+      and cart.chute == chute
+      and cart.arrives <= time < trip.entry.time
+  }
+}
+
 // Whether a point of the belt goes by a chute in the second `time`.
 pub spec fn is_at_chute(carousel: Carousel, chute: Int, time: Int, point: Position) -> Bool {
   point < carousel.length

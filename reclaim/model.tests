@@ -18,6 +18,8 @@ type Model {
   journeys: List<Journey>,
   departures: List<Int?>,
   stands: List<Stand> = [],
+  // The seconds for which each flight has been blocked.
+  blocked: Map<Int, Int> = Map(),
   // If this is set, the other flights' families never come, and their bags are never unloaded.
   only_flight: Int? = none,
 }
@@ -178,6 +180,23 @@ fn Model.offer(edit self, bag: Int, chute: Int) {
     @journeys[bag].entry = Entry { time: @now, spot }
     return
   }
+
+  @block_flights(bag)
+}
+
+fn Model.flight_of(self, bag: Int) -> Int { @traffic.families[@traffic.bags[bag].family].flight }
+
+// Counts this second for each flight that has a bag waiting at the chute where a bag is stuck.
+fn Model.block_flights(edit self, stuck: Int) {
+  chute = @traffic.carts[@traffic.bags[stuck].cart].chute
+  var flights = Set<Int>()
+  for index, bag in @traffic.bags {
+    load = @traffic.carts[bag.cart]
+    is_waiting = load.chute == chute and load.arrives <= @now and @journeys[index].entry is none
+    if is_waiting and @takes_part(bag.family) { flights.add(@flight_of(index)) }
+  }
+
+  for flight in flights { @blocked.increment(flight) }
 }
 
 fn Model.leave(edit self, family: Int) {
@@ -244,7 +263,7 @@ pub fn fares(carousel: Carousel, traffic: Traffic, flight: Int, is_alone: Bool) 
     },
     bags: journeys.size,
     lifted: journeys.count(steps => steps.lift is not none),
-    blocked: journeys.sum(steps => happened(steps.entry?.time) - happened(steps.offered)),
+    blocked: model.blocked.get(flight) else 0,
   }
 }
 

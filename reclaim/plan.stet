@@ -77,6 +77,11 @@ pub spec fn Traffic.has_bag_on(self, flight: Int, bag: Int) -> Bool {
     and party.flight == flight
 }
 
+// The cart that brings the bag at this index.
+pub spec fn Traffic.cart_of(self, bag: Int) -> Cart? {
+  if @bags.get(bag) is some(piece) { @carts.get(piece.cart) } else { none }
+}
+
 // Why a plan was refused. A number is the index of the item that's at fault.
 pub type Problem =
   | no_chute
