@@ -1,9 +1,7 @@
 # Notes
 
 ## Open questions
-- **Is a flight "blocked" while its cart waits behind another flight's stuck bag?** Here it isn't. Its
-  blocked time counts only its own bags at the head of a chute, so sharing can add an hour to its
-  waits and nothing to its blocked time. Counting it would charge the same second to both flights.
+None.
 
 ## Rules that must always hold
 1. A bag enters only a gap that's long enough for it, so no bag ever lies on another.
@@ -15,6 +13,8 @@
    does nothing before it has arrived.
 6. The feed is blocked only while no gap at the chute is long enough.
 7. Every run ends, with every family gone.
+8. A flight's blocked time is exactly the seconds, chute by chute, in which it had a bag waiting at a
+   blocked chute.
 
 ## Other rules
 - `FeedTime`, `GrabTime`, `LiftTime` and `FloorTime` are from 0 to 3600.

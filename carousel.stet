@@ -1,6 +1,7 @@
 // Simulates a baggage carousel for an airport's planner. reclaim/plan.stet describes what goes in.
 
 import ./reclaim/history { History }
+import ./reclaim/jams { Jams }
 import ./reclaim/plan { Carousel, Problem, Traffic }
 import ./reclaim/run
 import ./reclaim/sharing { Effect }
@@ -37,7 +38,7 @@ export fn simulate(carousel: Carousel, traffic: Traffic) -> Report fails Problem
   }
 
   history = run.run(carousel, traffic)
-  flights = summary.flights(traffic).map(flight => summary.summarize(traffic, history, flight))
+  flights = summarize_flights(carousel, traffic, history)
   Report { history, flights, timeline: timeline.samples(traffic, history) }
 }
 
@@ -62,12 +63,15 @@ export fn compare(carousel: Carousel, traffic: Traffic) -> List<Effect> fails Pr
   }
 
   together = run.run(carousel, traffic)
-  summary.flights(traffic).map(flight => {
-    sharing.effect(
-      fare_alone(carousel, traffic, flight),
-      summary.summarize(traffic, together, flight),
-    )
-  })
+  summarize_flights(carousel, traffic, together)
+    .map(shared => sharing.effect(fare_alone(carousel, traffic, shared.flight), shared))
+}
+
+fn summarize_flights(carousel: Carousel, traffic: Traffic, history: History) -> List<Summary> {
+  proved require history.waits_for_arrivals(traffic) and history.accounts_for_every_bag(traffic)
+
+  jams = Jams(carousel, traffic, history)
+  summary.flights(traffic).map(flight => summary.summarize(traffic, history, jams, flight))
 }
 
 fn fare_alone(carousel: Carousel, traffic: Traffic, flight: Int) -> Summary fails Problem {
@@ -83,7 +87,8 @@ fn fare_alone(carousel: Carousel, traffic: Traffic, flight: Int) -> Summary fail
   }
 
   own = sharing.only(traffic, flight)
-  summary.summarize(own, run.run(carousel, own), flight)
+  history = run.run(carousel, own)
+  summary.summarize(own, history, Jams(carousel, own, history), flight)
 }
 
 // Says why a plan was refused. A caller in C or Go has no other way to get this text.

@@ -133,23 +133,19 @@ pub spec fn History.blocks_only_for_lack_of_a_gap(
 
 // The seconds, chute by chute, in which a flight had a bag waiting at a blocked chute.
 pub spec fn History.blocked_time(self, carousel: Carousel, traffic: Traffic, flight: Int) -> Int {
-  range_list(0, carousel.chutes.size).sum(chute => {
-    range_list(0, @ended).count(time => {
-      @is_blocked(traffic, chute, time) and @has_bag_waiting(traffic, flight, chute, time)
-    })
+  range_list(0, carousel.chutes.size).sum(chute => @blocked_time_at(traffic, flight, chute))
+}
+
+pub spec fn History.blocked_time_at(self, traffic: Traffic, flight: Int, chute: Int) -> Int {
+  range_list(0, @ended).count(time => {
+    @is_blocked(traffic, chute, time) and @has_bag_waiting(traffic, flight, chute, time)
   })
 }
 
-// Whether a bag was ready at a chute in the second `time`, and didn't enter.
 pub spec fn History.is_blocked(self, traffic: Traffic, chute: Int, time: Int) -> Bool {
-  any bag, trip in @trips {
-    traffic.cart_of(bag) is some(cart)
-      and cart.chute == chute
-      and trip.offered <= time < trip.entry.time
-  }
+  any bag in 0..@trips.size { @is_stuck(traffic, bag, chute, time) }
 }
 
-// Whether one of a flight's bags had yet to enter, on a cart that had arrived at a chute.
 pub spec fn History.has_bag_waiting(
   self,
   traffic: Traffic,
@@ -157,12 +153,24 @@ pub spec fn History.has_bag_waiting(
   chute: Int,
   time: Int,
 ) -> Bool {
-  any bag, trip in @trips {
-    traffic.has_bag_on(flight, bag)
-      and traffic.cart_of(bag) is some(cart)
-      and cart.chute == chute
-      and cart.arrives <= time < trip.entry.time
+  any bag in 0..@trips.size {
+    traffic.has_bag_on(flight, bag) and @is_waiting(traffic, bag, chute, time)
   }
+}
+
+// Whether a bag was ready at a chute in the second `time`, and didn't enter.
+pub spec fn History.is_stuck(self, traffic: Traffic, bag: Int, chute: Int, time: Int) -> Bool {
+  traffic.cart_of(bag)?.chute == chute
+    and @trips.get(bag) is some(trip)
+    and trip.offered <= time < trip.entry.time
+}
+
+// Whether a bag had yet to enter, on a cart that had arrived at a chute.
+pub spec fn History.is_waiting(self, traffic: Traffic, bag: Int, chute: Int, time: Int) -> Bool {
+  traffic.cart_of(bag) is some(cart)
+    and cart.chute == chute
+    and @trips.get(bag) is some(trip)
+    and cart.arrives <= time < trip.entry.time
 }
 
 // Whether a point of the belt goes by a chute in the second `time`.

@@ -20,6 +20,8 @@ type Model {
   stands: List<Stand> = [],
   // The seconds for which each flight has been blocked.
   blocked: Map<Int, Int> = Map(),
+  // Those of them in which the stuck bag was another flight's.
+  behind: Map<Int, Int> = Map(),
   // If this is set, the other flights' families never come, and their bags are never unloaded.
   only_flight: Int? = none,
 }
@@ -196,7 +198,10 @@ fn Model.block_flights(edit self, stuck: Int) {
     if is_waiting and @takes_part(bag.family) { flights.add(@flight_of(index)) }
   }
 
-  for flight in flights { @blocked.increment(flight) }
+  for flight in flights {
+    @blocked.increment(flight)
+    if flight != @flight_of(stuck) { @behind.increment(flight) }
+  }
 }
 
 fn Model.leave(edit self, family: Int) {
@@ -264,6 +269,7 @@ pub fn fares(carousel: Carousel, traffic: Traffic, flight: Int, is_alone: Bool) 
     bags: journeys.size,
     lifted: journeys.count(steps => steps.lift is not none),
     blocked: model.blocked.get(flight) else 0,
+    behind: model.behind.get(flight) else 0,
   }
 }
 

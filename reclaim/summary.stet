@@ -1,7 +1,8 @@
 // Sums up a run for each flight. Times are in seconds.
 
 import ./history { History, Trip }
-import ./plan { Traffic }
+import ./jams { Jams }
+import ./plan { Carousel, Traffic }
 
 // A family's wait lasts from when it gets to the carousel until it leaves.
 pub data Waits {
@@ -21,12 +22,14 @@ pub data Summary {
   bags: Size,
   // How many of them a porter lifted off.
   lifted: Size,
-  // How long its bags were ready at a chute and found no gap, added up over the chutes.
+  // How long it had a bag waiting at a blocked chute, added up over the chutes.
   blocked: Int,
+  // The part of that in which the stuck bag was another flight's.
+  behind: Int,
 }
 
 // Whether a summary's figures are those of its flight in `history`. This leaves out the median and
-// the 95th percentile.
+// the 95th percentile, and `History.blocked_time` says what `blocked` is.
 pub spec fn Summary.is_true_of(self, traffic: Traffic, history: History) -> Bool {
   opaque
 
@@ -36,7 +39,7 @@ pub spec fn Summary.is_true_of(self, traffic: Traffic, history: History) -> Bool
     and @waits.describes(waits)
     and @bags == trips.size
     and @lifted == trips.count(trip => trip.lift is not none)
-    and @blocked == trips.sum(trip => trip.entry.time - trip.offered)
+    and @blocked - @behind == trips.sum(trip => trip.entry.time - trip.offered)
 }
 
 spec fn Waits.describes(self, waits: [Int]) -> Bool {
@@ -76,10 +79,15 @@ pub fn flights(traffic: Traffic) -> List<Int> {
   Set.of(traffic.families.map(family => family.flight)).keys()
 }
 
-pub fn summarize(traffic: Traffic, history: History, flight: Int) -> Summary {
+pub fn summarize(traffic: Traffic, history: History, jams: Jams, flight: Int) -> Summary {
   require traffic.families.any(family => family.flight == flight)
-  proved require history.waits_for_arrivals(traffic)
+  proved require history.waits_for_arrivals(traffic) and history.accounts_for_every_bag(traffic)
   claim result.flight == flight and result.is_true_of(traffic, history)
+  claim every carousel: Carousel {
+    if jams.are_those_of(carousel, traffic, history) {
+      result.blocked == history.blocked_time(carousel, traffic, flight)
+    }
+  }
 
   var waits = List<Int>()
   for index, family in traffic.families {
@@ -89,20 +97,27 @@ pub fn summarize(traffic: Traffic, history: History, flight: Int) -> Summary {
     if family.flight == flight { waits.push(history.departures[index] - family.arrives) }
   }
 
-  var trips = List<Trip>()
+  var bags = List<Size>(), trips = List<Trip>()
   for index, bag in traffic.bags {
     invariant trips == trips_of(traffic, history, flight, index)
+    invariant every each: Size {
+      bags.has(each) == (each < index and traffic.has_bag_on(flight, each))
+    }
 
-    if traffic.families[bag.family].flight == flight { trips.push(history.trips[index]) }
+    if traffic.families[bag.family].flight != flight { continue }
+    bags.push(index)
+    trips.push(history.trips[index])
   }
 
+  blocked = jams.blocked_time(traffic, history, bags)
   Summary {
     flight,
     families: waits.size,
     waits: describe(waits),
     bags: trips.size,
     lifted: trips.count(trip => trip.lift is not none),
-    blocked: trips.sum(trip => trip.entry.time - trip.offered),
+    blocked,
+    behind: blocked - trips.sum(trip => trip.entry.time - trip.offered),
   }
 }
 

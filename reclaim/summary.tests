@@ -19,14 +19,18 @@ fn late_and_early() -> Traffic {
 
 expect flights(late_and_early()) == [9, 4]
 
+fn summary_of(carousel: Carousel, flight: Int) -> Summary {
+  history = run.run(carousel, late_and_early())
+  summarize(late_and_early(), history, Jams(carousel, late_and_early(), history), flight)
+}
+
 test "blocked time goes to the flight whose bag was kept back" {
-  history = run.run(small_carousel(), late_and_early())
-  expect summarize(late_and_early(), history, 9).blocked == 0
+  expect summary_of(small_carousel(), 9).blocked == 0
 
   // In second 101 the bag at 800 is grabbed, and its gap gets round to the chute in second 116.
   waits = Waits { mean: 59, median: 0, p95: 117, longest: 117 }
-  expect summarize(late_and_early(), history, 4)
-    == Summary { flight: 4, families: 2, waits, bags: 1, lifted: 0, blocked: 96 }
+  expect summary_of(small_carousel(), 4)
+    == Summary { flight: 4, families: 2, waits, bags: 1, lifted: 0, blocked: 96, behind: 0 }
 }
 
 test "lifted bags are counted" {
@@ -35,7 +39,6 @@ test "lifted bags are counted" {
     porters: [Porter { position: 0, laps: 2, lift_time: 0 }],
   }
 
-  history = run.run(carousel, late_and_early())
-  expect summarize(late_and_early(), history, 9).lifted == 10
-  expect summarize(late_and_early(), history, 4).lifted == 0
+  expect summary_of(carousel, 9).lifted == 10
+  expect summary_of(carousel, 4).lifted == 0
 }
