@@ -10,6 +10,19 @@ when each family gets to the hall.
   each bag's trip, and where each family stood.
 - `Compare` returns how each flight fares alone on the belt, and with the others.
 
+## Blocked time
+A chute is blocked in each second that its next bag is ready and finds no gap. That blocks every
+flight with a bag waiting there: one that has yet to enter, on a cart that has arrived at that chute.
+
+- `Blocked` counts each such second once for each chute, however many of the flight's bags or carts
+  are waiting.
+- `Behind` is the part of `Blocked` in which the stuck bag was another flight's. One second can block
+  several flights, so to total the hall without counting it twice, add up `Blocked` less `Behind`.
+
+Waiting for a turn at a chute that isn't blocked counts toward neither. **So sharing can still lower
+a flight's blocked time,** since its owners get through passport control while its carts wait their
+turn. Read the extra blocked time from `Compare` together with the extra waits.
+
 ## Running it
 You need Go 1.24 or later, and a C compiler for cgo.
 
@@ -96,13 +109,15 @@ Of every report that `simulate` returns:
   already held. Walls don't shorten reach.
 - A bag that a porter lifted was going by that porter and had made its laps, and its family took at
   least `floor_time` to find it.
-- Each flight has one summary, whose counts, blocked time, and mean and longest waits are those of the
-  reported trips and departures.
+- Each flight has one summary, whose counts and mean and longest waits are those of the reported trips
+  and departures.
+- By those trips, a flight's `Blocked` is exactly the seconds, chute by chute, in which it had a bag
+  waiting at a blocked chute. `Blocked` less `Behind` is the time that its own bags were stuck.
 
 Of every list that `compare` returns:
 - The shared figures are the ones that `simulate` gives for the same plan.
-- A flight's counts, blocked time, and mean and longest waits alone are those of a run with just its
-  own families and bags, and the extras are the differences.
+- A flight's counts, `Blocked`, `Behind`, and mean and longest waits alone are those of a run with
+  just its own families and bags, and the extras are the differences.
 
 The claims are in carousel.stet, and reclaim/history.stet spells out most of them.
 reclaim/run_ending.stet explains why a run ends. The proofs take Stet's standard library on trust.
@@ -115,6 +130,8 @@ reclaim/run_ending.stet explains why a run ends. The proofs take Stet's standard
   porter picks, and the wait for a bag that wasn't loaded. For both timing and choices, whole runs are
   compared with a separate model that moves the belt a centimeter at a time. Its plans are small, and
   large ones are only run to their end.
+- **That only one bag is stuck at a chute at a time,** which is what makes `Behind` the time behind
+  other flights' bags, and 0 for a flight alone. The model counts both figures second by second.
 - **Speed:** that a large crowd doesn't make each second slower to run while it waits for the feed.
 - **The other figures:** the median and 95th percentile of the waits, the timeline, the order of the
   flights and the stands, and that `Ended` is no later than the last departure.

@@ -3,6 +3,7 @@ package carousel
 import (
 	"encoding/json"
 	"reflect"
+	"slices"
 	"strings"
 	"sync"
 	"testing"
@@ -111,6 +112,33 @@ func TestBlockedFeed(t *testing.T) {
 	expectEqual(t, report.Trips[0], Trip{40, Entry{116, Arc{800, 100}}, nil, Pickup{117, 1}})
 	expectEqual(t, report.Timeline[1],
 		Sample{Time: 60, OnCarts: 1, OnBelt: 10, Unclaimed: 10, BlockedChutes: 1, Waiting: 1, WaitingForFeed: 1})
+}
+
+// Flight 1's last bag is stuck at the chute until its family comes, after an hour. Flight 2's cart
+// stands behind it from second 60.
+func jammed() (Carousel, Traffic) {
+	traffic := Traffic{
+		Families: []Family{{Flight: 1, Arrives: 3600, Width: 100}, {Flight: 2, Arrives: 60, Width: 100}},
+		Carts:    []Cart{{Arrives: 0, FeedTime: 2}, {Arrives: 60, FeedTime: 2}},
+		Bags:     append(slices.Repeat([]Bag{{Length: 100}}, 11), Bag{Family: 1, Cart: 1, Length: 100}),
+	}
+	return Carousel{Length: 1000, Speed: 50, Chutes: []Centimeters{0}}, traffic
+}
+
+func TestAFlightBehindAnothersBag(t *testing.T) {
+	carousel, traffic := jammed()
+	flights := simulate(t, carousel, traffic).Flights
+	effects, err := Compare(carousel, traffic)
+	if err != nil {
+		t.Fatal(err)
+	}
+	figures := func(flight Summary) []Seconds { return []Seconds{flight.Blocked, flight.Behind} }
+	expectEqual(t, figures(flights[0]), []Seconds{3596, 0})
+	expectEqual(t, figures(flights[1]), []Seconds{3556, 3556})
+	expectEqual(t, figures(effects[0].Alone), []Seconds{3582, 0})
+	expectEqual(t, figures(effects[1].Alone), []Seconds{0, 0})
+	expectEqual(t, []Summary{effects[0].Shared, effects[1].Shared}, flights)
+	expectEqual(t, []Seconds{effects[0].Extra.Blocked, effects[1].Extra.Blocked}, []Seconds{14, 3556})
 }
 
 // Each delay is at its limit, so the run lasts longer than any time that a plan can name.

@@ -104,6 +104,7 @@ func goSummary(from C.carousel_Summary) Summary {
 		Bags:    int(from.bags),
 		Lifted:  int(from.lifted),
 		Blocked: Seconds(from.blocked),
+		Behind:  Seconds(from.behind),
 	}
 }
 

@@ -17,7 +17,8 @@ type Summary struct {
 	Waits    Waits
 	Bags     int
 	Lifted   int     // bags that a porter lifted off
-	Blocked  Seconds // how long its bags were ready and found no gap, added up over the chutes
+	Blocked  Seconds // how long it had a bag waiting at a blocked chute, added up over the chutes
+	Behind   Seconds // the part of Blocked in which the stuck bag was another flight's
 }
 
 // Waits describes how long families took from getting to the carousel to leaving.

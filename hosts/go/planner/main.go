@@ -73,13 +73,14 @@ func showSharing(out io.Writer) error {
 	if err != nil {
 		return err
 	}
-	const row = "%6v %16v %8v %19v %8v\n"
+	const row = "%6v %16v %8v %19v %8v %8v\n"
 	fmt.Fprintf(out, "\nTwo flights on one belt, with %d desks and 2 porters.\n", manyDesks)
-	fmt.Fprintf(out, row, "flight", "mean wait alone", "shared", "feed blocked alone", "shared")
+	fmt.Fprintln(out, "Behind is the part of the shared blocked time when the other flight's bag was stuck.")
+	fmt.Fprintf(out, row, "flight", "mean wait alone", "shared", "feed blocked alone", "shared", "behind")
 	for _, effect := range effects {
 		alone, shared := effect.Alone, effect.Shared
-		fmt.Fprintf(out, row, alone.Flight,
-			clock(alone.Waits.Mean), clock(shared.Waits.Mean), clock(alone.Blocked), clock(shared.Blocked))
+		fmt.Fprintf(out, row, alone.Flight, clock(alone.Waits.Mean), clock(shared.Waits.Mean),
+			clock(alone.Blocked), clock(shared.Blocked), clock(shared.Behind))
 	}
 	return nil
 }

@@ -1,6 +1,8 @@
 package main
 
 import (
+	"errors"
+	"strings"
 	"testing"
 	"time"
 
@@ -41,6 +43,18 @@ func TestTheLaterFlightWaitsLongerOnASharedBelt(t *testing.T) {
 	}
 	if extra := effects[1].Extra; extra.MeanWait <= 0 {
 		t.Errorf("sharing costs it %+v", extra)
+	}
+}
+
+func TestTheTableOfTwoFlightsShowsTheTimeBehind(t *testing.T) {
+	var table strings.Builder
+	effects, err := carousel.Compare(belt(2), arrivals(manyDesks, fromLondon, fromMumbai))
+	if err := errors.Join(err, showSharing(&table)); err != nil {
+		t.Fatal(err)
+	}
+	behind := effects[1].Shared.Behind
+	if behind == 0 || !strings.HasSuffix(table.String(), " "+clock(behind)+"\n") {
+		t.Errorf("the later flight was behind for %d s, and the table is%s", behind, &table)
 	}
 }
 
