@@ -8,6 +8,10 @@ import ./ring { Arc, Centimeters, Position }
 pub const max_seconds = 2_678_400
 pub type Seconds = Int where 0 <= it <= max_seconds
 
+// How long one thing takes to do. Over an hour is a slip, such as milliseconds or a clock time.
+pub const max_delay = 3600
+pub type Delay = Int where 0 <= it <= max_delay
+
 // A time in a run, which may go on past the plan's last arrival. This is over 100 million years,
 // and about as far as the belt's travel fits in an Int.
 pub type Time = Int where 0 <= it <= 1 << 52
@@ -23,7 +27,7 @@ pub data Porter {
   // How many laps a bag has to have made.
   laps: Laps,
   // How long after lifting one bag they can lift another.
-  lift_time: Seconds,
+  lift_time: Delay,
 }
 
 // Positions are measured along the belt, in the direction that it moves.
@@ -36,7 +40,7 @@ pub data Carousel {
   walls: List<Arc> = [],
   porters: List<Porter> = [],
   // How long a family in the hall takes to find a bag of theirs that's on the floor.
-  floor_time: Seconds = 0,
+  floor_time: Delay = 0,
 }
 
 // People who come through passport control together. It may be just one.
@@ -50,7 +54,7 @@ pub data Family {
   // How far they can reach beyond that, to either side.
   reach: Reach,
   // How long after grabbing one bag they can grab another.
-  grab_time: Seconds,
+  grab_time: Delay,
   // Whether they checked a bag that wasn't loaded. They only learn that when the last bag of their
   // flight has entered the belt, so they stay until then.
   has_missing_bag: Bool = false,
@@ -61,7 +65,7 @@ pub data Cart {
   arrives: Seconds,
   chute: Size,
   // How long after one of its bags enters the belt the next bag is ready.
-  feed_time: Seconds,
+  feed_time: Delay,
 }
 
 // A bag that was loaded. The bags of a cart are unloaded in the order that they're listed.

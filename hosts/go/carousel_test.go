@@ -141,16 +141,29 @@ func TestAFlightBehindAnothersBag(t *testing.T) {
 	expectEqual(t, []Seconds{effects[0].Extra.Blocked, effects[1].Extra.Blocked}, []Seconds{14, 3556})
 }
 
-// Each delay is at its limit, so the run lasts longer than any time that a plan can name.
+// The arrivals and delays are at their limits, and the delays add up to another month. So the run
+// lasts longer than any time that a plan can name.
 func TestLongestDelays(t *testing.T) {
-	const month = 31 * 24 * 60 * 60
+	const hour, month = 60 * 60, 31 * 24 * 60 * 60
 	carousel := Carousel{Length: 1000, Speed: 50, Chutes: []Centimeters{0}}
 	traffic := Traffic{
-		Families: []Family{{Arrives: month, Width: 100, GrabTime: month}},
-		Carts:    []Cart{{Arrives: month, FeedTime: month}},
-		Bags:     []Bag{{Length: 100}, {Length: 100}},
+		Families: []Family{{Arrives: month, Width: 100, GrabTime: hour}},
+		Carts:    []Cart{{Arrives: month, FeedTime: hour}},
+		Bags:     slices.Repeat([]Bag{{Length: 100}}, month/hour+1),
 	}
 	expectEqual(t, simulate(t, carousel, traffic).Departures, []Seconds{2*month + 1})
+}
+
+func TestAFeedTimeOfAnHourIsTheLongest(t *testing.T) {
+	carousel, traffic := jammed()
+	traffic.Bags = traffic.Bags[10:]
+	traffic.Carts[0].FeedTime = 3600
+	expectEqual(t, simulate(t, carousel, traffic).Departures, []Seconds{3602, 3603})
+
+	traffic.Carts[0].FeedTime = 3601
+	if _, err := Simulate(carousel, traffic); err == nil {
+		t.Error("a FeedTime of 3601 was accepted")
+	}
 }
 
 func TestCompare(t *testing.T) {

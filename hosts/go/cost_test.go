@@ -14,8 +14,11 @@ var holdups = map[string]func(traffic *Traffic, wait Seconds){
 		traffic.Carts[0].Arrives = wait
 	},
 	"a slow cart ahead of theirs": func(traffic *Traffic, wait Seconds) {
-		traffic.Carts = append(traffic.Carts, Cart{FeedTime: wait})
-		traffic.Bags = append(traffic.Bags, Bag{Family: 0, Cart: 1, Length: 50})
+		feedTime := min(wait, 3600)
+		traffic.Carts = append(traffic.Carts, Cart{FeedTime: feedTime})
+		for range wait / feedTime {
+			traffic.Bags = append(traffic.Bags, Bag{Family: 0, Cart: 1, Length: 50})
+		}
 	},
 	"a belt full of unclaimed bags": func(traffic *Traffic, wait Seconds) {
 		traffic.Carts = append(traffic.Carts, Cart{})

@@ -1,7 +1,7 @@
 package carousel
 
-// Seconds is a length of time, or a time since a start that the planner chooses. In a plan it has
-// to be from 0 to 31 days.
+// Seconds is a length of time, or a time since a start that the planner chooses. In a plan, an
+// arrival has to be from 0 to 31 days, and a FeedTime, GrabTime, LiftTime or FloorTime from 0 to 3600.
 type Seconds int64
 
 // Centimeters is a length of up to 1 km, or a position along the belt in the direction it moves.
