@@ -32,7 +32,7 @@ spec fn lists_the_belt(belt: Map<Size, Arc>, journeys: [Journey]) -> Bool {
 
 spec fn lists_the_owners(owned: [List<Size>], bags: [Bag]) -> Bool {
   (every bag in 0..bags.size {
-    bags[bag].family < owned.size and owned[bags[bag].family].has(bag)
+    0 <= bags[bag].family < owned.size and owned[bags[bag].family].has(bag)
   })
     and every family in 0..owned.size {
       every bag in owned[family] { bag < bags.size and bags[bag].family == family }
@@ -41,7 +41,7 @@ spec fn lists_the_owners(owned: [List<Size>], bags: [Bag]) -> Bool {
 
 // Returns a hall in which every bag is still on its cart.
 pub fn Hall.new(length: Centimeters, bags: [Bag], families: Size) -> Hall {
-  require every bag in bags { bag.family < families }
+  require every bag in bags { 0 <= bag.family < families }
   claim result.bags == bags and result.length == length
 
   var owned = List.filled(families, List<Size>())

@@ -41,7 +41,7 @@ pub spec fn History.reunites_every_bag(self, traffic: Traffic) -> Bool {
   @trips.size == traffic.bags.size and every bag in 0..@trips.size {
     owner = traffic.bags[bag].family
     pickup = @trips[bag].pickup
-    pickup.family == owner and owner < @departures.size and pickup.time <= @departures[owner]
+    pickup.family == owner and 0 <= owner < @departures.size and pickup.time <= @departures[owner]
   }
 }
 

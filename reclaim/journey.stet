@@ -102,7 +102,7 @@ pub spec fn all_apart(journeys: [Journey], length: Centimeters) -> Bool {
 // A family that has left had picked up each of its bags by then.
 pub spec fn none_left_behind(bags: [Bag], journeys: [Journey], departures: [Int?]) -> Bool {
   journeys.size == bags.size and every i in 0..bags.size {
-    bags[i].family < departures.size
+    0 <= bags[i].family < departures.size
       and if departures[bags[i].family] is some(left) {
         journeys[i].pickup is some(pickup) and pickup.time <= left
       }

@@ -1,5 +1,6 @@
 // What the planner supplies. Lengths are in centimeters, and times are in seconds from a start that
-// the planner chooses. Records refer to each other by their indexes in these lists.
+// the planner chooses. Records refer to each other by their indexes in these lists. An index may be
+// any Int, so that `check` can say which item has a wrong one.
 
 import ./ring { Arc, Centimeters, Position }
 
@@ -63,13 +64,13 @@ pub data Family {
 pub data Cart {
   // When it gets to its chute, where carts are unloaded one at a time.
   arrives: Seconds,
-  chute: Size,
+  chute: Int,
   // How long after one of its bags enters the belt the next bag is ready.
   feed_time: Delay,
 }
 
 // A bag that was loaded. The bags of a cart are unloaded in the order that they're listed.
-pub data Bag { family: Size, cart: Size, length: Centimeters }
+pub data Bag { family: Int, cart: Int, length: Centimeters }
 
 // All that comes to one carousel, from any number of flights.
 pub data Traffic { families: List<Family>, carts: List<Cart>, bags: List<Bag> }
@@ -118,10 +119,10 @@ Problem is Shown {
 pub spec fn is_sound(carousel: Carousel, traffic: Traffic) -> Bool {
   carousel.is_sound()
     and (every family in traffic.families { carousel.has_place_for(family.width) })
-    and (every cart in traffic.carts { cart.chute < carousel.chutes.size })
+    and (every cart in traffic.carts { 0 <= cart.chute < carousel.chutes.size })
     and every bag in traffic.bags {
-      bag.family < traffic.families.size
-        and bag.cart < traffic.carts.size
+      0 <= bag.family < traffic.families.size
+        and 0 <= bag.cart < traffic.carts.size
         and bag.length <= carousel.length
     }
 }
@@ -148,13 +149,13 @@ pub fn check(carousel: Carousel, traffic: Traffic) fails Problem {
     fail :family_too_wide(family)
   }
 
-  if traffic.carts.find_where(cart => cart.chute >= carousel.chutes.size) is some(cart) {
+  if traffic.carts.find_where(cart => carousel.chutes.get(cart.chute) is none) is some(cart) {
     fail :unknown_chute(cart)
   }
 
   for index, bag in traffic.bags {
-    if bag.family >= traffic.families.size { fail :unknown_family(index) }
-    if bag.cart >= traffic.carts.size { fail :unknown_cart(index) }
+    if traffic.families.get(bag.family) is none { fail :unknown_family(index) }
+    if traffic.carts.get(bag.cart) is none { fail :unknown_cart(index) }
     if bag.length > carousel.length { fail :bag_too_long(index) }
   }
 }

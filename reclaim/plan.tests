@@ -55,9 +55,10 @@ test "walls that close the whole edge between them leave room for nobody" {
 
 test "an index has to refer to something" {
   (small, sound) = (small_carousel(), one_of_each())
-  expect check(small, Traffic { ..sound, carts: [cart(0, chute: 1)] }) fails :unknown_chute(0)
-  expect check(small, Traffic { ..sound, bags: [bag(0), bag(1)] }) fails :unknown_family(1)
-  expect check(small, Traffic { ..sound, bags: [bag(0, on_cart: 1)] }) fails :unknown_cart(0)
+  wrong = each(1, -1, 1 << 62, Int.min_value(), Int.max_value())
+  expect check(small, Traffic { ..sound, carts: [cart(0, chute: wrong)] }) fails :unknown_chute(0)
+  expect check(small, Traffic { ..sound, bags: [bag(0), bag(wrong)] }) fails :unknown_family(1)
+  expect check(small, Traffic { ..sound, bags: [bag(0, on_cart: wrong)] }) fails :unknown_cart(0)
 }
 
 test "a bag has to fit on the empty belt" {

@@ -214,7 +214,7 @@ fn loaded_chutes(carousel: Carousel, traffic: Traffic) -> List<Chute> {
 }
 
 fn bags_by_flight(traffic: Traffic) -> Map<Int, Int> {
-  proved require every bag in traffic.bags { bag.family < traffic.families.size }
+  proved require every bag in traffic.bags { 0 <= bag.family < traffic.families.size }
   claim every party in traffic.families {
     result.get(party.flight) is some(count)
       and count
@@ -237,7 +237,7 @@ fn bags_by_flight(traffic: Traffic) -> Map<Int, Int> {
 // Nothing happens before this. Skipping to it keeps a flight late in a long schedule quick to run
 // by itself.
 fn first_arrival(traffic: Traffic) -> Seconds {
-  proved require every bag in traffic.bags { bag.cart < traffic.carts.size }
+  proved require every bag in traffic.bags { 0 <= bag.cart < traffic.carts.size }
   claim never panics
 
   times = traffic.families.map(family => family.arrives)

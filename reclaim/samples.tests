@@ -11,9 +11,9 @@ pub fn family(arrives: Seconds, width: Centimeters = 100, flight: Int = 1) -> Fa
   Family { flight, arrives, width, reach: 0, grab_time: 5 }
 }
 
-pub fn cart(arrives: Seconds, chute: Size = 0) -> Cart { Cart { arrives, chute, feed_time: 2 } }
+pub fn cart(arrives: Seconds, chute: Int = 0) -> Cart { Cart { arrives, chute, feed_time: 2 } }
 
-pub fn bag(owner: Size, length: Centimeters = 100, on_cart: Size = 0) -> Bag {
+pub fn bag(owner: Int, length: Centimeters = 100, on_cart: Int = 0) -> Bag {
   Bag { family: owner, cart: on_cart, length }
 }
 
