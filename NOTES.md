@@ -15,9 +15,12 @@ None.
 7. Every run ends, with every family gone.
 8. A flight's blocked time is exactly the seconds, chute by chute, in which it had a bag waiting at a
    blocked chute.
+9. Every number out of range is refused with an error that names it, and no number in range is said
+   to be out of it.
 
 ## Other rules
-- `FeedTime`, `GrabTime`, `LiftTime` and `FloorTime` are from 0 to 3600.
+- An index that's outside its list, even a negative or huge one, is refused as referring to an item
+  that doesn't exist.
 - "Loaded" means on the aircraft, so every bag on a cart counts, even one that hasn't reached the belt
   yet. A family whose checked bag wasn't loaded also stays until its flight's last bag is on the belt.
 - A chute unloads one cart at a time, in order of arrival. A bag that doesn't fit holds up all those

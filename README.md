@@ -71,9 +71,15 @@ func main() {
 **Give each landing its own `Flight` number.** If a daily service keeps one number, its days count as
 one flight, and a family whose bag wasn't loaded waits for the last day's last bag.
 
-Lengths are whole centimeters, up to 1 km. Times are whole seconds from a start that you choose, up
-to 31 days. A plan that's out of range or doesn't fit together gives an error. The same plan always
-gives the same report, and goroutines may call at the same time.
+Lengths are whole centimeters, up to 1 km. Arrivals are whole seconds from a start that you choose, up
+to 31 days. `FeedTime`, `GrabTime`, `LiftTime` and `FloorTime` are from 0 to 3600. A plan that's out
+of range or doesn't fit together gives an error that says where:
+
+    carousel: Traffic.Bags[1].Length is 0, and must be from 1 to 100000
+    carousel: bag 3 is on a cart that doesn't exist
+
+The same plan always gives the same report, or names the same one of its mistakes from both calls.
+Goroutines may call at the same time.
 
 One large flight takes about 10 ms, and a month of hourly ones about 10 s. `Compare` takes twice as
 long. A jammed day that leaves 3,000 families waiting takes under 1 s, and a week that leaves 20,000
@@ -90,8 +96,8 @@ The library's exports are in carousel.stet, and the simulation is in reclaim/.
 ## What's proved
 Of every call of the library's `simulate` or `compare`:
 - **It ends.** No plan can lock the hall. The proof doesn't say how soon: see the limits above.
-- **It refuses a plan exactly when its parts don't fit together,** such as a family that's wider than
-  every stretch between the walls.
+- **It refuses a plan exactly when its parts don't fit together,** such as an index that's outside
+  its list, or a family that's wider than every stretch between the walls.
 - **The run itself never panics,** unless its clock passes 100 million years. That doesn't cover
   working out the figures and the timeline afterward, or running out of memory.
 
@@ -136,6 +142,6 @@ reclaim/run_ending.stet explains why a run ends. The proofs take Stet's standard
 - **The other figures:** the median and 95th percentile of the waits, the timeline, the order of the
   flights and the stands, and that `Ended` is no later than the last departure.
 - **Which item an error names,** and its words.
-- **The Go package,** which copies plans in and reports out. Numbers' ranges are checked on every
-  call, though that error doesn't say which item is out of range. A panic in the library comes back as
-  an error too.
+- **The Go package,** which copies plans in and reports out. It checks the numbers' ranges on every
+  call. Each field is tested at both ends of its range and beyond them. A panic in the library comes
+  back as an error too.

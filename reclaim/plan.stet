@@ -1,16 +1,17 @@
 // What the planner supplies. Lengths are in centimeters, and times are in seconds from a start that
 // the planner chooses. Records refer to each other by their indexes in these lists. An index may be
-// any Int, so that `check` can say which item has a wrong one.
+// any Int, so that `check` can say which item has a wrong one. The limits are exported for
+// hosts/go/ranges.go, which names a number that's out of range.
 
 import ./ring { Arc, Centimeters, Position }
 
 // A run takes a step for each second. The limit of 31 days keeps a schedule short, and catches a
 // Unix time that's passed by mistake. Delays add up, so a run can still last longer.
-pub const max_seconds = 2_678_400
+export const max_seconds = 2_678_400
 pub type Seconds = Int where 0 <= it <= max_seconds
 
 // How long one thing takes to do. Over an hour is a slip, such as milliseconds or a clock time.
-pub const max_delay = 3600
+export const max_delay = 3600
 pub type Delay = Int where 0 <= it <= max_delay
 
 // A time in a run, which may go on past the plan's last arrival. This is over 100 million years,
@@ -18,9 +19,14 @@ pub type Delay = Int where 0 <= it <= max_delay
 pub type Time = Int where 0 <= it <= 1 << 52
 
 // Centimeters a second. Real belts run at about 50.
-pub type Speed = Int where 1 <= it <= 1000
-pub type Reach = Int where 0 <= it <= 1000
-pub type Laps = Int where 1 <= it <= 1000
+export const max_speed = 1000
+pub type Speed = Int where 1 <= it <= max_speed
+
+export const max_reach = 1000
+pub type Reach = Int where 0 <= it <= max_reach
+
+export const max_laps = 1000
+pub type Laps = Int where 1 <= it <= max_laps
 
 // Lifts bags that have circled too long off the belt, and leaves them on the floor.
 pub data Porter {

@@ -2,8 +2,9 @@
 // `length` centimeters has the points 0 to `length - 1`, and 0 follows the last of them.
 
 // A kilometer is several times the longest carousel, and keeps the arithmetic far from overflow.
-pub type Centimeters = Int where 1 <= it <= 100_000
-pub type Position = Int where 0 <= it < 100_000
+export const max_length = 100_000
+pub type Centimeters = Int where 1 <= it <= max_length
+pub type Position = Int where 0 <= it < max_length
 
 // A part of a loop. It may run on past the loop's last point.
 pub data Arc { start: Position, length: Centimeters }

@@ -20,8 +20,11 @@ import (
 var _ string
 
 // Simulate runs all the traffic on one carousel, until every family has left.
-// It returns an error if a number is out of range, or the parts of the plan don't fit together.
+// If a number is out of range, or the parts of the plan don't fit together, the error says which.
 func Simulate(carousel Carousel, traffic Traffic) (Report, error) {
+	if err := checkRanges(carousel, traffic); err != nil {
+		return Report{}, err
+	}
 	c := beginCall()
 	defer c.end()
 
@@ -40,6 +43,9 @@ func Simulate(carousel Carousel, traffic Traffic) (Report, error) {
 // Compare runs the flights together, and then each with the carousel to itself. It returns an
 // Effect for each flight, in the order of Report.Flights, and refuses the plans that Simulate does.
 func Compare(carousel Carousel, traffic Traffic) ([]Effect, error) {
+	if err := checkRanges(carousel, traffic); err != nil {
+		return nil, err
+	}
 	c := beginCall()
 	defer c.end()
 
