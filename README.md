@@ -87,8 +87,7 @@ about 8 s.
 
 A call can't be canceled, has no limit on its memory, and takes a step for each second that it
 simulates. The 31 days limit each time in the plan and not the run, since delays add up. With a
-`FeedTime` of 31 days, each bag adds about 0.1 s and 6 MB, so check such delays if they come from
-outside.
+`FeedTime` of an hour, 10,000 bags last over a year, and take about 6 s and 90 MB.
 
 hosts/go/plan.go and report.go describe each field, and NOTES.md says how people and porters behave.
 The library's exports are in carousel.stet, and the simulation is in reclaim/.

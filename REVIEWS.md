@@ -13,7 +13,7 @@ the guards and claims. No report broke a rule in SPEC.md, and nothing panicked.
 2. The docs allowed a daily flight to keep its number. Flight 2 on two days running then had a longest
    wait of 24 hours, where one day's is 24 minutes. They now ask for a number for each landing.
 
-**For the owner to decide.** The first four are open questions in NOTES.md.
+**For the owner to decide.** These have since been settled, as README.md and NOTES.md say.
 - Blocked time leaves out time behind another flight's bag. When 11 unclaimed bags jammed a belt that
   holds 10, the next flight's wait grew by 3,578 s and its blocked time by 0.
 - A run has no limit. 100 bags with a `FeedTime` of 31 days took 11 s and 600 MB, so a few thousand
