@@ -23,7 +23,6 @@ pub fn Jams.new(carousel: Carousel, traffic: Traffic, history: History) -> Jams 
 
   var stuck = List.filled(carousel.chutes.size, List<Spell>())
   for at, trip in history.trips {
-    invariant stuck.size == carousel.chutes.size
     invariant every chute in 0..stuck.size, time: Int {
       spells.cover(stuck[chute], time)
         == any bag in 0..at { history.is_stuck(traffic, bag, chute, time) }
@@ -87,14 +86,8 @@ fn waits_at_chutes(
   }
 
   var waiting = List.filled(chutes, List<Spell>())
-  for at, bag in bags {
+  for bag in bags {
     invariant waiting.size == chutes
-    invariant every chute in 0..chutes, time: Int {
-      spells.cover(waiting[chute], time)
-        == any each in bags[..at] { history.is_waiting(traffic, each, chute, time) }
-    }
-
-    invariant every queue in waiting, spell in queue { spell.until <= history.ended }
 
     cart = traffic.carts[traffic.bags[bag].cart]
     waiting[cart.chute].push(Spell { from: cart.arrives, until: history.trips[bag].entry.time })

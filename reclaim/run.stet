@@ -83,6 +83,8 @@ fn Run.finish(edit self) {
   loop {
     decreases (journey.moves_left(@hall.journeys), rested + @carousel.length + 1 - @hall.now)
     invariant @is_rested_by(rested)
+
+    // Once the hall is rested, some bag gets to its family before the time is up.
     invariant @hall.now <= rested
       or @has_bag_coming(@hall.now, rested + @carousel.length + 1 - @hall.now)
 

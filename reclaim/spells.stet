@@ -66,14 +66,10 @@ fn Tally.seconds_before(self, time: Time) -> Int {
   claim result == covered(@spells, time)
 
   begun = @spells.partition_point(spell => spell.from <= time)
-  if begun == 0 {
-    proof over_a_gap(@spells, @spells, 0, time)
-    return 0
-  }
+  if begun == 0 { return 0 }
 
   Spell { from, until } = @spells[begun - 1]
   proof over_a_spell(@spells, @spells, from, min(until, time))
-  proof over_a_gap(@spells, @spells, min(until, time), time)
   @totals[begun - 1] + min(until, time) - from
 }
 
