@@ -7,7 +7,8 @@ None.
 1. A bag enters only a gap that's long enough for it, so no bag ever lies on another.
 2. Nobody but its own family or a porter takes a bag off the belt, and only its own family takes it
    home.
-3. Every bag is in exactly one place: on a cart, on the belt, on the floor or with its family.
+3. Every bag is in exactly one place: on a cart, in the store, on the belt, on the floor or with its
+   family.
 4. A family leaves only after collecting all its bags that were loaded.
 5. A family stands only on a free, open part of the edge, and grabs only what it can reach. It
    does nothing before it has arrived.
@@ -17,14 +18,28 @@ None.
    blocked chute.
 9. Every number out of range is refused with an error that names it, and no number in range is said
    to be out of it.
+10. The store never holds more than its capacity, and a bag is stored only before its family is
+    called.
+11. A stored bag enters the belt once, and never before it's due.
+12. Setting the store's capacity to a run's peak gives the same report again.
 
 ## Other rules
 - An index that's outside its list, even a negative or huge one, is refused as referring to an item
   that doesn't exist.
 - "Loaded" means on the aircraft, so every bag on a cart counts, even one that hasn't reached the belt
-  yet. A family whose checked bag wasn't loaded also stays until its flight's last bag is on the belt.
+  yet. A family whose checked bag wasn't loaded also stays until its flight's last bag has left its
+  cart, for the belt or the store.
 - A chute unloads one cart at a time, in order of arrival. A bag that doesn't fit holds up all those
-  behind it, even shorter ones. A chute feeds at most one bag a second.
+  behind it, even shorter ones. A chute feeds or stores at most one bag a second.
+- When a bag's turn comes on its cart, it's stored if its family hasn't been called and there's room.
+  That needs no gap, and the chute's next bag is ready `feed_time` later.
+- A bag takes up room from the second it's stored through the second it enters the belt. Chutes that
+  want room in the same second get it in their listed order.
+- A stored bag goes to the belt by its own cart's chute, with that cart's `feed_time`. At each turn a
+  chute takes its due bags before any on a cart, even a half-unloaded one. The earliest due goes
+  first, and ties go to the first listed.
+- A bag that has been offered to the belt keeps its chute until it enters. Nothing passes it, and it
+  isn't stored if room appears.
 - A family takes the first free place downstream of the chute of its first listed bag, and keeps it
   unless it has to step back. Those with a bag on the belt choose first, and then earlier arrivals,
   but a narrow family may take a place that's too small for them. Ties go to the first listed.
@@ -35,7 +50,8 @@ None.
 - A family with no bags leaves as it arrives, unless it's waiting for one that wasn't loaded. Then it
   stands downstream of the first chute.
 - A family grabs before a porter does, and a porter takes the bag that has ridden longest. Porters
-  take up no room, and may lift a bag whose family is waiting.
+  take up no room, and may lift a bag whose family is waiting. They count laps from a bag's entry to
+  the belt.
 - A family finds a bag on the floor `floor_time` after both are there, with or without a place at the
   edge, and without missing anything on the belt.
 - A flight's waits include its families that have no bags.
