@@ -28,6 +28,9 @@ pub type Reach = Int where 0 <= it <= max_reach
 export const max_laps = 1000
 pub type Laps = Int where 1 <= it <= max_laps
 
+export const max_capacity = 100_000
+pub type Capacity = Int where 0 <= it <= max_capacity
+
 // Lifts bags that have circled too long off the belt, and leaves them on the floor.
 pub data Porter {
   position: Position,
@@ -35,6 +38,16 @@ pub data Porter {
   laps: Laps,
   // How long after lifting one bag they can lift another.
   lift_time: Delay,
+}
+
+// Holds bags until their families are near. All the chutes and flights share it.
+pub data Store {
+  // How many bags it has room for.
+  capacity: Capacity = 0,
+  // How long before a family arrives it's called. From then on, none of its bags goes in.
+  notice: Delay = 0,
+  // How long after a family is called its stored bags are due at their chutes.
+  fetch_time: Delay = 0,
 }
 
 // Positions are measured along the belt, in the direction that it moves.
@@ -48,6 +61,7 @@ pub data Carousel {
   porters: List<Porter> = [],
   // How long a family in the hall takes to find a bag of theirs that's on the floor.
   floor_time: Delay = 0,
+  store: Store = Store {},
 }
 
 // People who come through passport control together. It may be just one.

@@ -23,6 +23,11 @@ func (c *call) carousel(from Carousel) *C.carousel_Carousel {
 		length:     C.int64_t(from.Length),
 		speed:      C.int64_t(from.Speed),
 		floor_time: C.int64_t(from.FloorTime),
+		store: C.carousel_Store{
+			capacity:   C.int64_t(from.Store.Capacity),
+			notice:     C.int64_t(from.Store.Notice),
+			fetch_time: C.int64_t(from.Store.FetchTime),
+		},
 	}
 	to.chutes.data, to.chutes.size = lend(c, from.Chutes, func(position Centimeters) C.int64_t {
 		return C.int64_t(position)

@@ -1,7 +1,8 @@
 package carousel
 
 // Seconds is a length of time, or a time since a start that the planner chooses. In a plan, an
-// arrival has to be from 0 to 31 days, and a FeedTime, GrabTime, LiftTime or FloorTime from 0 to 3600.
+// arrival has to be from 0 to 31 days, and a FeedTime, GrabTime, LiftTime, FloorTime, Notice or
+// FetchTime from 0 to 3600.
 type Seconds int64
 
 // Centimeters is a length of up to 1 km, or a position along the belt in the direction it moves.
@@ -20,6 +21,15 @@ type Carousel struct {
 	Walls     []Arc         // the parts of the edge where nobody can stand
 	Porters   []Porter
 	FloorTime Seconds // how long a family takes to find its bag on the floor
+	Store     Store
+}
+
+// A Store holds bags until their families are near. All the chutes and flights share it.
+// A bag goes in if there's room when its turn comes on its cart, unless its family has been called.
+type Store struct {
+	Capacity  int     // in bags, from 0 to 100000
+	Notice    Seconds // how long before a family arrives it's called
+	FetchTime Seconds // from that call until its stored bags are due at their chutes
 }
 
 // A Porter lifts bags that have circled too long off the belt, and leaves them on the floor.

@@ -11,13 +11,14 @@ import (
 type limits struct{ low, high int64 }
 
 var (
-	lengths   = limits{1, C.carousel_max_length}
-	positions = limits{0, C.carousel_max_length - 1}
-	speeds    = limits{1, C.carousel_max_speed}
-	reaches   = limits{0, C.carousel_max_reach}
-	laps      = limits{1, C.carousel_max_laps}
-	arrivals  = limits{0, C.carousel_max_seconds}
-	delays    = limits{0, C.carousel_max_delay}
+	lengths    = limits{1, C.carousel_max_length}
+	positions  = limits{0, C.carousel_max_length - 1}
+	speeds     = limits{1, C.carousel_max_speed}
+	reaches    = limits{0, C.carousel_max_reach}
+	laps       = limits{1, C.carousel_max_laps}
+	arrivals   = limits{0, C.carousel_max_seconds}
+	delays     = limits{0, C.carousel_max_delay}
+	capacities = limits{0, C.carousel_max_capacity}
 )
 
 // checkRanges names the first number that's outside its fixed range. The library would refuse it
@@ -40,6 +41,9 @@ func checkRanges(carousel Carousel, traffic Traffic) error {
 			)
 		}),
 		within(delays, "Carousel.FloorTime", carousel.FloorTime),
+		within(capacities, "Carousel.Store.Capacity", carousel.Store.Capacity),
+		within(delays, "Carousel.Store.Notice", carousel.Store.Notice),
+		within(delays, "Carousel.Store.FetchTime", carousel.Store.FetchTime),
 		each("Traffic.Families", traffic.Families, func(family Family) error {
 			return cmp.Or(
 				within(arrivals, ".Arrives", family.Arrives),

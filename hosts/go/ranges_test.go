@@ -21,6 +21,9 @@ var fixedRanges = map[string]struct{ low, high int64 }{
 	"Carousel.Porters[].Laps":     {1, 1000},
 	"Carousel.Porters[].LiftTime": {0, 3600},
 	"Carousel.FloorTime":          {0, 3600},
+	"Carousel.Store.Capacity":     {0, 100000},
+	"Carousel.Store.Notice":       {0, 3600},
+	"Carousel.Store.FetchTime":    {0, 3600},
 	"Traffic.Families[].Arrives":  {0, 2678400},
 	"Traffic.Families[].Width":    {1, 100000},
 	"Traffic.Families[].Reach":    {0, 1000},
