@@ -2,7 +2,7 @@
 // go, so the rules hold whatever order the rest of the simulation does things in.
 
 import ./journey { Entry, Journey, Lift, Pickup }
-import ./plan { Bag, Time }
+import ./plan { Bag, Capacity, Time }
 import ./ring { Arc, Centimeters }
 
 pub type Hall {
@@ -16,12 +16,22 @@ pub type Hall {
   belt: Map<Size, Arc>,
   // The bags of each family.
   pub readonly owned: List<List<Size>>,
+  pub readonly capacity: Capacity,
+  // How many bags are in the store.
+  in_store: Int = 0,
+  // How many take up room there, which includes those that left it in this second.
+  room_taken: Int = 0,
+  // The most that have taken up room in any one second.
+  pub readonly store_peak: Int = 0,
 }
   claim journey.all_rightful(@bags, @journeys, @now)
   claim journey.all_apart(@journeys, @length)
   claim journey.none_left_behind(@bags, @journeys, @departures)
   claim lists_the_belt(@belt, @journeys)
   claim @owned.size == @departures.size and lists_the_owners(@owned, @bags)
+  claim @in_store == @journeys.count(steps => steps.place() == :in_store)
+  claim @room_taken == journey.room_taken(@journeys, @now)
+  claim is_the_peak(@store_peak, @journeys, @now) and @store_peak <= @capacity
 
 // The belt holds the bags whose place is the belt, each where it entered, and no others.
 spec fn lists_the_belt(belt: Map<Size, Arc>, journeys: [Journey]) -> Bool {
@@ -39,10 +49,15 @@ spec fn lists_the_owners(owned: [List<Size>], bags: [Bag]) -> Bool {
     }
 }
 
+spec fn is_the_peak(peak: Int, journeys: [Journey], now: Int) -> Bool {
+  (every time in 0..=now { journey.room_taken(journeys, time) <= peak })
+    and any time in 0..=now { journey.room_taken(journeys, time) == peak }
+}
+
 // Returns a hall in which every bag is still on its cart.
-pub fn Hall.new(length: Centimeters, bags: [Bag], families: Size) -> Hall {
+pub fn Hall.new(length: Centimeters, bags: [Bag], families: Size, capacity: Capacity = 0) -> Hall {
   require every bag in bags { 0 <= bag.family < families }
-  claim result.bags == bags and result.length == length
+  claim result.bags == bags and result.length == length and result.capacity == capacity
 
   var owned = List.filled(families, List<Size>())
   for index, bag in bags { owned[bag.family].push(index) }
@@ -55,22 +70,44 @@ pub fn Hall.new(length: Centimeters, bags: [Bag], families: Size) -> Hall {
     departures: List<Int?>.filled(families, none),
     belt: Map(),
     owned,
+    capacity,
   }
 }
 
 pub fn Hall.advance(edit self, seconds: Size = 1) {
   @now = Time.of(@now + seconds) else out_of_time()
+  if seconds > 0 { @room_taken = @in_store }
 }
 
 // This is the only panic that a run can reach.
 pub fn out_of_time() -> never { panic("the run has lasted over 100 million years") }
 
+// Moves a bag from its cart to the store. Returns false if there's no room.
+pub fn Hall.store(edit self, bag: Size) -> Bool {
+  require @journeys[bag].place() == :on_cart and @journeys[bag].offered is none
+  claim result == (journey.room_taken(old @journeys, @now) < @capacity)
+  claim if result {
+    @journeys == (old @journeys).with_item_at(bag, Journey { stored: @now })
+      and journey.have_moved(@journeys, old @journeys)
+  } else {
+    identical(self, old self)
+  }
+
+  if @room_taken >= @capacity { return false }
+  @journeys[bag].stored = @now
+  @in_store += 1
+  @room_taken += 1
+  @store_peak = max(@store_peak, @room_taken)
+  true
+}
+
 // Puts a bag in the first gap that's long enough and starts in `passing`, the part of the belt that
 // goes by the chute in this second. Returns false if there's none.
 pub fn Hall.feed(edit self, bag: Size, passing: Arc) -> Bool {
-  require @journeys[bag].place() == :on_cart and passing.start < @length
+  require @journeys[bag].entry is none and passing.start < @length
   claim result == (@journeys[bag].place() == :on_belt)
   claim result == (@journeys[bag].entry is not none)
+  claim @journeys[bag].stored == (old @journeys)[bag].stored
   claim @journeys[bag].offered == ((old @journeys)[bag].offered else @now)
   claim if @journeys[bag].entry is some(entry) {
     entry.time == @now and ring.covers(passing, entry.spot.start, @length)
@@ -103,6 +140,7 @@ pub fn Hall.feed(edit self, bag: Size, passing: Arc) -> Bool {
   spot = ring.first_gap(@belt.values(), @bags[bag].length, passing, @length) else return false
   @journeys[bag].entry = Entry { time: @now, spot }
   @belt[bag] = spot
+  if @journeys[bag].stored is not none { @in_store -= 1 }
   true
 }
 

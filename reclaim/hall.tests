@@ -45,3 +45,28 @@ test "a porter lifts the bag that has ridden longest, and only its family can th
   hall.collect_from_floor(1, 2)
   expect hall.leave(1)
 }
+
+test "a stored bag keeps its room through the second in which it enters the belt" {
+  var hall = Hall(1000, [bag(0), bag(0), bag(0)], 1, capacity: 2)
+  expect hall.store(0) and hall.store(1) and not hall.store(2)
+  expect hall.journeys.map(each => each.place()) == [:in_store, :in_store, :on_cart]
+
+  hall.advance()
+  expect hall.feed(0, around(0)) and not hall.feed(1, around(0)) and not hall.store(2)
+  hall.advance(0)
+  expect not hall.store(2)
+  hall.advance()
+  expect hall.store(2) and hall.store_peak == 2
+}
+
+test "the store's peak counts a bag that leaves in the second that another comes" {
+  var hall = Hall(1000, [bag(0), bag(0)], 1, capacity: 9)
+  expect hall.store(0)
+  hall.advance()
+  expect hall.feed(0, around(0)) and hall.store(1) and hall.store_peak == 2
+}
+
+test "a family stays for a bag that's in the store" {
+  var hall = Hall(1000, [bag(0)], 1, capacity: 1)
+  expect hall.store(0) and not hall.grab(0, around(0, 1000)) and not hall.leave(0)
+}

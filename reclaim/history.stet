@@ -7,7 +7,9 @@ import ./ring { Arc, Position }
 
 // A bag's whole way from its cart to its family.
 pub data Trip {
-  // When it was first ready at the chute. The feed was blocked from then until it entered.
+  // Only a bag that went into the store has this.
+  stored: Int?,
+  // When it was first offered to the belt. The feed was blocked from then until it entered.
   offered: Int,
   entry: Entry,
   // Only a bag that a porter took off the belt has this.

@@ -11,7 +11,9 @@ pub data Pickup { time: Int, family: Size }
 
 // The steps that a bag has taken so far.
 pub data Journey {
-  // When it was first ready at the chute. The feed was blocked from then until it entered.
+  // Only a bag that went into the store has this.
+  stored: Int? = none,
+  // When it was first offered to the belt. The feed was blocked from then until it entered.
   offered: Int? = none,
   entry: Entry? = none,
   // Only a bag that a porter took off the belt has this.
@@ -19,12 +21,13 @@ pub data Journey {
   pickup: Pickup? = none,
 }
 
-pub type Place = on_cart | on_belt | on_floor | with_family
+pub type Place = on_cart | in_store | on_belt | on_floor | with_family
 
 pub fn Journey.place(self) -> Place {
   if @pickup is not none { return :with_family }
   if @lift is not none { return :on_floor }
-  if @entry is not none { :on_belt } else { :on_cart }
+  if @entry is not none { return :on_belt }
+  if @stored is not none { :in_store } else { :on_cart }
 }
 
 // Whether it's on the belt or the floor.
@@ -33,12 +36,23 @@ pub fn Journey.is_out(self) -> Bool { @entry is not none and @pickup is none }
 // When it left the belt.
 pub fn Journey.removed(self) -> Int? { @lift?.time else @pickup?.time }
 
+// How many bags take up room in the store in the second `time`. A bag does from the second it's
+// stored through the second it enters the belt.
+pub spec fn room_taken(journeys: [Journey], time: Int) -> Int {
+  journeys.count(steps => takes_room(steps, time))
+}
+
+pub spec fn takes_room(steps: Journey, time: Int) -> Bool {
+  steps.stored is some(stored) and stored <= time <= (steps.entry?.time else time)
+}
+
 // The most moves that the bags could still make. Each move makes this smaller.
 pub spec fn moves_left(journeys: [Journey]) -> Int {
   claim result >= 0
 
   journeys.sum(steps => match steps.place() {
-    :on_cart => 3
+    :on_cart => 4
+    :in_store => 3
     :on_belt => 2
     :on_floor => 1
     :with_family => 0
@@ -54,15 +68,17 @@ pub spec fn are_still(journeys: [Journey], before: [Journey]) -> Bool {
   moves_left(journeys) == moves_left(before)
     and journeys.size == before.size
     and every bag in 0..before.size {
-      journeys[bag].entry == before[bag].entry
+      journeys[bag].stored == before[bag].stored
+        and journeys[bag].entry == before[bag].entry
         and journeys[bag].lift == before[bag].lift
         and journeys[bag].pickup == before[bag].pickup
     }
 }
 
-// A bag takes its steps in order and skips none, except that it needn't be lifted.
+// A bag takes its steps in order and skips none, except that it needn't be stored or lifted.
 spec fn is_in_order(steps: Journey, now: Int) -> Bool {
-  follows(steps.offered, 0, now)
+  follows(steps.stored, 0, now)
+    and follows(steps.offered, steps.stored else 0, now)
     and follows(steps.entry?.time, steps.offered, now)
     and follows(steps.lift?.time, steps.entry?.time, now)
     and follows(steps.pickup?.time, steps.lift?.time else steps.entry?.time, now)

@@ -292,6 +292,7 @@ fn expect_agreement(seed: Int) -> Bool {
   expect history.stands == model.stands and history.ended == model.now
   expect history.departures.map(left => some(left)) == model.departures
   expect model.journeys == history.trips.map(trip => Journey {
+    stored: trip.stored,
     offered: trip.offered,
     entry: trip.entry,
     lift: trip.lift,

@@ -160,10 +160,10 @@ fn Run.history(self) -> History {
 }
 
 fn finished(steps: Journey) -> Trip {
-  Journey { offered: some(offered), entry: some(entry), lift, pickup: some(pickup) } =
+  Journey { stored, offered: some(offered), entry: some(entry), lift, pickup: some(pickup) } =
     steps else panic("a run ends only when every bag has been picked up")
 
-  Trip { offered, entry, lift, pickup }
+  Trip { stored, offered, entry, lift, pickup }
 }
 
 fn Run.new(carousel: Carousel, traffic: Traffic) -> Run {
