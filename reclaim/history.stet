@@ -29,6 +29,8 @@ pub data History {
   stands: List<Stand>,
   // When the last family left.
   ended: Int,
+  // The most bags that took up room in the store in any one second.
+  store_peak: Int,
 }
 
 // Each bag has one trip, whose steps are in order, so at any time it's in exactly one place.

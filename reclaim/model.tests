@@ -2,8 +2,9 @@
 // cell for each centimeter, and the belt really moves.
 
 import ./edge { Stand }
+import ./history { History }
 import ./journey { Entry, Journey, Lift, Pickup }
-import ./plan { Carousel, Traffic }
+import ./plan { Carousel, Cart, Traffic }
 import ./ring { Arc }
 import ./run
 import ./samples
@@ -18,6 +19,7 @@ type Model {
   journeys: List<Journey>,
   departures: List<Int?>,
   stands: List<Stand> = [],
+  store_peak: Int = 0,
   // The seconds for which each flight has been blocked.
   blocked: Map<Int, Int> = Map(),
   // Those of them in which the stuck bag was another flight's.
@@ -73,6 +75,7 @@ fn Model.step(edit self) {
   for porter in 0..@carousel.porters.size { @lift(porter) }
   for family in present { @search_floor(family) }
   for chute in 0..@carousel.chutes.size { @feed(chute) }
+  @store_peak = max(@store_peak, @room_taken())
   for family in present { @leave(family) }
   for family in present.filter(each => @has_bag_on_belt(each)) {
     @place(family, may_push: false)
@@ -152,20 +155,45 @@ fn Model.search_floor(edit self, family: Size) {
   }
 }
 
-fn Model.feed(edit self, chute: Int) {
-  var ready = 0
-  for cart in upto(@traffic.carts.size).sorted_by(each => @traffic.carts[each].arrives) {
-    load = @traffic.carts[cart]
-    for bag in upto(@traffic.bags.size).filter(each => @traffic.bags[each].cart == cart) {
-      if load.chute != chute or not @takes_part(@traffic.bags[bag].family) { continue }
-      if @journeys[bag].entry is some(entry) {
-        ready = entry.time + load.feed_time
-        continue
-      }
+fn Model.cart_of(self, bag: Int) -> Cart { @traffic.carts[@traffic.bags[bag].cart] }
 
-      if @now >= max(ready, load.arrives) { @offer(bag, @carousel.chutes[chute]) }
-      return
-    }
+fn Model.called(self, bag: Int) -> Int {
+  @traffic.families[@traffic.bags[bag].family].arrives - @carousel.store.notice
+}
+
+fn Model.due(self, bag: Int) -> Int { @called(bag) + @carousel.store.fetch_time }
+
+fn Model.room_taken(self) -> Int {
+  @journeys.count(steps => steps.stored is not none and (steps.entry?.time else @now) == @now)
+}
+
+// The bag whose turn it is at a chute, if any.
+fn Model.next_bag(self, chute: Int) -> Int? {
+  bags = upto(@traffic.bags.size)
+    .filter(bag => @cart_of(bag).chute == chute and @takes_part(@traffic.bags[bag].family))
+  for bag in bags {
+    handled = (@journeys[bag].entry?.time else @journeys[bag].stored) else continue
+    if @now < handled + @cart_of(bag).feed_time { return none }
+  }
+
+  left = bags.filter(bag => @journeys[bag].entry is none)
+  stuck = left.filter(bag => @journeys[bag].offered is not none)
+  due = left
+    .filter(bag => @journeys[bag].stored is not none and @due(bag) <= @now)
+    .sorted_by(bag => @due(bag))
+  on_carts = left
+    .filter(bag => @journeys[bag].stored is none and @cart_of(bag).arrives <= @now)
+    .sorted_by(bag => (@cart_of(bag).arrives, @traffic.bags[bag].cart))
+  (stuck + due + on_carts).first()
+}
+
+fn Model.feed(edit self, chute: Int) {
+  bag = @next_bag(chute) else return
+  is_untouched = @journeys[bag] == Journey {}
+  if is_untouched and @now < @called(bag) and @room_taken() < @carousel.store.capacity {
+    @journeys[bag].stored = @now
+  } else {
+    @offer(bag, @carousel.chutes[chute])
   }
 }
 
@@ -211,7 +239,8 @@ fn Model.leave(edit self, family: Int) {
     if bag.family == family and steps.pickup is none { return }
 
     is_same_flight = @traffic.families[bag.family].flight == party.flight
-    if party.has_missing_bag and is_same_flight and steps.entry is none { return }
+    is_on_cart = steps.entry is none and steps.stored is none
+    if party.has_missing_bag and is_same_flight and is_on_cart { return }
   }
 
   @departures[family] = @now
@@ -282,15 +311,15 @@ fn time_to_clear(waits: [Int], percent: Int) -> Int {
   time
 }
 
-// Returns whether any family stepped back for another.
-fn expect_agreement(seed: Int) -> Bool {
-  (carousel, traffic) = samples.crowded_plan(seed)
+fn expect_agreement(sample: (Carousel, Traffic)) -> History {
+  (carousel, traffic) = sample
   history = run.run(carousel, traffic)
   var model = Model(carousel, traffic)
   model.finish()
   model.stands.sort_by(stand => (stand.from, stand.family))
   expect history.stands == model.stands and history.ended == model.now
   expect history.departures.map(left => some(left)) == model.departures
+  expect history.store_peak == model.store_peak
   expect model.journeys == history.trips.map(trip => Journey {
     stored: trip.stored,
     offered: trip.offered,
@@ -299,11 +328,29 @@ fn expect_agreement(seed: Int) -> Bool {
     pickup: trip.pickup,
   })
 
+  history
+}
+
+fn has_step_back(history: History) -> Bool {
   history.stands.any(stand => history.departures[stand.family] != stand.until)
 }
 
-test "a run agrees with the model" (seed: Int) { _ = expect_agreement(seed) }
+test "a run agrees with the model" (seed: Int) { _ = expect_agreement(samples.crowded_plan(seed)) }
 
 test "a run agrees with the model on plans with and without families that step back" {
-  expect 50 <= upto(300).count(seed => expect_agreement(seed)) <= 250
+  runs = upto(300).map(seed => expect_agreement(samples.crowded_plan(seed)))
+  expect 50 <= runs.count(history => has_step_back(history)) <= 250
+}
+
+test "a run with a store agrees with the model" (seed: Int) {
+  _ = expect_agreement(samples.plan_with_store(seed))
+}
+
+test "a run agrees with the model on plans with and without a stored bag that gets stuck" {
+  runs = upto(300).map(seed => expect_agreement(samples.plan_with_store(seed)))
+  jammed = runs.count(history => {
+    history.trips.any(trip => trip.stored is not none and trip.offered < trip.entry.time)
+  })
+
+  expect 50 <= jammed <= 250
 }

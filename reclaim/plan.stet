@@ -50,6 +50,12 @@ pub data Store {
   fetch_time: Delay = 0,
 }
 
+// When a family is called. That may be before time 0.
+pub fn Store.called(self, family: Family) -> Int { family.arrives - @notice }
+
+// When a family's stored bags are due.
+pub fn Store.due(self, family: Family) -> Int { @called(family) + @fetch_time }
+
 // Positions are measured along the belt, in the direction that it moves.
 pub data Carousel {
   length: Centimeters,
@@ -77,7 +83,7 @@ pub data Family {
   // How long after grabbing one bag they can grab another.
   grab_time: Delay,
   // Whether they checked a bag that wasn't loaded. They only learn that when the last bag of their
-  // flight has entered the belt, so they stay until then.
+  // flight has left its cart, so they stay until then.
   has_missing_bag: Bool = false,
 }
 
@@ -85,7 +91,7 @@ pub data Cart {
   // When it gets to its chute, where carts are unloaded one at a time.
   arrives: Seconds,
   chute: Int,
-  // How long after one of its bags enters the belt the next bag is ready.
+  // How long after one of its bags enters the belt or the store the chute's next bag is ready.
   feed_time: Delay,
 }
 

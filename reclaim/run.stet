@@ -8,10 +8,21 @@ import ./edge { Edge }
 import ./hall { Hall }
 import ./history { History, Trip }
 import ./journey { Journey }
-import ./plan { Carousel, Problem, Seconds, Traffic }
+import ./plan { Carousel, Family, Problem, Seconds, Traffic }
 import ./ring { Position }
 
-type Chute { position: Position, queue: Deque<Size>, busy_until: Int = 0 }
+type Chute {
+  position: Position,
+  // The bags on its carts, in order. A stored bag comes back at the front when its turn comes.
+  queue: Deque<Size>,
+  // Its other stored bags.
+  held: Heap<Held> = Heap(),
+  busy_until: Int = 0,
+}
+
+type Held { due: Int, bag: Size }
+
+fn is_due_before(a: Held, b: Held) -> Bool { (a.due, a.bag) < (b.due, b.bag) }
 
 type Run {
   carousel: read Carousel,
@@ -19,8 +30,8 @@ type Run {
   hall: Hall,
   edge: Edge,
   chutes: List<Chute>,
-  // How many bags of each flight have yet to enter the belt.
-  unfed: Map<Int, Int>,
+  // How many bags of each flight are still on their carts.
+  to_unload: Map<Int, Int>,
   // The families that are still to come, in order of arrival.
   expected: Deque<Size>,
   crowd: Crowd,
@@ -34,7 +45,7 @@ type Run {
   claim plan.is_sound(@carousel, @traffic)
   claim @hall.bags == @traffic.bags and @hall.length == @carousel.length
   claim tracks_families(@expected.items(), @crowd.present, @hall.departures)
-  claim wait_for_the_feed(@traffic, @crowd.dormant, @unfed, @hall.journeys)
+  claim wait_for_the_feed(@traffic, @crowd.dormant, @to_unload, @hall.journeys)
   claim have_arrived(@traffic, @crowd.present, @hall.now)
   claim left_after_arriving(@traffic, @hall.departures, @hall.now)
   claim picked_up_after_arriving(@traffic, @hall.journeys)
@@ -45,7 +56,7 @@ type Run {
   claim queues_the_carts(@carousel, @traffic, @chutes, @hall.journeys)
   claim offered_at_chutes(@carousel, @traffic, @chutes, @hall.journeys, @hall.now)
   claim blocked_for_cause(@carousel, @traffic, @hall.journeys, @hall.now)
-  claim counts_the_carts(@traffic, @unfed, @hall.journeys)
+  claim counts_the_carts(@traffic, @to_unload, @hall.journeys)
   claim @busy_until.size == @traffic.families.size
     and @porter_busy_until.size == @carousel.porters.size
   claim are_free_by(@busy_until, @chutes, @hall.now + plan.max_seconds)
@@ -156,6 +167,7 @@ fn Run.history(self) -> History {
     departures: @hall.departures.map(left => left else panic("a run ends when all have left")),
     stands: @edge.stands(),
     ended: @hall.now,
+    store_peak: @hall.store_peak,
   }
 }
 
@@ -177,10 +189,10 @@ fn Run.new(carousel: Carousel, traffic: Traffic) -> Run {
   Run {
     carousel,
     traffic,
-    hall: Hall(carousel.length, traffic.bags, families.size),
+    hall: Hall(carousel.length, traffic.bags, families.size, carousel.store.capacity),
     edge: Edge(carousel.length, carousel.walls),
     chutes: loaded_chutes(carousel, traffic),
-    unfed: bags_by_flight(traffic),
+    to_unload: bags_by_flight(traffic),
     expected: Deque.of(indexes(families.size).sorted_by(family => families[family].arrives)),
     crowd: Crowd(),
     busy_until: List.filled(families.size, 0),
@@ -384,8 +396,45 @@ fn Run.feed_bags(edit self) {
       every done in 0..index { @chutes[done].queue.is_empty() }
     }
 
-    @feed_bag(index)
+    if @hall.now < @chutes[index].busy_until { continue }
+    @fetch_bag(index)
+    if not @store_bag(index) { @feed_bag(index) }
   }
+}
+
+// Puts a chute's earliest due bag first in line, unless a bag that's been offered is still there.
+fn Run.fetch_bag(edit self, index: Size) {
+  proved require index < @chutes.size
+  claim never panics
+
+  edit chute = @chutes[index]
+  Held { due, bag } = chute.held.peek() else return
+  if @hall.now < due { return }
+  if chute.queue.first() is some(first) and @hall.journeys[first].offered is not none { return }
+
+  _ = chute.held.pop(is_due_before)
+  chute.queue.push_front(bag)
+}
+
+// Stores the bag that's first in line, if it's too early for the belt and there's room.
+fn Run.store_bag(edit self, index: Size) -> Bool {
+  proved require index < @chutes.size
+  claim never panics
+
+  edit chute = @chutes[index]
+  bag = chute.queue.first() else return false
+  cart = cart_of(@traffic, bag)
+  party = @traffic.families[@traffic.bags[bag].family]
+  is_early = cart.arrives <= @hall.now < @carousel.store.called(party)
+  if not is_early or @hall.journeys[bag].offered is not none or not @hall.store(bag) {
+    return false
+  }
+
+  _ = chute.queue.pop_front()
+  chute.held.push(Held { due: @carousel.store.due(party), bag }, is_due_before)
+  chute.busy_until = @hall.now + cart.feed_time
+  count_off(edit @to_unload, edit @crowd, @traffic.families, party.flight)
+  true
 }
 
 fn Run.feed_bag(edit self, index: Size) {
@@ -406,17 +455,17 @@ fn Run.feed_bag(edit self, index: Size) {
   edit chute = @chutes[index]
   bag = chute.queue.first() else return
   cart = cart_of(@traffic, bag)
-  if @hall.now < max(cart.arrives, chute.busy_until) { return }
+  if @hall.now < cart.arrives { return }
 
   if @hall.feed(bag, edge.passing_point(@carousel, @hall.now, chute.position)) {
     _ = chute.queue.pop_front()
     chute.busy_until = @hall.now + cart.feed_time
 
     owner = @traffic.bags[bag].family
-    flight = @traffic.families[owner].flight
-    @unfed[flight] -= 1
     @crowd.wake(owner)
-    if @unfed[flight] == 0 { @crowd.wake_flight(@traffic.families, flight) }
+    if @hall.journeys[bag].stored is none {
+      count_off(edit @to_unload, edit @crowd, @traffic.families, @traffic.families[owner].flight)
+    }
   }
 
   prove every party in @traffic.families {
@@ -426,6 +475,12 @@ fn Run.feed_bag(edit self, index: Size) {
   } by {
     count_after_feeding(@traffic, old @hall.journeys, @hall.journeys, bag, party.flight)
   }
+}
+
+// Notes that one of a flight's bags has left its cart.
+fn count_off(edit to_unload: Map<Int, Int>, edit crowd: Crowd, families: [Family], flight: Int) {
+  to_unload[flight] -= 1
+  if to_unload[flight] == 0 { crowd.wake_flight(families, flight) }
 }
 
 fn Run.release_families(edit self) {
@@ -459,7 +514,7 @@ fn Run.release_families(edit self) {
     }
 
     party = @traffic.families[family]
-    if party.has_missing_bag and @unfed[party.flight] > 0 { continue }
+    if party.has_missing_bag and @to_unload[party.flight] > 0 { continue }
     if @hall.leave(family) { @edge.vacate(family, @hall.now) }
   }
 
@@ -553,7 +608,7 @@ fn Run.can_only_wait(self, family: Size) -> Bool {
   proved require family < @traffic.families.size
   claim never panics
 
-  @unfed[@traffic.families[family].flight] > 0 and not @hall.has_bag_out(family)
+  @to_unload[@traffic.families[family].flight] > 0 and not @hall.has_bag_out(family)
 }
 
 // Each family in turn that has no place takes a free one, or else one from those in `yielding`.

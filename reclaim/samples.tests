@@ -1,7 +1,7 @@
 // Short ways for tests to write a plan.
 
 import random
-import ./plan { Bag, Carousel, Cart, Family, Porter, Seconds, Traffic }
+import ./plan { Bag, Carousel, Cart, Family, Porter, Seconds, Store, Traffic }
 import ./ring { Arc, Centimeters }
 
 // A belt of 10 m that goes round in 20 seconds, and is fed at its start.
@@ -56,6 +56,19 @@ pub fn crowded_plan(seed: Int) -> (Carousel, Traffic) {
   })
 
   (carousel, Traffic { families, carts, bags })
+}
+
+// A crowded plan whose store may be tiny or ample, and may fetch a bag after its family has come.
+pub fn plan_with_store(seed: Int) -> (Carousel, Traffic) {
+  (carousel, traffic) = crowded_plan(seed)
+  var rng = random.new(~seed)
+  store = Store {
+    capacity: if rng.chance(0.3) { 20 } else { rng.between(1, 4) },
+    notice: if rng.chance(0.2) { 0 } else { rng.below(25) },
+    fetch_time: if rng.chance(0.2) { 0 } else { rng.below(25) },
+  }
+
+  (Carousel { ..carousel, store }, traffic)
 }
 
 // Walls in no order, which may overlap or leave gaps, and all lie within `closed` centimeters. In
