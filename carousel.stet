@@ -71,7 +71,8 @@ fn summarize_flights(carousel: Carousel, traffic: Traffic, history: History) -> 
   proved require history.waits_for_arrivals(traffic) and history.accounts_for_every_bag(traffic)
 
   jams = Jams(carousel, traffic, history)
-  summary.flights(traffic).map(flight => summary.summarize(traffic, history, jams, flight))
+  summary.flights(traffic)
+    .map(flight => summary.summarize(carousel, traffic, history, jams, flight))
 }
 
 fn fare_alone(carousel: Carousel, traffic: Traffic, flight: Int) -> Summary fails Problem {
@@ -88,7 +89,7 @@ fn fare_alone(carousel: Carousel, traffic: Traffic, flight: Int) -> Summary fail
 
   own = sharing.only(traffic, flight)
   history = run.run(carousel, own)
-  summary.summarize(own, history, Jams(carousel, own, history), flight)
+  summary.summarize(carousel, own, history, Jams(carousel, own, history), flight)
 }
 
 // Says why a plan was refused. A caller in C or Go has no other way to get this text.

@@ -88,8 +88,8 @@ test "sharing lowers blocked time if the owners come while their cart waits its 
 }
 
 // Returns whether sharing made a difference to any flight.
-fn expect_figures_of_model(seed: Int) -> Bool {
-  (carousel, traffic) = samples.crowded_plan(seed)
+fn expect_figures_of_model(sample: (Carousel, Traffic)) -> Bool {
+  (carousel, traffic) = sample
   var flights = List<Int>()
   for party in traffic.families { _ = flights.push_unique(party.flight) }
 
@@ -111,11 +111,16 @@ fn expect_figures_of_model(seed: Int) -> Bool {
 }
 
 test "each flight's figures, alone and shared, are the model's" (seed: Int) {
-  _ = expect_figures_of_model(seed)
+  _ = expect_figures_of_model(samples.crowded_plan(seed))
 }
 
 test "the figures are the model's on plans where sharing does and doesn't matter" {
-  expect 30 <= List<Int>.filled_by(100, seed => seed).count(expect_figures_of_model) <= 90
+  seeds = List<Int>.filled_by(100, seed => seed)
+  expect 30 <= seeds.count(seed => expect_figures_of_model(samples.crowded_plan(seed))) <= 90
+}
+
+test "each flight's figures with a store, alone and shared, are the model's" (seed: Int) {
+  _ = expect_figures_of_model(samples.plan_with_store(seed))
 }
 
 test "a flight that shares with nobody pays nothing" (seed: Int) {
@@ -138,6 +143,10 @@ fn with_store(capacity: Capacity = 20, chutes: List<Position> = [0]) -> Carousel
 fn stored_times(report: Report) -> List<Int?> { report.history.trips.map(trip => trip.stored) }
 fn entry_times(report: Report) -> List<Int> { report.history.trips.map(trip => trip.entry.time) }
 
+fn stored_blocked_and_behind(report: Report) -> List<(Int, Int, Int)> {
+  report.flights.map(each => (Int(each.stored), each.blocked, each.behind))
+}
+
 fn offered_and_entered(report: Report, index: Size) -> (Int, Int) {
   trip = report.history.trips[index]
   (trip.offered, trip.entry.time)
@@ -149,6 +158,7 @@ test "a store keeps unclaimed bags off the belt until they're due" {
   expect entry_times(report) == List<Int>.filled_by(10, at => 3570 + 2 * at) + [3604, 60]
   expect offered_and_entered(report, 10) == (3590, 3604)
   expect report.history.departures == [3616, 61] and report.history.store_peak == 11
+  expect stored_blocked_and_behind(report) == [(11, 14, 0), (0, 0, 0)]
   expect simulate(with_store(11), jammed()) == report
 }
 
@@ -164,6 +174,7 @@ test "a due bag can't pass one that has been offered" {
   expect offered_and_entered(report, 11) == (60, 3616)
   expect offered_and_entered(report, 0) == (3618, 3618)
   expect report.history.departures == [3620, 3617]
+  expect stored_blocked_and_behind(report) == [(1, 46, 46), (0, 3556, 0)]
 }
 
 // Flight 1's family is called in second 10, when its cart is half unloaded.
@@ -176,6 +187,7 @@ test "no bag is stored from the second that its family is called" {
   expect stored_times(report) == [0, 2, 4, 6, 8, none, none, none, none, none, none, none]
   expect offered_and_entered(report, 5) == (10, 10) and offered_and_entered(report, 0) == (40, 42)
   expect offered_and_entered(report, 4) == (50, 86) and entry_times(report)[11] == 88
+  expect stored_blocked_and_behind(report) == [(5, 38, 0), (0, 26, 26)]
 }
 
 test "due bags go before a half-unloaded cart, earliest first, at their own cart's pace" {
@@ -207,10 +219,15 @@ test "the last room goes to the first chute, and is free the second after its ba
   expect report.history.store_peak == 1
 }
 
+test "a flight alone has the whole store" {
+  second = compare(with_store(1, [0, 500]), rivals(0))[1]
+  expect second.alone.stored == 1 and second.shared.stored == 0
+}
+
 test "a bag that has been offered isn't stored when room appears" {
   report = simulate(with_store(1, [0, 500]), rivals(3570, length: 1000))
   expect stored_times(report) == [0, none] and offered_and_entered(report, 1) == (3570, 3610)
-  expect report.flights[1].blocked == 40
+  expect stored_blocked_and_behind(report)[1] == (0, 40, 0)
 }
 
 test "a family whose bag wasn't loaded leaves when its flight's last bag is stored" {

@@ -17,6 +17,9 @@ pub data Trip {
   pickup: Pickup,
 }
 
+// When it left its cart, for the store or the belt.
+pub fn Trip.unloaded(self) -> Int { @stored else @entry.time }
+
 // When it left the belt.
 pub fn Trip.removed(self) -> Int { @lift?.time else @pickup.time }
 
@@ -137,12 +140,19 @@ pub spec fn History.blocks_only_for_lack_of_a_gap(
 
 // The seconds, chute by chute, in which a flight had a bag waiting at a blocked chute.
 pub spec fn History.blocked_time(self, carousel: Carousel, traffic: Traffic, flight: Int) -> Int {
-  range_list(0, carousel.chutes.size).sum(chute => @blocked_time_at(traffic, flight, chute))
+  range_list(0, carousel.chutes.size)
+    .sum(chute => @blocked_time_at(carousel, traffic, flight, chute))
 }
 
-pub spec fn History.blocked_time_at(self, traffic: Traffic, flight: Int, chute: Int) -> Int {
+pub spec fn History.blocked_time_at(
+  self,
+  carousel: Carousel,
+  traffic: Traffic,
+  flight: Int,
+  chute: Int,
+) -> Int {
   range_list(0, @ended).count(time => {
-    @is_blocked(traffic, chute, time) and @has_bag_waiting(traffic, flight, chute, time)
+    @is_blocked(traffic, chute, time) and @has_bag_waiting(carousel, traffic, flight, chute, time)
   })
 }
 
@@ -152,13 +162,14 @@ pub spec fn History.is_blocked(self, traffic: Traffic, chute: Int, time: Int) ->
 
 pub spec fn History.has_bag_waiting(
   self,
+  carousel: Carousel,
   traffic: Traffic,
   flight: Int,
   chute: Int,
   time: Int,
 ) -> Bool {
   any bag in 0..@trips.size {
-    traffic.has_bag_on(flight, bag) and @is_waiting(traffic, bag, chute, time)
+    traffic.has_bag_on(flight, bag) and @is_waiting(carousel, traffic, bag, chute, time)
   }
 }
 
@@ -169,12 +180,32 @@ pub spec fn History.is_stuck(self, traffic: Traffic, bag: Int, chute: Int, time:
     and trip.offered <= time < trip.entry.time
 }
 
-// Whether a bag had yet to enter, on a cart that had arrived at a chute.
-pub spec fn History.is_waiting(self, traffic: Traffic, bag: Int, chute: Int, time: Int) -> Bool {
+// Whether a bag had yet to enter, and was either on a cart that had arrived at a chute or due
+// there.
+pub spec fn History.is_waiting(
+  self,
+  carousel: Carousel,
+  traffic: Traffic,
+  bag: Int,
+  chute: Int,
+  time: Int,
+) -> Bool {
   traffic.cart_of(bag) is some(cart)
     and cart.chute == chute
     and @trips.get(bag) is some(trip)
-    and cart.arrives <= time < trip.entry.time
+    and (cart.arrives <= time < (trip.stored else trip.entry.time)
+      or (trip.stored is not none and due_time(carousel, traffic, bag) <= time < trip.entry.time))
+}
+
+// When the family of the bag at this index is called.
+pub spec fn call_time(carousel: Carousel, traffic: Traffic, bag: Int) -> Int {
+  piece = traffic.bags.get(bag) else return 0
+  party = traffic.families.get(piece.family) else return 0
+  party.arrives - carousel.store.notice
+}
+
+pub spec fn due_time(carousel: Carousel, traffic: Traffic, bag: Int) -> Int {
+  call_time(carousel, traffic, bag) + carousel.store.fetch_time
 }
 
 // Whether a point of the belt goes by a chute in the second `time`.

@@ -36,27 +36,34 @@ pub fn Jams.new(carousel: Carousel, traffic: Traffic, history: History) -> Jams 
 }
 
 // Returns the seconds, chute by chute, in which any of these bags was waiting at a blocked chute.
-pub fn Jams.blocked_time(self, traffic: Traffic, history: History, bags: [Size]) -> Int {
+pub fn Jams.blocked_time(
+  self,
+  carousel: Carousel,
+  traffic: Traffic,
+  history: History,
+  bags: [Size],
+) -> Int {
   proved require history.accounts_for_every_bag(traffic)
-  claim every carousel: Carousel, flight: Int {
+  claim every flight: Int {
     if @are_those_of(carousel, traffic, history) and are_all_of(bags, traffic, flight) {
       result == history.blocked_time(carousel, traffic, flight)
     }
   }
 
-  waiting = waits_at_chutes(traffic, history, bags, @at_chutes.size)
+  waiting = waits_at_chutes(carousel, traffic, history, bags, @at_chutes.size)
   var total = 0
   for chute, tally in @at_chutes {
-    invariant every carousel: Carousel, flight: Int {
+    invariant every flight: Int {
       if @are_those_of(carousel, traffic, history) and are_all_of(bags, traffic, flight) {
-        total == range_list(0, chute).sum(done => history.blocked_time_at(traffic, flight, done))
+        total == range_list(0, chute)
+          .sum(done => history.blocked_time_at(carousel, traffic, flight, done))
       }
     }
 
     seconds = tally.seconds_in(waiting[chute])
-    prove every carousel: Carousel, flight: Int {
+    prove every flight: Int {
       if @are_those_of(carousel, traffic, history) and are_all_of(bags, traffic, flight) {
-        seconds == history.blocked_time_at(traffic, flight, chute)
+        seconds == history.blocked_time_at(carousel, traffic, flight, chute)
       }
     }
 
@@ -70,8 +77,9 @@ spec fn are_all_of(bags: [Size], traffic: Traffic, flight: Int) -> Bool {
   every bag: Size { bags.has(bag) == traffic.has_bag_on(flight, bag) }
 }
 
-// For each chute, the spells that these bags spent there on their carts.
+// For each chute, the spells that these bags spent there, on their carts or due from the store.
 fn waits_at_chutes(
+  carousel: Carousel,
   traffic: Traffic,
   history: History,
   bags: [Size],
@@ -82,7 +90,7 @@ fn waits_at_chutes(
   claim every queue in result, spell in queue { spell.until <= history.ended }
   claim every chute in 0..chutes, time: Int {
     spells.cover(result[chute], time)
-      == any bag in bags { history.is_waiting(traffic, bag, chute, time) }
+      == any bag in bags { history.is_waiting(carousel, traffic, bag, chute, time) }
   }
 
   var waiting = List.filled(chutes, List<Spell>())
@@ -90,7 +98,12 @@ fn waits_at_chutes(
     invariant waiting.size == chutes
 
     cart = traffic.carts[traffic.bags[bag].cart]
-    waiting[cart.chute].push(Spell { from: cart.arrives, until: history.trips[bag].entry.time })
+    trip = history.trips[bag]
+    waiting[cart.chute].push(Spell { from: cart.arrives, until: trip.unloaded() })
+    if trip.stored is not none {
+      due = carousel.store.due(traffic.families[traffic.bags[bag].family])
+      waiting[cart.chute].push(Spell { from: due, until: trip.entry.time })
+    }
   }
 
   waiting

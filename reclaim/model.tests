@@ -222,7 +222,8 @@ fn Model.block_flights(edit self, stuck: Int) {
   var flights = Set<Int>()
   for index, bag in @traffic.bags {
     load = @traffic.carts[bag.cart]
-    is_waiting = load.chute == chute and load.arrives <= @now and @journeys[index].entry is none
+    since = if @journeys[index].stored is none { load.arrives } else { @due(index) }
+    is_waiting = load.chute == chute and since <= @now and @journeys[index].entry is none
     if is_waiting and @takes_part(bag.family) { flights.add(@flight_of(index)) }
   }
 
@@ -296,6 +297,7 @@ pub fn fares(carousel: Carousel, traffic: Traffic, flight: Int, is_alone: Bool) 
       longest: time_to_clear(waits, 100),
     },
     bags: journeys.size,
+    stored: journeys.count(steps => steps.stored is not none),
     lifted: journeys.count(steps => steps.lift is not none),
     blocked: model.blocked.get(flight) else 0,
     behind: model.behind.get(flight) else 0,

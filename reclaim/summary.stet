@@ -20,6 +20,8 @@ pub data Summary {
   families: Size,
   waits: Waits,
   bags: Size,
+  // How many of them went into the store.
+  stored: Size,
   // How many of them a porter lifted off.
   lifted: Size,
   // How long it had a bag waiting at a blocked chute, added up over the chutes.
@@ -38,6 +40,7 @@ pub spec fn Summary.is_true_of(self, traffic: Traffic, history: History) -> Bool
   @families == waits.size
     and @waits.describes(waits)
     and @bags == trips.size
+    and @stored == trips.count(trip => trip.stored is not none)
     and @lifted == trips.count(trip => trip.lift is not none)
     and @blocked - @behind == trips.sum(trip => trip.entry.time - trip.offered)
 }
@@ -79,14 +82,18 @@ pub fn flights(traffic: Traffic) -> List<Int> {
   Set.of(traffic.families.map(family => family.flight)).keys()
 }
 
-pub fn summarize(traffic: Traffic, history: History, jams: Jams, flight: Int) -> Summary {
+pub fn summarize(
+  carousel: Carousel,
+  traffic: Traffic,
+  history: History,
+  jams: Jams,
+  flight: Int,
+) -> Summary {
   require traffic.families.any(family => family.flight == flight)
   proved require history.waits_for_arrivals(traffic) and history.accounts_for_every_bag(traffic)
   claim result.flight == flight and result.is_true_of(traffic, history)
-  claim every carousel: Carousel {
-    if jams.are_those_of(carousel, traffic, history) {
-      result.blocked == history.blocked_time(carousel, traffic, flight)
-    }
+  claim if jams.are_those_of(carousel, traffic, history) {
+    result.blocked == history.blocked_time(carousel, traffic, flight)
   }
 
   var waits = List<Int>()
@@ -109,12 +116,13 @@ pub fn summarize(traffic: Traffic, history: History, jams: Jams, flight: Int) ->
     trips.push(history.trips[index])
   }
 
-  blocked = jams.blocked_time(traffic, history, bags)
+  blocked = jams.blocked_time(carousel, traffic, history, bags)
   Summary {
     flight,
     families: waits.size,
     waits: describe(waits),
     bags: trips.size,
+    stored: trips.count(trip => trip.stored is not none),
     lifted: trips.count(trip => trip.lift is not none),
     blocked,
     behind: blocked - trips.sum(trip => trip.entry.time - trip.offered),

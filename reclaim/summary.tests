@@ -21,7 +21,7 @@ expect flights(late_and_early()) == [9, 4]
 
 fn summary_of(carousel: Carousel, flight: Int) -> Summary {
   history = run.run(carousel, late_and_early())
-  summarize(late_and_early(), history, Jams(carousel, late_and_early(), history), flight)
+  summarize(carousel, late_and_early(), history, Jams(carousel, late_and_early(), history), flight)
 }
 
 test "blocked time goes to the flight whose bag was kept back" {
@@ -29,8 +29,16 @@ test "blocked time goes to the flight whose bag was kept back" {
 
   // In second 101 the bag at 800 is grabbed, and its gap gets round to the chute in second 116.
   waits = Waits { mean: 59, median: 0, p95: 117, longest: 117 }
-  expect summary_of(small_carousel(), 4)
-    == Summary { flight: 4, families: 2, waits, bags: 1, lifted: 0, blocked: 96, behind: 0 }
+  expect summary_of(small_carousel(), 4) == Summary {
+    flight: 4,
+    families: 2,
+    waits,
+    bags: 1,
+    stored: 0,
+    lifted: 0,
+    blocked: 96,
+    behind: 0,
+  }
 }
 
 test "lifted bags are counted" {
