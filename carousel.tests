@@ -162,6 +162,13 @@ test "a store keeps unclaimed bags off the belt until they're due" {
   expect simulate(with_store(11), jammed()) == report
 }
 
+test "the timeline counts stored bags apart, and their family as waiting for the feed" {
+  minutes = simulate(with_store(), jammed()).timeline
+  expect minutes[1] is Sample { time: 60, on_carts: 0, in_store: 11, on_belt: 1, .. }
+  expect minutes[60] is Sample { time: 3600, in_store: 1, on_belt: 10, collected: 1, .. }
+  expect minutes[60].blocked_chutes == 1 and minutes[60].waiting_for_feed == 1
+}
+
 test "a store with no room changes nothing" {
   report = simulate(with_store(0), jammed())
   expect report.history.departures == [3618, 3619] and report.history.store_peak == 0

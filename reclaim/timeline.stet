@@ -3,10 +3,12 @@
 import ./history { History }
 import ./plan { Traffic }
 
-// The hall as it was at the end of one second. The first four counts add up to all the bags.
+// The hall as it was at the end of one second. The first five counts add up to all the bags.
 pub data Sample {
   time: Int,
   on_carts: Int,
+  // The bags that have been stored and have yet to enter the belt.
+  in_store: Int,
   on_belt: Int,
   on_floor: Int,
   collected: Int,
@@ -21,15 +23,16 @@ pub data Sample {
 
 // Returns a sample for each minute from time 0, up to the first that shows how the run ended.
 pub fn samples(traffic: Traffic, history: History) -> List<Sample> {
-  var on_carts = Periods {}, on_belt = Periods {}, on_floor = Periods {}, collected = Periods {}
-  var unclaimed = Periods {}, blocked = Periods {}
+  var on_carts = Periods {}, in_store = Periods {}, on_belt = Periods {}, on_floor = Periods {}
+  var collected = Periods {}, unclaimed = Periods {}, blocked = Periods {}
   var last_entries = List.filled(traffic.families.size, 0)
   last_minute = minute_of(history.ended)
 
   for index, trip in history.trips {
     owner = traffic.bags[index].family
     entered = trip.entry.time
-    on_carts.add(0, entered)
+    on_carts.add(0, trip.unloaded())
+    in_store.add(trip.unloaded(), entered)
     on_belt.add(entered, trip.removed())
     on_floor.add(trip.removed(), trip.pickup.time)
     collected.add(trip.pickup.time, (last_minute + 1) * 60)
@@ -49,6 +52,7 @@ pub fn samples(traffic: Traffic, history: History) -> List<Sample> {
     timeline.push(Sample {
       time: minute * 60,
       on_carts: on_carts.advance(minute),
+      in_store: in_store.advance(minute),
       on_belt: on_belt.advance(minute),
       on_floor: on_floor.advance(minute),
       collected: collected.advance(minute),

@@ -1,3 +1,4 @@
+import ./plan { Carousel }
 import ./run
 import ./samples as plans { bag, cart, family, small_carousel }
 
@@ -8,6 +9,7 @@ test "the timeline shows a belt that's full of unclaimed bags, and then empties"
   expect timeline[1] == Sample {
     time: 60,
     on_carts: 1,
+    in_store: 0,
     on_belt: 10,
     on_floor: 0,
     collected: 0,
@@ -21,7 +23,15 @@ test "the timeline shows a belt that's full of unclaimed bags, and then empties"
 }
 
 test "each sample matches a count of the bags and families at that time" (seed: Int) {
-  (carousel, traffic) = plans.crowded_plan(seed)
+  expect_true_counts(plans.crowded_plan(seed))
+}
+
+test "each sample matches such a count when there's a store" (seed: Int) {
+  expect_true_counts(plans.plan_with_store(seed))
+}
+
+fn expect_true_counts(sampled: (Carousel, Traffic)) {
+  (carousel, traffic) = sampled
   history = run.run(carousel, traffic)
   timeline = samples(traffic, history)
   expect timeline.last() is some(last) and history.ended <= last.time < history.ended + 60
@@ -31,6 +41,7 @@ test "each sample matches a count of the bags and families at that time" (seed: 
     var counted = Sample {
       time: now,
       on_carts: 0,
+      in_store: 0,
       on_belt: 0,
       on_floor: 0,
       collected: 0,
@@ -51,7 +62,8 @@ test "each sample matches a count of the bags and families at that time" (seed: 
         counted.on_belt += 1
         if traffic.families[owner].arrives > now { counted.unclaimed += 1 }
       } else {
-        counted.on_carts += 1
+        is_stored = trip.stored is some(stored) and stored <= now
+        if is_stored { counted.in_store += 1 } else { counted.on_carts += 1 }
         unfed.add(owner)
         if trip.offered <= now { counted.blocked_chutes += 1 }
       }
