@@ -56,10 +56,10 @@ func smallReport() Report {
 			{Time: 120, Collected: 4},
 		},
 		Trips: []Trip{
-			{0, Entry{0, Arc{0, 80}}, &Lift{45, 1}, Pickup{100, 0}},
-			{2, Entry{2, Arc{100, 70}}, &Lift{67, 1}, Pickup{100, 0}},
-			{10, Entry{10, Arc{500, 60}}, nil, Pickup{18, 1}},
-			{13, Entry{13, Arc{650, 50}}, nil, Pickup{24, 1}},
+			{nil, 0, Entry{0, Arc{0, 80}}, &Lift{45, 1}, Pickup{100, 0}},
+			{nil, 2, Entry{2, Arc{100, 70}}, &Lift{67, 1}, Pickup{100, 0}},
+			{nil, 10, Entry{10, Arc{500, 60}}, nil, Pickup{18, 1}},
+			{nil, 13, Entry{13, Arc{650, 50}}, nil, Pickup{24, 1}},
 		},
 		Stands:     []Stand{{1, Arc{500, 120}, 1, 24}, {2, Arc{620, 60}, 2, 13}, {0, Arc{500, 90}, 70, 100}},
 		Departures: []Seconds{100, 24, 13},
@@ -108,7 +108,7 @@ func TestNoTraffic(t *testing.T) {
 func TestBlockedFeed(t *testing.T) {
 	carousel, traffic := twoFlights()
 	report := simulate(t, carousel, traffic)
-	expectEqual(t, report.Trips[0], Trip{40, Entry{116, Arc{800, 100}}, nil, Pickup{117, 1}})
+	expectEqual(t, report.Trips[0], Trip{nil, 40, Entry{116, Arc{800, 100}}, nil, Pickup{117, 1}})
 	expectEqual(t, report.Timeline[1],
 		Sample{Time: 60, OnCarts: 1, OnBelt: 10, Unclaimed: 10, BlockedChutes: 1, Waiting: 1, WaitingForFeed: 1})
 }

@@ -92,6 +92,7 @@ func goReport(from *C.carousel_Report) Report {
 		Stands:     goSlice(history.stands.data, history.stands.size, goStand),
 		Departures: goSlice(history.departures.data, history.departures.size, goTime),
 		Ended:      Seconds(history.ended),
+		StorePeak:  int(history.store_peak),
 	}
 }
 
@@ -107,6 +108,7 @@ func goSummary(from C.carousel_Summary) Summary {
 			Longest: Seconds(waits.longest),
 		},
 		Bags:    int(from.bags),
+		Stored:  int(from.stored),
 		Lifted:  int(from.lifted),
 		Blocked: Seconds(from.blocked),
 		Behind:  Seconds(from.behind),
@@ -130,6 +132,7 @@ func goSample(from C.carousel_Sample) Sample {
 	return Sample{
 		Time:           Seconds(from.time),
 		OnCarts:        int(from.on_carts),
+		InStore:        int(from.in_store),
 		OnBelt:         int(from.on_belt),
 		OnFloor:        int(from.on_floor),
 		Collected:      int(from.collected),
@@ -145,6 +148,10 @@ func goTrip(from C.carousel_Trip) Trip {
 		Offered: Seconds(from.offered),
 		Entry:   Entry{Seconds(from.entry.time), goArc(from.entry.spot)},
 		Pickup:  Pickup{Seconds(from.pickup.time), int(from.pickup.family)},
+	}
+	if from.stored.is_some {
+		stored := Seconds(from.stored.value)
+		trip.Stored = &stored
 	}
 	if from.lift.is_some {
 		trip.Lift = &Lift{Seconds(from.lift.value.time), int(from.lift.value.porter)}

@@ -62,7 +62,7 @@ type Family struct {
 type Cart struct {
 	Arrives  Seconds
 	Chute    int     // an index in Carousel.Chutes
-	FeedTime Seconds // from one of its bags entering the belt until the next is ready
+	FeedTime Seconds // from one of its bags entering the belt or the store until the next is ready
 }
 
 // A Bag is one that was loaded.

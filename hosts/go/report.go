@@ -8,6 +8,7 @@ type Report struct {
 	Departures []Seconds // when each of Traffic.Families left
 	Stands     []Stand   // in the order that they began
 	Ended      Seconds   // when the last family left
+	StorePeak  int       // the most bags that took up room in the store in any one second
 }
 
 // A Summary is how one flight fared.
@@ -16,6 +17,7 @@ type Summary struct {
 	Families int
 	Waits    Waits
 	Bags     int
+	Stored   int     // bags that went into the store
 	Lifted   int     // bags that a porter lifted off
 	Blocked  Seconds // how long it had a bag waiting at a blocked chute, added up over the chutes
 	Behind   Seconds // the part of Blocked in which the stuck bag was another flight's
@@ -37,19 +39,20 @@ type Extra struct {
 	MeanWait, LongestWait, Blocked Seconds
 }
 
-// A Sample is the hall at one time. The first four counts add up to all the bags.
+// A Sample is the hall at one time. The first five counts add up to all the bags.
 type Sample struct {
-	Time                                Seconds
-	OnCarts, OnBelt, OnFloor, Collected int
-	Unclaimed                           int // bags on the belt whose families haven't arrived
-	BlockedChutes                       int
-	Waiting                             int // families in the hall
-	WaitingForFeed                      int // those with a bag that has yet to enter the belt
+	Time                                         Seconds
+	OnCarts, InStore, OnBelt, OnFloor, Collected int
+	Unclaimed                                    int // bags on the belt whose families haven't arrived
+	BlockedChutes                                int
+	Waiting                                      int // families in the hall
+	WaitingForFeed                               int // those with a bag that has yet to enter the belt
 }
 
 // A Trip is a bag's way from its cart to its family.
 type Trip struct {
-	Offered Seconds // when it was first ready at the chute
+	Stored  *Seconds // when it went into the store, or nil if it didn't
+	Offered Seconds  // when it was first offered to the belt
 	Entry   Entry
 	Lift    *Lift // nil unless a porter took it off the belt
 	Pickup  Pickup
