@@ -200,6 +200,16 @@ pub fn Hall.has_bag_out(self, family: Size) -> Bool {
   @owned[family].any(bag => @journeys[bag].is_out())
 }
 
+pub fn Hall.has_bag_in_store(self, family: Size) -> Bool {
+  proved require family < @departures.size
+  claim never panics
+  claim result == any bag in 0..@bags.size {
+    @bags[bag].family == family and @journeys[bag].place() == :in_store
+  }
+
+  @owned[family].any(bag => @journeys[bag].place() == :in_store)
+}
+
 // Has a porter lift a bag in `passing` that has been on the belt for at least `ride` seconds,
 // choosing the one that has been there longest. Returns false if there's none.
 pub fn Hall.lift(edit self, porter: Size, passing: Arc, ride: Int) -> Bool {

@@ -597,7 +597,7 @@ fn Run.place_other_families(edit self) {
 }
 
 // Whoever is still here with no bag on the belt or the floor has nothing to do until the feed
-// brings one, or brings the last of their flight's.
+// brings one, or unloads the last of their flight's.
 fn Run.set_families_aside(edit self) {
   claim never panics
 
@@ -608,7 +608,8 @@ fn Run.can_only_wait(self, family: Size) -> Bool {
   proved require family < @traffic.families.size
   claim never panics
 
-  @to_unload[@traffic.families[family].flight] > 0 and not @hall.has_bag_out(family)
+  is_unloading = @to_unload[@traffic.families[family].flight] > 0
+  not @hall.has_bag_out(family) and (is_unloading or @hall.has_bag_in_store(family))
 }
 
 // Each family in turn that has no place takes a free one, or else one from those in `yielding`.

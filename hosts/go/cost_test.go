@@ -1,6 +1,7 @@
 package carousel
 
 import (
+	"fmt"
 	"math/rand/v2"
 	"testing"
 	"time"
@@ -56,25 +57,50 @@ func crowd(seed uint64, size int) Traffic {
 	return traffic
 }
 
-// The work for a large crowd and the work for a long wait should add up, and not multiply.
 func TestFamiliesCostNothingWhileTheyWaitForTheFeed(t *testing.T) {
-	const few, many, brief, long = 20, 2000, 600, 24 * 60 * 60
-	belt := Carousel{Length: 1500, Speed: 50, Chutes: []Centimeters{0}}
 	seed := rand.Uint64()
 	for name, holdUp := range holdups {
-		cost := func(size int, wait Seconds) time.Duration {
-			traffic := crowd(seed, size)
-			holdUp(&traffic, wait)
-			var report Report
-			spent := cpu.Time(func() { report = simulate(t, belt, traffic) })
-			if waiting := report.Timeline[wait/60-1].Waiting; waiting != size {
-				t.Fatalf("%s, seed %d: only %d of %d families were held up", name, seed, waiting, size)
-			}
-			return spent
+		expectCostsToAddUp(t, fmt.Sprintf("%s, seed %d", name, seed), 0,
+			func(size int, wait Seconds) (Carousel, Traffic) {
+				traffic := crowd(seed, size)
+				holdUp(&traffic, wait)
+				return Carousel{Length: 1500, Speed: 50, Chutes: []Centimeters{0}}, traffic
+			})
+	}
+}
+
+// The crowd's bags fill the store before anyone comes, so their flights have nothing left to unload.
+// Then another flight's bags jam the belt.
+func TestFamiliesCostNothingWhileTheirBagsAreInTheStore(t *testing.T) {
+	const start = 2 * 60 * 60
+	seed := rand.Uint64()
+	expectCostsToAddUp(t, fmt.Sprint("seed ", seed), start, func(size int, wait Seconds) (Carousel, Traffic) {
+		traffic := crowd(seed, size)
+		store := Store{Capacity: len(traffic.Bags)}
+		for index := range traffic.Families {
+			traffic.Families[index].Arrives += start
 		}
-		if apart, together := cost(many, brief)+cost(few, long), cost(many, long); together > 5*apart {
-			t.Errorf("%s, seed %d: a large crowd and a long wait took %v apart, and %v together",
-				name, seed, apart, together)
+		holdups["a belt full of unclaimed bags"](&traffic, start+wait)
+		traffic.Families[size].Flight = -1
+		traffic.Carts[1].Arrives = 2
+		return Carousel{Length: 1500, Speed: 50, Chutes: []Centimeters{0}, Store: store}, traffic
+	})
+}
+
+// The work for a large crowd and the work for a long wait should add up, and not multiply. The plan
+// has to keep its crowd in the hall for `wait` after `start`.
+func expectCostsToAddUp(t *testing.T, name string, start Seconds, plan func(size int, wait Seconds) (Carousel, Traffic)) {
+	const few, many, brief, long = 20, 2000, 600, 24 * 60 * 60
+	cost := func(size int, wait Seconds) time.Duration {
+		belt, traffic := plan(size, wait)
+		var report Report
+		spent := cpu.Time(func() { report = simulate(t, belt, traffic) })
+		if waiting := report.Timeline[(start+wait)/60-1].Waiting; waiting != size {
+			t.Fatalf("%s: only %d of %d families were held up", name, waiting, size)
 		}
+		return spent
+	}
+	if apart, together := cost(many, brief)+cost(few, long), cost(many, long); together > 5*apart {
+		t.Errorf("%s: a large crowd and a long wait took %v apart, and %v together", name, apart, together)
 	}
 }
