@@ -3,16 +3,17 @@ A library, written in Stet and called from Go, that circulates bags past arrivin
 shows how slow passport control fills a carousel with unclaimed luggage, and so blocks the bags of
 those who are already waiting.
 
-You supply the carousel (its length, speed, chutes, walls and porters), the carts and their bags, and
-when each family gets to the hall.
+You supply the carousel (its length, speed, chutes, walls, porters and store), the carts and their
+bags, and when each family gets to the hall.
 
 - `Simulate` returns each flight's waits and blocked feed time, a timeline of the hall by the minute,
-  each bag's trip, and where each family stood.
+  each bag's trip, where each family stood, and how full the store got.
 - `Compare` returns how each flight fares alone on the belt, and with the others.
 
 ## Blocked time
 A chute is blocked in each second that its next bag is ready and finds no gap. That blocks every
-flight with a bag waiting there: one that has yet to enter, on a cart that has arrived at that chute.
+flight with a bag waiting there. A bag waits at its chute from its cart's arrival until it's stored or
+enters the belt. A stored one waits again from when it's due until it enters.
 
 - `Blocked` counts each such second once for each chute, however many of the flight's bags or carts
   are waiting.
@@ -22,6 +23,25 @@ flight with a bag waiting there: one that has yet to enter, on a cart that has a
 Waiting for a turn at a chute that isn't blocked counts toward neither. **So sharing can still lower
 a flight's blocked time,** since its owners get through passport control while its carts wait their
 turn. Read the extra blocked time from `Compare` together with the extra waits.
+
+## The store
+A carousel's `Store` holds bags until their owners are near. All the chutes and flights share it, and
+with a `Capacity` of 0, the default, there's none.
+
+A family is *called* `Notice` seconds before it arrives. Until then, its bags go from their carts into
+the store if there's room. They're *due* `FetchTime` after the call, and go to the belt by their own
+carts' chutes, ahead of the bags on carts. They still need gaps, so the feed can still be blocked.
+
+**To size a store,** simulate your busiest traffic with more room than it can use, such as a
+`Capacity` of 100000, and read the report's `StorePeak`. That's the most bags that took up room in any
+one second, and a store of just that size gives the same report. Then try smaller ones, to see what
+waits they cost. In the table below, room for 205 bags does all that room for 500 does.
+
+- A peak that equals the capacity only says that the store filled up. It may have turned bags away.
+- The peak is for that traffic and that `Notice` and `FetchTime`, so measure it again if they change.
+- Take it from the report, and not from the timeline's `InStore`, which is sampled once a minute.
+- In `Compare`, a flight alone has the whole store. It may use more of it than all the flights did
+  together, since its carts don't wait behind theirs.
 
 ## Running it
 You need Go 1.24 or later, and a C compiler for cgo.
@@ -33,10 +53,12 @@ You need Go 1.24 or later, and a C compiler for cgo.
 For a build to ship, write `release` in place of `build`. The sample planner's output begins:
 
     One flight. Families who use the smart gates arrive at the same times in each row.
-    desks  porters  their mean wait  feed blocked  bags lifted
-       24        0           12m18s         7m42s            0
-        4        0           35m36s        68m22s            0
-        4        2           18m59s        26m17s          188
+    desks  porters  store  their mean wait  feed blocked  bags lifted  store peak
+       24        0      0           12m18s         7m42s            0           0
+        4        0      0           35m36s        68m22s            0           0
+        4        2      0           18m59s        26m17s          188           0
+        4        0     50           22m58s        42m35s            0          50
+        4        0    500           10m27s         3m31s            0         205
 
 Its figures for desks, carts and families are made up, and haven't been checked against a real hall.
 
@@ -72,8 +94,9 @@ func main() {
 one flight, and a family whose bag wasn't loaded waits for the last day's last bag.
 
 Lengths are whole centimeters, up to 1 km. Arrivals are whole seconds from a start that you choose, up
-to 31 days. `FeedTime`, `GrabTime`, `LiftTime` and `FloorTime` are from 0 to 3600. A plan that's out
-of range or doesn't fit together gives an error that says where:
+to 31 days. `FeedTime`, `GrabTime`, `LiftTime`, `FloorTime`, `Notice` and `FetchTime` are from 0 to
+3600, and a store's `Capacity` is from 0 to 100000. A plan that's out of range or doesn't fit together
+gives an error that says where:
 
     carousel: Traffic.Bags[1].Length is 0, and must be from 1 to 100000
     carousel: bag 3 is on a cart that doesn't exist
@@ -81,16 +104,16 @@ of range or doesn't fit together gives an error that says where:
 The same plan always gives the same report, or names the same one of its mistakes from both calls.
 Goroutines may call at the same time.
 
-One large flight takes about 10 ms, and a month of hourly ones about 10 s. `Compare` takes twice as
-long. A jammed day that leaves 3,000 families waiting takes under 1 s, and a week that leaves 20,000
-about 8 s.
+One large flight takes about 10 ms, and a month of hourly ones about 10 s, with a store or without.
+`Compare` takes twice as long. A jammed day that leaves 3,000 families waiting takes under 1 s, and a
+week that leaves 20,000 about 8 s.
 
 A call can't be canceled, has no limit on its memory, and takes a step for each second that it
 simulates. The 31 days limit each time in the plan and not the run, since delays add up. With a
 `FeedTime` of an hour, 10,000 bags last over a year, and take about 6 s and 90 MB.
 
-hosts/go/plan.go and report.go describe each field, and NOTES.md says how people and porters behave.
-The library's exports are in carousel.stet, and the simulation is in reclaim/.
+hosts/go/plan.go and report.go describe each field, and NOTES.md says how people, porters and chutes
+behave. The library's exports are in carousel.stet, and the simulation is in reclaim/.
 
 ## What's proved
 Of every call of the library's `simulate` or `compare`:

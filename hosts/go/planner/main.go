@@ -1,4 +1,4 @@
-// Planner shows what slow passport control, porters and a second flight do to one carousel.
+// Planner shows what slow passport control, porters, a store and a second flight do to one carousel.
 package main
 
 import (
@@ -14,6 +14,9 @@ import (
 const (
 	manyDesks = 24
 	fewDesks  = 4
+
+	smallStore = 50
+	ampleStore = 500 // more than a flight's bags
 )
 
 func main() {
@@ -25,18 +28,25 @@ func main() {
 }
 
 func showPassportControl(out io.Writer) error {
-	const row = "%5v %8v %16v %13v %12v\n"
+	const row = "%5v %8v %6v %16v %13v %12v %11v\n"
 	fmt.Fprintln(out, "One flight. Families who use the smart gates arrive at the same times in each row.")
-	fmt.Fprintf(out, row, "desks", "porters", "their mean wait", "feed blocked", "bags lifted")
-	for _, staff := range []struct{ desks, porters int }{{manyDesks, 0}, {fewDesks, 0}, {fewDesks, 2}} {
-		traffic := arrivals(staff.desks, fromLondon)
-		report, err := carousel.Simulate(belt(staff.porters), traffic)
+	fmt.Fprintf(out, row, "desks", "porters", "store", "their mean wait", "feed blocked", "bags lifted", "store peak")
+	for _, hall := range []struct{ desks, porters, store int }{
+		{manyDesks, 0, 0},
+		{fewDesks, 0, 0},
+		{fewDesks, 2, 0},
+		{fewDesks, 0, smallStore},
+		{fewDesks, 0, ampleStore},
+	} {
+		traffic := arrivals(hall.desks, fromLondon)
+		report, err := carousel.Simulate(withStore(belt(hall.porters), hall.store), traffic)
 		if err != nil {
 			return err
 		}
 		flight := report.Flights[0]
 		wait := clock(smartGateWait(traffic, report))
-		fmt.Fprintf(out, row, staff.desks, staff.porters, wait, clock(flight.Blocked), flight.Lifted)
+		fmt.Fprintf(out, row, hall.desks, hall.porters, hall.store,
+			wait, clock(flight.Blocked), flight.Lifted, report.StorePeak)
 	}
 	return nil
 }

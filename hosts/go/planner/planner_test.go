@@ -2,6 +2,8 @@ package main
 
 import (
 	"errors"
+	"fmt"
+	"reflect"
 	"strings"
 	"testing"
 	"time"
@@ -36,6 +38,39 @@ func TestPortersRelieveAFullBelt(t *testing.T) {
 	}
 }
 
+func oneFlightWithStore(t *testing.T, capacity int) carousel.Report {
+	t.Helper()
+	report, err := carousel.Simulate(withStore(belt(0), capacity), arrivals(fewDesks, fromLondon))
+	if err != nil {
+		t.Fatal(err)
+	}
+	return report
+}
+
+func TestAnAmpleStoreShowsHowLargeOneMustBe(t *testing.T) {
+	ample := oneFlightWithStore(t, ampleStore)
+	if !reflect.DeepEqual(oneFlightWithStore(t, ample.StorePeak), ample) {
+		t.Errorf("a store for %d bags gives another report", ample.StorePeak)
+	}
+	wait, withPorters := smartGateWait(arrivals(fewDesks, fromLondon), ample), oneFlight(t, fewDesks, 2)
+	if wait >= withPorters.smartGateWait {
+		t.Errorf("the wait is %d s with the store, and %d s with porters", wait, withPorters.smartGateWait)
+	}
+}
+
+func TestTheFirstTableShowsThePeaksOfASmallStoreAndAnAmpleOne(t *testing.T) {
+	var table strings.Builder
+	if err := showPassportControl(&table); err != nil {
+		t.Fatal(err)
+	}
+	peak := oneFlightWithStore(t, ampleStore).StorePeak
+	rows := strings.Split(table.String(), "\n")
+	if peak <= smallStore || peak >= ampleStore ||
+		!strings.HasSuffix(rows[5], fmt.Sprint(" ", smallStore)) || !strings.HasSuffix(rows[6], fmt.Sprint(" ", peak)) {
+		t.Errorf("the ample store's peak is %d, and the table is\n%s", peak, &table)
+	}
+}
+
 func TestTheLaterFlightWaitsLongerOnASharedBelt(t *testing.T) {
 	effects, err := carousel.Compare(belt(2), arrivals(manyDesks, fromLondon, fromMumbai))
 	if err != nil {
@@ -58,16 +93,27 @@ func TestTheTableOfTwoFlightsShowsTheTimeBehind(t *testing.T) {
 	}
 }
 
-func TestADayOnOneBelt(t *testing.T) { expectAllCollected(t, 24, 60*minute) }
+func TestADayOnOneBelt(t *testing.T) { expectAllCollected(t, belt(2), 24, 60*minute) }
 
-func TestTenFlightsAtOnce(t *testing.T) { expectAllCollected(t, 10, 0) }
+func TestTenFlightsAtOnce(t *testing.T) { expectAllCollected(t, belt(2), 10, 0) }
+
+func TestTenFlightsAtOnceWithAStore(t *testing.T) {
+	expectAllCollected(t, withStore(belt(2), ampleStore), 10, 0)
+}
 
 // This is about the longest plan that the library takes.
 func TestAMonthOnOneBelt(t *testing.T) {
 	if testing.Short() {
 		t.Skip("slow/month.sh runs this")
 	}
-	expectAllCollected(t, 31*24, 60*minute)
+	expectAllCollected(t, belt(2), 31*24, 60*minute)
+}
+
+func TestAMonthWithAStore(t *testing.T) {
+	if testing.Short() {
+		t.Skip("slow/month.sh runs this")
+	}
+	expectAllCollected(t, withStore(belt(2), ampleStore), 31*24, 60*minute)
 }
 
 // With three desks and no porters the belt can't keep up, and some 3,000 families end up waiting.
@@ -93,10 +139,10 @@ func regularFlights(count int, interval carousel.Seconds) []flight {
 	return schedule
 }
 
-func expectAllCollected(t *testing.T, flights int, interval carousel.Seconds) {
+func expectAllCollected(t *testing.T, shape carousel.Carousel, flights int, interval carousel.Seconds) {
 	schedule := regularFlights(flights, interval)
 	traffic := arrivals(manyDesks, schedule...)
-	report, err := carousel.Simulate(belt(2), traffic)
+	report, err := carousel.Simulate(shape, traffic)
 	if err != nil {
 		t.Fatal(err)
 	}
@@ -104,7 +150,7 @@ func expectAllCollected(t *testing.T, flights int, interval carousel.Seconds) {
 		t.Errorf("of %d bags, the run ended with %+v", len(traffic.Bags), last)
 	}
 
-	effects, err := carousel.Compare(belt(2), traffic)
+	effects, err := carousel.Compare(shape, traffic)
 	if err != nil || len(effects) != len(schedule) {
 		t.Fatal(err, len(effects))
 	}

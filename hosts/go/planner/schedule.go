@@ -38,6 +38,12 @@ func belt(porters int) carousel.Carousel {
 	return shape
 }
 
+// withStore adds a store that sends bags to the belt a minute before their families come.
+func withStore(shape carousel.Carousel, capacity int) carousel.Carousel {
+	shape.Store = carousel.Store{Capacity: capacity, Notice: 2 * minute, FetchTime: minute}
+	return shape
+}
+
 // Every third family can use the smart gates, and so never queues.
 func usesSmartGate(family int) bool { return family%3 == 0 }
 
