@@ -20,6 +20,8 @@ type Chute {
   busy_until: Int = 0,
 }
 
+fn Chute.is_done(self) -> Bool { @queue.is_empty() and @held.is_empty() }
+
 type Held { due: Int, bag: Size }
 
 fn is_due_before(a: Held, b: Held) -> Bool { (a.due, a.bag) < (b.due, b.bag) }
@@ -396,10 +398,31 @@ fn Run.feed_bags(edit self) {
       every done in 0..index { @chutes[done].queue.is_empty() }
     }
 
-    if @hall.now < @chutes[index].busy_until { continue }
-    @fetch_bag(index)
-    if not @store_bag(index) { @feed_bag(index) }
+    if not @chutes[index].is_done() { @take_turn(index) }
   }
+}
+
+// A chute handles at most one bag a second.
+fn Run.take_turn(edit self, index: Size) {
+  proved require index < @chutes.size
+  claim never panics
+  claim @has_no_gap_at(index)
+  claim every chute in 0..@chutes.size {
+    if (old self).has_no_gap_at(chute) { @has_no_gap_at(chute) }
+  }
+
+  claim @has_moved_since(old self) or @is_still_since(old self)
+  claim if (old self).is_rested_by(@hall.now)
+      and (old self).has_none(:on_belt)
+      and not @has_moved_since(old self) {
+    @chutes[index].queue.is_empty()
+  }
+
+  if @hall.now < @chutes[index].busy_until { return }
+  @fetch_bag(index)
+  bag = @chutes[index].queue.first() else return
+  if @hall.now < cart_of(@traffic, bag).arrives { return }
+  if not @store_bag(index, bag) { @feed_bag(index, bag) }
 }
 
 // Puts a chute's earliest due bag first in line, unless a bag that's been offered is still there.
@@ -416,50 +439,30 @@ fn Run.fetch_bag(edit self, index: Size) {
   chute.queue.push_front(bag)
 }
 
-// Stores the bag that's first in line, if it's too early for the belt and there's room.
-fn Run.store_bag(edit self, index: Size) -> Bool {
-  proved require index < @chutes.size
+// Stores the bag whose turn it is, if its family hasn't been called and there's room.
+fn Run.store_bag(edit self, index: Size, bag: Size) -> Bool {
   claim never panics
 
-  edit chute = @chutes[index]
-  bag = chute.queue.first() else return false
-  cart = cart_of(@traffic, bag)
   party = @traffic.families[@traffic.bags[bag].family]
-  is_early = cart.arrives <= @hall.now < @carousel.store.called(party)
-  if not is_early or @hall.journeys[bag].offered is not none or not @hall.store(bag) {
-    return false
-  }
+  if @hall.now >= @carousel.store.called(party) { return false }
+  if @hall.journeys[bag].offered is not none or not @hall.store(bag) { return false }
 
+  edit chute = @chutes[index]
   _ = chute.queue.pop_front()
   chute.held.push(Held { due: @carousel.store.due(party), bag }, is_due_before)
-  chute.busy_until = @hall.now + cart.feed_time
+  chute.busy_until = @hall.now + cart_of(@traffic, bag).feed_time
   count_off(edit @to_unload, edit @crowd, @traffic.families, party.flight)
   true
 }
 
-fn Run.feed_bag(edit self, index: Size) {
-  proved require index < @chutes.size
+// Offers the belt the bag whose turn it is.
+fn Run.feed_bag(edit self, index: Size, bag: Size) {
   claim never panics
-  claim @has_no_gap_at(index)
-  claim every chute in 0..@chutes.size {
-    if (old self).has_no_gap_at(chute) { @has_no_gap_at(chute) }
-  }
-
-  claim @has_moved_since(old self) or @is_still_since(old self)
-  claim if (old self).is_rested_by(@hall.now)
-      and (old self).has_none(:on_belt)
-      and not @has_moved_since(old self) {
-    @chutes[index].queue.is_empty()
-  }
 
   edit chute = @chutes[index]
-  bag = chute.queue.first() else return
-  cart = cart_of(@traffic, bag)
-  if @hall.now < cart.arrives { return }
-
   if @hall.feed(bag, edge.passing_point(@carousel, @hall.now, chute.position)) {
     _ = chute.queue.pop_front()
-    chute.busy_until = @hall.now + cart.feed_time
+    chute.busy_until = @hall.now + cart_of(@traffic, bag).feed_time
 
     owner = @traffic.bags[bag].family
     @crowd.wake(owner)
