@@ -39,7 +39,8 @@ pub data History {
 // Each bag has one trip, whose steps are in order, so at any time it's in exactly one place.
 pub spec fn History.accounts_for_every_bag(self, traffic: Traffic) -> Bool {
   @trips.size == traffic.bags.size and every trip in @trips {
-    0 <= trip.offered <= trip.entry.time <= trip.removed() <= trip.pickup.time <= @ended
+    0 <= (trip.stored else 0) <= trip.offered
+      and trip.offered <= trip.entry.time <= trip.removed() <= trip.pickup.time <= @ended
   }
 }
 

@@ -1,7 +1,7 @@
 // Runs a plan a second at a time. This decides who acts when, and the Hall decides what they may
 // do.
 
-part run_rules, run_ending
+part run_rules, run_storing, run_ending
 
 import ./crowd { Crowd }
 import ./edge { Edge }
@@ -56,7 +56,9 @@ type Run {
   claim grabbed_within_reach(@carousel, @traffic, @edge, @hall.journeys)
   claim lifted_fairly(@carousel, @traffic, @hall.journeys)
   claim queues_the_carts(@carousel, @traffic, @chutes, @hall.journeys)
+  claim holds_the_stored(@carousel, @traffic, @chutes, @hall.journeys)
   claim offered_at_chutes(@carousel, @traffic, @chutes, @hall.journeys, @hall.now)
+  claim stored_until_due(@carousel, @traffic, @chutes, @hall.journeys, @hall.now)
   claim blocked_for_cause(@carousel, @traffic, @hall.journeys, @hall.now)
   claim counts_the_carts(@traffic, @to_unload, @hall.journeys)
   claim @busy_until.size == @traffic.families.size
@@ -205,13 +207,14 @@ fn Run.new(carousel: Carousel, traffic: Traffic) -> Run {
 fn loaded_chutes(carousel: Carousel, traffic: Traffic) -> List<Chute> {
   proved require plan.is_sound(carousel, traffic)
   claim queues_the_carts(carousel, traffic, result, List.filled(traffic.bags.size, Journey {}))
-  claim every chute in result { chute.busy_until == 0 }
+  claim every chute in result { chute.busy_until == 0 and chute.held.is_empty() }
 
   var chutes = carousel.chutes.map(position => Chute { position, queue: Deque() })
   order = unloading_order(traffic)
   for at, bag in order {
     invariant every index, chute in chutes {
       chute.position == carousel.chutes[index]
+        and chute.held.is_empty()
         and chute.busy_until == 0
         and has_no_repeats(chute.queue.items())
         and every queued in chute.queue.items() {
@@ -387,19 +390,22 @@ fn Run.feed_bags(edit self) {
   claim if (old self).is_rested_by(@hall.now)
       and (old self).has_none(:on_belt)
       and not @has_moved_since(old self) {
-    @has_none(:on_cart)
+    @has_none(:on_cart) and @has_none(:in_store)
   }
 
   for index in 0..@chutes.size {
+    invariant every done in 0..index { @has_no_gap_at(done) }
     invariant @has_moved_since(old self) or @is_still_since(old self)
     invariant if (old self).is_rested_by(@hall.now)
         and (old self).has_none(:on_belt)
         and not @has_moved_since(old self) {
-      every done in 0..index { @chutes[done].queue.is_empty() }
+      every done in 0..index { @chutes[done].is_done() }
     }
 
     if not @chutes[index].is_done() { @take_turn(index) }
   }
+
+  proof all_entered(self)
 }
 
 // A chute handles at most one bag a second.
@@ -415,7 +421,11 @@ fn Run.take_turn(edit self, index: Size) {
   claim if (old self).is_rested_by(@hall.now)
       and (old self).has_none(:on_belt)
       and not @has_moved_since(old self) {
-    @chutes[index].queue.is_empty()
+    @chutes[index].is_done()
+  }
+
+  claim every other in 0..@chutes.size {
+    other == index or identical(@chutes[other], (old @chutes)[other])
   }
 
   if @hall.now < @chutes[index].busy_until { return }
@@ -429,6 +439,10 @@ fn Run.take_turn(edit self, index: Size) {
 fn Run.fetch_bag(edit self, index: Size) {
   proved require index < @chutes.size
   claim never panics
+  claim @is_still_since(old self)
+  claim if @hall.now >= 2 * plan.max_seconds and @chutes[index].queue.is_empty() {
+    @chutes[index].is_done()
+  }
 
   edit chute = @chutes[index]
   Held { due, bag } = chute.held.peek() else return
@@ -441,7 +455,17 @@ fn Run.fetch_bag(edit self, index: Size) {
 
 // Stores the bag whose turn it is, if its family hasn't been called and there's room.
 fn Run.store_bag(edit self, index: Size, bag: Size) -> Bool {
+  proved require @is_turn_of(index, bag)
   claim never panics
+  claim if result {
+    @has_moved_since(old self) and @has_no_gap_at(index)
+  } else {
+    identical(self, old self)
+  }
+
+  claim every chute in 0..@chutes.size {
+    if (old self).has_no_gap_at(chute) { @has_no_gap_at(chute) }
+  }
 
   party = @traffic.families[@traffic.bags[bag].family]
   if @hall.now >= @carousel.store.called(party) { return false }
@@ -449,15 +473,44 @@ fn Run.store_bag(edit self, index: Size, bag: Size) -> Bool {
 
   edit chute = @chutes[index]
   _ = chute.queue.pop_front()
-  chute.held.push(Held { due: @carousel.store.due(party), bag }, is_due_before)
+  hold(edit chute.held, Held { due: @carousel.store.due(party), bag })
   chute.busy_until = @hall.now + cart_of(@traffic, bag).feed_time
   count_off(edit @to_unload, edit @crowd, @traffic.families, party.flight)
+  proof counts_after_turn(@traffic, old @hall.journeys, @hall.journeys, bag)
+  prove (old @chutes)[index].holds_its_own(@carousel, @traffic, old @hall.journeys, index)
+  proof still_holding(old self, @chutes, @hall.journeys, index, bag)
+  prove every other, steps in @hall.journeys {
+    if steps.offered is not none and steps.entry is none { chute_of(@traffic, other) != index }
+  }
+
   true
+}
+
+fn hold(edit heap: Heap<Held>, added: Held) {
+  claim never panics
+  claim every held: Held {
+    heap.items().has(held) == (held == added or (old heap).items().has(held))
+  }
+
+  claim if (old heap).items().all_distinct(held => held.bag)
+      and every held in (old heap).items() { held.bag != added.bag } {
+    heap.items().all_distinct(held => held.bag)
+  }
+
+  heap.push(added, is_due_before)
 }
 
 // Offers the belt the bag whose turn it is.
 fn Run.feed_bag(edit self, index: Size, bag: Size) {
+  proved require @is_turn_of(index, bag)
   claim never panics
+  claim @has_no_gap_at(index)
+  claim every chute in 0..@chutes.size {
+    if (old self).has_no_gap_at(chute) { @has_no_gap_at(chute) }
+  }
+
+  claim @has_moved_since(old self)
+    or (@is_still_since(old self) and not (old self).has_none(:on_belt))
 
   edit chute = @chutes[index]
   if @hall.feed(bag, edge.passing_point(@carousel, @hall.now, chute.position)) {
@@ -469,19 +522,29 @@ fn Run.feed_bag(edit self, index: Size, bag: Size) {
     if @hall.journeys[bag].stored is none {
       count_off(edit @to_unload, edit @crowd, @traffic.families, @traffic.families[owner].flight)
     }
+
+    proof still_waiting(old self, @crowd.dormant, @to_unload, @hall.journeys, bag)
   }
 
-  prove every party in @traffic.families {
-    is_fed = @hall.journeys[bag].entry is not none and @traffic.has_bag_on(party.flight, bag)
-    on_carts(@traffic, @hall.journeys, party.flight)
-      == on_carts(@traffic, old @hall.journeys, party.flight) - if is_fed { 1 } else { 0 }
-  } by {
-    count_after_feeding(@traffic, old @hall.journeys, @hall.journeys, bag, party.flight)
-  }
+  proof counts_after_turn(@traffic, old @hall.journeys, @hall.journeys, bag)
+  prove (old @chutes)[index].holds_its_own(@carousel, @traffic, old @hall.journeys, index)
+  proof still_holding(old self, @chutes, @hall.journeys, index, bag)
 }
 
 // Notes that one of a flight's bags has left its cart.
 fn count_off(edit to_unload: Map<Int, Int>, edit crowd: Crowd, families: [Family], flight: Int) {
+  proved require to_unload.get(flight) is some(left) and left > 0
+  proved require every family in crowd.dormant { family < families.size }
+  claim never panics
+  claim every other: Int {
+    to_unload.get(other) == (old to_unload).get(other).map(left => left - Int(other == flight))
+  }
+
+  claim crowd.present == old crowd.present
+  claim every family in crowd.dormant {
+    (old crowd.dormant).has(family) and (families[family].flight != flight or to_unload[flight] > 0)
+  }
+
   to_unload[flight] -= 1
   if to_unload[flight] == 0 { crowd.wake_flight(families, flight) }
 }

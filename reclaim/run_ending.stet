@@ -1,9 +1,10 @@
 // Why every run ends.
 //
-// Each bag moves at most three times, so it's enough that the hall can't stay still for ever. If it
-// has been still for long enough, it's *rested*: everyone has arrived, and nobody is busy. Then:
-// - If the belt is empty, any bag on a cart is fed and any on the floor is found. With none of
-//   those, every family leaves.
+// Each bag moves at most four times, so it's enough that the hall can't stay still for ever. If it
+// has been still for long enough, it's *rested*: everyone has arrived, every stored bag is due, and
+// nobody is busy. Then:
+// - If the belt is empty, any bag on a cart or in the store is fed, and any on the floor is found.
+//   With none of those, every family leaves.
 // - Otherwise some family with a bag on the belt has a place, since the others step back for it. It
 //   keeps that place, and its bag comes closer every second until it's grabbed.
 
@@ -16,7 +17,8 @@ spec fn Run.has_moved_since(self, before: Run) -> Bool {
 spec fn Run.is_still_since(self, before: Run) -> Bool {
   journey.are_still(@hall.journeys, before.hall.journeys)
     and @busy_until == before.busy_until
-    and identical(@chutes, before.chutes)
+    and @chutes.size == before.chutes.size
+    and (every index, chute in @chutes { chute.busy_until == before.chutes[index].busy_until })
     and keeps_places(before.hall, @edge, before.edge)
 }
 

@@ -16,11 +16,12 @@ spec fn tracks_families(expected: [Size], present: [Size], departures: [Int?]) -
     }
 }
 
-// No dormant family has a bag that it could pick up, and each has a flight that's still unloading.
+// No dormant family has a bag that it could pick up, and each has a flight that's still unloading
+// or a bag in the store.
 spec fn wait_for_the_feed(
   traffic: Traffic,
   dormant: Set<Size>,
-  unfed: Map<Int, Int>,
+  to_unload: Map<Int, Int>,
   journeys: [Journey],
 ) -> Bool {
   opaque
@@ -32,9 +33,45 @@ spec fn wait_for_the_feed(
   })
     and every family in dormant {
       traffic.families.get(family) is some(party)
-        and unfed.get(party.flight) is some(left)
-        and left > 0
+        and to_unload.get(party.flight) is some(left)
+        and (left > 0 or has_stored_bag(traffic, journeys, family))
     }
+}
+
+spec fn has_stored_bag(traffic: Traffic, journeys: [Journey], family: Size) -> Bool {
+  any bag in 0..journeys.size {
+    traffic.bags.get(bag) is some(piece)
+      and piece.family == family
+      and journeys[bag].place() == :in_store
+  }
+}
+
+// When a bag enters, those who stay dormant still have something to wait for.
+proof fn still_waiting(
+  before: Run,
+  dormant: Set<Size>,
+  to_unload: Map<Int, Int>,
+  journeys: [Journey],
+  bag: Size,
+) {
+  spec traffic = before.traffic
+
+  require bag < journeys.size and journeys.size == traffic.bags.size
+  require every other in 0..journeys.size {
+    other == bag or journeys[other] == before.hall.journeys[other]
+  }
+
+  require every family in dormant {
+    before.crowd.dormant.has(family) and family != traffic.bags[bag].family
+  }
+
+  require every family in dormant {
+    traffic.families.get(family) is some(party)
+      and to_unload.get(party.flight) is some(left)
+      and (left > 0 or before.to_unload.get(party.flight) == left)
+  }
+
+  claim wait_for_the_feed(traffic, dormant, to_unload, journeys)
 }
 
 spec fn has_no_repeats(items: [Size]) -> Bool { items.all_distinct(item => item) }
@@ -116,7 +153,7 @@ spec fn lifted_fairly(carousel: Carousel, traffic: Traffic, journeys: [Journey])
   }
 }
 
-// Each bag that's still on a cart is queued once, at its cart's chute, and no other bag is.
+// Each bag that's still on a cart is queued once, at its cart's chute. No bag that has entered is.
 spec fn queues_the_carts(
   carousel: Carousel,
   traffic: Traffic,
@@ -134,7 +171,7 @@ spec fn queues_the_carts(
         }
     })
     and every bag, steps in journeys {
-      steps.entry is not none
+      steps.place() != :on_cart
         or (chutes.get(chute_of(traffic, bag)) is some(chute) and chute.queue.items().has(bag))
     }
 }
@@ -147,32 +184,36 @@ spec fn chute_of(traffic: Traffic, bag: Int) -> Int {
   }
 }
 
-spec fn counts_the_carts(traffic: Traffic, unfed: Map<Int, Int>, journeys: [Journey]) -> Bool {
+spec fn counts_the_carts(traffic: Traffic, to_unload: Map<Int, Int>, journeys: [Journey]) -> Bool {
   opaque
 
   every party in traffic.families {
-    unfed.get(party.flight) is some(count) and count == on_carts(traffic, journeys, party.flight)
+    to_unload.get(party.flight) is some(count)
+      and count == on_carts(traffic, journeys, party.flight)
   }
 }
 
 spec fn on_carts(traffic: Traffic, journeys: [Journey], flight: Int) -> Int {
-  range_list(0, journeys.size)
-    .count(bag => journeys[bag].entry is none and traffic.has_bag_on(flight, bag))
+  range_list(0, journeys.size).count(
+    bag => journeys[bag].stored is none
+      and journeys[bag].entry is none
+      and traffic.has_bag_on(flight, bag)
+  )
 }
 
-proof fn count_after_feeding(
-  traffic: Traffic,
-  before: [Journey],
-  after: [Journey],
-  bag: Size,
-  flight: Int,
-) {
-  require bag < before.size and after.size == before.size and before[bag].entry is none
+proof fn counts_after_turn(traffic: Traffic, before: [Journey], after: [Journey], bag: Size) {
+  require bag < before.size and after.size == before.size
+  require before[bag].entry is none
+    and (before[bag].stored is none or after[bag].stored is not none)
   require every other in 0..before.size { other == bag or after[other] == before[other] }
 
-  spec is_fed = after[bag].entry is not none and traffic.has_bag_on(flight, bag)
-  claim on_carts(traffic, after, flight)
-    == on_carts(traffic, before, flight) - if is_fed { 1 } else { 0 }
+  spec is_unloaded =
+    before[bag].stored is none and (after[bag].stored is not none or after[bag].entry is not none)
+  claim every party in traffic.families {
+    on_carts(traffic, after, party.flight)
+      == on_carts(traffic, before, party.flight)
+        - Int(is_unloaded and traffic.has_bag_on(party.flight, bag))
+  }
 }
 
 // A bag that has been offered either entered at its chute, or is still first in line there.
@@ -218,6 +259,15 @@ spec fn blocked_for_cause(
       }
     }
   }
+}
+
+// Whether a chute is free, and this bag is first in line on a cart that has arrived.
+spec fn Run.is_turn_of(self, index: Size, bag: Size) -> Bool {
+  @chutes.get(index) is some(chute)
+    and chute.busy_until <= @hall.now
+    and chute.queue.items().first() == bag
+    and @traffic.cart_of(bag) is some(cart)
+    and cart.arrives <= @hall.now
 }
 
 // If a bag is blocked at this chute, it has no gap in this second.
