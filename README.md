@@ -124,8 +124,14 @@ Of every call of the library's `simulate` or `compare`:
   working out the figures and the timeline afterward, or running out of memory.
 
 Of every report that `simulate` returns:
-- Each bag has exactly one trip, with its steps in order: cart, belt, perhaps a porter's lift to the
-  floor, and family. So it's in exactly one place at any time.
+- Each bag has exactly one trip, with its steps in order: cart, perhaps the store, belt, perhaps a
+  porter's lift to the floor, and family. So it enters the belt once, and is in exactly one place at
+  any time.
+- A bag was stored only after its cart had arrived and before its family was called, and then wasn't
+  offered to the belt before it was due.
+- By those trips, `StorePeak` is exactly the most bags that took up room in any one second, and it's no
+  more than `Capacity`. If it's less, no bag was offered to the belt from its cart before its family
+  was called.
 - No two bags ever lay on the same part of the belt, and each took up its full length.
 - Each bag entered at its cart's chute, no sooner than the cart arrived. In every second that it's
   reported as blocked, no gap that was long enough went by that chute.
@@ -153,14 +159,18 @@ reclaim/run_ending.stet explains why a run ends. The proofs take Stet's standard
 ## What's only tested or checked
 - **Timing:** that families, porters and chutes act as soon as they can, and no faster than their
   `grab_time`, `lift_time` and `feed_time` allow. The proofs alone would allow a wait that's too long
-  or too short, a blocked time that's too short, or a porter who never lifts a bag.
-- **Choices:** the order of unloading, which free place a family takes, who steps back, which bag a
-  porter picks, and the wait for a bag that wasn't loaded. For both timing and choices, whole runs are
-  compared with a separate model that moves the belt a centimeter at a time. Its plans are small, and
-  large ones are only run to their end.
+  or too short, a blocked time that's too short, a due bag that's fetched late, or a porter who never
+  lifts a bag.
+- **Choices:** the order of unloading and of due bags, which bags get room in a store that fills up,
+  which free place a family takes, who steps back, which bag a porter picks, and the wait for a bag
+  that wasn't loaded. For both timing and choices, whole runs are compared with a separate model that
+  moves the belt a centimeter at a time. Its plans are small, and large ones are only run to their end.
+- **That a `Capacity` of `StorePeak` gives the same report again,** on small generated plans and on the
+  sample planner's flight.
 - **That only one bag is stuck at a chute at a time,** which is what makes `Behind` the time behind
   other flights' bags, and 0 for a flight alone. The model counts both figures second by second.
-- **Speed:** that a large crowd doesn't make each second slower to run while it waits for the feed.
+- **Speed:** that a large crowd doesn't make each second slower to run while it waits for the feed or
+  the store.
 - **The other figures:** the median and 95th percentile of the waits, the timeline, the order of the
   flights and the stands, and that `Ended` is no later than the last departure.
 - **Which item an error names,** and its words.

@@ -21,6 +21,9 @@ export fn simulate(carousel: Carousel, traffic: Traffic) -> Report fails Problem
   claim if succeeds { result.history.keeps_families_apart(carousel, traffic) }
   claim if succeeds { result.history.grabs_within_reach(carousel, traffic) }
   claim if succeeds { result.history.lifts_only_overdue_bags(carousel, traffic) }
+  claim if succeeds { result.history.stores_bags_until_due(carousel, traffic) }
+  claim if succeeds { result.history.keeps_within_the_store(carousel) }
+  claim if succeeds { result.history.uses_a_store_with_room(carousel, traffic) }
   claim if succeeds {
     result.history.blocks_only_for_lack_of_a_gap(carousel, traffic)
   }

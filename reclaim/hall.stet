@@ -86,6 +86,7 @@ pub fn out_of_time() -> never { panic("the run has lasted over 100 million years
 pub fn Hall.store(edit self, bag: Size) -> Bool {
   require @journeys[bag].place() == :on_cart and @journeys[bag].offered is none
   claim result == (journey.room_taken(old @journeys, @now) < @capacity)
+  claim result or @store_peak == @capacity
   claim if result {
     @journeys == (old @journeys).with_item_at(bag, Journey { stored: @now })
       and journey.have_moved(@journeys, old @journeys)

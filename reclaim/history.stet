@@ -113,6 +113,37 @@ pub spec fn is_fair_lift(carousel: Carousel, entry: Entry, lift: Lift) -> Bool {
     )
 }
 
+// A bag was stored only between its cart's arrival and its family's call, and then wasn't offered
+// to the belt until it was due.
+pub spec fn History.stores_bags_until_due(self, carousel: Carousel, traffic: Traffic) -> Bool {
+  every bag, trip in @trips {
+    if trip.stored is some(stored) {
+      traffic.cart_of(bag) is some(cart)
+        and cart.arrives <= stored < call_time(carousel, traffic, bag)
+        and due_time(carousel, traffic, bag) <= trip.offered
+    }
+  }
+}
+
+// The store's peak is the most bags that took up room in any one second, and there was room for
+// them.
+pub spec fn History.keeps_within_the_store(self, carousel: Carousel) -> Bool {
+  @store_peak <= carousel.store.capacity
+    and (every time in 0..=@ended { @room_taken(time) <= @store_peak })
+    and any time in 0..=@ended { @room_taken(time) == @store_peak }
+}
+
+pub spec fn History.room_taken(self, time: Int) -> Int {
+  @trips.count(trip => trip.stored is some(stored) and stored <= time <= trip.entry.time)
+}
+
+// Unless the store filled up, no bag went from its cart to the belt before its family was called.
+pub spec fn History.uses_a_store_with_room(self, carousel: Carousel, traffic: Traffic) -> Bool {
+  @store_peak == carousel.store.capacity or every bag, trip in @trips {
+    trip.stored is not none or call_time(carousel, traffic, bag) <= trip.offered
+  }
+}
+
 // Each bag entered at its cart's chute, after that cart had arrived. In every second that it was
 // blocked, it would have landed on another bag wherever it had been put.
 pub spec fn History.blocks_only_for_lack_of_a_gap(

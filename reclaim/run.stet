@@ -59,6 +59,8 @@ type Run {
   claim holds_the_stored(@carousel, @traffic, @chutes, @hall.journeys)
   claim offered_at_chutes(@carousel, @traffic, @chutes, @hall.journeys, @hall.now)
   claim stored_until_due(@carousel, @traffic, @chutes, @hall.journeys, @hall.now)
+  claim @hall.capacity == @carousel.store.capacity
+  claim @hall.store_peak == @hall.capacity or turned_none_away(@carousel, @traffic, @hall.journeys)
   claim blocked_for_cause(@carousel, @traffic, @hall.journeys, @hall.now)
   claim counts_the_carts(@traffic, @to_unload, @hall.journeys)
   claim @busy_until.size == @traffic.families.size
@@ -75,6 +77,9 @@ pub fn run(carousel: Carousel, traffic: Traffic) -> History fails Problem {
   claim if succeeds { result.keeps_families_apart(carousel, traffic) }
   claim if succeeds { result.grabs_within_reach(carousel, traffic) }
   claim if succeeds { result.lifts_only_overdue_bags(carousel, traffic) }
+  claim if succeeds { result.stores_bags_until_due(carousel, traffic) }
+  claim if succeeds { result.keeps_within_the_store(carousel) }
+  claim if succeeds { result.uses_a_store_with_room(carousel, traffic) }
   claim if succeeds { result.blocks_only_for_lack_of_a_gap(carousel, traffic) }
   claim if succeeds { result.keeps_bags_apart(carousel, traffic) }
 
@@ -163,16 +168,26 @@ fn Run.history(self) -> History {
   claim result.keeps_families_apart(@carousel, @traffic)
   claim result.grabs_within_reach(@carousel, @traffic)
   claim result.lifts_only_overdue_bags(@carousel, @traffic)
+  claim result.stores_bags_until_due(@carousel, @traffic)
+  claim result.keeps_within_the_store(@carousel)
+  claim result.uses_a_store_with_room(@carousel, @traffic)
   claim result.blocks_only_for_lack_of_a_gap(@carousel, @traffic)
   claim result.keeps_bags_apart(@carousel, @traffic)
 
-  History {
+  record = History {
     trips: @hall.journeys.map(finished),
     departures: @hall.departures.map(left => left else panic("a run ends when all have left")),
     stands: @edge.stands(),
     ended: @hall.now,
     store_peak: @hall.store_peak,
   }
+
+  // The peak was measured on the journeys, and the trips take up the same room.
+  prove every time in 0..=@hall.now {
+    record.room_taken(time) == journey.room_taken(@hall.journeys, time)
+  }
+
+  record
 }
 
 fn finished(steps: Journey) -> Trip {
@@ -368,6 +383,13 @@ fn Run.search_floor(edit self) {
   claim @has_moved_since(old self) or @is_still_since(old self)
   claim if (old self).is_rested_by(@hall.now) and @expected.is_empty() { @has_none(:on_floor) }
 
+  // A family with a bag on the floor has neither left nor been set aside.
+  prove every bag, steps in @hall.journeys {
+    if @expected.is_empty() and steps.place() == :on_floor {
+      @crowd.active.has(@traffic.bags[bag].family)
+    }
+  }
+
   since = @hall.now - @carousel.floor_time
   for at, family in @crowd.active {
     invariant @has_moved_since(old self) or @hall.journeys == old @hall.journeys
@@ -457,6 +479,7 @@ fn Run.fetch_bag(edit self, index: Size) {
 fn Run.store_bag(edit self, index: Size, bag: Size) -> Bool {
   proved require @is_turn_of(index, bag)
   claim never panics
+  claim result or @cannot_store(bag)
   claim if result {
     @has_moved_since(old self) and @has_no_gap_at(index)
   } else {
@@ -502,7 +525,7 @@ fn hold(edit heap: Heap<Held>, added: Held) {
 
 // Offers the belt the bag whose turn it is.
 fn Run.feed_bag(edit self, index: Size, bag: Size) {
-  proved require @is_turn_of(index, bag)
+  proved require @is_turn_of(index, bag) and @cannot_store(bag)
   claim never panics
   claim @has_no_gap_at(index)
   claim every chute in 0..@chutes.size {

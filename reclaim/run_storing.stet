@@ -91,6 +91,22 @@ spec fn stored_until_due(
   }
 }
 
+spec fn turned_none_away(carousel: Carousel, traffic: Traffic, journeys: [Journey]) -> Bool {
+  opaque
+
+  every bag, steps in journeys {
+    if steps.stored is none and steps.offered is some(offered) {
+      history.call_time(carousel, traffic, bag) <= offered
+    }
+  }
+}
+
+spec fn Run.cannot_store(self, bag: Size) -> Bool {
+  @hall.store_peak == @hall.capacity
+    or history.call_time(@carousel, @traffic, bag) <= @hall.now
+    or (@hall.journeys.get(bag) is some(steps) and steps.offered is not none)
+}
+
 proof fn all_entered(state: Run) {
   claim if every chute in 0..state.chutes.size { state.chutes[chute].is_done() } {
     state.has_none(:on_cart) and state.has_none(:in_store)
