@@ -690,12 +690,22 @@ fn Run.place_other_families(edit self) {
 fn Run.set_families_aside(edit self) {
   claim never panics
 
-  @crowd.set_aside(@crowd.active.filter(family => @can_only_wait(family)))
+  idle = @crowd.active.filter(family => @can_only_wait(family))
+  prove every family in idle { family < @traffic.families.size and @can_only_wait(family) }
+  @crowd.set_aside(idle)
 }
 
 fn Run.can_only_wait(self, family: Size) -> Bool {
   proved require family < @traffic.families.size
   claim never panics
+  claim if result {
+    every bag, steps in @hall.journeys { not steps.is_out() or @traffic.bags[bag].family != family }
+  }
+
+  claim if result {
+    @to_unload[@traffic.families[family].flight] > 0
+      or has_stored_bag(@traffic, @hall.journeys, family)
+  }
 
   is_unloading = @to_unload[@traffic.families[family].flight] > 0
   not @hall.has_bag_out(family) and (is_unloading or @hall.has_bag_in_store(family))
