@@ -95,8 +95,6 @@ fn waits_at_chutes(
 
   var waiting = List.filled(chutes, List<Spell>())
   for bag in bags {
-    invariant waiting.size == chutes
-
     cart = traffic.carts[traffic.bags[bag].cart]
     trip = history.trips[bag]
     waiting[cart.chute].push(Spell { from: cart.arrives, until: trip.unloaded() })

@@ -550,7 +550,6 @@ fn Run.feed_bag(edit self, index: Size, bag: Size) {
   }
 
   proof counts_after_turn(@traffic, old @hall.journeys, @hall.journeys, bag)
-  prove (old @chutes)[index].holds_its_own(@carousel, @traffic, old @hall.journeys, index)
   proof still_holding(old self, @chutes, @hall.journeys, index, bag)
 }
 

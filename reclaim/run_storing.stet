@@ -61,13 +61,6 @@ proof fn still_holding(before: Run, chutes: [Chute], journeys: [Journey], index:
   require journeys[bag].place() != :in_store or chutes[index].has(bag)
 
   claim holds_the_stored(carousel, traffic, chutes, journeys)
-
-  prove chute_of(traffic, bag) == index
-  prove every other, chute in chutes {
-    chute.holds_its_own(carousel, traffic, journeys, other)
-  } by {
-    prove before.chutes[other].holds_its_own(carousel, traffic, before.hall.journeys, other)
-  }
 }
 
 // A bag is stored only before its family is called, and is back in line only once it's due.
