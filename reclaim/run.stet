@@ -383,13 +383,6 @@ fn Run.search_floor(edit self) {
   claim @has_moved_since(old self) or @is_still_since(old self)
   claim if (old self).is_rested_by(@hall.now) and @expected.is_empty() { @has_none(:on_floor) }
 
-  // A family with a bag on the floor has neither left nor been set aside.
-  prove every bag, steps in @hall.journeys {
-    if @expected.is_empty() and steps.place() == :on_floor {
-      @crowd.active.has(@traffic.bags[bag].family)
-    }
-  }
-
   since = @hall.now - @carousel.floor_time
   for at, family in @crowd.active {
     invariant @has_moved_since(old self) or @hall.journeys == old @hall.journeys
@@ -402,6 +395,13 @@ fn Run.search_floor(edit self) {
     }
 
     if @traffic.families[family].arrives <= since { @hall.collect_from_floor(family, since) }
+  }
+
+  // A family with a bag on the floor has neither left nor been set aside.
+  prove every bag, steps in @hall.journeys {
+    if @expected.is_empty() and steps.place() == :on_floor {
+      @crowd.active.has(@traffic.bags[bag].family)
+    }
   }
 }
 
