@@ -1,7 +1,12 @@
 # Notes
 
 ## Open questions
-None.
+**What should happen when assisted families lock the hall?** They're never to step back, but rule 7
+says that every run ends, and some plans can't have both. Say that an assisted family has the only
+place, and its bag is stuck at the chute because the belt is full of another family's bags. With no
+porter, each would wait for the other for ever. For now rule 7 wins, and the assisted family steps
+back, but only once the hall is *locked*, as "Other rules" defines it. A plan that can end without
+that never comes to it. The other choices are to refuse such a plan, or to have staff clear the belt.
 
 ## Rules that must always hold
 1. A bag enters only a gap that's long enough for it, so no bag ever lies on another.
@@ -22,6 +27,9 @@ None.
     called.
 11. A stored bag enters the belt once, and never before it's due.
 12. Setting the store's capacity to a run's peak gives the same report again.
+13. An assisted family keeps its place until it leaves, unless the run could then never end.
+14. Being assisted never gets a family a place ahead of its turn.
+15. With no assisted family, the hall is never locked, and the rules for assistance change no answer.
 
 ## Other rules
 - An index that's outside its list, even a negative or huge one, is refused as referring to an item
@@ -43,7 +51,19 @@ None.
 - A family takes the first free place downstream of the chute of its first listed bag, and keeps it
   unless it has to step back. Those with a bag on the belt choose first, and then earlier arrivals,
   but a narrow family may take a place that's too small for them. Ties go to the first listed.
-- A family with no bag on the belt steps back for one that has a bag there and can't find room.
+- A family that has a bag on the belt and finds no free place takes the first one downstream that's
+  clear of walls, of families with a bag on the belt, and of assisted families. Those who stand there
+  step back. If there's no such place, it waits, and nobody steps back for it. An assisted family
+  makes others step back in the same way.
+- The hall is locked when all of these hold:
+  - There's no porter.
+  - No family with a bag on the belt has a place or could take one, even among those still to come.
+  - Every bag that an assisted family at the edge is waiting for has to go by a *jammed* chute, whose
+    offered bag is longer than every gap on the belt. A family whose bag wasn't loaded is also waiting
+    for its flight's bags that are on carts.
+- In a locked hall, the first in turn of the families that are there with a bag on the belt takes a
+  place as if nobody were assisted. The rest then choose as usual. An assisted family that stepped
+  back waits for its turn like any other.
 - A wall only says where nobody stands, so reach goes past its end.
 - A family can grab from the second after it takes its place, and grabs one bag at a time. It can
   reach a bag if any part of it comes within reach during that second.
