@@ -1,6 +1,6 @@
 import ./reclaim/model
-import ./reclaim/plan { Capacity, Cart, Family, Seconds, Store }
-import ./reclaim/ring { Centimeters, Position }
+import ./reclaim/plan { Capacity, Cart, Family, Porter, Seconds, Store }
+import ./reclaim/ring { Arc, Centimeters, Position }
 import ./reclaim/samples { bag, cart, family, small_carousel }
 import ./reclaim/sharing { Extra }
 
@@ -255,4 +255,83 @@ test "with no room, a store's notice and fetch time make no difference" (seed: I
   (carousel, traffic) = samples.plan_with_store(seed)
   roomless = Carousel { ..carousel, store: Store { ..carousel.store, capacity: 0 } }
   expect simulate(roomless, traffic) == simulate(Carousel { ..carousel, store: Store {} }, traffic)
+}
+
+// The edge has room for two families, at 0 and at 100.
+fn two_places() -> Carousel {
+  Carousel { ..small_carousel(), walls: [Arc { start: 200, length: 800 }] }
+}
+
+// Families 0 and 1 take both places, and wait for a cart that comes in second 110. Family 2's bag
+// enters in second 20.
+fn early_pair(assisted: [Size]) -> Traffic {
+  var families = [brisk_family(0, 1), brisk_family(0, 1), brisk_family(10, 2)]
+  for index in assisted { families[index].assisted = true }
+  Traffic { families, carts: [cart(110), cart(20)], bags: [bag(0), bag(1), bag(2, on_cart: 1)] }
+}
+
+// Where a family stood, from when and until when.
+fn spells_of(report: Report, party: Size) -> List<(Int, Int, Int)> {
+  report.history.stands
+    .filter(stand => stand.family == party)
+    .map(stand => (Int(stand.place.start), stand.from, stand.until))
+}
+
+test "assistance changes nothing for a family that wouldn't have stepped back" {
+  report = simulate(two_places(), early_pair([]))
+  expect spells_of(report, 0) == [(0, 0, 20), (0, 21, 111)]
+  expect report.history.departures == [111, 114, 21]
+  expect simulate(two_places(), early_pair([each(1, 2)])) == report
+}
+
+test "an assisted family keeps its place, and the next one steps back" {
+  report = simulate(two_places(), early_pair([0]))
+  expect spells_of(report, 0) == [(0, 0, 111)]
+  expect spells_of(report, 1) == [(100, 0, 20), (100, 22, 114)]
+  expect spells_of(report, 2) == [(100, 20, 22)]
+  expect report.history.departures == [111, 114, 22]
+}
+
+test "a family waits while assisted ones have every place, even if it's assisted too" {
+  var traffic = early_pair([0, 1])
+  traffic.families[2].assisted = each(false, true)
+  report = simulate(two_places(), traffic)
+  expect spells_of(report, 0) == [(0, 0, 111)] and spells_of(report, 1) == [(100, 0, 114)]
+  expect spells_of(report, 2) == [(0, 111, 120)]
+  expect report.history.departures == [111, 114, 120]
+
+  second = compare(two_places(), traffic)[1]
+  expect second.alone.waits.mean == 11 and second.shared.waits.mean == 110
+}
+
+test "a porter lifts the bag of a family that assisted ones keep from the edge" {
+  porters: List<Porter> = [Porter { position: 500, laps: 1, lift_time: 0 }]
+  report = simulate(Carousel { ..two_places(), porters, floor_time: 30 }, early_pair([0, 1]))
+  expect report.history.trips[2].lift?.time == 50 and spells_of(report, 2).is_empty()
+  expect report.history.departures == [111, 114, 80]
+}
+
+test "nobody steps back if that wouldn't make enough room" {
+  var traffic = early_pair([1])
+  traffic.families[2].width = 200
+  report = simulate(two_places(), traffic)
+  expect spells_of(report, 0) == [(0, 0, 111)] and spells_of(report, 2) == [(0, 114, 120)]
+  expect report.history.departures == [111, 114, 120]
+}
+
+test "an assisted family keeps its place while it waits for a bag that wasn't loaded" {
+  var traffic = early_pair([0])
+  traffic.families[0].has_missing_bag = true
+  _ = traffic.bags.remove(0)
+  report = simulate(two_places(), traffic)
+  expect spells_of(report, 0) == [(0, 0, 110)]
+  expect spells_of(report, 1) == [(100, 0, 20), (100, 22, 112)]
+  expect report.history.departures == [110, 112, 22]
+}
+
+test "a family is assisted when its flight is alone, too" {
+  var traffic = early_pair([0, 1])
+  traffic.families[2].flight = 1
+  only = compare(two_places(), traffic)[0]
+  expect only.alone.waits.mean == 112 and only.alone == only.shared
 }

@@ -254,7 +254,10 @@ fn Model.place(edit self, family: Size, may_push: Bool) {
   if @stand_of(family) is not none or @departures[family] is not none { return }
 
   standing = @stands.filter(stand => stand.until == still_there)
-  firm = standing.filter(stand => not may_push or @has_bag_on_belt(stand.family))
+  firm = standing.filter(stand => {
+    not may_push or @has_bag_on_belt(stand.family) or @traffic.families[stand.family].assisted
+  })
+
   taken = (@carousel.walls + firm.map(stand => stand.place)).flat_map(arc => @cells_of(arc))
   chute = @bags_of(family).first().map(bag => @traffic.carts[@traffic.bags[bag].cart].chute) else 0
   for ahead in 0..@carousel.length {
@@ -355,4 +358,10 @@ test "a run agrees with the model on plans with and without a stored bag that ge
   })
 
   expect 50 <= jammed <= 250
+}
+
+test "a run with assisted families and a porter agrees with the model" (seed: Int) {
+  (carousel, traffic) = samples.plan_with_assistance(seed)
+  porters = carousel.porters + [plan.Porter { position: 0, laps: 3, lift_time: 5 }]
+  _ = expect_agreement((Carousel { ..carousel, porters }, traffic))
 }

@@ -85,6 +85,8 @@ pub data Family {
   // Whether they checked a bag that wasn't loaded. They only learn that when the last bag of their
   // flight has left its cart, so they stay until then.
   has_missing_bag: Bool = false,
+  // Whether they keep their place at the edge even while they have no bag on the belt.
+  assisted: Bool = false,
 }
 
 pub data Cart {

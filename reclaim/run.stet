@@ -611,8 +611,8 @@ fn Run.release_families(edit self) {
 }
 
 // Families with a bag on the belt choose first, and the others step back for them if there's no
-// room. Otherwise the edge could fill with people whose bags can't get on until those behind take
-// theirs.
+// room, unless they're assisted. Otherwise the edge could fill with people whose bags can't get on
+// until those behind take theirs.
 fn Run.place_urgent_families(edit self) {
   claim never panics
   claim @is_still_since(old self)
@@ -621,19 +621,21 @@ fn Run.place_urgent_families(edit self) {
   urgent = @urgent_families()
   if urgent.is_empty() { return }
 
-  idle = @idle_occupants()
+  yielding = @yielding_occupants()
   prove every bag, piece in @hall.bags {
-    if @hall.journeys[bag].place() == :on_belt { not idle.has(piece.family) }
+    if @hall.journeys[bag].place() == :on_belt { not yielding.has(piece.family) }
   }
 
-  @offer_places(urgent, idle)
+  @offer_places(urgent, yielding)
   prove keeps_places(@hall, @edge, old @edge)
   prove if @expected.is_empty() { @has_none(:on_belt) or @is_awaiting_a_bag() } by {
     prove every family, _ in @edge.occupants {
       (old @edge).occupants.has(family) or urgent.has(family)
     }
 
-    prove every family, _ in @edge.occupants { idle.has(family) or @hall.is_carrying_for(family) }
+    prove every family, _ in @edge.occupants {
+      yielding.has(family) or @hall.is_carrying_for(family)
+    }
   }
 }
 
@@ -662,14 +664,17 @@ fn Run.urgent_families(self) -> List<Size> {
   urgent.sorted_by(family => (@traffic.families[family].arrives, family))
 }
 
-// The families at the edge that have no bag on the belt.
-fn Run.idle_occupants(self) -> Set<Size> {
+// The families at the edge that have no bag on the belt and aren't assisted.
+fn Run.yielding_occupants(self) -> Set<Size> {
   claim never panics
   claim every family: Size {
-    result.has(family) == (@edge.occupants.has(family) and not @hall.is_carrying_for(family))
+    result.has(family)
+      == (@edge.occupants.has(family)
+        and not @traffic.families[family].assisted
+        and not @hall.is_carrying_for(family))
   }
 
-  standing = @edge.occupants.keys()
+  standing = @edge.occupants.keys().filter(family => not @traffic.families[family].assisted)
   idle = standing.filter(family => not @hall.has_bag_on_belt(family))
   prove every family in standing { idle.has(family) == not @hall.is_carrying_for(family) }
   Set.of(idle)

@@ -71,6 +71,16 @@ pub fn plan_with_store(seed: Int) -> (Carousel, Traffic) {
   (Carousel { ..carousel, store }, traffic)
 }
 
+// A crowded plan in which a few, half or nearly all of the families are assisted. It may have a
+// store.
+pub fn plan_with_assistance(seed: Int) -> (Carousel, Traffic) {
+  var rng = random.new(seed ^ 0x5555)
+  (carousel, traffic) = if rng.chance(0.3) { plan_with_store(seed) } else { crowded_plan(seed) }
+  share = [0.2, 0.5, 0.9][rng.below(3)]
+  families = traffic.families.map(party => Family { ..party, assisted: rng.chance(share) })
+  (carousel, Traffic { ..traffic, families })
+}
+
 // Walls in no order, which may overlap or leave gaps, and all lie within `closed` centimeters. In
 // half of the plans, one of them fills that whole stretch.
 fn random_walls(edit rng: random.Rng, closed: Int, length: Int) -> List<Arc> {
