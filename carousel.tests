@@ -123,6 +123,10 @@ test "each flight's figures with a store, alone and shared, are the model's" (se
   _ = expect_figures_of_model(samples.plan_with_store(seed))
 }
 
+test "each flight's figures with assistance, alone and shared, are the model's" (seed: Int) {
+  _ = expect_figures_of_model(samples.plan_with_assistance(seed))
+}
+
 test "a flight that shares with nobody pays nothing" (seed: Int) {
   (carousel, mixed) = samples.crowded_plan(seed)
   traffic = Traffic { ..mixed, families: mixed.families.map(each => Family { ..each, flight: 7 }) }
@@ -334,4 +338,54 @@ test "a family is assisted when its flight is alone, too" {
   traffic.families[2].flight = 1
   only = compare(two_places(), traffic)[0]
   expect only.alone.waits.mean == 112 and only.alone == only.shared
+}
+
+// Family 2's ten bags fill the belt by second 38, so the cart that comes in second 110 is stuck.
+fn locked() -> Traffic {
+  var traffic = early_pair([0, 1])
+  traffic.bags.extend(List.filled(9, bag(2, on_cart: 1)))
+  traffic
+}
+
+test "one assisted family steps back as soon as the hall is locked" {
+  report = simulate(two_places(), locked())
+  expect spells_of(report, 0) == [(0, 0, 110), (100, 118, 119)]
+  expect spells_of(report, 1) == [(100, 0, 118)] and spells_of(report, 2)[0].1 == 110
+  _ = expect_figures_of_model((two_places(), locked()))
+}
+
+test "a locked hall doesn't wait for a flight that can't unlock it" {
+  var traffic = locked()
+  traffic.families.push(brisk_family(90_000, 3))
+  traffic.carts.push(cart(90_000, chute: 1))
+  traffic.bags.push(bag(3, on_cart: 2))
+  report = simulate(Carousel { ..two_places(), chutes: [0, 500] }, traffic)
+  expect spells_of(report, 2)[0].1 == 110
+}
+
+test "assisted families keep their places for as long as a porter takes to clear the belt" {
+  porters: List<Porter> = [Porter { position: 500, laps: 1000, lift_time: 3600 }]
+  report = simulate(Carousel { ..two_places(), porters }, locked())
+  expect spells_of(report, 0).size == 1 and spells_of(report, 1).size == 1
+  expect report.history.departures.all(left => left > 20_000)
+}
+
+test "assisted families keep their places if one who comes later can make a gap" {
+  var traffic = locked()
+  traffic.families.push(family(90_000, width: 50))
+  traffic.bags[2].family = 3
+  carousel = Carousel { ..small_carousel(), walls: [Arc { start: 250, length: 750 }] }
+  report = simulate(carousel, traffic)
+  expect spells_of(report, 0).size == 1 and spells_of(report, 1).size == 1
+  expect report.history.departures.all(left => left > 90_000)
+}
+
+test "assisted families keep their places if one's short bag is still to come by another chute" {
+  var traffic = locked()
+  traffic.bags[11].length = 50
+  traffic.carts.push(cart(90_000, chute: 1))
+  traffic.bags[1] = bag(1, length: 50, on_cart: 2)
+  report = simulate(Carousel { ..two_places(), chutes: [0, 500] }, traffic)
+  expect spells_of(report, 0).size == 1 and spells_of(report, 1).size == 1
+  expect report.history.departures.all(left => left > 90_000)
 }

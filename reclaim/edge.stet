@@ -104,6 +104,54 @@ pub fn Edge.new(length: Centimeters, walls: [Arc]) -> Edge {
 
 pub fn Edge.place_of(self, family: Size) -> Arc? { @occupants.get(family)?.place }
 
+// Returns the first place from `chute` onward that's clear of the walls, and of every family that
+// isn't in `yielding`.
+pub fn Edge.find_place(self, width: Centimeters, chute: Position, yielding: Set<Size>) -> Arc? {
+  proved require chute < @length
+  claim never panics
+  claim if result is some(place) {
+    place.length == width
+      and place.start < @length
+      and ring.is_free(@walls, place, @length)
+      and every firm, its in @occupants {
+        yielding.has(firm) or not ring.overlap(its.place, place, @length)
+      }
+  }
+
+  claim every start: Position {
+    if result is none
+        and start < @length
+        and ring.is_free(@walls, Arc { start, length: width }, @length) {
+      any other, _ in @occupants { not yielding.has(other) }
+    }
+  }
+
+  var taken = copy @walls
+  for other, theirs in @occupants {
+    invariant every arc in taken { arc.start < @length }
+    invariant every wall in @walls { taken.has(wall) }
+    invariant every firm, its in @occupants {
+      _rest.has(firm) or yielding.has(firm) or taken.has(its.place)
+    }
+
+    invariant taken == @walls or any firm, _ in @occupants { not yielding.has(firm) }
+
+    if not yielding.has(other) { taken.push(theirs.place) }
+  }
+
+  // The search is much faster if it meets these in order.
+  taken.sort_by_int(arc => ring.distance(chute, arc.start, @length))
+
+  onward = Arc { start: chute, length: @length }
+  prove every start: Position {
+    if start < @length { ring.covers(onward, start, @length) }
+  }
+
+  prove (every arc in taken { @walls.has(arc) })
+    or any firm, _ in @occupants { not yielding.has(firm) }
+  ring.first_gap(taken, width, onward, @length)
+}
+
 // Gives a family the first place from `chute` onward, which is where its bags will get to soonest.
 // The place may be taken from the families in `yielding`. Returns false if there's no room.
 pub fn Edge.place(
@@ -137,34 +185,7 @@ pub fn Edge.place(
     identical(self, old self)
   }
 
-  var taken = copy @walls
-  for other, theirs in @occupants {
-    invariant every arc in taken { arc.start < @length }
-    invariant every wall in @walls { taken.has(wall) }
-    invariant every firm, its in @occupants {
-      _rest.has(firm) or yielding.has(firm) or taken.has(its.place)
-    }
-
-    invariant taken == @walls or any firm, _ in @occupants { not yielding.has(firm) }
-
-    if not yielding.has(other) { taken.push(theirs.place) }
-  }
-
-  // The search is much faster if it meets these in order.
-  taken.sort_by_int(arc => ring.distance(chute, arc.start, @length))
-
-  onward = Arc { start: chute, length: @length }
-  prove every start: Position {
-    if start < @length { ring.covers(onward, start, @length) }
-  }
-
-  prove (every arc in taken { @walls.has(arc) })
-    or any firm, _ in @occupants { not yielding.has(firm) }
-  place = ring.first_gap(taken, width, onward, @length) else return false
-  prove every firm, its in @occupants {
-    yielding.has(firm) or not ring.overlap(its.place, place, @length)
-  }
-
+  place = @find_place(width, chute, yielding) else return false
   others = @occupants.keys()
   for at, other in others {
     invariant @remembers(old self, now)

@@ -145,6 +145,15 @@ pub fn Hall.feed(edit self, bag: Size, passing: Arc) -> Bool {
   true
 }
 
+// Whether any gap on the belt is long enough for a bag, however far it is from the chute.
+pub fn Hall.has_gap_for(self, bag: Size) -> Bool {
+  // The search is much faster if it meets these in order.
+  spots = @belt.values().sorted_by(spot => spot.start)
+  ring.first_gap(spots, @bags[bag].length, Arc { start: 0, length: @length }, @length) is not none
+}
+
+pub fn Hall.bags_on_belt(self) -> List<Size> { @belt.keys() }
+
 // Lets a family take the first of its bags that has any part in `passing`, the part of the belt
 // that goes by within its reach in this second. Returns false if there's none.
 pub fn Hall.grab(edit self, family: Size, passing: Arc) -> Bool {

@@ -26,7 +26,12 @@ type Model {
   behind: Map<Int, Int> = Map(),
   // If this is set, the other flights' families never come, and their bags are never unloaded.
   only_flight: Int? = none,
+  // If this is set, an assisted family never steps back, so the run may never end.
+  is_strict: Bool = false,
 }
+
+// Who steps back for a family that needs a place.
+type Pushing = nobody | unassisted | anybody
 
 fn Model.new(carousel: Carousel, traffic: Traffic) -> Model {
   Model {
@@ -77,13 +82,15 @@ fn Model.step(edit self) {
   for chute in 0..@carousel.chutes.size { @feed(chute) }
   @store_peak = max(@store_peak, @room_taken())
   for family in present { @leave(family) }
-  for family in present.filter(each => @has_bag_on_belt(each)) {
-    @place(family, may_push: false)
-    @place(family, may_push: true)
+  urgent = present.filter(each => @has_bag_on_belt(each))
+  if not @is_strict and urgent.first() is some(first) and @is_locked() { @place(first, :anybody) }
+  for family in urgent {
+    @place(family, :nobody)
+    @place(family, :unassisted)
   }
 
   for family in present {
-    if not @has_bag_on_belt(family) { @place(family, may_push: false) }
+    if not @has_bag_on_belt(family) { @place(family, :nobody) }
   }
 }
 
@@ -250,12 +257,13 @@ fn Model.leave(edit self, family: Int) {
 
 fn Model.cells_of(self, arc: Arc) -> List<Int> { upto(arc.length).map(at => @cell(arc.start + at)) }
 
-fn Model.place(edit self, family: Size, may_push: Bool) {
-  if @stand_of(family) is not none or @departures[family] is not none { return }
+fn Model.standing(self) -> List<Stand> { @stands.filter(stand => stand.until == still_there) }
 
-  standing = @stands.filter(stand => stand.until == still_there)
-  firm = standing.filter(stand => {
-    not may_push or @has_bag_on_belt(stand.family) or @traffic.families[stand.family].assisted
+fn Model.first_place(self, family: Int, pushing: Pushing) -> Arc? {
+  firm = @standing().filter(stand => match pushing {
+    :nobody => true
+    :unassisted => @has_bag_on_belt(stand.family) or @traffic.families[stand.family].assisted
+    :anybody => @has_bag_on_belt(stand.family)
   })
 
   taken = (@carousel.walls + firm.map(stand => stand.place)).flat_map(arc => @cells_of(arc))
@@ -263,16 +271,55 @@ fn Model.place(edit self, family: Size, may_push: Bool) {
   for ahead in 0..@carousel.length {
     start = @cell(@carousel.chutes[chute] + ahead)
     place = Arc { start, length: @traffic.families[family].width }
-    wanted = @cells_of(place)
-    if wanted.any(at => taken.has(at)) { continue }
-
-    for stand in standing {
-      if @cells_of(stand.place).any(at => wanted.has(at)) { @step_back(stand.family) }
-    }
-
-    @stands.push(Stand { family, place, from: @now, until: still_there })
-    return
+    if not @cells_of(place).any(at => taken.has(at)) { return place }
   }
+
+  none
+}
+
+fn Model.place(edit self, family: Size, pushing: Pushing) {
+  if @stand_of(family) is not none or @departures[family] is not none { return }
+
+  place = @first_place(family, pushing) else return
+  wanted = @cells_of(place)
+  for stand in @standing() {
+    if @cells_of(stand.place).any(at => wanted.has(at)) { @step_back(stand.family) }
+  }
+
+  @stands.push(Stand { family, place, from: @now, until: still_there })
+}
+
+fn Model.is_locked(self) -> Bool {
+  if not @carousel.porters.is_empty() { return false }
+  for family in upto(@traffic.families.size).filter(each => @has_bag_on_belt(each)) {
+    if @stand_of(family) is not none or @first_place(family, :unassisted) is not none {
+      return false
+    }
+  }
+
+  for stand in @standing() {
+    party = @traffic.families[stand.family]
+    for bag, steps in @journeys {
+      is_own = @traffic.bags[bag].family == stand.family
+      is_news = party.has_missing_bag and @flight_of(bag) == party.flight and steps.stored is none
+      is_awaited = party.assisted and steps.entry is none and (is_own or is_news)
+      if is_awaited and not @is_jammed(@cart_of(bag).chute) { return false }
+    }
+  }
+
+  true
+}
+
+fn Model.is_jammed(self, chute: Int) -> Bool {
+  upto(@traffic.bags.size).any(bag => {
+    length = @traffic.bags[bag].length
+    @cart_of(bag).chute == chute
+      and @journeys[bag].offered is not none
+      and @journeys[bag].entry is none
+      and upto(@carousel.length).all(start => {
+        upto(length).any(offset => @cells[@cell(start + offset)] is not none)
+      })
+  })
 }
 
 fn Model.finish(edit self) {
@@ -360,8 +407,48 @@ test "a run agrees with the model on plans with and without a stored bag that ge
   expect 50 <= jammed <= 250
 }
 
-test "a run with assisted families and a porter agrees with the model" (seed: Int) {
+test "a run with assisted families agrees with the model" (seed: Int) {
+  _ = expect_agreement(samples.plan_with_assistance(seed))
+}
+
+// Returns how a small plan ends if no assisted family ever steps back, or none if it doesn't. This
+// only watches the bags, and knows nothing of what locks a hall.
+fn strict_run(carousel: Carousel, traffic: Traffic) -> Model? {
+  // Nothing in a small plan arrives, falls due or takes anywhere near this long.
+  patience = 300
+
+  var model = Model { ..Model(carousel, traffic), is_strict: true }, last_move = 0
+  while model.departures.has(none) {
+    if model.now > last_move + patience { return none }
+    before = model.journeys
+    model.step()
+    if model.journeys != before { last_move = model.now }
+  }
+
+  model
+}
+
+// Returns whether an assisted family stepped back.
+fn expect_places_kept_if_possible(seed: Int) -> Bool {
   (carousel, traffic) = samples.plan_with_assistance(seed)
-  porters = carousel.porters + [plan.Porter { position: 0, laps: 3, lift_time: 5 }]
-  _ = expect_agreement((Carousel { ..carousel, porters }, traffic))
+  history = expect_agreement((carousel, traffic))
+  stepped_back = history.stands.any(stand => {
+    traffic.families[stand.family].assisted and stand.until != history.departures[stand.family]
+  })
+
+  strict = strict_run(carousel, traffic)
+  expect stepped_back == (strict is none)
+  if strict is some(model) {
+    expect history.stands == model.stands.sorted_by(stand => (stand.from, stand.family))
+  }
+
+  stepped_back
+}
+
+test "an assisted family steps back only if the run could never end otherwise" (seed: Int) {
+  _ = expect_places_kept_if_possible(seed)
+}
+
+test "assisted families keep their places if they can, on plans that do and don't lock" {
+  expect 30 <= upto(300).count(seed => expect_places_kept_if_possible(seed)) <= 150
 }

@@ -1,7 +1,7 @@
 // Runs a plan a second at a time. This decides who acts when, and the Hall decides what they may
 // do.
 
-part run_rules, run_storing, run_ending
+part run_rules, run_storing, run_locking, run_ending
 
 import ./crowd { Crowd }
 import ./edge { Edge }
@@ -627,6 +627,12 @@ fn Run.place_urgent_families(edit self) {
   }
 
   @offer_places(urgent, yielding)
+  if @is_locked() {
+    // Every run has to end, so the first in turn takes a place as if nobody were assisted.
+    @offer_places(urgent[..1], Set.of(@edge.occupants.keys()))
+    @offer_places(urgent, yielding)
+  }
+
   prove keeps_places(@hall, @edge, old @edge)
   prove if @expected.is_empty() { @has_none(:on_belt) or @is_awaiting_a_bag() } by {
     prove every family, _ in @edge.occupants {

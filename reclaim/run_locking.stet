@@ -1,0 +1,59 @@
+// Tells when assisted families have locked the hall, so that the run could never end unless one of
+// them stepped back.
+//
+// In a locked hall, the assisted families can't leave until a jammed chute has a gap, no gap can
+// open until a bag is taken off the belt, and no bag can be taken until an assisted family leaves.
+// Nothing that comes later can break that circle, so there's no need to wait for it.
+
+part of run
+
+// The families in the hall that have a bag on the belt must just have been offered places.
+fn Run.is_locked(self) -> Bool {
+  claim never panics
+
+  @carousel.porters.is_empty()
+    and not @edge.occupants.any((family, _) => @hall.has_bag_on_belt(family))
+    and @are_assisted_held_up()
+    and not @has_room_for_a_latecomer()
+}
+
+// Whether every bag that an assisted family at the edge is waiting for has to go by a jammed chute.
+fn Run.are_assisted_held_up(self) -> Bool {
+  claim never panics
+
+  jammed = @chutes.map(chute => @is_jammed(chute))
+  assisted = @edge.occupants.keys().filter(family => @traffic.families[family].assisted)
+  assisted.all(family => {
+    @hall.owned[family].all(bag => {
+      @hall.journeys[bag].entry is not none or jammed[cart_of(@traffic, bag).chute]
+    })
+  })
+    and assisted.all(family => {
+      party = @traffic.families[family]
+      not party.has_missing_bag
+        or indexes(@chutes.size).all(index => jammed[index] or not @unloads(index, party.flight))
+    })
+}
+
+// Whether a chute's bag has been offered, and is longer than every gap on the belt.
+fn Run.is_jammed(self, chute: Chute) -> Bool {
+  bag = chute.queue.first() else return false
+  @hall.journeys[bag].offered is not none and not @hall.has_gap_for(bag)
+}
+
+// Whether any of a flight's bags is still on a cart for this chute.
+fn Run.unloads(self, index: Size, flight: Int) -> Bool {
+  @chutes[index].queue.any(bag => {
+    @hall.journeys[bag].stored is none
+      and @traffic.families[@traffic.bags[bag].family].flight == flight
+  })
+}
+
+// Whether a family that has a bag on the belt and has yet to arrive could take a place.
+fn Run.has_room_for_a_latecomer(self) -> Bool {
+  claim never panics
+
+  owners = @hall.bags_on_belt().map(bag => @traffic.families[@traffic.bags[bag].family])
+  narrowest = owners.filter(party => party.arrives > @hall.now).map(party => party.width).min()
+  narrowest is some(width) and @edge.find_place(width, 0, @yielding_occupants()) is not none
+}
