@@ -1,6 +1,6 @@
 #!/bin/sh
-# Runs a month of hourly flights from Go, with a store and without, which takes up to a minute. Start it
-# in the project's top folder, once the library is built.
+# Runs a month of hourly flights from Go, as it is, with a store and with assisted families, which
+# takes about a minute. Start it in the project's top folder, once the library is built.
 set -e
 
 cd hosts/go

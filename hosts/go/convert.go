@@ -55,6 +55,7 @@ func (c *call) traffic(from Traffic) *C.carousel_Traffic {
 			reach:           C.int64_t(f.Reach),
 			grab_time:       C.int64_t(f.GrabTime),
 			has_missing_bag: C.bool(f.HasMissingBag),
+			assisted:        C.bool(f.Assisted),
 		}
 	})
 	to.carts.data, to.carts.size = lend(c, from.Carts, func(cart Cart) C.carousel_Cart {

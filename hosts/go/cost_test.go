@@ -28,6 +28,14 @@ var holdups = map[string]func(traffic *Traffic, wait Seconds){
 		}
 		traffic.Families = append(traffic.Families, Family{Arrives: wait, Width: 80})
 	},
+	"an assisted family that has the whole edge, and waits for a late cart": func(traffic *Traffic, wait Seconds) {
+		traffic.Carts[0].Arrives = wait
+		traffic.Carts = append(traffic.Carts, Cart{Arrives: 1})
+		traffic.Families[0] = Family{Width: 1500, Assisted: true}
+		for index := range 10 {
+			traffic.Bags = append(traffic.Bags, Bag{Family: 1 + index, Cart: 1, Length: 50})
+		}
+	},
 	"bags that weren't loaded": func(traffic *Traffic, wait Seconds) {
 		traffic.Carts[0].Arrives = wait
 		traffic.Bags = traffic.Bags[:1]

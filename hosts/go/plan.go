@@ -56,6 +56,7 @@ type Family struct {
 	Reach         Centimeters // how far they reach beyond that to either side, up to 1000
 	GrabTime      Seconds     // from grabbing one bag until they can grab another
 	HasMissingBag bool        // they checked one that wasn't loaded, so wait for the flight's last
+	Assisted      bool        // they keep their place at the edge, unless the run could then never end
 }
 
 // A Cart brings bags to a chute, where carts are unloaded one at a time.

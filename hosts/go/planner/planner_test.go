@@ -116,6 +116,33 @@ func TestAMonthWithAStore(t *testing.T) {
 	expectAllCollected(t, withStore(belt(2), ampleStore), 31*24, 60*minute)
 }
 
+func TestAMonthWithAssistedFamiliesIsAboutAsQuickToRun(t *testing.T) {
+	if testing.Short() {
+		t.Skip("slow/month.sh runs this")
+	}
+	expectAssistanceToBeQuick(t, belt(2), arrivals(manyDesks, regularFlights(31*24, 60*minute)...))
+}
+
+func TestAJammedDayWithAssistedFamiliesIsAboutAsQuickToRun(t *testing.T) {
+	expectAssistanceToBeQuick(t, belt(0), arrivals(3, regularFlights(24, 60*minute)...))
+}
+
+// Runs the traffic as it is, and then with one family in fifty assisted.
+func expectAssistanceToBeQuick(t *testing.T, shape carousel.Carousel, traffic carousel.Traffic) {
+	run := func() {
+		if _, err := carousel.Simulate(shape, traffic); err != nil {
+			t.Fatal(err)
+		}
+	}
+	without := cpu.Time(run)
+	for index := range traffic.Families {
+		traffic.Families[index].Assisted = index%50 == 0
+	}
+	if with := cpu.Time(run); with > 3*without {
+		t.Errorf("it took %v without assisted families, and %v with them", without, with)
+	}
+}
+
 // With three desks and no porters the belt can't keep up, and some 3,000 families end up waiting.
 func TestAJammedDayIsAboutAsQuickToRunAsAClearOne(t *testing.T) {
 	runDay := func(desks int) time.Duration {
