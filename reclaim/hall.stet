@@ -147,12 +147,31 @@ pub fn Hall.feed(edit self, bag: Size, passing: Arc) -> Bool {
 
 // Whether any gap on the belt is long enough for a bag, however far it is from the chute.
 pub fn Hall.has_gap_for(self, bag: Size) -> Bool {
+  proved require bag < @bags.size
+  claim never panics
+  claim if result {
+    any start: ring.Position { @fits_at(bag, start) }
+  }
+
   // The search is much faster if it meets these in order.
   spots = @belt.values().sorted_by(spot => spot.start)
   ring.first_gap(spots, @bags[bag].length, Arc { start: 0, length: @length }, @length) is not none
 }
 
-pub fn Hall.bags_on_belt(self) -> List<Size> { @belt.keys() }
+// Whether a bag that was put on the belt at `start` would be clear of all those that are there.
+pub spec fn Hall.fits_at(self, bag: Int, start: ring.Position) -> Bool {
+  start < @length and @bags.get(bag) is some(piece) and every steps in @journeys {
+    if steps.place() == :on_belt and steps.entry is some(entry) {
+      not ring.overlap(entry.spot, Arc { start, length: piece.length }, @length)
+    }
+  }
+}
+
+pub fn Hall.bags_on_belt(self) -> List<Size> {
+  claim every bag in result { bag < @bags.size }
+
+  @belt.keys()
+}
 
 // Lets a family take the first of its bags that has any part in `passing`, the part of the belt
 // that goes by within its reach in this second. Returns false if there's none.
@@ -235,6 +254,12 @@ pub fn Hall.lift(edit self, porter: Size, passing: Arc, ride: Int) -> Bool {
         and @journeys[bag] == Journey { ..(old @journeys)[bag], lift: Lift { time: @now, porter } }
         and @journeys[bag].entry is some(entry)
         and @now - entry.time >= ride)
+  }
+
+  claim result or every steps in @journeys {
+    if steps.place() == :on_belt and steps.entry is some(entry) {
+      @now - entry.time < ride or not ring.overlap(entry.spot, passing, @length)
+    }
   }
 
   overdue = @belt.keys().filter(bag => @is_passing(bag, passing) and @now - @entered(bag) >= ride)

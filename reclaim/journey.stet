@@ -69,6 +69,7 @@ pub spec fn are_still(journeys: [Journey], before: [Journey]) -> Bool {
     and journeys.size == before.size
     and every bag in 0..before.size {
       journeys[bag].stored == before[bag].stored
+        and (before[bag].offered is none or journeys[bag].offered is not none)
         and journeys[bag].entry == before[bag].entry
         and journeys[bag].lift == before[bag].lift
         and journeys[bag].pickup == before[bag].pickup

@@ -65,7 +65,7 @@ type Run {
   claim counts_the_carts(@traffic, @to_unload, @hall.journeys)
   claim @busy_until.size == @traffic.families.size
     and @porter_busy_until.size == @carousel.porters.size
-  claim are_free_by(@busy_until, @chutes, @hall.now + plan.max_seconds)
+  claim are_free_by(@busy_until, @porter_busy_until, @chutes, @hall.now + plan.max_seconds)
 
 pub fn run(carousel: Carousel, traffic: Traffic) -> History fails Problem {
   claim never panics except [hall.out_of_time]
@@ -99,14 +99,14 @@ fn Run.finish(edit self) {
   @hall.advance(first_arrival(@traffic))
 
   // run_ending.stet explains why this loop ends.
-  spec var rested = @hall.now + 2 * plan.max_seconds
+  spec var rested = @hall.now + time_to_rest()
   loop {
     decreases (journey.moves_left(@hall.journeys), rested + @carousel.length + 1 - @hall.now)
     invariant @is_rested_by(rested)
 
-    // Once the hall is rested, some bag gets to its family before the time is up.
+    // Once the hall is rested, some bag moves before the time is up.
     invariant @hall.now <= rested
-      or @has_bag_coming(@hall.now, rested + @carousel.length + 1 - @hall.now)
+      or @has_move_coming(@hall.now, rested + @carousel.length + 1 - @hall.now)
 
     // Whoever grabs in this second took their place in an earlier one.
     invariant @edge.is_as_of(@hall.now - 1)
@@ -116,11 +116,11 @@ fn Run.finish(edit self) {
     if @is_over() { break }
     prove @has_moved_since(before)
         or @hall.now < rested
-        or @has_bag_coming(@hall.now + 1, rested + @carousel.length - @hall.now) by {
+        or @has_move_coming(@hall.now + 1, rested + @carousel.length - @hall.now) by {
       if not @has_moved_since(before) and @hall.now >= rested { comes_closer(before, self, rested) }
     }
 
-    spec rested = if @has_moved_since(before) { @hall.now + 2 * plan.max_seconds } else { rested }
+    spec rested = if @has_moved_since(before) { @hall.now + time_to_rest() } else { rested }
     proof still_blocked_for_cause(self)
     @hall.advance()
   }
@@ -135,7 +135,9 @@ fn Run.step(edit self) {
   claim every chute in 0..@chutes.size { @has_no_gap_at(chute) }
   claim @has_moved_since(old self) or @is_still_since(old self)
   claim if (old self).is_rested_by(@hall.now) and not @has_moved_since(old self) {
-    (old self).has_none_in_reach() and (@is_over() or @is_awaiting_a_bag())
+    (old self).has_none_in_reach()
+      and (old self).has_none_at_porter()
+      and (@is_over() or @can_move())
   }
 
   expected_before = @expected.size
@@ -364,13 +366,24 @@ fn Run.grab_bag(edit self, family: Size) {
 fn Run.lift_bags(edit self) {
   claim never panics
   claim @has_moved_since(old self) or @is_still_since(old self)
+  claim if (old self).is_rested_by(@hall.now) and not @has_moved_since(old self) {
+    (old self).has_none_at_porter()
+  }
 
   for index, porter in @carousel.porters {
     invariant lifted_fairly(@carousel, @traffic, @hall.journeys)
+    invariant @has_moved_since(old self)
+      or (identical(@hall, old @hall) and @porter_busy_until == old @porter_busy_until)
+    invariant if index > 0
+        and (old self).is_rested_by(@hall.now)
+        and not @has_moved_since(old self) {
+      (old self).has_none_at_porter()
+    }
 
     if @hall.now < @porter_busy_until[index] { continue }
 
     ride = (porter.laps * @carousel.length).ceil_div(@carousel.speed)
+    prove ride <= longest_ride()
     if @hall.lift(index, edge.passing_point(@carousel, @hall.now, porter.position), ride) {
       @porter_busy_until[index] = @hall.now + porter.lift_time
     }
@@ -415,7 +428,15 @@ fn Run.feed_bags(edit self) {
     @has_none(:on_cart) and @has_none(:in_store)
   }
 
+  claim if (old self).is_rested_by(@hall.now) and not @has_moved_since(old self) {
+    @have_all_offered()
+  }
+
   for index in 0..@chutes.size {
+    invariant if (old self).is_rested_by(@hall.now) and not @has_moved_since(old self) {
+      every done in 0..index { @has_offered(done) }
+    }
+
     invariant every done in 0..index { @has_no_gap_at(done) }
     invariant @has_moved_since(old self) or @is_still_since(old self)
     invariant if (old self).is_rested_by(@hall.now)
@@ -444,6 +465,10 @@ fn Run.take_turn(edit self, index: Size) {
       and (old self).has_none(:on_belt)
       and not @has_moved_since(old self) {
     @chutes[index].is_done()
+  }
+
+  claim if (old self).is_rested_by(@hall.now) and not @has_moved_since(old self) {
+    @has_offered(index)
   }
 
   claim every other in 0..@chutes.size {
@@ -533,7 +558,7 @@ fn Run.feed_bag(edit self, index: Size, bag: Size) {
   }
 
   claim @has_moved_since(old self)
-    or (@is_still_since(old self) and not (old self).has_none(:on_belt))
+    or (@is_still_since(old self) and @has_offered(index) and not (old self).has_none(:on_belt))
 
   edit chute = @chutes[index]
   if @hall.feed(bag, edge.passing_point(@carousel, @hall.now, chute.position)) {
@@ -616,7 +641,9 @@ fn Run.release_families(edit self) {
 fn Run.place_urgent_families(edit self) {
   claim never panics
   claim @is_still_since(old self)
-  claim if @expected.is_empty() { @has_none(:on_belt) or @is_awaiting_a_bag() }
+  claim if @expected.is_empty() and @hall.now >= plan.max_seconds and @have_all_offered() {
+    @has_none(:on_belt) or @can_move()
+  }
 
   urgent = @urgent_families()
   if urgent.is_empty() { return }
@@ -627,22 +654,22 @@ fn Run.place_urgent_families(edit self) {
   }
 
   @offer_places(urgent, yielding)
+  prove keeps_places(@hall, @edge, old @edge)
   if @is_locked() {
     // Every run has to end, so the first in turn takes a place as if nobody were assisted.
-    @offer_places(urgent[..1], Set.of(@edge.occupants.keys()))
+    @take_any_place(urgent[0])
     @offer_places(urgent, yielding)
+    prove @edge.occupants.has(urgent[0]) and @is_awaiting_a_bag()
   }
+}
 
-  prove keeps_places(@hall, @edge, old @edge)
-  prove if @expected.is_empty() { @has_none(:on_belt) or @is_awaiting_a_bag() } by {
-    prove every family, _ in @edge.occupants {
-      (old @edge).occupants.has(family) or urgent.has(family)
-    }
+// Gives a family the first place downstream, whoever is standing there.
+fn Run.take_any_place(edit self, family: Size) {
+  proved require @crowd.present.has(family) and not @edge.occupants.has(family)
+  claim never panics
+  claim @edge.occupants.has(family)
 
-    prove every family, _ in @edge.occupants {
-      yielding.has(family) or @hall.is_carrying_for(family)
-    }
-  }
+  @offer_places([family], Set.of(@edge.occupants.keys()))
 }
 
 // The families in the hall that have a bag on the belt and no place, in order of arrival.
@@ -680,17 +707,18 @@ fn Run.yielding_occupants(self) -> Set<Size> {
         and not @hall.is_carrying_for(family))
   }
 
-  standing = @edge.occupants.keys().filter(family => not @traffic.families[family].assisted)
+  standing = @edge.occupants.keys()
   idle = standing.filter(family => not @hall.has_bag_on_belt(family))
   prove every family in standing { idle.has(family) == not @hall.is_carrying_for(family) }
-  Set.of(idle)
+  prove every family in idle { standing.has(family) and family < @traffic.families.size }
+  Set.of(idle.filter(family => not @traffic.families[family].assisted))
 }
 
 // Offers the free places to everyone else, including any who have just stepped back.
 fn Run.place_other_families(edit self) {
   claim never panics
   claim @is_still_since(old self)
-  claim if (old self).is_awaiting_a_bag() { @is_awaiting_a_bag() }
+  claim if (old self).can_move() { @can_move() }
 
   @offer_places(@crowd.present, Set())
 }

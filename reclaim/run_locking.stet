@@ -10,6 +10,10 @@ part of run
 // The families in the hall that have a bag on the belt must just have been offered places.
 fn Run.is_locked(self) -> Bool {
   claim never panics
+  claim if result { @carousel.porters.is_empty() and not @is_awaiting_a_bag() }
+  claim if @hall.now >= plan.max_seconds and @have_all_offered() and not result {
+    @has_none(:on_belt) or @can_move()
+  }
 
   @carousel.porters.is_empty()
     and not @edge.occupants.any((family, _) => @hall.has_bag_on_belt(family))
@@ -20,8 +24,9 @@ fn Run.is_locked(self) -> Bool {
 // Whether every bag that an assisted family at the edge is waiting for has to go by a jammed chute.
 fn Run.are_assisted_held_up(self) -> Bool {
   claim never panics
+  claim if @have_all_offered() and not result { @has_gap_for_stuck_bag() }
 
-  jammed = @chutes.map(chute => @is_jammed(chute))
+  jammed = indexes(@chutes.size).map(index => @is_jammed(index))
   assisted = @edge.occupants.keys().filter(family => @traffic.families[family].assisted)
   assisted.all(family => {
     @hall.owned[family].all(bag => {
@@ -36,13 +41,24 @@ fn Run.are_assisted_held_up(self) -> Bool {
 }
 
 // Whether a chute's bag has been offered, and is longer than every gap on the belt.
-fn Run.is_jammed(self, chute: Chute) -> Bool {
-  bag = chute.queue.first() else return false
+fn Run.is_jammed(self, index: Size) -> Bool {
+  proved require index < @chutes.size
+  claim never panics
+  claim if @has_offered(index) and not result {
+    @chutes[index].is_done() or @has_gap_for_stuck_bag()
+  }
+
+  bag = @chutes[index].queue.first() else return false
   @hall.journeys[bag].offered is not none and not @hall.has_gap_for(bag)
 }
 
 // Whether any of a flight's bags is still on a cart for this chute.
 fn Run.unloads(self, index: Size, flight: Int) -> Bool {
+  proved require index < @chutes.size
+  claim never panics
+  claim if result { not @chutes[index].is_done() }
+
+  prove every bag in @chutes[index].queue.items() { bag < @hall.journeys.size }
   @chutes[index].queue.any(bag => {
     @hall.journeys[bag].stored is none
       and @traffic.families[@traffic.bags[bag].family].flight == flight
@@ -52,6 +68,7 @@ fn Run.unloads(self, index: Size, flight: Int) -> Bool {
 // Whether a family that has a bag on the belt and has yet to arrive could take a place.
 fn Run.has_room_for_a_latecomer(self) -> Bool {
   claim never panics
+  claim if result { @hall.now < plan.max_seconds }
 
   owners = @hall.bags_on_belt().map(bag => @traffic.families[@traffic.bags[bag].family])
   narrowest = owners.filter(party => party.arrives > @hall.now).map(party => party.width).min()
