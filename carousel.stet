@@ -19,6 +19,7 @@ export fn simulate(carousel: Carousel, traffic: Traffic) -> Report fails Problem
   claim if succeeds { result.history.reunites_every_bag(traffic) }
   claim if succeeds { result.history.waits_for_arrivals(traffic) }
   claim if succeeds { result.history.keeps_families_apart(carousel, traffic) }
+  claim if succeeds { result.history.keeps_assisted_in_place(carousel, traffic) }
   claim if succeeds { result.history.grabs_within_reach(carousel, traffic) }
   claim if succeeds { result.history.lifts_only_overdue_bags(carousel, traffic) }
   claim if succeeds { result.history.stores_bags_until_due(carousel, traffic) }

@@ -389,3 +389,25 @@ test "assisted families keep their places if one's short bag is still to come by
   expect spells_of(report, 0).size == 1 and spells_of(report, 1).size == 1
   expect report.history.departures.all(left => left > 90_000)
 }
+
+test "being assisted doesn't get a family its first place any sooner" (seed: Int) {
+  (carousel, traffic) = samples.plan_with_assistance(seed)
+  report = simulate(carousel, traffic)
+  for index, party in traffic.families {
+    var other = copy traffic
+    other.families[index].assisted = not party.assisted
+    expect spells_of(simulate(carousel, other), index).first().map(spell => (spell.0, spell.1))
+      == spells_of(report, index).first().map(spell => (spell.0, spell.1))
+  }
+}
+
+test "assisting all those who never stepped back changes nothing" (seed: Int) {
+  (carousel, traffic) = samples.plan_with_store(seed)
+  report = simulate(carousel, traffic)
+  var other = traffic
+  for index, left in report.history.departures {
+    other.families[index].assisted = spells_of(report, index).all(spell => spell.2 == left)
+  }
+
+  expect simulate(carousel, other) == report
+}

@@ -170,6 +170,8 @@ pub fn Edge.place(
     yielding.has(other) or @occupants.get(other) == theirs
   }
 
+  claim every stand in @finished { (old @finished).has(stand) or yielding.has(stand.family) }
+
   // A family that only has walls to avoid finds a place, if there is one.
   claim every start: Position {
     if not result
@@ -194,6 +196,7 @@ pub fn Edge.place(
       yielding.has(staying) or @occupants.get(staying) == theirs
     }
 
+    invariant every stand in @finished { (old @finished).has(stand) or yielding.has(stand.family) }
     invariant every remaining, theirs in @occupants {
       others[at..].has(remaining) or not ring.overlap(theirs.place, place, @length)
     }
@@ -211,6 +214,7 @@ pub fn Edge.place(
 pub fn Edge.vacate(edit self, family: Size, now: Int) {
   proved require @is_as_of(now)
   claim every other, theirs in old @occupants { other == family or @occupants.get(other) == theirs }
+  claim every stand in @finished { (old @finished).has(stand) or stand.family == family }
   claim @remembers(old self, now)
   claim @follows(old self, now, newcomer: none) and @is_as_of(now) and not @occupants.has(family)
 

@@ -75,6 +75,15 @@ pub spec fn History.keeps_families_apart(self, carousel: Carousel, traffic: Traf
   }
 }
 
+// Where there's a porter, an assisted family had each place that it took until it left.
+pub spec fn History.keeps_assisted_in_place(self, carousel: Carousel, traffic: Traffic) -> Bool {
+  carousel.porters.is_empty() or every stand in @stands {
+    traffic.families.get(stand.family) is some(party)
+      and @departures.get(stand.family) is some(left)
+      and if party.assisted { stand.until == left }
+  }
+}
+
 // A bag that no porter lifted was grabbed by a family that had its place before that second, and
 // from which some part of the bag was within its reach.
 pub spec fn History.grabs_within_reach(self, carousel: Carousel, traffic: Traffic) -> Bool {

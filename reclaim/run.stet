@@ -53,6 +53,7 @@ type Run {
   claim picked_up_after_arriving(@traffic, @hall.journeys)
   claim @edge.length == @carousel.length and @edge.walls == @carousel.walls
   claim @edge.is_as_of(@hall.now) and stood_while_present(@traffic, @edge, @hall.departures)
+  claim assisted_stayed(@carousel, @traffic, @edge.finished, @hall.departures)
   claim grabbed_within_reach(@carousel, @traffic, @edge, @hall.journeys)
   claim lifted_fairly(@carousel, @traffic, @hall.journeys)
   claim queues_the_carts(@carousel, @traffic, @chutes, @hall.journeys)
@@ -75,6 +76,7 @@ pub fn run(carousel: Carousel, traffic: Traffic) -> History fails Problem {
   claim if succeeds { result.reunites_every_bag(traffic) }
   claim if succeeds { result.waits_for_arrivals(traffic) }
   claim if succeeds { result.keeps_families_apart(carousel, traffic) }
+  claim if succeeds { result.keeps_assisted_in_place(carousel, traffic) }
   claim if succeeds { result.grabs_within_reach(carousel, traffic) }
   claim if succeeds { result.lifts_only_overdue_bags(carousel, traffic) }
   claim if succeeds { result.stores_bags_until_due(carousel, traffic) }
@@ -168,6 +170,7 @@ fn Run.history(self) -> History {
   claim result.reunites_every_bag(@traffic)
   claim result.waits_for_arrivals(@traffic)
   claim result.keeps_families_apart(@carousel, @traffic)
+  claim result.keeps_assisted_in_place(@carousel, @traffic)
   claim result.grabs_within_reach(@carousel, @traffic)
   claim result.lifts_only_overdue_bags(@carousel, @traffic)
   claim result.stores_bags_until_due(@carousel, @traffic)
@@ -182,6 +185,16 @@ fn Run.history(self) -> History {
     stands: @edge.stands(),
     ended: @hall.now,
     store_peak: @hall.store_peak,
+  }
+
+  // Nobody is at the edge any more, so each place that a family had is among the stands.
+  prove every family: Size { not @edge.occupants.has(family) }
+  prove every family: Size, place: ring.Arc, time: Int {
+    if @edge.had(family, place, time) {
+      any stand in record.stands {
+        stand.family == family and stand.place == place and stand.from < time <= stand.until
+      }
+    }
   }
 
   // The peak was measured on the journeys, and the trips take up the same room.
@@ -617,6 +630,7 @@ fn Run.release_families(edit self) {
     invariant @edge.length == @carousel.length and @edge.walls == @carousel.walls
     invariant @edge.remembers(old @edge, @hall.now)
     invariant @edge.is_as_of(@hall.now) and stood_while_present(@traffic, @edge, @hall.departures)
+    invariant assisted_stayed(@carousel, @traffic, @edge.finished, @hall.departures)
     invariant left_after_arriving(@traffic, @hall.departures, @hall.now)
     invariant every later in at..@crowd.active.size {
       @hall.departures[@crowd.active[later]] is none
@@ -645,6 +659,14 @@ fn Run.place_urgent_families(edit self) {
     @has_none(:on_belt) or @can_move()
   }
 
+  // No assisted family steps back while the belt can be cleared by a porter or from the edge.
+  claim every family, ours in (old @edge).occupants {
+    if is_assisted(@traffic, family)
+        and (not @carousel.porters.is_empty() or (old self).is_awaiting_a_bag()) {
+      @edge.occupants.get(family) == ours
+    }
+  }
+
   urgent = @urgent_families()
   if urgent.is_empty() { return }
 
@@ -666,6 +688,7 @@ fn Run.place_urgent_families(edit self) {
 // Gives a family the first place downstream, whoever is standing there.
 fn Run.take_any_place(edit self, family: Size) {
   proved require @crowd.present.has(family) and not @edge.occupants.has(family)
+  proved require @carousel.porters.is_empty()
   claim never panics
   claim @edge.occupants.has(family)
 
@@ -752,6 +775,8 @@ fn Run.can_only_wait(self, family: Size) -> Bool {
 // Each family in turn that has no place takes a free one, or else one from those in `yielding`.
 fn Run.offer_places(edit self, families: [Size], yielding: Set<Size>) {
   proved require every family in families { @crowd.present.has(family) }
+  proved require @carousel.porters.is_empty()
+    or every family in yielding { not is_assisted(@traffic, family) }
   claim never panics
   claim every other, theirs in (old @edge).occupants {
     yielding.has(other) or @edge.occupants.get(other) == theirs
@@ -771,6 +796,7 @@ fn Run.offer_places(edit self, families: [Size], yielding: Set<Size>) {
     invariant @edge.length == @carousel.length and @edge.walls == @carousel.walls
     invariant @edge.remembers(old @edge, @hall.now)
     invariant @edge.is_as_of(@hall.now) and stood_while_present(@traffic, @edge, @hall.departures)
+    invariant assisted_stayed(@carousel, @traffic, @edge.finished, @hall.departures)
     invariant every other, theirs in (old @edge).occupants {
       yielding.has(other) or @edge.occupants.get(other) == theirs
     }

@@ -118,6 +118,26 @@ spec fn could_stand(traffic: Traffic, family: Size, place: ring.Arc, from: Int) 
     and place.length == party.width
 }
 
+spec fn is_assisted(traffic: Traffic, family: Size) -> Bool {
+  traffic.families.get(family) is some(party) and party.assisted
+}
+
+// With a porter the hall never locks, so an assisted family gives up a place only by leaving.
+spec fn assisted_stayed(
+  carousel: Carousel,
+  traffic: Traffic,
+  finished: [edge.Stand],
+  departures: [Int?],
+) -> Bool {
+  opaque
+
+  carousel.porters.is_empty() or every stand in finished {
+    if is_assisted(traffic, stand.family) {
+      stand.family < departures.size and departures[stand.family] == stand.until
+    }
+  }
+}
+
 spec fn grabbed_within_reach(
   carousel: Carousel,
   traffic: Traffic,
