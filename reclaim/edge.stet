@@ -128,8 +128,6 @@ pub fn Edge.find_place(self, width: Centimeters, chute: Position, yielding: Set<
 
   var taken = copy @walls
   for other, theirs in @occupants {
-    invariant every arc in taken { arc.start < @length }
-    invariant every wall in @walls { taken.has(wall) }
     invariant every firm, its in @occupants {
       _rest.has(firm) or yielding.has(firm) or taken.has(its.place)
     }
@@ -143,12 +141,6 @@ pub fn Edge.find_place(self, width: Centimeters, chute: Position, yielding: Set<
   taken.sort_by_int(arc => ring.distance(chute, arc.start, @length))
 
   onward = Arc { start: chute, length: @length }
-  prove every start: Position {
-    if start < @length { ring.covers(onward, start, @length) }
-  }
-
-  prove (every arc in taken { @walls.has(arc) })
-    or any firm, _ in @occupants { not yielding.has(firm) }
   ring.first_gap(taken, width, onward, @length)
 }
 

@@ -182,6 +182,8 @@ proof fn comes_closer(before: Run, after: Run, rested: Int) {
   } by {
     if before.is_chance(bag, point, position) {
       is_still_to_come(before, after, bag, point, position)
+
+      // The prover doesn't need this, but it's why the chance gets closer.
       edge.moves_on(before.carousel, now, point, position)
     }
   }

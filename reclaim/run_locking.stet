@@ -58,7 +58,6 @@ fn Run.unloads(self, index: Size, flight: Int) -> Bool {
   claim never panics
   claim if result { not @chutes[index].is_done() }
 
-  prove every bag in @chutes[index].queue.items() { bag < @hall.journeys.size }
   @chutes[index].queue.any(bag => {
     @hall.journeys[bag].stored is none
       and @traffic.families[@traffic.bags[bag].family].flight == flight
