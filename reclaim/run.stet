@@ -32,6 +32,8 @@ type Run {
   hall: Hall,
   edge: Edge,
   chutes: List<Chute>,
+  // The bags of each flight that has any.
+  loaded: Map<Int, List<Size>>,
   // How many bags of each flight are still on their carts.
   to_unload: Map<Int, Int>,
   // The families that are still to come, in order of arrival.
@@ -63,6 +65,7 @@ type Run {
   claim @hall.capacity == @carousel.store.capacity
   claim @hall.store_peak == @hall.capacity or turned_none_away(@carousel, @traffic, @hall.journeys)
   claim blocked_for_cause(@carousel, @traffic, @hall.journeys, @hall.now)
+  claim are_bags_of(@traffic, @loaded)
   claim counts_the_carts(@traffic, @to_unload, @hall.journeys)
   claim @busy_until.size == @traffic.families.size
     and @porter_busy_until.size == @carousel.porters.size
@@ -226,6 +229,7 @@ fn Run.new(carousel: Carousel, traffic: Traffic) -> Run {
     hall: Hall(carousel.length, traffic.bags, families.size, carousel.store.capacity),
     edge: Edge(carousel.length, carousel.walls),
     chutes: loaded_chutes(carousel, traffic),
+    loaded: loaded_bags(traffic),
     to_unload: bags_by_flight(traffic),
     expected: Deque.of(indexes(families.size).sorted_by(family => families[family].arrives)),
     crowd: Crowd(),
@@ -260,6 +264,14 @@ fn loaded_chutes(carousel: Carousel, traffic: Traffic) -> List<Chute> {
   }
 
   chutes
+}
+
+fn loaded_bags(traffic: Traffic) -> Map<Int, List<Size>> {
+  proved require every bag in traffic.bags { 0 <= bag.family < traffic.families.size }
+  claim never panics
+  claim are_bags_of(traffic, result)
+
+  indexes(traffic.bags.size).group_by(bag => traffic.families[traffic.bags[bag].family].flight)
 }
 
 fn bags_by_flight(traffic: Traffic) -> Map<Int, Int> {

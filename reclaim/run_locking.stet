@@ -27,17 +27,33 @@ fn Run.are_assisted_held_up(self) -> Bool {
   claim if @have_all_offered() and not result { @has_gap_for_stuck_bag() }
 
   jammed = indexes(@chutes.size).map(index => @is_jammed(index))
-  assisted = @edge.occupants.keys().filter(family => @traffic.families[family].assisted)
-  assisted.all(family => {
-    @hall.owned[family].all(bag => {
-      @hall.journeys[bag].entry is not none or jammed[cart_of(@traffic, bag).chute]
-    })
+  prove if @have_all_offered() and not @has_gap_for_stuck_bag() {
+    every bag, steps in @hall.journeys {
+      steps.entry is not none or jammed[chute_of(@traffic, bag)]
+    }
+  }
+
+  @edge.occupants.keys().all(family => {
+    not @traffic.families[family].assisted
+      or @bags_to_come(family).all(bag => jammed[cart_of(@traffic, bag).chute])
   })
-    and assisted.all(family => {
-      party = @traffic.families[family]
-      not party.has_missing_bag
-        or indexes(@chutes.size).all(index => jammed[index] or not @unloads(index, party.flight))
-    })
+}
+
+// A family's bags that have yet to enter the belt. If one wasn't loaded, it's also waiting for its
+// flight's bags that are on carts.
+fn Run.bags_to_come(self, family: Size) -> List<Size> {
+  proved require family < @traffic.families.size
+  claim never panics
+  claim every bag in result {
+    bag < @hall.journeys.size and @hall.journeys[bag].entry is none
+  }
+
+  party = @traffic.families[family]
+  own = @hall.owned[family].filter(bag => @hall.journeys[bag].entry is none)
+  if not party.has_missing_bag { return own }
+
+  flight_bags = @loaded.get(party.flight) else return own
+  own + flight_bags.filter(bag => @hall.journeys[bag].place() == :on_cart)
 }
 
 // Whether a chute's bag has been offered, and is longer than every gap on the belt.
@@ -50,18 +66,6 @@ fn Run.is_jammed(self, index: Size) -> Bool {
 
   bag = @chutes[index].queue.first() else return false
   @hall.journeys[bag].offered is not none and not @hall.has_gap_for(bag)
-}
-
-// Whether any of a flight's bags is still on a cart for this chute.
-fn Run.unloads(self, index: Size, flight: Int) -> Bool {
-  proved require index < @chutes.size
-  claim never panics
-  claim if result { not @chutes[index].is_done() }
-
-  @chutes[index].queue.any(bag => {
-    @hall.journeys[bag].stored is none
-      and @traffic.families[@traffic.bags[bag].family].flight == flight
-  })
 }
 
 // Whether a family that has a bag on the belt and has yet to arrive could take a place.

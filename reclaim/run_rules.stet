@@ -204,6 +204,14 @@ spec fn chute_of(traffic: Traffic, bag: Int) -> Int {
   }
 }
 
+spec fn are_bags_of(traffic: Traffic, loaded: Map<Int, List<Size>>) -> Bool {
+  opaque
+
+  every _, bags in loaded {
+    every bag in bags { bag < traffic.bags.size }
+  }
+}
+
 spec fn counts_the_carts(traffic: Traffic, to_unload: Map<Int, Int>, journeys: [Journey]) -> Bool {
   opaque
 

@@ -3,6 +3,7 @@ package carousel
 import (
 	"fmt"
 	"math/rand/v2"
+	"slices"
 	"testing"
 	"time"
 
@@ -35,6 +36,15 @@ var holdups = map[string]func(traffic *Traffic, wait Seconds){
 		for index := range 10 {
 			traffic.Bags = append(traffic.Bags, Bag{Family: 1 + index, Cart: 1, Length: 50})
 		}
+	},
+	"an assisted family that has the whole edge, and a bag that wasn't loaded": func(traffic *Traffic, wait Seconds) {
+		last := len(traffic.Families) - 1
+		traffic.Carts[0].Arrives = wait
+		traffic.Carts = append(traffic.Carts, Cart{Arrives: 1})
+		traffic.Families[0] = Family{Flight: -1, Width: 1500, Assisted: true, HasMissingBag: true}
+		traffic.Families[last].Flight = -1
+		traffic.Bags = slices.DeleteFunc(traffic.Bags, func(bag Bag) bool { return bag.Family == 0 })
+		traffic.Bags = append(traffic.Bags, Bag{Family: 1, Cart: 1, Length: 50})
 	},
 	"bags that weren't loaded": func(traffic *Traffic, wait Seconds) {
 		traffic.Carts[0].Arrives = wait
