@@ -43,6 +43,19 @@ waits they cost. In the table below, room for 205 bags does all that room for 50
 - In `Compare`, a flight alone has the whole store. It may use more of it than all the flights did
   together, since its carts don't wait behind theirs.
 
+## Assisted families
+A family with no bag on the belt steps back from the edge for one that has a bag there and can't find
+room. Set a family's `Assisted`, which is false by default, and it keeps its place until it leaves.
+It gets that place in its ordinary turn, and can make others step back as any family can. A family
+that finds no room clear of the assisted ones waits. `Compare` treats a family as assisted both alone
+and shared. To see what assistance costs the others, simulate the same plan with it and without.
+
+**There's one exception, since every run has to end.** With no porter, assisted families can lock the
+hall: their bags are stuck behind a full belt, whose owners can't get to the edge until they leave.
+Once nothing that comes later could free it, the first waiting family takes a place as if nobody were
+assisted. NOTES.md has the exact rule. You can tell that it happened from an assisted family's `Stand`
+that ends before its departure. A plan that can end without it is never affected.
+
 ## Running it
 You need Go 1.24 or later, and a C compiler for cgo.
 
@@ -104,9 +117,13 @@ gives an error that says where:
 The same plan always gives the same report, or names the same one of its mistakes from both calls.
 Goroutines may call at the same time.
 
-One large flight takes about 10 ms, and a month of hourly ones about 10 s, with a store or without.
-`Compare` takes twice as long. A jammed day that leaves 3,000 families waiting takes under 1 s, and a
-week that leaves 20,000 about 8 s.
+One large flight takes about 10 ms, and a month of hourly ones about 10 s, with a store or without,
+and with one family in fifty assisted or none. `Compare` takes twice as long. A jammed day that leaves
+3,000 families waiting takes under 1 s, and a week that leaves 20,000 about 8 s.
+
+With no porter, assisted families can make a jam last much longer, and so take longer to run. With one
+in fifty assisted, that week takes about six times as long. With everyone assisted, a day of hourly
+flights takes ten days to clear and about 10 s to run, and a month takes many minutes.
 
 A call can't be canceled, has no limit on its memory, and takes a step for each second that it
 simulates. The 31 days limit each time in the plan and not the run, since delays add up. With a
@@ -117,7 +134,7 @@ behave. The library's exports are in carousel.stet, and the simulation is in rec
 
 ## What's proved
 Of every call of the library's `simulate` or `compare`:
-- **It ends.** No plan can lock the hall. The proof doesn't say how soon: see the limits above.
+- **It ends.** No plan can lock the hall for good. The proof doesn't say how soon: see the limits above.
 - **It refuses a plan exactly when its parts don't fit together,** such as an index that's outside
   its list, or a family that's wider than every stretch between the walls.
 - **The run itself never panics,** unless its clock passes 100 million years. That doesn't cover
@@ -139,6 +156,7 @@ Of every report that `simulate` returns:
   bags. None picked up a bag or left before it had arrived.
 - A family stood at the edge only while it was in the hall, and in one place at a time. That place had
   its full width, and was clear of every wall and every other family.
+- If the carousel has a porter, no assisted family gave up a place before it left.
 - A bag that a family took off the belt was within reach, in that second, of a place that the family
   already held. Walls don't shorten reach.
 - A bag that a porter lifted was going by that porter and had made its laps, and its family took at
@@ -165,12 +183,16 @@ reclaim/run_ending.stet explains why a run ends. The proofs take Stet's standard
   which free place a family takes, who steps back, which bag a porter picks, and the wait for a bag
   that wasn't loaded. For both timing and choices, whole runs are compared with a separate model that
   moves the belt a centimeter at a time. Its plans are small, and large ones are only run to their end.
+- **That with no porter, an assisted family steps back only if the run could never end otherwise.**
+  Small generated plans are compared with a model in which it never does.
+- **That being assisted never gets a family a place ahead of its turn,** against the model, and by
+  marking and unmarking each family of a small generated plan.
 - **That a `Capacity` of `StorePeak` gives the same report again,** on small generated plans and on the
   sample planner's flight.
 - **That only one bag is stuck at a chute at a time,** which is what makes `Behind` the time behind
   other flights' bags, and 0 for a flight alone. The model counts both figures second by second.
 - **Speed:** that a large crowd doesn't make each second slower to run while it waits for the feed or
-  the store.
+  the store, and that one assisted family in fifty doesn't slow a month much.
 - **The other figures:** the median and 95th percentile of the waits, the timeline, the order of the
   flights and the stands, and that `Ended` is no later than the last departure.
 - **Which item an error names,** and its words.
