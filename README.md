@@ -122,7 +122,7 @@ and with one family in fifty assisted or none. `Compare` takes twice as long. A 
 3,000 families waiting takes under 1 s, and a week that leaves 20,000 about 8 s.
 
 With no porter, assisted families can make a jam last much longer, and so take longer to run. With one
-in fifty assisted, that week takes about six times as long. With everyone assisted, a day of hourly
+in fifty assisted, that week takes about seven times as long. With everyone assisted, a day of hourly
 flights takes ten days to clear and about 10 s to run, and a month takes many minutes.
 
 A call can't be canceled, has no limit on its memory, and takes a step for each second that it
