@@ -133,22 +133,26 @@ hosts/go/plan.go and report.go describe each field, and NOTES.md says how people
 behave. The library's exports are in carousel.stet, and the simulation is in reclaim/.
 
 ## What's proved
-Of every call of the library's `simulate` or `compare`:
-- **It ends.** No plan can lock the hall for good. The proof doesn't say how soon: see the limits above.
+The proofs are about the Stet code behind `Simulate` and `Compare`. The Go package around it is only
+tested.
+
+Of every call whose numbers are in range:
+- **It ends,** though with no porter an assisted family may have to step back for that. The proof
+  doesn't say how soon: see the limits above.
 - **It refuses a plan exactly when its parts don't fit together,** such as an index that's outside
   its list, or a family that's wider than every stretch between the walls.
 - **The run itself never panics,** unless its clock passes 100 million years. That doesn't cover
   working out the figures and the timeline afterward, or running out of memory.
 
-Of every report that `simulate` returns:
+Of every report that `Simulate` returns:
 - Each bag has exactly one trip, with its steps in order: cart, perhaps the store, belt, perhaps a
   porter's lift to the floor, and family. So it enters the belt once, and is in exactly one place at
   any time.
 - A bag was stored only after its cart had arrived and before its family was called, and then wasn't
   offered to the belt before it was due.
-- By those trips, `StorePeak` is exactly the most bags that took up room in any one second, and it's no
-  more than `Capacity`. If it's less, no bag was offered to the belt from its cart before its family
-  was called.
+- `StorePeak` is exactly the most bags that the trips show taking up room in any one second, and it's
+  no more than `Capacity`. Unless the store filled up at some point, it took every bag that left its
+  cart before its family was called.
 - No two bags ever lay on the same part of the belt, and each took up its full length.
 - Each bag entered at its cart's chute, no sooner than the cart arrived. In every second that it's
   reported as blocked, no gap that was long enough went by that chute.
@@ -160,31 +164,31 @@ Of every report that `simulate` returns:
 - A bag that a family took off the belt was within reach, in that second, of a place that the family
   already held. Walls don't shorten reach.
 - A bag that a porter lifted was going by that porter and had made its laps, and its family took at
-  least `floor_time` to find it.
+  least `FloorTime` to find it.
 - Each flight has one summary, whose counts and mean and longest waits are those of the reported trips
   and departures.
-- By those trips, a flight's `Blocked` is exactly the seconds, chute by chute, in which it had a bag
+- A flight's `Blocked` is exactly the seconds, chute by chute, in which the trips show it with a bag
   waiting at a blocked chute. `Blocked` less `Behind` is the time that its own bags were stuck.
 
-Of every list that `compare` returns:
-- The shared figures are the ones that `simulate` gives for the same plan.
+Of every list that `Compare` returns:
+- The shared figures are the ones that `Simulate` gives for the same plan.
 - A flight's counts, `Blocked`, `Behind`, and mean and longest waits alone are those of a run with
   just its own families and bags, and the extras are the differences.
 
-The claims are in carousel.stet, and reclaim/history.stet spells out most of them.
+The claims are in carousel.stet and reclaim/run.stet, and reclaim/history.stet spells out most of them.
 reclaim/run_ending.stet explains why a run ends. The proofs take Stet's standard library on trust.
 
 ## What's only tested or checked
 - **Timing:** that families, porters and chutes act as soon as they can, and no faster than their
-  `grab_time`, `lift_time` and `feed_time` allow. The proofs alone would allow a wait that's too long
-  or too short, a blocked time that's too short, a due bag that's fetched late, or a porter who never
-  lifts a bag.
+  `GrabTime`, `LiftTime` and `FeedTime` allow. The proofs alone would allow a wait or a blocked time
+  that's too long or too short, a due bag that's fetched late, or a porter who never lifts a bag.
 - **Choices:** the order of unloading and of due bags, which bags get room in a store that fills up,
   which free place a family takes, who steps back, which bag a porter picks, and the wait for a bag
   that wasn't loaded. For both timing and choices, whole runs are compared with a separate model that
   moves the belt a centimeter at a time. Its plans are small, and large ones are only run to their end.
-- **That with no porter, an assisted family steps back only if the run could never end otherwise.**
-  Small generated plans are compared with a model in which it never does.
+- **That with no porter, assisted families keep their places if the run can end that way.** Small
+  generated plans are compared with a model in which none ever steps back. When the run can't end that
+  way, more of them may step back than had to.
 - **That being assisted never gets a family a place ahead of its turn,** against the model, and by
   marking and unmarking each family of a small generated plan.
 - **That a `Capacity` of `StorePeak` gives the same report again,** on small generated plans and on the
