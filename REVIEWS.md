@@ -57,3 +57,48 @@ to 1000, and one cart at time 0 with `FeedTime` 2. `Reach` and `GrabTime` are 0.
    and then family 0 steps back anyway. The first two leave at 86,419 and 86,418. If family 2 has
    width 51, they leave at 37 and 36. README.md says that a lock is broken "once nothing that comes
    later could free it", which is sooner than NOTES.md's rule does here. Which should it be?
+
+## 2027-01-09, a second look
+**Bug: too many calls at once kill the planner's process.**
+- **Input.** In the sample planner's package, start 20,000 goroutines, as a sweep over many scenarios
+  would. Each calls `Simulate` once, for one flight that takes about 5 ms:
+
+      shape, traffic := belt(2), arrivals(4, fromLondon)
+      var wg sync.WaitGroup
+      for range 20000 {
+          wg.Add(1)
+          go func() { defer wg.Done(); carousel.Simulate(shape, traffic) }()
+      }
+      wg.Wait()
+
+- **Right answer.** 20,000 reports. hosts/go/carousel.go says that "any number of goroutines may call
+  it at once", and README.md gives no limit. The same calls, let through four at a time, all succeed
+  in 21 s and 82 MB.
+- **What happened.** The process exits with status 2, after `runtime: program exceeds 10000-thread
+  limit` and `fatal error: thread exhaustion`. It isn't an error or a panic that `recover` can catch,
+  so the finished results are lost too. On 4 cores that happened in all four runs of 20,000, with
+  `stet build` or `stet release`, and in one run of 15,000. A run of 10,000 finished, on 9,556 threads.
+
+**Tried,** from Go, and found no wrong answer. The last review's model came from NOTES.md, so these
+checks use none. I took 2,500 generated plans of up to 480 families, of which 342 locked, and changed
+each in ways that shouldn't matter: starting up to 30 days later, turning the carousel, splitting a
+wall, adding empty carts, an unused chute or a family with no bags, using extreme flight numbers, and
+running the traffic twice in a row. The figures stayed the same, and flights a week apart cost each
+other nothing in `Compare`. Also: `stet release` against `stet build`, which agreed on 600 plans;
+race, static and PIE builds; calls under Go's profiler; README.md's table; and the time taken by 24
+shapes of day and month, such as 3 m of edge, 30 pillars, tour groups, shuffled lists and 4,320 flights.
+
+**For the owner to decide**
+1. **Late owners make `Compare` slower than README.md's "twice as long".** Take the sample belt with
+   2 porters and 24 desks, and 30 days of hourly flights. `Simulate` takes 5 s and `Compare` 11 s. Let
+   one family on each flight arrive at 31 days, the nearest that a plan can get to a bag that's never
+   claimed, and they take 5 s and 38 s. Is that worth speeding up, or a line in README.md?
+2. **An assisted family's own late bag also puts off breaking a lock,** like the latecomer in the last
+   review's third question. Take its small belt, with a second chute at 500. Family 0 is assisted, has
+   width 200 and arrives at 0. Family 1 has width 100 and arrives at 10. The first cart has ten bags of
+   family 1's and then one of family 0's, and a cart at 3600 has another of family 0's, all of length
+   100. If that cart goes to the first chute, family 1 leaves at 38. If it goes to the second, family 1
+   leaves at 3,618, and family 0 has to step back anyway. This follows NOTES.md. Settle both together.
+3. **A planner that vendors its modules can't build.** After `go mod vendor`, `go build` stops with
+   `lib/carousel.h: No such file or directory`. README.md's `replace` works without vendoring, and
+   promises no more. Does the airport's planner vendor?
