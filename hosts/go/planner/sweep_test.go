@@ -1,0 +1,96 @@
+package main
+
+import (
+	"fmt"
+	"reflect"
+	"sync"
+	"sync/atomic"
+	"testing"
+	"time"
+
+	"carousel"
+)
+
+// A call returns its result, and the text of its error.
+type call func() (any, string)
+
+func simulating(shape carousel.Carousel, traffic carousel.Traffic) call {
+	return func() (any, string) {
+		report, err := carousel.Simulate(shape, traffic)
+		return report, fmt.Sprint(err)
+	}
+}
+
+func comparing(shape carousel.Carousel, traffic carousel.Traffic) call {
+	return func() (any, string) {
+		effects, err := carousel.Compare(shape, traffic)
+		return effects, fmt.Sprint(err)
+	}
+}
+
+// Starts `count` goroutines, each of which makes the next of the calls once.
+func expectAnswersAsIfAlone(t *testing.T, count int, calls ...call) {
+	t.Helper()
+	results, errors := make([]any, len(calls)), make([]string, len(calls))
+	for kind, call := range calls {
+		results[kind], errors[kind] = call()
+	}
+
+	var callers sync.WaitGroup
+	var wrong atomic.Int64
+	for index := range count {
+		callers.Add(1)
+		go func() {
+			defer callers.Done()
+			kind := index % len(calls)
+			if result, err := calls[kind](); err != errors[kind] || !reflect.DeepEqual(result, results[kind]) {
+				wrong.Add(1)
+			}
+		}()
+	}
+	callers.Wait()
+	if wrong.Load() > 0 {
+		t.Errorf("%d of %d calls got another answer than they do alone", wrong.Load(), count)
+	}
+}
+
+func TestALargeSweep(t *testing.T) {
+	if testing.Short() {
+		t.Skip("slow/sweep.sh runs this")
+	}
+	good, bad := arrivals(fewDesks, fromLondon), arrivals(fewDesks, fromLondon)
+	bad.Bags[0].Cart = 9999
+	expectAnswersAsIfAlone(t, 20_000, simulating(belt(2), good), comparing(belt(2), good), simulating(belt(2), bad))
+	expectAnswersAsIfAlone(t, 20_000, simulating(belt(2), good))
+}
+
+func TestAShortCallDoesNotWaitForLongOnes(t *testing.T) {
+	short := arrivals(fewDesks, fromLondon)
+	for _, load := range []struct{ calls, days int }{{16, 7}, {48, 2}} {
+		long := arrivals(manyDesks, regularFlights(load.days*24, 60*minute)...)
+		var starting, running sync.WaitGroup
+		var ended atomic.Int64
+		starting.Add(load.calls)
+		running.Add(load.calls)
+		for range load.calls {
+			go func() {
+				defer running.Done()
+				starting.Done()
+				if _, err := carousel.Simulate(belt(2), long); err != nil {
+					t.Error(err)
+				}
+				ended.Add(1)
+			}()
+		}
+		starting.Wait()
+		time.Sleep(50 * time.Millisecond) // for them to get into the library
+
+		if _, err := carousel.Simulate(belt(2), short); err != nil {
+			t.Error(err)
+		}
+		if sooner := ended.Load(); sooner > 0 {
+			t.Errorf("%d of %d long calls ended before the short one", sooner, load.calls)
+		}
+		running.Wait()
+	}
+}
