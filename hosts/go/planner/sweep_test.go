@@ -2,7 +2,10 @@ package main
 
 import (
 	"fmt"
+	"math/rand/v2"
 	"reflect"
+	"runtime"
+	"runtime/pprof"
 	"sync"
 	"sync/atomic"
 	"testing"
@@ -62,6 +65,31 @@ func TestALargeSweep(t *testing.T) {
 	bad.Bags[0].Cart = 9999
 	expectAnswersAsIfAlone(t, 20_000, simulating(belt(2), good), comparing(belt(2), good), simulating(belt(2), bad))
 	expectAnswersAsIfAlone(t, 20_000, simulating(belt(2), good))
+}
+
+// Go ends a process that has 10,000 threads, so their number mustn't grow with the number of calls.
+// Each kind of call has a sweep to itself, since it could hide among others that take turns.
+func TestASweepOfAnyKindNeedsOnlyHundredsOfThreads(t *testing.T) {
+	limit := 600 + 2*runtime.NumCPU()
+	seed := rand.Uint64()
+	rng := rand.New(rand.NewPCG(seed, 0))
+	for name, calling := range map[string]func(carousel.Carousel, carousel.Traffic) call{
+		"Simulate": simulating,
+		"Compare":  comparing,
+	} {
+		shape := withStore(belt(rng.IntN(3)), rng.IntN(2)*smallStore)
+		good := arrivals(fewDesks+rng.IntN(manyDesks), flight{number: rng.IntN(1000), families: 150 + rng.IntN(100)})
+		unsound, outOfRange := arrivals(fewDesks, fromLondon), arrivals(fewDesks, fromLondon)
+		unsound.Bags[rng.IntN(len(unsound.Bags))].Cart = -1
+		outOfRange.Bags[rng.IntN(len(outOfRange.Bags))].Length = 0
+
+		for _, traffic := range []carousel.Traffic{good, unsound, outOfRange} {
+			expectAnswersAsIfAlone(t, 2000+rng.IntN(500), calling(shape, traffic))
+			if threads := pprof.Lookup("threadcreate").Count(); threads > limit {
+				t.Fatalf("seed %d: calls of %s needed %d threads, and the limit is %d", seed, name, threads, limit)
+			}
+		}
+	}
 }
 
 func TestAShortCallDoesNotWaitForLongOnes(t *testing.T) {
