@@ -30,6 +30,7 @@ that never comes to it. The other choices are to refuse such a plan, or to have 
 13. An assisted family keeps its place until it leaves, unless the run could then never end.
 14. Being assisted never gets a family a place ahead of its turn.
 15. With no assisted family, the hall is never locked, and the rules for assistance change no answer.
+16. However many calls are made at once, each gets the answer that it would get alone.
 
 ## Other rules
 - An index that's outside its list, even a negative or huge one, is refused as referring to an item

@@ -115,7 +115,10 @@ gives an error that says where:
     carousel: bag 3 is on a cart that doesn't exist
 
 The same plan always gives the same report, or names the same one of its mistakes from both calls.
-Goroutines may call at the same time.
+
+Any number of goroutines may call at the same time, and each gets the answer that it would get alone.
+Up to 256 calls, and one more for each core, run at once. The rest wait for a turn, so a short call
+waits for long ones only when there are that many.
 
 One large flight takes about 10 ms, and a month of hourly ones about 10 s, with a store or without,
 and with one family in fifty assisted or none. `Compare` takes twice as long. A jammed day that leaves
@@ -203,3 +206,5 @@ reclaim/run_ending.stet explains why a run ends. The proofs take Stet's standard
 - **The Go package,** which copies plans in and reports out. It checks the numbers' ranges on every
   call. Each field is tested at both ends of its range and beyond them. A panic in the library comes
   back as an error too.
+- **Many calls at once:** that each gets its own answer, that thousands need only hundreds of threads,
+  and that a short one doesn't wait for a few dozen long ones. slow/sweep.sh makes 20,000.

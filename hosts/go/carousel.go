@@ -1,5 +1,6 @@
 // Package carousel simulates a baggage carousel, by calling a library that's written in Stet.
-// It keeps no state, so any number of goroutines may call it at once.
+// Any number of goroutines may call it at once, and each gets the answer that it would get alone.
+// When there are hundreds of calls, the later ones wait for a turn.
 package carousel
 
 // #cgo LDFLAGS: ${SRCDIR}/lib/libcarousel.a
@@ -68,7 +69,14 @@ type call struct {
 	pinner runtime.Pinner
 }
 
+// Each call in the library has a thread to itself, and Go ends a process that has 10,000 threads. A
+// call that's waiting for a turn needs none. There are enough turns to use every core, and far more,
+// so that a short call isn't kept waiting by long ones.
+var turns = make(chan struct{}, runtime.NumCPU()+256)
+
 func beginCall() *call {
+	turns <- struct{}{}
+
 	// The library keeps the reason that a call stopped with its thread.
 	runtime.LockOSThread()
 	return &call{heap: (*C.carousel_Heap)(C.calloc(1, C.sizeof_carousel_Heap))}
@@ -79,6 +87,7 @@ func (c *call) end() {
 	C.free(unsafe.Pointer(c.heap))
 	c.pinner.Unpin()
 	runtime.UnlockOSThread()
+	<-turns
 }
 
 func stopped() error {
