@@ -1,5 +1,5 @@
 import ./reclaim/model
-import ./reclaim/plan { Capacity, Cart, Family, Porter, Seconds, Store }
+import ./reclaim/plan { Bag, Capacity, Cart, Family, Porter, Seconds, Store }
 import ./reclaim/ring { Arc, Centimeters, Position }
 import ./reclaim/samples { bag, cart, family, small_carousel }
 import ./reclaim/sharing { Extra }
@@ -352,6 +352,43 @@ test "one assisted family steps back as soon as the hall is locked" {
   expect spells_of(report, 0) == [(0, 0, 110), (100, 118, 119)]
   expect spells_of(report, 1) == [(100, 0, 118)] and spells_of(report, 2)[0].1 == 110
   _ = expect_figures_of_model((two_places(), locked()))
+}
+
+// Families of these widths fill the edge. Ten bags of one more family's fill the belt by second 20,
+// and a bag for each of the others is stuck behind them.
+fn locked_out(width: Centimeters, by_widths: [Centimeters], assisted: [Size]) -> Traffic {
+  var families = by_widths.map(each => Family { ..brisk_family(0, 1), width: each })
+  for index in assisted { families[index].assisted = true }
+  families.push(Family { ..brisk_family(10, 1), width })
+
+  others = List<Bag>.filled_by(by_widths.size, owner => bag(owner))
+  Traffic { families, carts: [cart(0)], bags: List.filled(10, bag(by_widths.size)) + others }
+}
+
+test "a lock moves one assisted family, if that one's place is wide enough" {
+  report = simulate(two_places(), locked_out(100, [60, 140], assisted: [0, 1]))
+  expect spells_of(report, 0) == [(0, 0, 38)]
+  expect spells_of(report, 1) == [(60, 0, 20), (60, 37, 40)]
+  expect spells_of(report, 2) == [(60, 20, 37)]
+  expect report.history.departures == [38, 40, 37]
+}
+
+test "a lock is broken at the first place downstream, of those that move equally few" {
+  report = simulate(two_places(), locked_out(100, [100, 100], assisted: [0, 1]))
+  expect spells_of(report, 2) == [(0, 20, 38)] and report.history.departures == [27, 26, 38]
+}
+
+test "a lock moves two assisted families, if both places are needed" {
+  report = simulate(two_places(), locked_out(200, [60, 140], assisted: [0, 1]))
+  expect spells_of(report, 0)[0] == (0, 0, 20) and spells_of(report, 1)[0] == (60, 0, 20)
+  expect report.history.departures == [42, 45, 36]
+}
+
+test "a lock moves more families, if fewer of them are assisted" {
+  report = simulate(two_places(), locked_out(100, [50, 50, 30, 30, 40], assisted: [0, 1, 4]))
+  expect spells_of(report, 5) == [(50, 20, 37)]
+  expect spells_of(report, 0) == [(0, 0, 38)] and spells_of(report, 4) == [(160, 0, 48)]
+  expect report.history.departures == [38, 40, 43, 45, 48, 37]
 }
 
 test "a locked hall doesn't wait for a flight that can't unlock it" {
