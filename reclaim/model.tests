@@ -259,7 +259,8 @@ fn Model.cells_of(self, arc: Arc) -> List<Int> { upto(arc.length).map(at => @cel
 
 fn Model.standing(self) -> List<Stand> { @stands.filter(stand => stand.until == still_there) }
 
-fn Model.first_place(self, family: Int, pushing: Pushing) -> Arc? {
+// The first place downstream, of those where the fewest assisted families stand.
+fn Model.best_place(self, family: Int, pushing: Pushing) -> Arc? {
   firm = @standing().filter(stand => match pushing {
     :nobody => true
     :unassisted => @has_bag_on_belt(stand.family) or @traffic.families[stand.family].assisted
@@ -268,31 +269,38 @@ fn Model.first_place(self, family: Int, pushing: Pushing) -> Arc? {
 
   taken = (@carousel.walls + firm.map(stand => stand.place)).flat_map(arc => @cells_of(arc))
   chute = @bags_of(family).first().map(bag => @traffic.carts[@traffic.bags[bag].cart].chute) else 0
+  var best: Arc? = none
   for ahead in 0..@carousel.length {
     start = @cell(@carousel.chutes[chute] + ahead)
     place = Arc { start, length: @traffic.families[family].width }
-    if not @cells_of(place).any(at => taken.has(at)) { return place }
+    if @cells_of(place).any(at => taken.has(at)) { continue }
+    if not (best is some(earlier) and @assisted_in(earlier) <= @assisted_in(place)) { best = place }
   }
 
-  none
+  best
+}
+
+fn Model.standing_in(self, place: Arc) -> List<Stand> {
+  wanted = @cells_of(place)
+  @standing().filter(stand => @cells_of(stand.place).any(at => wanted.has(at)))
+}
+
+fn Model.assisted_in(self, place: Arc) -> Int {
+  @standing_in(place).count(stand => @traffic.families[stand.family].assisted)
 }
 
 fn Model.place(edit self, family: Size, pushing: Pushing) {
   if @stand_of(family) is not none or @departures[family] is not none { return }
 
-  place = @first_place(family, pushing) else return
-  wanted = @cells_of(place)
-  for stand in @standing() {
-    if @cells_of(stand.place).any(at => wanted.has(at)) { @step_back(stand.family) }
-  }
-
+  place = @best_place(family, pushing) else return
+  for stand in @standing_in(place) { @step_back(stand.family) }
   @stands.push(Stand { family, place, from: @now, until: still_there })
 }
 
 fn Model.is_locked(self) -> Bool {
   if not @carousel.porters.is_empty() { return false }
   for family in upto(@traffic.families.size).filter(each => @has_bag_on_belt(each)) {
-    if @stand_of(family) is not none or @first_place(family, :unassisted) is not none {
+    if @stand_of(family) is not none or @best_place(family, :unassisted) is not none {
       return false
     }
   }
@@ -409,6 +417,31 @@ test "a run agrees with the model on plans with and without a stored bag that ge
 
 test "a run with assisted families agrees with the model" (seed: Int) {
   _ = expect_agreement(samples.plan_with_assistance(seed))
+}
+
+test "a run that's likely to lock agrees with the model" (seed: Int) {
+  _ = expect_agreement(samples.plan_likely_to_lock(seed))
+}
+
+// How many assisted families stepped back in each second in which any did.
+fn moved_by_locks(traffic: Traffic, history: History) -> List<Int> {
+  var moved = Map<Int, Int>()
+  for stand in history.stands {
+    if traffic.families[stand.family].assisted and stand.until != history.departures[stand.family] {
+      moved.increment(stand.until)
+    }
+  }
+
+  moved.values()
+}
+
+test "a run agrees with the model on locks that move one assisted family, and several" {
+  locks = upto(200).flat_map(seed => {
+    sample = samples.plan_likely_to_lock(seed)
+    moved_by_locks(sample.1, expect_agreement(sample))
+  })
+
+  expect locks.count(moved => moved == 1) >= 50 and locks.count(moved => moved > 1) >= 50
 }
 
 // Returns how a small plan ends if no assisted family ever steps back, or none if it doesn't. This

@@ -704,6 +704,14 @@ fn Run.take_any_place(edit self, family: Size) {
   claim never panics
   claim @edge.occupants.has(family)
 
+  // No place that's clear of the walls would have moved fewer assisted families.
+  claim every start: Position {
+    place = ring.Arc { start, length: @traffic.families[family].width }
+    if start < @carousel.length and ring.is_free(@carousel.walls, place, @carousel.length) {
+      assisted_moved(@traffic, old @edge, @edge) <= assisted_in(@traffic, old @edge, place)
+    }
+  }
+
   @offer_places([family], Set.of(@edge.occupants.keys()))
 }
 

@@ -81,6 +81,36 @@ pub fn plan_with_assistance(seed: Int) -> (Carousel, Traffic) {
   (carousel, Traffic { ..traffic, families })
 }
 
+// A plan with no porter, in which narrow families, most of them assisted, fill the edge. Their bags
+// are behind those of a few wider families that come later.
+pub fn plan_likely_to_lock(seed: Int) -> (Carousel, Traffic) {
+  var rng = random.new(seed)
+  length = rng.between(12, 24)
+  closed = rng.below(length - 7)
+  carousel = Carousel {
+    length,
+    speed: rng.between(2, 5),
+    chutes: List<ring.Position>.filled_by(rng.between(1, 2), _ => rng.below(length)),
+    walls: random_walls(edit rng, closed, length),
+  }
+
+  early = List<Family>.filled_by(rng.between(4, 10), _ => Family {
+    ..family(rng.below(3), rng.between(1, 5)),
+    assisted: rng.chance(0.75),
+  })
+
+  late = List<Family>.filled_by(rng.between(1, 3), _ => Family {
+    ..family(rng.between(3, 20), rng.between(3, 8)),
+    assisted: rng.chance(0.25),
+  })
+
+  carts = List<Cart>.filled_by(carousel.chutes.size, chute => cart(0, chute))
+  owners = List<Int>.filled_by(10, _ => early.size + rng.below(late.size))
+    + List<Int>.filled_by(early.size, owner => owner)
+  bags = owners.map(owner => bag(owner, rng.between(4, 8), rng.below(carts.size)))
+  (carousel, Traffic { families: early + late, carts, bags })
+}
+
 // Walls in no order, which may overlap or leave gaps, and all lie within `closed` centimeters. In
 // half of the plans, one of them fills that whole stretch.
 fn random_walls(edit rng: random.Rng, closed: Int, length: Int) -> List<Arc> {
