@@ -31,6 +31,7 @@ that never comes to it. The other choices are to refuse such a plan, or to have 
 14. Being assisted never gets a family a place ahead of its turn.
 15. With no assisted family, the hall is never locked, and the rules for assistance change no answer.
 16. However many calls are made at once, each gets the answer that it would get alone.
+17. Breaking a lock moves as few assisted families as any place for that family could.
 
 ## Other rules
 - An index that's outside its list, even a negative or huge one, is refused as referring to an item
@@ -62,9 +63,10 @@ that never comes to it. The other choices are to refuse such a plan, or to have 
   - Every bag that an assisted family at the edge is waiting for has to go by a *jammed* chute, whose
     offered bag is longer than every gap on the belt. A family whose bag wasn't loaded is also waiting
     for its flight's bags that are on carts.
-- In a locked hall, the first in turn of the families that are there with a bag on the belt takes a
-  place as if nobody were assisted. The rest then choose as usual. An assisted family that stepped
-  back waits for its turn like any other.
+- In a locked hall, the first in turn of the families that are there with a bag on the belt takes the
+  place, clear of walls, that makes the fewest assisted families step back. Among those, it takes the
+  first downstream. Others who stand there step back too, but aren't counted. The rest then choose as
+  usual. An assisted family that stepped back waits for its turn like any other.
 - A wall only says where nobody stands, so reach goes past its end.
 - A family can grab from the second after it takes its place, and grabs one bag at a time. It can
   reach a bag if any part of it comes within reach during that second.

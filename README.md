@@ -52,9 +52,13 @@ and shared. To see what assistance costs the others, simulate the same plan with
 
 **There's one exception, since every run has to end.** With no porter, assisted families can lock the
 hall: their bags are stuck behind a full belt, whose owners can't get to the edge until they leave.
-Once nothing that comes later could free it, the first waiting family takes a place as if nobody were
-assisted. NOTES.md has the exact rule. You can tell that it happened from an assisted family's `Stand`
-that ends before its departure. A plan that can end without it is never affected.
+Once nothing that comes later could free it, the first waiting family takes the place that makes the
+fewest assisted families step back. NOTES.md has the exact rule. You can tell that it happened from an
+assisted family's `Stand` that ends before its departure. A plan that can end without it is never
+affected.
+
+- **It's the fewest for each lock, and not over the whole run.** Another place might have moved more at
+  first, and saved a later lock.
 
 ## Running it
 You need Go 1.24 or later, and a C compiler for cgo.
@@ -144,6 +148,8 @@ Of every call whose numbers are in range:
   doesn't say how soon: see the limits above.
 - **It refuses a plan exactly when its parts don't fit together,** such as an index that's outside
   its list, or a family that's wider than every stretch between the walls.
+- **The place that breaks a lock moves as few assisted families** as any place for that family that's
+  clear of the walls. When the hall is locked, and which family breaks the lock, are only tested.
 - **The run itself never panics,** unless its clock passes 100 million years. That doesn't cover
   working out the figures and the timeline afterward, or running out of memory.
 
@@ -191,7 +197,7 @@ reclaim/run_ending.stet explains why a run ends. The proofs take Stet's standard
   moves the belt a centimeter at a time. Its plans are small, and large ones are only run to their end.
 - **That with no porter, assisted families keep their places if the run can end that way.** Small
   generated plans are compared with a model in which none ever steps back. When the run can't end that
-  way, more of them may step back than had to.
+  way, more of them may step back over the whole run than had to.
 - **That being assisted never gets a family a place ahead of its turn,** against the model, and by
   marking and unmarking each family of a small generated plan.
 - **That a `Capacity` of `StorePeak` gives the same report again,** on small generated plans and on the

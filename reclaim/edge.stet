@@ -180,15 +180,38 @@ pub fn Edge.place(
   }
 
   place = @find_place(width, chute, yielding) else return false
+  @occupy(family, place, now)
+  true
+}
+
+// Gives a family a place. Whoever stands on any part of it steps back.
+pub fn Edge.occupy(edit self, family: Size, place: Arc, now: Int) {
+  proved require @is_as_of(now) and not @occupants.has(family)
+  proved require place.start < @length and ring.is_free(@walls, place, @length)
+  claim never panics
+  claim @remembers(old self, now)
+  claim @follows(old self, now, newcomer: family) and @is_as_of(now)
+  claim @occupants.get(family) == Occupant { place, since: now }
+  claim every other, theirs in old @occupants {
+    ring.overlap(theirs.place, place, @length) != (@occupants.get(other) == theirs)
+  }
+
+  claim every stand in @finished {
+    (old @finished).has(stand) or ring.overlap(stand.place, place, @length)
+  }
+
   others = @occupants.keys()
   for at, other in others {
     invariant @remembers(old self, now)
     invariant @follows(old self, now, newcomer: none) and @is_as_of(now)
     invariant every staying, theirs in old @occupants {
-      yielding.has(staying) or @occupants.get(staying) == theirs
+      ring.overlap(theirs.place, place, @length) or @occupants.get(staying) == theirs
     }
 
-    invariant every stand in @finished { (old @finished).has(stand) or yielding.has(stand.family) }
+    invariant every stand in @finished {
+      (old @finished).has(stand) or ring.overlap(stand.place, place, @length)
+    }
+
     invariant every remaining, theirs in @occupants {
       others[at..].has(remaining) or not ring.overlap(theirs.place, place, @length)
     }
@@ -199,7 +222,6 @@ pub fn Edge.place(
   }
 
   @occupants[family] = Occupant { place, since: now }
-  true
 }
 
 // Frees a family's place, if it has one.

@@ -102,3 +102,88 @@ spec fn are_blocked(
 pub spec fn is_free(taken: [Arc], place: Arc, length: Centimeters) -> Bool {
   every arc in taken { not overlap(arc, place, length) }
 }
+
+// Returns the place for something of `size` that overlaps nothing in `taken`, and as few as it can
+// of `avoided`. Of several such places, it's the first from `from` onward.
+pub fn least_crowded(
+  taken: [Arc],
+  avoided: [Arc],
+  size: Centimeters,
+  from: Position,
+  length: Centimeters,
+) -> Arc? {
+  proved require from < length and every arc in taken + avoided { arc.start < length }
+  claim never panics
+  claim if result is some(best) {
+    best.length == size and best.start < length and is_free(taken, best, length)
+  }
+
+  claim every start: Position {
+    place = Arc { start, length: size }
+    if start < length and is_free(taken, place, length) {
+      result is some(best) and is_as_good(best, place, avoided, from, length)
+    }
+  }
+
+  // Any other place could move back a centimeter, and overlap nothing more.
+  starts = [from] + (taken + avoided).map(arc => end_of(arc, length))
+  places = starts.map(start => Arc { start, length: size })
+  free = places.filter(place => not taken.any(arc => overlap(arc, place, length)))
+  prove every start: Position {
+    place = Arc { start, length: size }
+    if start < length and is_free(taken, place, length) {
+      any better in free { is_as_good(better, place, avoided, from, length) }
+    }
+  } by {
+    moves_back(taken, avoided, Arc { start, length: size }, from, length, free)
+  }
+
+  free.min_by(place => (overlaps(avoided, place, length), distance(from, place.start, length)))
+}
+
+// The first point after an arc.
+fn end_of(arc: Arc, length: Centimeters) -> Position { (arc.start + arc.length) % length }
+
+// How many of these arcs a place overlaps.
+pub fn overlaps(arcs: [Arc], place: Arc, length: Centimeters) -> Int {
+  arcs.count(arc => overlap(arc, place, length))
+}
+
+// Whether `a` overlaps fewer of `avoided` than `b` does, or as many and is no further from `from`.
+spec fn is_as_good(a: Arc, b: Arc, avoided: [Arc], from: Position, length: Centimeters) -> Bool {
+  (avoided.count(arc => overlap(arc, a, length)), distance(from, a.start, length))
+    <= (avoided.count(arc => overlap(arc, b, length)), distance(from, b.start, length))
+}
+
+// A free place that moves back gets no worse, until it starts at `from` or at the end of an arc.
+proof fn moves_back(
+  taken: [Arc],
+  avoided: [Arc],
+  place: Arc,
+  from: Position,
+  length: Centimeters,
+  tried: [Arc],
+) {
+  decreases distance(from, place.start, length)
+  require from < length and every arc in taken + avoided { arc.start < length }
+  require every start: Position {
+    other = Arc { start, length: place.length }
+    if is_free(taken, other, length)
+        and (start == from or any arc in taken + avoided { start == end_of(arc, length) }) {
+      tried.has(other)
+    }
+  }
+
+  claim if place.start < length and is_free(taken, place, length) {
+    any better in tried { is_as_good(better, place, avoided, from, length) }
+  }
+
+  if place.start < length and is_free(taken, place, length) and not tried.has(place) {
+    back = Arc { ..place, start: if place.start == 0 { length - 1 } else { place.start - 1 } }
+    prove every arc in taken + avoided {
+      if overlap(arc, back, length) { overlap(arc, place, length) }
+    }
+
+    moves_back(taken, avoided, back, from, length, tried)
+  }
+}

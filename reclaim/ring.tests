@@ -20,3 +20,12 @@ test "a gap has to start in the part that's searched" {
   expect first_gap([arc(0, 30)], 10, arc(0, 30), 100) is none
   expect first_gap([arc(0, 30)], 10, arc(0, 31), 100) == arc(30, 10)
 }
+
+test "the least crowded place may start inside what it avoids, or at the end of what's taken" {
+  avoided = [arc(0, 40), arc(40, 5), arc(45, 5), arc(70, 30)]
+  taken = [arc(50, 20)]
+  expect least_crowded(taken, avoided, 20, 10, 100) == arc(10, 20)
+  expect least_crowded(taken, avoided, 20, 25, 100) == arc(70, 20)
+  expect least_crowded(taken, avoided, 35, 25, 100) == arc(0, 35)
+  expect least_crowded(taken, avoided, 81, 25, 100) is none
+}

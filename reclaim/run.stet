@@ -690,15 +690,15 @@ fn Run.place_urgent_families(edit self) {
   @offer_places(urgent, yielding)
   prove keeps_places(@hall, @edge, old @edge)
   if @is_locked() {
-    // Every run has to end, so the first in turn takes a place as if nobody were assisted.
-    @take_any_place(urgent[0])
+    // Every run has to end, so the first in turn takes a place from assisted families.
+    @break_lock(urgent[0])
     @offer_places(urgent, yielding)
     prove @edge.occupants.has(urgent[0]) and @is_awaiting_a_bag()
   }
 }
 
-// Gives a family the first place downstream, whoever is standing there.
-fn Run.take_any_place(edit self, family: Size) {
+// Gives a family the place where the fewest assisted families stand, whoever else is there.
+fn Run.break_lock(edit self, family: Size) {
   proved require @crowd.present.has(family) and not @edge.occupants.has(family)
   proved require @carousel.porters.is_empty()
   claim never panics
@@ -712,7 +712,21 @@ fn Run.take_any_place(edit self, family: Size) {
     }
   }
 
-  @offer_places([family], Set.of(@edge.occupants.keys()))
+  assisted = @edge.occupants.keys().filter(other => @traffic.families[other].assisted)
+  avoided = assisted.map(other => @edge.occupants[other].place)
+  width = @traffic.families[family].width
+  near = first_chute(@carousel, @traffic, @hall.owned[family])
+  best = ring.least_crowded(@edge.walls, avoided, width, near, @edge.length)
+    else panic("a sound plan has a place for each family")
+
+  prove every place: ring.Arc {
+    assisted_in(@traffic, @edge, place)
+      == avoided.count(arc => ring.overlap(arc, place, @edge.length))
+  }
+
+  @edge.occupy(family, best, @hall.now)
+  prove assisted_moved(@traffic, old @edge, @edge) == assisted_in(@traffic, old @edge, best)
+  proof still_grabbed_within_reach(old self, @edge)
 }
 
 // The families in the hall that have a bag on the belt and no place, in order of arrival.
@@ -795,8 +809,7 @@ fn Run.can_only_wait(self, family: Size) -> Bool {
 // Each family in turn that has no place takes a free one, or else one from those in `yielding`.
 fn Run.offer_places(edit self, families: [Size], yielding: Set<Size>) {
   proved require every family in families { @crowd.present.has(family) }
-  proved require @carousel.porters.is_empty()
-    or every family in yielding { not is_assisted(@traffic, family) }
+  proved require every family in yielding { not is_assisted(@traffic, family) }
   claim never panics
   claim every other, theirs in (old @edge).occupants {
     yielding.has(other) or @edge.occupants.get(other) == theirs
@@ -834,8 +847,7 @@ fn Run.offer_places(edit self, families: [Size], yielding: Set<Size>) {
     width = @traffic.families[family].width
     if width > widest or @edge.occupants.has(family) { continue }
 
-    chute = if @hall.owned[family].first() is some(bag) { cart_of(@traffic, bag).chute } else { 0 }
-    near = @carousel.chutes[chute]
+    near = first_chute(@carousel, @traffic, @hall.owned[family])
     if @edge.place(family, width, near, Set(), @hall.now) { continue }
     if yielding.is_empty() or not @edge.place(family, width, near, yielding, @hall.now) {
       widest = width - 1
@@ -843,4 +855,9 @@ fn Run.offer_places(edit self, families: [Size], yielding: Set<Size>) {
   }
 
   proof still_grabbed_within_reach(old self, @edge)
+}
+
+// Where a family with these bags starts to look for a place.
+fn first_chute(carousel: Carousel, traffic: Traffic, bags: [Size]) -> Position {
+  carousel.chutes[if bags.first() is some(bag) { cart_of(traffic, bag).chute } else { 0 }]
 }
