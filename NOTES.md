@@ -1,12 +1,7 @@
 # Notes
 
 ## Open questions
-**What should happen when assisted families lock the hall?** They're never to step back, but rule 7
-says that every run ends, and some plans can't have both. Say that an assisted family has the only
-place, and its bag is stuck at the chute because the belt is full of another family's bags. With no
-porter, each would wait for the other for ever. For now rule 7 wins, and the assisted family steps
-back, but only once the hall is *locked*, as "Other rules" defines it. A plan that can end without
-that never comes to it. The other choices are to refuse such a plan, or to have staff clear the belt.
+None.
 
 ## Rules that must always hold
 1. A bag enters only a gap that's long enough for it, so no bag ever lies on another.

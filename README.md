@@ -52,13 +52,17 @@ and shared. To see what assistance costs the others, simulate the same plan with
 
 **There's one exception, since every run has to end.** With no porter, assisted families can lock the
 hall: their bags are stuck behind a full belt, whose owners can't get to the edge until they leave.
-Once nothing that comes later could free it, the first waiting family takes the place that makes the
-fewest assisted families step back. NOTES.md has the exact rule. You can tell that it happened from an
-assisted family's `Stand` that ends before its departure. A plan that can end without it is never
-affected.
+The plan isn't refused, and staff don't clear the belt. Instead the first waiting family takes the
+place that makes the fewest assisted families step back. NOTES.md has the exact rule. You can tell that
+it happened from an assisted family's `Stand` that ends before its departure. A plan that can end
+without it is never affected. There are two limits:
 
 - **It's the fewest for each lock, and not over the whole run.** Another place might have moved more at
   first, and saved a later lock.
+- **The hall may wait for something that turns out not to help.** It isn't locked while a family that's
+  still to come has a bag on the belt and would find a place. Nor is it while an assisted family at the
+  edge is waiting for a bag at a chute that isn't jammed, as on a late cart. So families can wait a day
+  for such a latecomer or cart, and the assisted one then step back anyway.
 
 ## Running it
 You need Go 1.24 or later, and a C compiler for cgo.

@@ -427,6 +427,28 @@ test "assisted families keep their places if one's short bag is still to come by
   expect report.history.departures.all(left => left > 90_000)
 }
 
+test "a hall waits for a latecomer with room to stand, even one that turns out not to help" {
+  families = [
+    Family { ..brisk_family(0, 1), width: 150, assisted: true },
+    brisk_family(10, 1),
+    Family { ..brisk_family(86_400, 1), width: 50 },
+  ]
+
+  bags = [bag(2, length: 50)] + List.filled(9, bag(1)) + [bag(0, length: 150)]
+  report = simulate(two_places(), Traffic { families, carts: [cart(0)], bags })
+  expect spells_of(report, 0)[0] == (0, 0, 86_403)
+  expect report.history.departures == [86_419, 86_418, 86_403]
+}
+
+test "a hall waits for a late cart at a chute that isn't jammed, even one that doesn't help" {
+  (chute, steps_back, leaves) = each((0, 20, 38), (1, 3600, 3618))
+  var traffic = locked_out(100, [200], assisted: [0])
+  traffic.carts.push(cart(3600, chute))
+  traffic.bags.push(bag(0, on_cart: 1))
+  report = simulate(Carousel { ..two_places(), chutes: [0, 500] }, traffic)
+  expect spells_of(report, 0)[0] == (0, 0, steps_back) and report.history.departures[1] == leaves
+}
+
 test "being assisted doesn't get a family its first place any sooner" (seed: Int) {
   (carousel, traffic) = samples.plan_with_assistance(seed)
   report = simulate(carousel, traffic)
