@@ -1,5 +1,6 @@
 #!/bin/sh
-# Checks that a planner that vendors its modules builds from the vendored copy alone.
+# Checks that a planner that vendors its modules builds from the vendored copy alone, and gets the
+# same answers. The callers are README.md's example and the sample planner.
 set -e
 
 work=$(mktemp -d)
@@ -13,6 +14,8 @@ done
 stet build carousel.stet --lib c -o "$work/package/lib"
 
 sed -n '/^```go$/,/^```$/p' README.md | grep -v '^```' > "$work/caller/main.go"
+cp -R hosts/go/planner "$work/caller"
+rm "$work"/caller/planner/*_test.go
 cd "$work/caller"
 cat > go.mod <<END
 module caller
@@ -26,8 +29,11 @@ END
 
 go run . > ../example.txt
 echo "65 seconds" | diff - ../example.txt
+go run ./planner > ../direct.txt
 
 go mod vendor
 rm -r ../package
 go run . > ../example.txt
 echo "65 seconds" | diff - ../example.txt
+go run ./planner > ../vendored.txt
+diff ../direct.txt ../vendored.txt
