@@ -84,7 +84,8 @@ For a build to ship, write `release` in place of `build`. The sample planner's o
 Its figures for desks, carts and families are made up, and haven't been checked against a real hall.
 
 ## Calling it
-In your go.mod, write `require carousel v0.0.0` and `replace carousel => PATH/hosts/go`.
+In your go.mod, write `require carousel v0.0.0` and `replace carousel => PATH/hosts/go`. If you
+vendor your modules, build the library before you run `go mod vendor`, which copies it too.
 
 ```go
 package main
@@ -215,6 +216,6 @@ reclaim/run_ending.stet explains why a run ends. The proofs take Stet's standard
 - **Which item an error names,** and its words.
 - **The Go package,** which copies plans in and reports out. It checks the numbers' ranges on every
   call. Each field is tested at both ends of its range and beyond them. A panic in the library comes
-  back as an error too.
+  back as an error too. A vendored copy builds by itself, and gives the same answers.
 - **Many calls at once:** that each gets its own answer, that thousands need only hundreds of threads,
   and that a short one doesn't wait for a few dozen long ones. slow/sweep.sh makes 20,000.

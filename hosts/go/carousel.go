@@ -9,16 +9,18 @@ package carousel
 import "C"
 
 import (
-	_ "embed"
+	"embed"
 	"errors"
 	"runtime"
 	"unsafe"
 )
 
-// Go's build cache ignores an archive in LDFLAGS, but notices when an embedded file changes.
+// Go only knows that the package needs the files in lib because they're embedded. Otherwise
+// `go mod vendor` would leave them out, and the build cache wouldn't notice when they change. The
+// linker drops this unused copy.
 //
-//go:embed lib/libcarousel.a
-var _ string
+//go:embed lib
+var _ embed.FS
 
 // Simulate runs all the traffic on one carousel, until every family has left.
 // If a number is out of range, or the parts of the plan don't fit together, the error says which.
