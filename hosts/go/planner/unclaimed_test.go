@@ -1,0 +1,64 @@
+package main
+
+import (
+	"testing"
+	"time"
+
+	"carousel"
+	"carousel/internal/cpu"
+)
+
+// The latest that a family can arrive, which is how a plan says that nobody comes for a bag.
+const never = 31 * 24 * 60 * minute
+
+func timeCompare(t *testing.T, shape carousel.Carousel, traffic carousel.Traffic) ([]carousel.Effect, time.Duration) {
+	t.Helper()
+	var effects []carousel.Effect
+	var err error
+	spent := cpu.Time(func() { effects, err = carousel.Compare(shape, traffic) })
+	if err != nil {
+		t.Fatal(err)
+	}
+	return effects, spent
+}
+
+// Some of the figures, added up over the flights.
+type totals struct {
+	mean, p95, longest, blocked carousel.Seconds
+	lifted                      int
+}
+
+func (sum *totals) add(flight carousel.Summary) {
+	sum.mean += flight.Waits.Mean
+	sum.p95 += flight.Waits.P95
+	sum.longest += flight.Waits.Longest
+	sum.blocked += flight.Blocked
+	sum.lifted += flight.Lifted
+}
+
+func TestAMonthWithUnclaimedBagsIsAboutAsQuickToCompare(t *testing.T) {
+	if testing.Short() {
+		t.Skip("slow/month.sh runs this")
+	}
+	traffic := arrivals(manyDesks, regularFlights(720, 60*minute)...)
+	_, without := timeCompare(t, belt(2), traffic)
+	for second := 1; second < len(traffic.Families); second += 240 {
+		traffic.Families[second].Arrives = never
+	}
+	effects, with := timeCompare(t, belt(2), traffic)
+	t.Logf("it took %v without the late owners, and %v with them", without, with)
+	if with > 2*without {
+		t.Error("that's more than twice as long")
+	}
+
+	// These are from a library that played out every second. Each flight is done before the next.
+	want := totals{mean: 494604, p95: 883108, longest: 1028219, blocked: 290090, lifted: 7174}
+	var alone, shared totals
+	for _, effect := range effects {
+		alone.add(effect.Alone)
+		shared.add(effect.Shared)
+	}
+	if alone != want || shared != want {
+		t.Errorf("the totals are %+v alone, and %+v shared", alone, shared)
+	}
+}
