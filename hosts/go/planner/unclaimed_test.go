@@ -1,6 +1,7 @@
 package main
 
 import (
+	"math/rand/v2"
 	"testing"
 	"time"
 
@@ -20,6 +21,40 @@ func timeCompare(t *testing.T, shape carousel.Carousel, traffic carousel.Traffic
 		t.Fatal(err)
 	}
 	return effects, spent
+}
+
+// Each of these keeps an unclaimed bag out of the way until its owner comes.
+var keepers = map[string]func(*rand.Rand) carousel.Carousel{
+	"porters":             func(rng *rand.Rand) carousel.Carousel { return belt(1 + rng.IntN(2)) },
+	"porters and a store": func(rng *rand.Rand) carousel.Carousel { return withStore(belt(2), 1+rng.IntN(ampleStore)) },
+	"porters who let bags ride for days": func(rng *rand.Rand) carousel.Carousel {
+		shape := belt(2)
+		for index := range shape.Porters {
+			shape.Porters[index].Laps = 500 + rng.IntN(501)
+		}
+		return shape
+	},
+}
+
+// A wait in which nothing happens should cost nothing, whoever it's for and wherever their bags are.
+func TestLateOwnersCostCompareLittle(t *testing.T) {
+	const flights, families = 8, 240
+	seed := rand.Uint64()
+	for name, keeper := range keepers {
+		rng := rand.New(rand.NewPCG(seed, 0))
+		shape, traffic := keeper(rng), arrivals(manyDesks, regularFlights(flights, 60*minute)...)
+		_, without := timeCompare(t, shape, traffic)
+		for flight := range flights {
+			for range 1 + rng.IntN(2) {
+				owner := &traffic.Families[flight*families+rng.IntN(families)]
+				owner.Arrives = never - carousel.Seconds(rng.IntN(2)*rng.IntN(never/2))
+				owner.Assisted, owner.HasMissingBag = rng.IntN(2) == 0, rng.IntN(2) == 0
+			}
+		}
+		if _, with := timeCompare(t, shape, traffic); with > 3*without {
+			t.Errorf("%s, seed %d: it took %v without the late owners, and %v with them", name, seed, without, with)
+		}
+	}
 }
 
 // Some of the figures, added up over the flights.
