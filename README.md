@@ -130,16 +130,23 @@ Up to 256 calls, and one more for each core, run at once. The rest wait for a tu
 waits for long ones only when there are that many.
 
 One large flight takes about 10 ms, and a month of hourly ones about 10 s, with a store or without,
-and with one family in fifty assisted or none. `Compare` takes twice as long. A jammed day that leaves
-3,000 families waiting takes under 1 s, and a week that leaves 20,000 about 8 s.
+and with one family in fifty assisted or none. A jammed day that leaves 3,000 families waiting takes
+under 1 s, and a week that leaves 20,000 about 8 s.
 
 With no porter, assisted families can make a jam last much longer, and so take longer to run. With one
 in fifty assisted, that week takes about seven times as long. With everyone assisted, a day of hourly
 flights takes ten days to clear and about 10 s to run, and a month takes many minutes.
 
+Those times are for `Simulate`. `Compare` takes about twice as long **if the belt doesn't stay jammed,**
+as when porters lift the unclaimed bags. Their owners may then come as late as 31 days. With no porter,
+each flight alone sits through its own jam, so that jammed week takes about four times as long, and
+later owners make it worse. A jam with assisted families stays slow in both calls. Thousands of flights
+cost more too, and 4,000 small ones take three times as long.
+
 A call can't be canceled, has no limit on its memory, and takes a step for each second that it
-simulates. The 31 days limit each time in the plan and not the run, since delays add up. With a
-`FeedTime` of an hour, 10,000 bags last over a year, and take about 6 s and 90 MB.
+simulates. It skips those before the last family arrives in which nobody has anything to do, but never
+one in which a chute is blocked. The 31 days limit each time in the plan and not the run, since delays
+add up. With a `FeedTime` of an hour, 10,000 bags last over a year, and take about 6 s and 90 MB.
 
 hosts/go/plan.go and report.go describe each field, and NOTES.md says how people, porters and chutes
 behave. The library's exports are in carousel.stet, and the simulation is in reclaim/.
@@ -209,8 +216,10 @@ reclaim/run_ending.stet explains why a run ends. The proofs take Stet's standard
   sample planner's flight.
 - **That only one bag is stuck at a chute at a time,** which is what makes `Behind` the time behind
   other flights' bags, and 0 for a flight alone. The model counts both figures second by second.
+- **That skipping quiet seconds changes no answer,** against the model, which plays every second.
 - **Speed:** that a large crowd doesn't make each second slower to run while it waits for the feed or
-  the store, and that one assisted family in fifty doesn't slow a month much.
+  the store, that one assisted family in fifty doesn't slow a month much, and that with porters, late
+  owners don't slow `Compare` much.
 - **The other figures:** the median and 95th percentile of the waits, the timeline, the order of the
   flights and the stands, and that `Ended` is no later than the last departure.
 - **Which item an error names,** and its words.

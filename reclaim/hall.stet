@@ -269,6 +269,14 @@ pub fn Hall.lift(edit self, porter: Size, passing: Arc, ride: Int) -> Bool {
   true
 }
 
+// When the bag that has been on the belt longest entered it.
+pub fn Hall.earliest_entry(self) -> Int? {
+  claim never panics
+  claim if result is some(time) { 0 <= time <= @now }
+
+  @belt.keys().map(bag => @entered(bag)).min()
+}
+
 fn Hall.entered(self, bag: Size) -> Int {
   @journeys[bag].entry?.time else panic("a bag on the belt has entered it")
 }

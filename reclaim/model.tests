@@ -419,6 +419,10 @@ test "a run with assisted families agrees with the model" (seed: Int) {
   _ = expect_agreement(samples.plan_with_assistance(seed))
 }
 
+test "a run that skips quiet seconds agrees with the model, which plays them all" (seed: Int) {
+  _ = expect_agreement(samples.plan_with_lulls(seed))
+}
+
 test "a run that's likely to lock agrees with the model" (seed: Int) {
   _ = expect_agreement(samples.plan_likely_to_lock(seed))
 }

@@ -5,7 +5,7 @@
 
 import ./ring { Arc, Centimeters, Position }
 
-// A run takes a step for each second. The limit of 31 days keeps a schedule short, and catches a
+// A run may take a step for each second. The limit of 31 days keeps a schedule short, and catches a
 // Unix time that's passed by mistake. Delays add up, so a run can still last longer.
 export const max_seconds = 2_678_400
 pub type Seconds = Int where 0 <= it <= max_seconds

@@ -1,14 +1,14 @@
 // Runs a plan a second at a time. This decides who acts when, and the Hall decides what they may
 // do.
 
-part run_rules, run_storing, run_locking, run_ending
+part run_rules, run_storing, run_locking, run_skipping, run_ending
 
 import ./crowd { Crowd }
 import ./edge { Edge }
 import ./hall { Hall }
 import ./history { History, Trip }
 import ./journey { Journey }
-import ./plan { Carousel, Family, Problem, Seconds, Traffic }
+import ./plan { Carousel, Family, Porter, Problem, Traffic }
 import ./ring { Position }
 
 type Chute {
@@ -101,8 +101,6 @@ fn Run.finish(edit self) {
   claim terminates
   claim @is_over()
 
-  @hall.advance(first_arrival(@traffic))
-
   // run_ending.stet explains why this loop ends.
   spec var rested = @hall.now + time_to_rest()
   loop {
@@ -127,7 +125,7 @@ fn Run.finish(edit self) {
 
     spec rested = if @has_moved_since(before) { @hall.now + time_to_rest() } else { rested }
     proof still_blocked_for_cause(self)
-    @hall.advance()
+    @hall.advance(1 + @quiet_seconds())
   }
 }
 
@@ -295,18 +293,6 @@ fn bags_by_flight(traffic: Traffic) -> Map<Int, Int> {
   counts
 }
 
-// Nothing happens before this. Skipping to it keeps a flight late in a long schedule quick to run
-// by itself.
-fn first_arrival(traffic: Traffic) -> Seconds {
-  proved require every bag in traffic.bags { 0 <= bag.cart < traffic.carts.size }
-  claim never panics
-
-  times = traffic.families.map(family => family.arrives)
-    + traffic.bags.map(bag => traffic.carts[bag.cart].arrives)
-
-  times.min() else 0
-}
-
 // Carts go in order of arrival, and ties in the order that they're listed.
 fn unloading_order(traffic: Traffic) -> List<Size> {
   claim has_no_repeats(result) and (every bag in result { bag < traffic.bags.size })
@@ -407,12 +393,17 @@ fn Run.lift_bags(edit self) {
 
     if @hall.now < @porter_busy_until[index] { continue }
 
-    ride = (porter.laps * @carousel.length).ceil_div(@carousel.speed)
+    ride = ride_time(@carousel, porter)
     prove ride <= longest_ride()
     if @hall.lift(index, edge.passing_point(@carousel, @hall.now, porter.position), ride) {
       @porter_busy_until[index] = @hall.now + porter.lift_time
     }
   }
+}
+
+// How long a bag has to be on the belt before a porter will lift it.
+fn ride_time(carousel: Carousel, porter: Porter) -> Int {
+  (porter.laps * carousel.length).ceil_div(carousel.speed)
 }
 
 // A family needs no place at the edge for this.

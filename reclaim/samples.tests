@@ -81,6 +81,22 @@ pub fn plan_with_assistance(seed: Int) -> (Carousel, Traffic) {
   (carousel, Traffic { ..traffic, families })
 }
 
+// A crowded plan that's spread out in time, so that the hall is often quiet. Its bags may wait on
+// their carts, in the store, on the belt or on the floor.
+pub fn plan_with_lulls(seed: Int) -> (Carousel, Traffic) {
+  var rng = random.new(seed ^ 0x3333)
+  (crowded, busy) = plan_with_assistance(seed)
+  porters = crowded.porters.map(porter => Porter {
+    ..porter,
+    laps: rng.between(1, 12),
+    lift_time: rng.below(30),
+  })
+
+  families = busy.families.map(party => Family { ..party, arrives: rng.below(300) })
+  carts = busy.carts.map(load => Cart { ..load, arrives: rng.below(200), feed_time: rng.below(15) })
+  (Carousel { ..crowded, porters }, Traffic { ..busy, families, carts })
+}
+
 // A plan with no porter, in which narrow families, most of them assisted, fill the edge. Their bags
 // are behind those of a few wider families that come later.
 pub fn plan_likely_to_lock(seed: Int) -> (Carousel, Traffic) {
