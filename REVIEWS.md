@@ -36,7 +36,8 @@ that locked could have ended with no assisted family stepping back. Also: days, 
 flights with 3 to 24 desks; an empty plan; numbers at their limits; a 1 km belt; 300 calls at once;
 220,000 calls in a row, with no leak; and README.md's example from another module.
 
-**For the owner to decide.** Each follows the rules in NOTES.md, and needs assisted families and no
+**For the owner to decide.** These have since been settled, as README.md and NOTES.md say.
+Each followed the rules in NOTES.md, and needs assisted families and no
 porter. The small plans have a belt with `Length` 1000, `Speed` 50, a chute at 0 and a wall from 200
 to 1000, and one cart at time 0 with `FeedTime` 2. `Reach` and `GrabTime` are 0.
 1. **A jammed month misses the ticket's "about as long as today".** Take the sample planner's belt
@@ -88,7 +89,7 @@ other nothing in `Compare`. Also: `stet release` against `stet build`, which agr
 race, static and PIE builds; calls under Go's profiler; README.md's table; and the time taken by 24
 shapes of day and month, such as 3 m of edge, 30 pillars, tour groups, shuffled lists and 4,320 flights.
 
-**For the owner to decide**
+**For the owner to decide.** These have since been settled too, and the bug is fixed.
 1. **Late owners make `Compare` slower than README.md's "twice as long".** Take the sample belt with
    2 porters and 24 desks, and 30 days of hourly flights. `Simulate` takes 5 s and `Compare` 11 s. Let
    one family on each flight arrive at 31 days, the nearest that a plan can get to a bag that's never

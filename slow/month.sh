@@ -1,6 +1,6 @@
 #!/bin/sh
 # Runs a month of hourly flights from Go, as it is, with a store, with assisted families and with
-# unclaimed bags, which takes over a minute. Start it in the project's top folder, once the library
+# unclaimed bags, which takes about a minute. Start it in the project's top folder, once the library
 # is built.
 set -e
 
