@@ -1,7 +1,7 @@
 import ./reclaim/model
 import ./reclaim/plan { Bag, Capacity, Cart, Family, Porter, Seconds, Store }
 import ./reclaim/ring { Arc, Centimeters, Position }
-import ./reclaim/samples { bag, cart, family, small_carousel }
+import ./reclaim/samples { bag, brisk_family, cart, family, small_carousel }
 import ./reclaim/sharing { Extra }
 
 test "the flights' summaries account for every family and bag" (seed: Int) {
@@ -25,10 +25,6 @@ test "a flight pays for another's unclaimed bags" {
   second = compare(small_carousel(), two_flights())[1]
   expect second.alone.waits.longest == 41 and second.alone.blocked == 0
   expect second.extra == Extra { mean_wait: 76, longest_wait: 76, blocked: 76 }
-}
-
-fn brisk_family(arrives: Seconds, flight: Int) -> Family {
-  Family { ..family(arrives, flight: flight), grab_time: 0 }
 }
 
 // Flight 1's last bag is stuck at the chute until its family comes, after an hour. Flight 2's cart
@@ -248,6 +244,17 @@ test "a family whose bag wasn't loaded leaves when its flight's last bag is stor
   expect simulate(with_store(0), traffic).history.departures[2] == 3614
 }
 
+test "a slow fetch costs a wait, but no blocked time" {
+  store = Store { capacity: 5, notice: 60, fetch_time: 200 }
+  families = [brisk_family(2_678_400, 1), brisk_family(60, 1)]
+  traffic = Traffic { families, carts: [cart(0)], bags: [bag(0), bag(1)] }
+  report = simulate(Carousel { ..small_carousel(), store }, traffic)
+  expect stored_times(report) == [0, none] and entry_times(report) == [2_678_540, 2]
+  expect report.history.trips[0].offered == 2_678_540
+  expect report.history.departures == [2_678_541, 62]
+  expect report.flights[0].blocked == 0 and report.history.store_peak == 1
+}
+
 test "a store that's just as large as its peak gives the same report" (seed: Int) {
   (carousel, traffic) = samples.plan_with_store(seed)
   report = simulate(carousel, traffic)
@@ -389,6 +396,14 @@ test "a lock moves more families, if fewer of them are assisted" {
   expect spells_of(report, 5) == [(50, 20, 37)]
   expect spells_of(report, 0) == [(0, 0, 38)] and spells_of(report, 4) == [(160, 0, 48)]
   expect report.history.departures == [38, 40, 43, 45, 48, 37]
+}
+
+test "the place that breaks a lock may run past the end of the belt" {
+  carousel = Carousel { ..small_carousel(), chutes: [950] }
+  report = simulate(carousel, locked_out(100, [500, 500], assisted: [0, 1]))
+  expect spells_of(report, 0) == [(950, 0, 20), (50, 25, 26)]
+  expect spells_of(report, 1) == [(450, 0, 25)]
+  expect spells_of(report, 2) == [(950, 20, 38)]
 }
 
 test "a locked hall doesn't wait for a flight that can't unlock it" {

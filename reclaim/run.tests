@@ -1,6 +1,7 @@
-import ./plan { Bag, Family, Porter }
+import ../carousel { simulate }
+import ./plan { Bag, Cart, Family, Porter }
 import ./ring { Arc }
-import ./samples { bag, cart, family, small_carousel }
+import ./samples { bag, brisk_family, cart, family, small_carousel }
 
 fn from_one_cart(families: [Family], bags: [Bag]) -> Traffic {
   Traffic { families, carts: [cart(0)], bags }
@@ -76,6 +77,36 @@ test "unclaimed bags block the bag of a family that's already waiting" {
   expect history.trips[10].entry.time > 600
 }
 
+test "a stuck bag holds up a shorter one that would have fitted" {
+  families = [brisk_family(100, 1), brisk_family(0, 1)]
+  bags = List.filled(9, bag(0)) + [bag(0, length: 150), bag(1, length: 50)]
+  traffic = from_one_cart(families, bags)
+  history = run(small_carousel(), traffic)
+  expect history.trips[9].offered == 18 and history.trips[10].offered == 118
+  expect entry_times(history)[9..] == [116, 118] and history.departures == [118, 119]
+  expect simulate(small_carousel(), traffic).flights[0].blocked == 98
+}
+
+test "a chute feeds at most one bag a second" {
+  carts = [Cart { ..cart(0), feed_time: 0 }]
+  traffic = Traffic { families: [brisk_family(0, 1)], carts, bags: List.filled(3, bag(0)) }
+  report = simulate(Carousel { ..small_carousel(), speed: 1000 }, traffic)
+  expect entry_times(report.history) == [0, 1, 2] and report.history.departures == [3]
+  expect report.flights[0].blocked == 0
+}
+
+test "a family stands by the chute of its first listed bag, or else by the first chute" {
+  traffic = Traffic {
+    families: [brisk_family(0, 1), Family { ..brisk_family(0, 1), has_missing_bag: true }],
+    carts: [cart(0), cart(50, chute: 1)],
+    bags: [bag(0, on_cart: 1), bag(0)],
+  }
+
+  history = run(Carousel { ..small_carousel(), chutes: [700, 200] }, traffic)
+  expect history.stands.map(stand => stand.place.start) == [200, 700]
+  expect spells(history) == [(0, 0, 51), (1, 0, 50)] and history.trips[1].pickup.time == 10
+}
+
 test "a family waits behind a full edge, and steps up when someone leaves" {
   history = run(with_one_place(), from_one_cart([family(2), family(0)], [bag(0), bag(1)]))
   expect spells(history) == [(1, 0, 12), (0, 12, 13)]
@@ -113,6 +144,14 @@ test "a porter lifts bags that have made their laps, one at a time" {
 test "a family in the hall finds a lifted bag on the floor" {
   history = run(with_porter(with_one_place()), from_one_cart([family(40)], [bag(0)]))
   expect history.trips[0].lift?.time == 45 and history.trips[0].pickup.time == 75
+}
+
+test "a family grabs before a porter does, but not in the second that it takes its place" {
+  (arrives, lifted, leaves) = each((29, none, 30), (30, some(30), 60))
+  porters: List<Porter> = [Porter { position: 500, laps: 1, lift_time: 0 }]
+  carousel = Carousel { ..with_one_place(), porters, floor_time: 30 }
+  history = run(carousel, from_one_cart([brisk_family(arrives, 1)], [bag(0)]))
+  expect history.trips[0].lift?.time == lifted and history.departures == [leaves]
 }
 
 test "a family whose bag wasn't loaded waits for the last bag of its own flight" {

@@ -11,6 +11,11 @@ pub fn family(arrives: Seconds, width: Centimeters = 100, flight: Int = 1) -> Fa
   Family { flight, arrives, width, reach: 0, grab_time: 5 }
 }
 
+// A family that can grab a bag in every second.
+pub fn brisk_family(arrives: Seconds, flight: Int) -> Family {
+  Family { ..family(arrives, flight: flight), grab_time: 0 }
+}
+
 pub fn cart(arrives: Seconds, chute: Int = 0) -> Cart { Cart { arrives, chute, feed_time: 2 } }
 
 pub fn bag(owner: Int, length: Centimeters = 100, on_cart: Int = 0) -> Bag {

@@ -105,6 +105,14 @@ func TestNoTraffic(t *testing.T) {
 	expectEqual(t, report.Timeline, []Sample{{}})
 }
 
+func TestCompareWithNoTraffic(t *testing.T) {
+	effects, err := Compare(Carousel{Length: 1000, Speed: 50, Chutes: []Centimeters{0}}, Traffic{})
+	if err != nil {
+		t.Fatal(err)
+	}
+	expectEqual(t, effects, []Effect{})
+}
+
 func TestBlockedFeed(t *testing.T) {
 	carousel, traffic := twoFlights()
 	report := simulate(t, carousel, traffic)

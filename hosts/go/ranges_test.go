@@ -158,3 +158,15 @@ func TestOfSeveralMistakesTheSameOneIsAlwaysNamed(t *testing.T) {
 		expectRefusal(t, carousel, traffic, mistakes[named])
 	}
 }
+
+func TestOfSeveralMistakesANumberOutOfRangeIsNamedFirst(t *testing.T) {
+	carousel := Carousel{Length: 1000, Speed: 0}
+	traffic := Traffic{Families: []Family{{Width: 100}}, Carts: []Cart{{FeedTime: 2}}, Bags: []Bag{{Length: 0}}}
+	expectRefusal(t, carousel, traffic, "Carousel.Speed is 0, and must be from 1 to 1000")
+
+	carousel.Speed = 50
+	expectRefusal(t, carousel, traffic, "Traffic.Bags[0].Length is 0, and must be from 1 to 100000")
+
+	traffic.Bags[0].Length = 100
+	expectRefusal(t, carousel, traffic, "the carousel has no chute")
+}
