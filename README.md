@@ -197,7 +197,7 @@ Of every list that `Compare` returns:
   just its own families and bags, and the extras are the differences.
 
 The claims are in carousel.stet and reclaim/run.stet, and reclaim/history.stet spells out most of them.
-reclaim/run_ending.stet explains why a run ends. The proofs take Stet's standard library on trust.
+reclaim/run/ending.stet explains why a run ends. The proofs take Stet's standard library on trust.
 
 ## What's only tested or checked
 - **Timing:** that families, porters and chutes act as soon as they can, and no faster than their

@@ -1,7 +1,7 @@
 // Runs a plan a second at a time. This decides who acts when, and the Hall decides what they may
 // do.
 
-part run_rules, run_storing, run_locking, run_skipping, run_ending
+part run_rules, run/storing, run/locking, run/skipping, run/ending
 
 import ./crowd { Crowd }
 import ./edge { Edge }
@@ -101,7 +101,7 @@ fn Run.finish(edit self) {
   claim terminates
   claim @is_over()
 
-  // run_ending.stet explains why this loop ends.
+  // run/ending.stet explains why this loop ends.
   spec var rested = @hall.now + time_to_rest()
   loop {
     decreases (journey.moves_left(@hall.journeys), rested + @carousel.length + 1 - @hall.now)
