@@ -264,14 +264,6 @@ fn loaded_chutes(carousel: Carousel, traffic: Traffic) -> List<Chute> {
   chutes
 }
 
-fn loaded_bags(traffic: Traffic) -> Map<Int, List<Size>> {
-  proved require every bag in traffic.bags { 0 <= bag.family < traffic.families.size }
-  claim never panics
-  claim are_bags_of(traffic, result)
-
-  indexes(traffic.bags.size).group_by(bag => traffic.families[traffic.bags[bag].family].flight)
-}
-
 fn bags_by_flight(traffic: Traffic) -> Map<Int, Int> {
   proved require every bag in traffic.bags { 0 <= bag.family < traffic.families.size }
   claim every party in traffic.families {
@@ -686,38 +678,6 @@ fn Run.place_urgent_families(edit self) {
     @offer_places(urgent, yielding)
     prove @edge.occupants.has(urgent[0]) and @is_awaiting_a_bag()
   }
-}
-
-// Gives a family the place where the fewest assisted families stand, whoever else is there.
-fn Run.break_lock(edit self, family: Size) {
-  proved require @crowd.present.has(family) and not @edge.occupants.has(family)
-  proved require @carousel.porters.is_empty()
-  claim never panics
-  claim @edge.occupants.has(family)
-
-  // No place that's clear of the walls would have moved fewer assisted families.
-  claim every start: Position {
-    place = ring.Arc { start, length: @traffic.families[family].width }
-    if start < @carousel.length and ring.is_free(@carousel.walls, place, @carousel.length) {
-      assisted_moved(@traffic, old @edge, @edge) <= assisted_in(@traffic, old @edge, place)
-    }
-  }
-
-  assisted = @edge.occupants.keys().filter(other => @traffic.families[other].assisted)
-  avoided = assisted.map(other => @edge.occupants[other].place)
-  width = @traffic.families[family].width
-  near = first_chute(@carousel, @traffic, @hall.owned[family])
-  best = ring.least_crowded(@edge.walls, avoided, width, near, @edge.length)
-    else panic("a sound plan has a place for each family")
-
-  prove every place: ring.Arc {
-    assisted_in(@traffic, @edge, place)
-      == avoided.count(arc => ring.overlap(arc, place, @edge.length))
-  }
-
-  @edge.occupy(family, best, @hall.now)
-  prove assisted_moved(@traffic, old @edge, @edge) == assisted_in(@traffic, old @edge, best)
-  proof still_grabbed_within_reach(old self, @edge)
 }
 
 // The families in the hall that have a bag on the belt and no place, in order of arrival.

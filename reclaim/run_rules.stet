@@ -122,22 +122,6 @@ spec fn is_assisted(traffic: Traffic, family: Size) -> Bool {
   traffic.families.get(family) is some(party) and party.assisted
 }
 
-// How many of the assisted families at the edge stand on any part of a place.
-spec fn assisted_in(traffic: Traffic, edge_now: Edge, place: ring.Arc) -> Int {
-  edge_now.occupants.keys().count(family => {
-    is_assisted(traffic, family)
-      and edge_now.place_of(family) is some(theirs)
-      and ring.overlap(theirs, place, edge_now.length)
-  })
-}
-
-// How many of the assisted families that were at the edge have lost their places.
-spec fn assisted_moved(traffic: Traffic, before: Edge, after: Edge) -> Int {
-  before.occupants.keys().count(family => {
-    is_assisted(traffic, family) and after.occupants.get(family) != before.occupants.get(family)
-  })
-}
-
 // With a porter the hall never locks, so an assisted family gives up a place only by leaving.
 spec fn assisted_stayed(
   carousel: Carousel,
@@ -217,14 +201,6 @@ spec fn chute_of(traffic: Traffic, bag: Int) -> Int {
     cart.chute
   } else {
     -1
-  }
-}
-
-spec fn are_bags_of(traffic: Traffic, loaded: Map<Int, List<Size>>) -> Bool {
-  opaque
-
-  every _, bags in loaded {
-    every bag in bags { bag < traffic.bags.size }
   }
 }
 

@@ -1,5 +1,5 @@
 // Tells when assisted families have locked the hall, so that the run could never end unless one of
-// them stepped back.
+// them stepped back, and breaks that lock.
 //
 // In a locked hall, the assisted families can't leave until a jammed chute has a gap, no gap can
 // open until a bag is taken off the belt, and no bag can be taken until an assisted family leaves.
@@ -56,6 +56,22 @@ fn Run.bags_to_come(self, family: Size) -> List<Size> {
   own + flight_bags.filter(bag => @hall.journeys[bag].place() == :on_cart)
 }
 
+fn loaded_bags(traffic: Traffic) -> Map<Int, List<Size>> {
+  proved require every bag in traffic.bags { 0 <= bag.family < traffic.families.size }
+  claim never panics
+  claim are_bags_of(traffic, result)
+
+  indexes(traffic.bags.size).group_by(bag => traffic.families[traffic.bags[bag].family].flight)
+}
+
+spec fn are_bags_of(traffic: Traffic, loaded: Map<Int, List<Size>>) -> Bool {
+  opaque
+
+  every _, bags in loaded {
+    every bag in bags { bag < traffic.bags.size }
+  }
+}
+
 // Whether a chute's bag has been offered, and is longer than every gap on the belt.
 fn Run.is_jammed(self, index: Size) -> Bool {
   proved require index < @chutes.size
@@ -76,4 +92,52 @@ fn Run.has_room_for_a_latecomer(self) -> Bool {
   owners = @hall.bags_on_belt().map(bag => @traffic.families[@traffic.bags[bag].family])
   narrowest = owners.filter(party => party.arrives > @hall.now).map(party => party.width).min()
   narrowest is some(width) and @edge.find_place(width, 0, @yielding_occupants()) is not none
+}
+
+// Gives a family the place where the fewest assisted families stand, whoever else is there.
+fn Run.break_lock(edit self, family: Size) {
+  proved require @crowd.present.has(family) and not @edge.occupants.has(family)
+  proved require @carousel.porters.is_empty()
+  claim never panics
+  claim @edge.occupants.has(family)
+
+  // No place that's clear of the walls would have moved fewer assisted families.
+  claim every start: Position {
+    place = ring.Arc { start, length: @traffic.families[family].width }
+    if start < @carousel.length and ring.is_free(@carousel.walls, place, @carousel.length) {
+      assisted_moved(@traffic, old @edge, @edge) <= assisted_in(@traffic, old @edge, place)
+    }
+  }
+
+  assisted = @edge.occupants.keys().filter(other => @traffic.families[other].assisted)
+  avoided = assisted.map(other => @edge.occupants[other].place)
+  width = @traffic.families[family].width
+  near = first_chute(@carousel, @traffic, @hall.owned[family])
+  best = ring.least_crowded(@edge.walls, avoided, width, near, @edge.length)
+    else panic("a sound plan has a place for each family")
+
+  prove every place: ring.Arc {
+    assisted_in(@traffic, @edge, place)
+      == avoided.count(arc => ring.overlap(arc, place, @edge.length))
+  }
+
+  @edge.occupy(family, best, @hall.now)
+  prove assisted_moved(@traffic, old @edge, @edge) == assisted_in(@traffic, old @edge, best)
+  proof still_grabbed_within_reach(old self, @edge)
+}
+
+// How many of the assisted families at the edge stand on any part of a place.
+spec fn assisted_in(traffic: Traffic, edge_now: Edge, place: ring.Arc) -> Int {
+  edge_now.occupants.keys().count(family => {
+    is_assisted(traffic, family)
+      and edge_now.place_of(family) is some(theirs)
+      and ring.overlap(theirs, place, edge_now.length)
+  })
+}
+
+// How many of the assisted families that were at the edge have lost their places.
+spec fn assisted_moved(traffic: Traffic, before: Edge, after: Edge) -> Int {
+  before.occupants.keys().count(family => {
+    is_assisted(traffic, family) and after.occupants.get(family) != before.occupants.get(family)
+  })
 }
