@@ -22,10 +22,6 @@ type Chute {
 
 fn Chute.is_done(self) -> Bool { @queue.is_empty() and @held.is_empty() }
 
-type Held { due: Int, bag: Size }
-
-fn is_due_before(a: Held, b: Held) -> Bool { (a.due, a.bag) < (b.due, b.bag) }
-
 type Run {
   carousel: read Carousel,
   traffic: read Traffic,
@@ -488,72 +484,6 @@ fn Run.take_turn(edit self, index: Size) {
   bag = @chutes[index].queue.first() else return
   if @hall.now < cart_of(@traffic, bag).arrives { return }
   if not @store_bag(index, bag) { @feed_bag(index, bag) }
-}
-
-// Puts a chute's earliest due bag first in line, unless a bag that's been offered is still there.
-fn Run.fetch_bag(edit self, index: Size) {
-  proved require index < @chutes.size
-  claim never panics
-  claim @is_still_since(old self)
-  claim if @hall.now >= 2 * plan.max_seconds and @chutes[index].queue.is_empty() {
-    @chutes[index].is_done()
-  }
-
-  edit chute = @chutes[index]
-  Held { due, bag } = chute.held.peek() else return
-  if @hall.now < due { return }
-  if chute.queue.first() is some(first) and @hall.journeys[first].offered is not none { return }
-
-  _ = chute.held.pop(is_due_before)
-  chute.queue.push_front(bag)
-}
-
-// Stores the bag whose turn it is, if its family hasn't been called and there's room.
-fn Run.store_bag(edit self, index: Size, bag: Size) -> Bool {
-  proved require @is_turn_of(index, bag)
-  claim never panics
-  claim result or @cannot_store(bag)
-  claim if result {
-    @has_moved_since(old self) and @has_no_gap_at(index)
-  } else {
-    identical(self, old self)
-  }
-
-  claim every chute in 0..@chutes.size {
-    if (old self).has_no_gap_at(chute) { @has_no_gap_at(chute) }
-  }
-
-  party = @traffic.families[@traffic.bags[bag].family]
-  if @hall.now >= @carousel.store.called(party) { return false }
-  if @hall.journeys[bag].offered is not none or not @hall.store(bag) { return false }
-
-  edit chute = @chutes[index]
-  _ = chute.queue.pop_front()
-  hold(edit chute.held, Held { due: @carousel.store.due(party), bag })
-  chute.busy_until = @hall.now + cart_of(@traffic, bag).feed_time
-  count_off(edit @to_unload, edit @crowd, @traffic.families, party.flight)
-  proof counts_after_turn(@traffic, old @hall.journeys, @hall.journeys, bag)
-  prove (old @chutes)[index].holds_its_own(@carousel, @traffic, old @hall.journeys, index)
-  proof still_holding(old self, @chutes, @hall.journeys, index, bag)
-  prove every other, steps in @hall.journeys {
-    if steps.offered is not none and steps.entry is none { chute_of(@traffic, other) != index }
-  }
-
-  true
-}
-
-fn hold(edit heap: Heap<Held>, added: Held) {
-  claim never panics
-  claim every held: Held {
-    heap.items().has(held) == (held == added or (old heap).items().has(held))
-  }
-
-  claim if (old heap).items().all_distinct(held => held.bag)
-      and every held in (old heap).items() { held.bag != added.bag } {
-    heap.items().all_distinct(held => held.bag)
-  }
-
-  heap.push(added, is_due_before)
 }
 
 // Offers the belt the bag whose turn it is.
