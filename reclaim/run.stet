@@ -1,7 +1,7 @@
 // Runs a plan a second at a time. This decides who acts when, and the Hall decides what they may
 // do.
 
-part run_rules, run/storing, run/locking, run/skipping, run/ending
+part run_rules, run/feeding, run/storing, run/locking, run/skipping, run/ending
 
 import ./crowd { Crowd }
 import ./edge { Edge }
@@ -10,17 +10,6 @@ import ./history { History, Trip }
 import ./journey { Journey }
 import ./plan { Carousel, Family, Porter, Problem, Traffic }
 import ./ring { Position }
-
-type Chute {
-  position: Position,
-  // The bags on its carts, in order. A stored bag comes back at the front when its turn comes.
-  queue: Deque<Size>,
-  // Its other stored bags.
-  held: Heap<Held> = Heap(),
-  busy_until: Int = 0,
-}
-
-fn Chute.is_done(self) -> Bool { @queue.is_empty() and @held.is_empty() }
 
 type Run {
   carousel: read Carousel,
@@ -232,34 +221,6 @@ fn Run.new(carousel: Carousel, traffic: Traffic) -> Run {
   }
 }
 
-fn loaded_chutes(carousel: Carousel, traffic: Traffic) -> List<Chute> {
-  proved require plan.is_sound(carousel, traffic)
-  claim queues_the_carts(carousel, traffic, result, List.filled(traffic.bags.size, Journey {}))
-  claim every chute in result { chute.busy_until == 0 and chute.held.is_empty() }
-
-  var chutes = carousel.chutes.map(position => Chute { position, queue: Deque() })
-  order = unloading_order(traffic)
-  for at, bag in order {
-    invariant every index, chute in chutes {
-      chute.position == carousel.chutes[index]
-        and chute.held.is_empty()
-        and chute.busy_until == 0
-        and has_no_repeats(chute.queue.items())
-        and every queued in chute.queue.items() {
-          order[..at].has(queued) and cart_of(traffic, queued).chute == index
-        }
-    }
-
-    invariant every done in order[..at] {
-      chutes[cart_of(traffic, done).chute].queue.items().has(done)
-    }
-
-    chutes[cart_of(traffic, bag).chute].queue.push_back(bag)
-  }
-
-  chutes
-}
-
 fn bags_by_flight(traffic: Traffic) -> Map<Int, Int> {
   proved require every bag in traffic.bags { 0 <= bag.family < traffic.families.size }
   claim every party in traffic.families {
@@ -279,15 +240,6 @@ fn bags_by_flight(traffic: Traffic) -> Map<Int, Int> {
   }
 
   counts
-}
-
-// Carts go in order of arrival, and ties in the order that they're listed.
-fn unloading_order(traffic: Traffic) -> List<Size> {
-  claim has_no_repeats(result) and (every bag in result { bag < traffic.bags.size })
-  claim every bag in 0..traffic.bags.size { result.has(bag) }
-
-  indexes(traffic.bags.size)
-    .sorted_by(bag => (cart_of(traffic, bag).arrives, traffic.bags[bag].cart))
 }
 
 fn cart_of(traffic: Traffic, bag: Size) -> plan.Cart { traffic.carts[traffic.bags[bag].cart] }
@@ -420,100 +372,6 @@ fn Run.search_floor(edit self) {
       @crowd.active.has(@traffic.bags[bag].family)
     }
   }
-}
-
-fn Run.feed_bags(edit self) {
-  claim never panics
-  claim every chute in 0..@chutes.size { @has_no_gap_at(chute) }
-  claim @has_moved_since(old self) or @is_still_since(old self)
-  claim if (old self).is_rested_by(@hall.now)
-      and (old self).has_none(:on_belt)
-      and not @has_moved_since(old self) {
-    @has_none(:on_cart) and @has_none(:in_store)
-  }
-
-  claim if (old self).is_rested_by(@hall.now) and not @has_moved_since(old self) {
-    @have_all_offered()
-  }
-
-  for index in 0..@chutes.size {
-    invariant if (old self).is_rested_by(@hall.now) and not @has_moved_since(old self) {
-      every done in 0..index { @has_offered(done) }
-    }
-
-    invariant every done in 0..index { @has_no_gap_at(done) }
-    invariant @has_moved_since(old self) or @is_still_since(old self)
-    invariant if (old self).is_rested_by(@hall.now)
-        and (old self).has_none(:on_belt)
-        and not @has_moved_since(old self) {
-      every done in 0..index { @chutes[done].is_done() }
-    }
-
-    if not @chutes[index].is_done() { @take_turn(index) }
-  }
-
-  proof all_entered(self)
-}
-
-// A chute handles at most one bag a second.
-fn Run.take_turn(edit self, index: Size) {
-  proved require index < @chutes.size
-  claim never panics
-  claim @has_no_gap_at(index)
-  claim every chute in 0..@chutes.size {
-    if (old self).has_no_gap_at(chute) { @has_no_gap_at(chute) }
-  }
-
-  claim @has_moved_since(old self) or @is_still_since(old self)
-  claim if (old self).is_rested_by(@hall.now)
-      and (old self).has_none(:on_belt)
-      and not @has_moved_since(old self) {
-    @chutes[index].is_done()
-  }
-
-  claim if (old self).is_rested_by(@hall.now) and not @has_moved_since(old self) {
-    @has_offered(index)
-  }
-
-  claim every other in 0..@chutes.size {
-    other == index or identical(@chutes[other], (old @chutes)[other])
-  }
-
-  if @hall.now < @chutes[index].busy_until { return }
-  @fetch_bag(index)
-  bag = @chutes[index].queue.first() else return
-  if @hall.now < cart_of(@traffic, bag).arrives { return }
-  if not @store_bag(index, bag) { @feed_bag(index, bag) }
-}
-
-// Offers the belt the bag whose turn it is.
-fn Run.feed_bag(edit self, index: Size, bag: Size) {
-  proved require @is_turn_of(index, bag) and @cannot_store(bag)
-  claim never panics
-  claim @has_no_gap_at(index)
-  claim every chute in 0..@chutes.size {
-    if (old self).has_no_gap_at(chute) { @has_no_gap_at(chute) }
-  }
-
-  claim @has_moved_since(old self)
-    or (@is_still_since(old self) and @has_offered(index) and not (old self).has_none(:on_belt))
-
-  edit chute = @chutes[index]
-  if @hall.feed(bag, edge.passing_point(@carousel, @hall.now, chute.position)) {
-    _ = chute.queue.pop_front()
-    chute.busy_until = @hall.now + cart_of(@traffic, bag).feed_time
-
-    owner = @traffic.bags[bag].family
-    @crowd.wake(owner)
-    if @hall.journeys[bag].stored is none {
-      count_off(edit @to_unload, edit @crowd, @traffic.families, @traffic.families[owner].flight)
-    }
-
-    proof still_waiting(old self, @crowd.dormant, @to_unload, @hall.journeys, bag)
-  }
-
-  proof counts_after_turn(@traffic, old @hall.journeys, @hall.journeys, bag)
-  proof still_holding(old self, @chutes, @hall.journeys, index, bag)
 }
 
 // Notes that one of a flight's bags has left its cart.

@@ -173,29 +173,6 @@ spec fn lifted_fairly(carousel: Carousel, traffic: Traffic, journeys: [Journey])
   }
 }
 
-// Each bag that's still on a cart is queued once, at its cart's chute. No bag that has entered is.
-spec fn queues_the_carts(
-  carousel: Carousel,
-  traffic: Traffic,
-  chutes: [Chute],
-  journeys: [Journey],
-) -> Bool {
-  opaque
-
-  chutes.size == carousel.chutes.size
-    and (every index, chute in chutes {
-      chute.position == carousel.chutes[index]
-        and has_no_repeats(chute.queue.items())
-        and every bag in chute.queue.items() {
-          bag < journeys.size and journeys[bag].entry is none and chute_of(traffic, bag) == index
-        }
-    })
-    and every bag, steps in journeys {
-      steps.place() != :on_cart
-        or (chutes.get(chute_of(traffic, bag)) is some(chute) and chute.queue.items().has(bag))
-    }
-}
-
 spec fn chute_of(traffic: Traffic, bag: Int) -> Int {
   if traffic.bags.get(bag) is some(piece) and traffic.carts.get(piece.cart) is some(cart) {
     cart.chute
@@ -233,103 +210,6 @@ proof fn counts_after_turn(traffic: Traffic, before: [Journey], after: [Journey]
     on_carts(traffic, after, party.flight)
       == on_carts(traffic, before, party.flight)
         - Int(is_unloaded and traffic.has_bag_on(party.flight, bag))
-  }
-}
-
-// A bag that has been offered either entered at its chute, or is still first in line there.
-spec fn offered_at_chutes(
-  carousel: Carousel,
-  traffic: Traffic,
-  chutes: [Chute],
-  journeys: [Journey],
-  now: Int,
-) -> Bool {
-  opaque
-
-  every bag, steps in journeys {
-    if steps.offered is some(offered) {
-      traffic.bags.get(bag) is some(piece)
-        and traffic.carts.get(piece.cart) is some(cart)
-        and cart.arrives <= offered
-        and if steps.entry is some(entry) {
-          history.is_at_chute(carousel, cart.chute, entry.time, entry.spot.start)
-        } else {
-          chutes.get(cart.chute) is some(chute)
-            and chute.queue.items().first() is some(first)
-            and first == bag
-            and chute.busy_until <= now
-        }
-    }
-  }
-}
-
-// No bag has had a gap in any second before `until` in which it was blocked.
-spec fn blocked_for_cause(
-  carousel: Carousel,
-  traffic: Traffic,
-  journeys: [Journey],
-  until: Int,
-) -> Bool {
-  opaque
-
-  every bag, steps in journeys {
-    if steps.offered is some(offered) {
-      every time in offered..(steps.entry?.time else until) {
-        had_no_gap(carousel, traffic, journeys, bag, time)
-      }
-    }
-  }
-}
-
-// Whether a chute is free, and this bag is first in line on a cart that has arrived.
-spec fn Run.is_turn_of(self, index: Size, bag: Size) -> Bool {
-  @chutes.get(index) is some(chute)
-    and chute.busy_until <= @hall.now
-    and chute.queue.items().first() == bag
-    and @traffic.cart_of(bag) is some(cart)
-    and cart.arrives <= @hall.now
-}
-
-// If a bag is blocked at this chute, it has no gap in this second.
-spec fn Run.has_no_gap_at(self, chute: Int) -> Bool {
-  every bag, steps in @hall.journeys {
-    if steps.offered is not none and steps.entry is none and chute_of(@traffic, bag) == chute {
-      had_no_gap(@carousel, @traffic, @hall.journeys, bag, @hall.now)
-    }
-  }
-}
-
-spec fn had_no_gap(
-  carousel: Carousel,
-  traffic: Traffic,
-  journeys: [Journey],
-  bag: Int,
-  time: Int,
-) -> Bool {
-  every start: Position {
-    if history.is_at_chute(carousel, chute_of(traffic, bag), time, start)
-        and traffic.bags.get(bag) is some(piece) {
-      any other in 0..journeys.size {
-        lay_on(journeys[other], ring.Arc { start, length: piece.length }, time, carousel.length)
-      }
-    }
-  }
-}
-
-// Whether a bag lay on any of this part of the belt, as the second `time` ended.
-spec fn lay_on(steps: Journey, part: ring.Arc, time: Int, length: ring.Centimeters) -> Bool {
-  steps.entry is some(entry)
-    and entry.time <= time
-    and ring.overlap(entry.spot, part, length)
-    and if steps.removed() is some(removed) { time < removed }
-}
-
-proof fn still_blocked_for_cause(state: Run) {
-  require every chute in 0..state.chutes.size { state.has_no_gap_at(chute) }
-  claim blocked_for_cause(state.carousel, state.traffic, state.hall.journeys, state.hall.now + 1)
-
-  prove every bag in 0..state.hall.journeys.size {
-    state.has_no_gap_at(chute_of(state.traffic, bag))
   }
 }
 

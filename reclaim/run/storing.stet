@@ -170,9 +170,3 @@ proof fn still_holding(before: Run, chutes: [Chute], journeys: [Journey], index:
 
   claim holds_the_stored(carousel, traffic, chutes, journeys)
 }
-
-proof fn all_entered(state: Run) {
-  claim if every chute in 0..state.chutes.size { state.chutes[chute].is_done() } {
-    state.has_none(:on_cart) and state.has_none(:in_store)
-  }
-}
