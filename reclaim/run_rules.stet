@@ -98,46 +98,6 @@ spec fn picked_up_after_arriving(traffic: Traffic, journeys: [Journey]) -> Bool 
   }
 }
 
-// A family is at the edge only between arriving and leaving, and takes up its own width.
-spec fn stood_while_present(traffic: Traffic, edge: Edge, departures: [Int?]) -> Bool {
-  opaque
-
-  departures.size == traffic.families.size
-    and (every family, ours in edge.occupants {
-      could_stand(traffic, family, ours.place, ours.since) and departures[family] is none
-    })
-    and every stand in edge.finished {
-      could_stand(traffic, stand.family, stand.place, stand.from)
-        and if departures[stand.family] is some(left) { stand.until <= left }
-    }
-}
-
-spec fn could_stand(traffic: Traffic, family: Size, place: ring.Arc, from: Int) -> Bool {
-  traffic.families.get(family) is some(party)
-    and party.arrives <= from
-    and place.length == party.width
-}
-
-spec fn is_assisted(traffic: Traffic, family: Size) -> Bool {
-  traffic.families.get(family) is some(party) and party.assisted
-}
-
-// With a porter the hall never locks, so an assisted family gives up a place only by leaving.
-spec fn assisted_stayed(
-  carousel: Carousel,
-  traffic: Traffic,
-  finished: [edge.Stand],
-  departures: [Int?],
-) -> Bool {
-  opaque
-
-  carousel.porters.is_empty() or every stand in finished {
-    if is_assisted(traffic, stand.family) {
-      stand.family < departures.size and departures[stand.family] == stand.until
-    }
-  }
-}
-
 spec fn grabbed_within_reach(
   carousel: Carousel,
   traffic: Traffic,
