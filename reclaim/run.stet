@@ -1,7 +1,8 @@
 // Runs a plan a second at a time. This decides who acts when, and the Hall decides what they may
 // do.
 
-part run_rules, run/feeding, run/storing, run/placing, run/locking, run/skipping, run/ending
+part run_rules, run/grabbing, run/lifting, run/feeding, run/storing, run/placing, run/locking
+part run/skipping, run/ending
 
 import ./crowd { Crowd }
 import ./edge { Edge }
@@ -263,114 +264,6 @@ fn Run.admit_families(edit self) {
 
     @crowd.admit(family)
     _ = @expected.pop_front()
-  }
-}
-
-fn Run.grab_bags(edit self) {
-  proved require @edge.is_as_of(@hall.now - 1)
-  claim never panics
-  claim @has_moved_since(old self) or @is_still_since(old self)
-  claim if (old self).is_rested_by(@hall.now)
-      and @expected.is_empty()
-      and not @has_moved_since(old self) {
-    @has_none_in_reach()
-  }
-
-  for at in 0..@crowd.active.size {
-    invariant @has_moved_since(old self)
-      or (identical(@hall, old @hall) and @busy_until == old @busy_until)
-    invariant if (old self).is_rested_by(@hall.now) and not @has_moved_since(old self) {
-      every bag in 0..@traffic.bags.size {
-        if @crowd.active[..at].has(@traffic.bags[bag].family) { not @is_in_reach(bag) }
-      }
-    }
-
-    @grab_bag(@crowd.active[at])
-  }
-
-  prove if @expected.is_empty() {
-    every family, _ in @edge.occupants { @crowd.present.has(family) }
-  }
-}
-
-fn Run.grab_bag(edit self, family: Size) {
-  proved require @edge.is_as_of(@hall.now - 1)
-  claim never panics
-  claim @has_moved_since(old self)
-    or (identical(@hall, old @hall) and @busy_until == old @busy_until)
-  claim if (old self).is_rested_by(@hall.now) and not @has_moved_since(old self) {
-    every bag in 0..@traffic.bags.size {
-      if @traffic.bags[bag].family == family { not @is_in_reach(bag) }
-    }
-  }
-
-  place = @edge.place_of(family) else return
-  if @hall.now < @busy_until[family] { return }
-
-  party = @traffic.families[family]
-  prove party.arrives <= @hall.now
-  if @hall.grab(family, edge.passing(@carousel, @hall.now, place, party.reach)) {
-    @busy_until[family] = @hall.now + party.grab_time
-  }
-}
-
-fn Run.lift_bags(edit self) {
-  claim never panics
-  claim @has_moved_since(old self) or @is_still_since(old self)
-  claim if (old self).is_rested_by(@hall.now) and not @has_moved_since(old self) {
-    (old self).has_none_at_porter()
-  }
-
-  for index, porter in @carousel.porters {
-    invariant lifted_fairly(@carousel, @traffic, @hall.journeys)
-    invariant @has_moved_since(old self)
-      or (identical(@hall, old @hall) and @porter_busy_until == old @porter_busy_until)
-    invariant if index > 0
-        and (old self).is_rested_by(@hall.now)
-        and not @has_moved_since(old self) {
-      (old self).has_none_at_porter()
-    }
-
-    if @hall.now < @porter_busy_until[index] { continue }
-
-    ride = ride_time(@carousel, porter)
-    prove ride <= longest_ride()
-    if @hall.lift(index, edge.passing_point(@carousel, @hall.now, porter.position), ride) {
-      @porter_busy_until[index] = @hall.now + porter.lift_time
-    }
-  }
-}
-
-// How long a bag has to be on the belt before a porter will lift it.
-fn ride_time(carousel: Carousel, porter: Porter) -> Int {
-  (porter.laps * carousel.length).ceil_div(carousel.speed)
-}
-
-// A family needs no place at the edge for this.
-fn Run.search_floor(edit self) {
-  claim never panics
-  claim @has_moved_since(old self) or @is_still_since(old self)
-  claim if (old self).is_rested_by(@hall.now) and @expected.is_empty() { @has_none(:on_floor) }
-
-  since = @hall.now - @carousel.floor_time
-  for at, family in @crowd.active {
-    invariant @has_moved_since(old self) or @hall.journeys == old @hall.journeys
-    invariant every bag, steps in @hall.journeys {
-      steps.lift == (old @hall).journeys[bag].lift
-        and if (old self).is_rested_by(@hall.now)
-            and @crowd.active[..at].has(@traffic.bags[bag].family) {
-              steps.place() != :on_floor
-            }
-    }
-
-    if @traffic.families[family].arrives <= since { @hall.collect_from_floor(family, since) }
-  }
-
-  // A family with a bag on the floor has neither left nor been set aside.
-  prove every bag, steps in @hall.journeys {
-    if @expected.is_empty() and steps.place() == :on_floor {
-      @crowd.active.has(@traffic.bags[bag].family)
-    }
   }
 }
 

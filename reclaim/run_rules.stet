@@ -88,51 +88,6 @@ spec fn have_arrived(traffic: Traffic, families: [Size], now: Int) -> Bool {
   }
 }
 
-spec fn picked_up_after_arriving(traffic: Traffic, journeys: [Journey]) -> Bool {
-  opaque
-
-  every steps in journeys {
-    if steps.pickup is some(pickup) {
-      traffic.families.get(pickup.family) is some(party) and party.arrives <= pickup.time
-    }
-  }
-}
-
-spec fn grabbed_within_reach(
-  carousel: Carousel,
-  traffic: Traffic,
-  edge_now: Edge,
-  journeys: [Journey],
-) -> Bool {
-  opaque
-
-  every steps in journeys {
-    if steps.lift is none and steps.pickup is some(pickup) {
-      steps.entry is some(entry)
-        and traffic.families.get(pickup.family) is some(party)
-        and any place: ring.Arc {
-          edge_now.had(pickup.family, place, pickup.time)
-            and edge.is_in_reach(carousel, pickup.time, entry.spot, place, party.reach)
-        }
-    }
-  }
-}
-
-spec fn lifted_fairly(carousel: Carousel, traffic: Traffic, journeys: [Journey]) -> Bool {
-  opaque
-
-  every steps in journeys {
-    if steps.lift is some(lift) {
-      steps.entry is some(entry)
-        and history.is_fair_lift(carousel, entry, lift)
-        and if steps.pickup is some(pickup) {
-          traffic.families.get(pickup.family) is some(party)
-            and max(lift.time, party.arrives) + carousel.floor_time <= pickup.time
-        }
-    }
-  }
-}
-
 spec fn chute_of(traffic: Traffic, bag: Int) -> Int {
   if traffic.bags.get(bag) is some(piece) and traffic.carts.get(piece.cart) is some(cart) {
     cart.chute
@@ -171,9 +126,4 @@ proof fn counts_after_turn(traffic: Traffic, before: [Journey], after: [Journey]
       == on_carts(traffic, before, party.flight)
         - Int(is_unloaded and traffic.has_bag_on(party.flight, bag))
   }
-}
-
-proof fn still_grabbed_within_reach(state: Run, later: Edge) {
-  require later.remembers(state.edge, state.hall.now)
-  claim grabbed_within_reach(state.carousel, state.traffic, later, state.hall.journeys)
 }
