@@ -1,8 +1,8 @@
 // Runs a plan a second at a time. This decides who acts when, and the Hall decides what they may
 // do.
 
-part run_rules, run/grabbing, run/lifting, run/feeding, run/storing, run/placing, run/locking
-part run/skipping, run/ending
+part run_rules, run/families, run/grabbing, run/lifting, run/feeding, run/storing, run/placing
+part run/locking, run/waiting, run/skipping, run/ending
 
 import ./crowd { Crowd }
 import ./edge { Edge }
@@ -222,27 +222,6 @@ fn Run.new(carousel: Carousel, traffic: Traffic) -> Run {
   }
 }
 
-fn bags_by_flight(traffic: Traffic) -> Map<Int, Int> {
-  proved require every bag in traffic.bags { 0 <= bag.family < traffic.families.size }
-  claim every party in traffic.families {
-    result.get(party.flight) is some(count)
-      and count
-        == range_list(0, traffic.bags.size).count(bag => traffic.has_bag_on(party.flight, bag))
-  }
-
-  var counts = Map.of(traffic.families, family => (family.flight, 0))
-  for at, bag in traffic.bags {
-    invariant every party in traffic.families {
-      counts.get(party.flight) is some(count)
-        and count == range_list(0, at).count(each => traffic.has_bag_on(party.flight, each))
-    }
-
-    counts[traffic.families[bag.family].flight] += 1
-  }
-
-  counts
-}
-
 fn cart_of(traffic: Traffic, bag: Size) -> plan.Cart { traffic.carts[traffic.bags[bag].cart] }
 
 fn indexes(count: Size) -> List<Size> {
@@ -250,103 +229,4 @@ fn indexes(count: Size) -> List<Size> {
     and every index in 0..count { result[index] == index and result.has(index) }
 
   List<Size>.filled_by(count, index => index)
-}
-
-fn Run.admit_families(edit self) {
-  claim never panics
-  claim terminates
-  claim if @hall.now >= plan.max_seconds { @expected.is_empty() }
-
-  while @expected.first() is some(family) and @traffic.families[family].arrives <= @hall.now {
-    decreases @expected.size
-    invariant tracks_families(@expected.items(), @crowd.present, @hall.departures)
-    invariant have_arrived(@traffic, @crowd.present, @hall.now)
-
-    @crowd.admit(family)
-    _ = @expected.pop_front()
-  }
-}
-
-// Notes that one of a flight's bags has left its cart.
-fn count_off(edit to_unload: Map<Int, Int>, edit crowd: Crowd, families: [Family], flight: Int) {
-  proved require to_unload.get(flight) is some(left) and left > 0
-  proved require every family in crowd.dormant { family < families.size }
-  claim never panics
-  claim every other: Int {
-    to_unload.get(other) == (old to_unload).get(other).map(left => left - Int(other == flight))
-  }
-
-  claim crowd.present == old crowd.present
-  claim every family in crowd.dormant {
-    (old crowd.dormant).has(family) and (families[family].flight != flight or to_unload[flight] > 0)
-  }
-
-  to_unload[flight] -= 1
-  if to_unload[flight] == 0 { crowd.wake_flight(families, flight) }
-}
-
-fn Run.release_families(edit self) {
-  claim never panics
-  claim @is_still_since(old self)
-  claim if (old self).has_all_collected() { @crowd.present.is_empty() }
-
-  prove if @has_all_collected() {
-    every family in @crowd.present { @crowd.active.has(family) }
-  } by {
-    prove every party in @traffic.families { on_carts(@traffic, @hall.journeys, party.flight) == 0 }
-    prove every family in @crowd.present { not @crowd.dormant.has(family) }
-  }
-
-  for at, family in @crowd.active {
-    invariant keeps_places(@hall, @edge, old @edge)
-    invariant if (old self).has_all_collected() {
-      every done in @crowd.active[..at] { @hall.departures[done] is not none }
-    }
-
-    invariant @edge.length == @carousel.length and @edge.walls == @carousel.walls
-    invariant @edge.remembers(old @edge, @hall.now)
-    invariant @edge.is_as_of(@hall.now) and stood_while_present(@traffic, @edge, @hall.departures)
-    invariant assisted_stayed(@carousel, @traffic, @edge.finished, @hall.departures)
-    invariant left_after_arriving(@traffic, @hall.departures, @hall.now)
-    invariant every later in at..@crowd.active.size {
-      @hall.departures[@crowd.active[later]] is none
-    }
-
-    invariant every other in 0..@traffic.families.size {
-      @hall.departures[other] == (old @hall).departures[other] or @crowd.active[..at].has(other)
-    }
-
-    party = @traffic.families[family]
-    if party.has_missing_bag and @to_unload[party.flight] > 0 { continue }
-    if @hall.leave(family) { @edge.vacate(family, @hall.now) }
-  }
-
-  proof still_grabbed_within_reach(old self, @edge)
-  @crowd.drop_departed(@hall.departures)
-}
-
-// Whoever is still here with no bag on the belt or the floor has nothing to do until the feed
-// brings one, or unloads the last of their flight's.
-fn Run.set_families_aside(edit self) {
-  claim never panics
-
-  idle = @crowd.active.filter(family => @can_only_wait(family))
-  prove every family in idle { family < @traffic.families.size and @can_only_wait(family) }
-  @crowd.set_aside(idle)
-}
-
-fn Run.can_only_wait(self, family: Size) -> Bool {
-  proved require family < @traffic.families.size
-  claim never panics
-  claim if result {
-    every bag, steps in @hall.journeys { not steps.is_out() or @traffic.bags[bag].family != family }
-  }
-
-  claim if result {
-    @to_unload[@traffic.families[family].flight] > 0
-      or has_stored_bag(@traffic, @hall.journeys, family)
-  }
-
-  is_unloading = @to_unload[@traffic.families[family].flight] > 0
-  not @hall.has_bag_out(family) and (is_unloading or @hall.has_bag_in_store(family))
 }
