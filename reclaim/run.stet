@@ -1,8 +1,11 @@
 // Runs a plan a second at a time. This decides who acts when, and the Hall decides what they may
 // do.
+//
+// `Run.step` gives the order of things in a second. Each subject has a part in run/, with its code
+// and the rules that it keeps true.
 
-part run_rules, run/families, run/grabbing, run/lifting, run/feeding, run/storing, run/placing
-part run/locking, run/waiting, run/skipping, run/ending
+part run/families, run/grabbing, run/lifting, run/feeding, run/storing, run/placing, run/locking
+part run/waiting, run/skipping, run/ending, run/recording
 
 import ./crowd { Crowd }
 import ./edge { Edge }
@@ -80,6 +83,29 @@ pub fn run(carousel: Carousel, traffic: Traffic) -> History fails Problem {
   state.history()
 }
 
+fn Run.new(carousel: Carousel, traffic: Traffic) -> Run {
+  proved require plan.is_sound(carousel, traffic)
+  claim never panics
+  claim result.edge.is_as_of(-1) and result.hall.now == 0
+  claim every steps in result.hall.journeys { steps.offered is none }
+  claim identical(result.carousel, carousel) and identical(result.traffic, traffic)
+
+  families = traffic.families
+  Run {
+    carousel,
+    traffic,
+    hall: Hall(carousel.length, traffic.bags, families.size, carousel.store.capacity),
+    edge: Edge(carousel.length, carousel.walls),
+    chutes: loaded_chutes(carousel, traffic),
+    loaded: loaded_bags(traffic),
+    to_unload: bags_by_flight(traffic),
+    expected: Deque.of(indexes(families.size).sorted_by(family => families[family].arrives)),
+    crowd: Crowd(),
+    busy_until: List.filled(families.size, 0),
+    porter_busy_until: List.filled(carousel.porters.size, 0),
+  }
+}
+
 fn Run.finish(edit self) {
   proved require @edge.is_as_of(-1) and @hall.now == 0
   proved require every steps in @hall.journeys { steps.offered is none }
@@ -150,79 +176,15 @@ fn Run.step(edit self) {
 
 fn Run.is_over(self) -> Bool { @expected.is_empty() and @crowd.present.is_empty() }
 
-fn Run.history(self) -> History {
-  proved require @is_over()
-  claim never panics
-  claim result.accounts_for_every_bag(@traffic)
-  claim result.reunites_every_bag(@traffic)
-  claim result.waits_for_arrivals(@traffic)
-  claim result.keeps_families_apart(@carousel, @traffic)
-  claim result.keeps_assisted_in_place(@carousel, @traffic)
-  claim result.grabs_within_reach(@carousel, @traffic)
-  claim result.lifts_only_overdue_bags(@carousel, @traffic)
-  claim result.stores_bags_until_due(@carousel, @traffic)
-  claim result.keeps_within_the_store(@carousel)
-  claim result.uses_a_store_with_room(@carousel, @traffic)
-  claim result.blocks_only_for_lack_of_a_gap(@carousel, @traffic)
-  claim result.keeps_bags_apart(@carousel, @traffic)
-
-  record = History {
-    trips: @hall.journeys.map(finished),
-    departures: @hall.departures.map(left => left else panic("a run ends when all have left")),
-    stands: @edge.stands(),
-    ended: @hall.now,
-    store_peak: @hall.store_peak,
-  }
-
-  // Nobody is at the edge any more, so each place that a family had is among the stands.
-  prove every family: Size { not @edge.occupants.has(family) }
-  prove every family: Size, place: ring.Arc, time: Int {
-    if @edge.had(family, place, time) {
-      any stand in record.stands {
-        stand.family == family and stand.place == place and stand.from < time <= stand.until
-      }
-    }
-  }
-
-  // The peak was measured on the journeys, and the trips take up the same room.
-  prove every time in 0..=@hall.now {
-    record.room_taken(time) == journey.room_taken(@hall.journeys, time)
-  }
-
-  record
-}
-
-fn finished(steps: Journey) -> Trip {
-  Journey { stored, offered: some(offered), entry: some(entry), lift, pickup: some(pickup) } =
-    steps else panic("a run ends only when every bag has been picked up")
-
-  Trip { stored, offered, entry, lift, pickup }
-}
-
-fn Run.new(carousel: Carousel, traffic: Traffic) -> Run {
-  proved require plan.is_sound(carousel, traffic)
-  claim never panics
-  claim result.edge.is_as_of(-1) and result.hall.now == 0
-  claim every steps in result.hall.journeys { steps.offered is none }
-  claim identical(result.carousel, carousel) and identical(result.traffic, traffic)
-
-  families = traffic.families
-  Run {
-    carousel,
-    traffic,
-    hall: Hall(carousel.length, traffic.bags, families.size, carousel.store.capacity),
-    edge: Edge(carousel.length, carousel.walls),
-    chutes: loaded_chutes(carousel, traffic),
-    loaded: loaded_bags(traffic),
-    to_unload: bags_by_flight(traffic),
-    expected: Deque.of(indexes(families.size).sorted_by(family => families[family].arrives)),
-    crowd: Crowd(),
-    busy_until: List.filled(families.size, 0),
-    porter_busy_until: List.filled(carousel.porters.size, 0),
-  }
-}
-
 fn cart_of(traffic: Traffic, bag: Size) -> plan.Cart { traffic.carts[traffic.bags[bag].cart] }
+
+spec fn chute_of(traffic: Traffic, bag: Int) -> Int {
+  if traffic.bags.get(bag) is some(piece) and traffic.carts.get(piece.cart) is some(cart) {
+    cart.chute
+  } else {
+    -1
+  }
+}
 
 fn indexes(count: Size) -> List<Size> {
   claim result.size == count
@@ -230,3 +192,5 @@ fn indexes(count: Size) -> List<Size> {
 
   List<Size>.filled_by(count, index => index)
 }
+
+spec fn has_no_repeats(items: [Size]) -> Bool { items.all_distinct(item => item) }

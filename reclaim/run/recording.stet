@@ -1,0 +1,52 @@
+// Writes the history of a run that's over. Its rules follow from what the Run has kept true.
+
+part of run
+
+fn Run.history(self) -> History {
+  proved require @is_over()
+  claim never panics
+  claim result.accounts_for_every_bag(@traffic)
+  claim result.reunites_every_bag(@traffic)
+  claim result.waits_for_arrivals(@traffic)
+  claim result.keeps_families_apart(@carousel, @traffic)
+  claim result.keeps_assisted_in_place(@carousel, @traffic)
+  claim result.grabs_within_reach(@carousel, @traffic)
+  claim result.lifts_only_overdue_bags(@carousel, @traffic)
+  claim result.stores_bags_until_due(@carousel, @traffic)
+  claim result.keeps_within_the_store(@carousel)
+  claim result.uses_a_store_with_room(@carousel, @traffic)
+  claim result.blocks_only_for_lack_of_a_gap(@carousel, @traffic)
+  claim result.keeps_bags_apart(@carousel, @traffic)
+
+  record = History {
+    trips: @hall.journeys.map(finished),
+    departures: @hall.departures.map(left => left else panic("a run ends when all have left")),
+    stands: @edge.stands(),
+    ended: @hall.now,
+    store_peak: @hall.store_peak,
+  }
+
+  // Nobody is at the edge any more, so each place that a family had is among the stands.
+  prove every family: Size { not @edge.occupants.has(family) }
+  prove every family: Size, place: ring.Arc, time: Int {
+    if @edge.had(family, place, time) {
+      any stand in record.stands {
+        stand.family == family and stand.place == place and stand.from < time <= stand.until
+      }
+    }
+  }
+
+  // The peak was measured on the journeys, and the trips take up the same room.
+  prove every time in 0..=@hall.now {
+    record.room_taken(time) == journey.room_taken(@hall.journeys, time)
+  }
+
+  record
+}
+
+fn finished(steps: Journey) -> Trip {
+  Journey { stored, offered: some(offered), entry: some(entry), lift, pickup: some(pickup) } =
+    steps else panic("a run ends only when every bag has been picked up")
+
+  Trip { stored, offered, entry, lift, pickup }
+}
