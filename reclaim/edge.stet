@@ -27,7 +27,7 @@ pub type Edge {
   pub readonly length: Centimeters,
   pub readonly walls: List<Arc>,
   pub readonly occupants: Map<Size, Occupant>,
-  pub readonly finished: List<Stand>,
+  pub readonly past_stands: List<Stand>,
 }
   claim every wall in @walls { wall.start < @length }
 
@@ -41,7 +41,7 @@ pub type Edge {
   }
 
   // Nor did they in the spells that have ended.
-  claim every stand in @finished {
+  claim every stand in @past_stands {
     stand.from <= stand.until
       and stand.place.start < @length
       and ring.is_free(@walls, stand.place, @length)
@@ -50,12 +50,12 @@ pub type Edge {
           or (stand.family != family and not ring.overlap(stand.place, ours.place, @length))
       }
   }
-  claim none_clash(@finished, @length)
+  claim none_clash(@past_stands, @length)
 
 // Whether nothing has happened at the edge since `time`.
 pub spec fn Edge.is_as_of(self, time: Int) -> Bool {
   (every _, ours in @occupants { ours.since <= time })
-    and every stand in @finished { stand.until <= time }
+    and every stand in @past_stands { stand.until <= time }
 }
 
 // Whether a family had a place before the second `time`, and still had it as that began.
@@ -63,7 +63,7 @@ pub spec fn Edge.had(self, family: Size, place: Arc, time: Int) -> Bool {
   opaque
 
   (@occupants.get(family) is some(ours) and ours.place == place and ours.since < time)
-    or any stand in @finished {
+    or any stand in @past_stands {
       stand.family == family and stand.place == place and stand.from < time <= stand.until
     }
 }
@@ -83,13 +83,13 @@ pub spec fn Edge.follows(self, before: Edge, now: Int, newcomer: Size?) -> Bool 
     and (every family, ours in @occupants {
       family == newcomer or before.occupants.get(family) == ours
     })
-    and (every stand in before.finished { @finished.has(stand) })
+    and (every stand in before.past_stands { @past_stands.has(stand) })
     and (every family, ours in before.occupants {
       @occupants.get(family) == ours
-        or @finished.has(Stand { family, place: ours.place, from: ours.since, until: now })
+        or @past_stands.has(Stand { family, place: ours.place, from: ours.since, until: now })
     })
-    and every stand in @finished {
-      before.finished.has(stand)
+    and every stand in @past_stands {
+      before.past_stands.has(stand)
         or (stand.until == now
           and before.occupants.get(stand.family)
             == Occupant { place: stand.place, since: stand.from })
@@ -99,7 +99,7 @@ pub spec fn Edge.follows(self, before: Edge, now: Int, newcomer: Size?) -> Bool 
 pub fn Edge.new(length: Centimeters, walls: [Arc]) -> Edge {
   require every wall in walls { wall.start < length }
 
-  Edge { length, walls, occupants: Map(), finished: [] }
+  Edge { length, walls, occupants: Map(), past_stands: [] }
 }
 
 pub fn Edge.place_of(self, family: Size) -> Arc? { @occupants.get(family)?.place }
@@ -162,7 +162,7 @@ pub fn Edge.place(
     yielding.has(other) or @occupants.get(other) == theirs
   }
 
-  claim every stand in @finished { (old @finished).has(stand) or yielding.has(stand.family) }
+  claim every stand in @past_stands { (old @past_stands).has(stand) or yielding.has(stand.family) }
 
   // A family that only has walls to avoid finds a place, if there is one.
   claim every start: Position {
@@ -196,8 +196,8 @@ pub fn Edge.occupy(edit self, family: Size, place: Arc, now: Int) {
     ring.overlap(theirs.place, place, @length) != (@occupants.get(other) == theirs)
   }
 
-  claim every stand in @finished {
-    (old @finished).has(stand) or ring.overlap(stand.place, place, @length)
+  claim every stand in @past_stands {
+    (old @past_stands).has(stand) or ring.overlap(stand.place, place, @length)
   }
 
   others = @occupants.keys()
@@ -208,8 +208,8 @@ pub fn Edge.occupy(edit self, family: Size, place: Arc, now: Int) {
       ring.overlap(theirs.place, place, @length) or @occupants.get(staying) == theirs
     }
 
-    invariant every stand in @finished {
-      (old @finished).has(stand) or ring.overlap(stand.place, place, @length)
+    invariant every stand in @past_stands {
+      (old @past_stands).has(stand) or ring.overlap(stand.place, place, @length)
     }
 
     invariant every remaining, theirs in @occupants {
@@ -228,19 +228,19 @@ pub fn Edge.occupy(edit self, family: Size, place: Arc, now: Int) {
 pub fn Edge.vacate(edit self, family: Size, now: Int) {
   proved require @is_as_of(now)
   claim every other, theirs in old @occupants { other == family or @occupants.get(other) == theirs }
-  claim every stand in @finished { (old @finished).has(stand) or stand.family == family }
+  claim every stand in @past_stands { (old @past_stands).has(stand) or stand.family == family }
   claim @remembers(old self, now)
   claim @follows(old self, now, newcomer: none) and @is_as_of(now) and not @occupants.has(family)
 
   gone = @occupants.swap_remove(family) else return
-  @finished.push(Stand { family, place: gone.place, from: gone.since, until: now })
+  @past_stands.push(Stand { family, place: gone.place, from: gone.since, until: now })
 }
 
 // Returns the spells that have ended, in the order that they began.
 pub fn Edge.stands(self) -> List<Stand> {
-  claim is_permutation(result, @finished) and none_clash(result, @length)
+  claim is_permutation(result, @past_stands) and none_clash(result, @length)
 
-  @finished.sorted_by(stand => (stand.from, stand.family))
+  @past_stands.sorted_by(stand => (stand.from, stand.family))
 }
 
 // How far a point of the belt has to travel to get to a position, as the second `time` begins.

@@ -138,14 +138,16 @@ pub fn least_crowded(
     moves_back(taken, avoided, Arc { start, length: size }, from, length, free)
   }
 
-  free.min_by(place => (overlaps(avoided, place, length), distance(from, place.start, length)))
+  free.min_by(
+    place => (count_overlaps(avoided, place, length), distance(from, place.start, length))
+  )
 }
 
 // The first point after an arc.
 fn end_of(arc: Arc, length: Centimeters) -> Position { (arc.start + arc.length) % length }
 
 // How many of these arcs a place overlaps.
-pub fn overlaps(arcs: [Arc], place: Arc, length: Centimeters) -> Int {
+pub fn count_overlaps(arcs: [Arc], place: Arc, length: Centimeters) -> Int {
   arcs.count(arc => overlap(arc, place, length))
 }
 

@@ -22,14 +22,14 @@ type Run {
   edge: Edge,
   chutes: List<Chute>,
   // The bags of each flight that has any.
-  loaded: Map<Int, List<Size>>,
+  bags_by_flight: Map<Int, List<Size>>,
   // How many bags of each flight are still on their carts.
   to_unload: Map<Int, Int>,
   // The families that are still to come, in order of arrival.
   expected: Deque<Size>,
   crowd: Crowd,
   // When each family can grab again.
-  busy_until: List<Int>,
+  family_busy_until: List<Int>,
   porter_busy_until: List<Int>,
 }
   claim every method {
@@ -44,7 +44,7 @@ type Run {
   claim picked_up_after_arriving(@traffic, @hall.journeys)
   claim @edge.length == @carousel.length and @edge.walls == @carousel.walls
   claim @edge.is_as_of(@hall.now) and stood_while_present(@traffic, @edge, @hall.departures)
-  claim assisted_stayed(@carousel, @traffic, @edge.finished, @hall.departures)
+  claim assisted_stayed(@carousel, @traffic, @edge.past_stands, @hall.departures)
   claim grabbed_within_reach(@carousel, @traffic, @edge, @hall.journeys)
   claim lifted_fairly(@carousel, @traffic, @hall.journeys)
   claim queues_the_carts(@carousel, @traffic, @chutes, @hall.journeys)
@@ -54,11 +54,11 @@ type Run {
   claim @hall.capacity == @carousel.store.capacity
   claim @hall.store_peak == @hall.capacity or turned_none_away(@carousel, @traffic, @hall.journeys)
   claim blocked_for_cause(@carousel, @traffic, @hall.journeys, @hall.now)
-  claim are_bags_of(@traffic, @loaded)
+  claim has_bag_indexes_in_range(@traffic, @bags_by_flight)
   claim counts_the_carts(@traffic, @to_unload, @hall.journeys)
-  claim @busy_until.size == @traffic.families.size
+  claim @family_busy_until.size == @traffic.families.size
     and @porter_busy_until.size == @carousel.porters.size
-  claim are_free_by(@busy_until, @porter_busy_until, @chutes, @hall.now + plan.max_seconds)
+  claim are_free_by(@family_busy_until, @porter_busy_until, @chutes, @hall.now + plan.max_seconds)
 
 pub fn run(carousel: Carousel, traffic: Traffic) -> History fails Problem {
   claim never panics except [hall.out_of_time]
@@ -97,11 +97,11 @@ fn Run.new(carousel: Carousel, traffic: Traffic) -> Run {
     hall: Hall(carousel.length, traffic.bags, families.size, carousel.store.capacity),
     edge: Edge(carousel.length, carousel.walls),
     chutes: loaded_chutes(carousel, traffic),
-    loaded: loaded_bags(traffic),
-    to_unload: bags_by_flight(traffic),
+    bags_by_flight: group_bags_by_flight(traffic),
+    to_unload: count_bags_by_flight(traffic),
     expected: Deque.of(indexes(families.size).sorted_by(family => families[family].arrives)),
     crowd: Crowd(),
-    busy_until: List.filled(families.size, 0),
+    family_busy_until: List.filled(families.size, 0),
     porter_busy_until: List.filled(carousel.porters.size, 0),
   }
 }
@@ -156,7 +156,7 @@ fn Run.step(edit self) {
   }
 
   expected_before = @expected.size
-  stands_before = @edge.finished.size
+  stands_before = @edge.past_stands.size
 
   @admit_families()
   @grab_bags()
@@ -167,7 +167,7 @@ fn Run.step(edit self) {
   @place_urgent_families()
 
   // Unless someone has arrived or given up a place, the others still won't find room.
-  if @expected.size < expected_before or @edge.finished.size > stands_before {
+  if @expected.size < expected_before or @edge.past_stands.size > stands_before {
     @place_other_families()
   }
 

@@ -18,7 +18,7 @@ spec fn Run.has_moved_since(self, before: Run) -> Bool {
 
 spec fn Run.is_still_since(self, before: Run) -> Bool {
   journey.are_still(@hall.journeys, before.hall.journeys)
-    and @busy_until == before.busy_until
+    and @family_busy_until == before.family_busy_until
     and @porter_busy_until == before.porter_busy_until
     and @chutes.size == before.chutes.size
     and (every index, chute in @chutes { chute.busy_until == before.chutes[index].busy_until })
@@ -42,7 +42,7 @@ spec fn time_to_rest() -> Int { max(2 * plan.max_seconds, longest_ride()) }
 
 spec fn Run.is_rested_by(self, time: Int) -> Bool {
   time >= 2 * plan.max_seconds
-    and are_free_by(@busy_until, @porter_busy_until, @chutes, time)
+    and are_free_by(@family_busy_until, @porter_busy_until, @chutes, time)
     and every steps in @hall.journeys {
       (if steps.entry is some(entry) { entry.time + longest_ride() <= time })
         and if steps.lift is some(lift) { lift.time + plan.max_seconds <= time }

@@ -38,7 +38,7 @@ fn Run.release_families(edit self) {
     invariant @edge.length == @carousel.length and @edge.walls == @carousel.walls
     invariant @edge.remembers(old @edge, @hall.now)
     invariant @edge.is_as_of(@hall.now) and stood_while_present(@traffic, @edge, @hall.departures)
-    invariant assisted_stayed(@carousel, @traffic, @edge.finished, @hall.departures)
+    invariant assisted_stayed(@carousel, @traffic, @edge.past_stands, @hall.departures)
     invariant left_after_arriving(@traffic, @hall.departures, @hall.now)
     invariant every later in at..@crowd.active.size {
       @hall.departures[@crowd.active[later]] is none

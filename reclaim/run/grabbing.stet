@@ -14,7 +14,7 @@ fn Run.grab_bags(edit self) {
 
   for at in 0..@crowd.active.size {
     invariant @has_moved_since(old self)
-      or (identical(@hall, old @hall) and @busy_until == old @busy_until)
+      or (identical(@hall, old @hall) and @family_busy_until == old @family_busy_until)
     invariant if (old self).is_rested_by(@hall.now) and not @has_moved_since(old self) {
       every bag in 0..@traffic.bags.size {
         if @crowd.active[..at].has(@traffic.bags[bag].family) { not @is_in_reach(bag) }
@@ -33,7 +33,7 @@ fn Run.grab_bag(edit self, family: Size) {
   proved require @edge.is_as_of(@hall.now - 1)
   claim never panics
   claim @has_moved_since(old self)
-    or (identical(@hall, old @hall) and @busy_until == old @busy_until)
+    or (identical(@hall, old @hall) and @family_busy_until == old @family_busy_until)
   claim if (old self).is_rested_by(@hall.now) and not @has_moved_since(old self) {
     every bag in 0..@traffic.bags.size {
       if @traffic.bags[bag].family == family { not @is_in_reach(bag) }
@@ -41,12 +41,12 @@ fn Run.grab_bag(edit self, family: Size) {
   }
 
   place = @edge.place_of(family) else return
-  if @hall.now < @busy_until[family] { return }
+  if @hall.now < @family_busy_until[family] { return }
 
   party = @traffic.families[family]
   prove party.arrives <= @hall.now
   if @hall.grab(family, edge.passing(@carousel, @hall.now, place, party.reach)) {
-    @busy_until[family] = @hall.now + party.grab_time
+    @family_busy_until[family] = @hall.now + party.grab_time
   }
 }
 

@@ -52,22 +52,22 @@ fn Run.bags_to_come(self, family: Size) -> List<Size> {
   own = @hall.owned[family].filter(bag => @hall.journeys[bag].entry is none)
   if not party.has_missing_bag { return own }
 
-  flight_bags = @loaded.get(party.flight) else return own
+  flight_bags = @bags_by_flight.get(party.flight) else return own
   own + flight_bags.filter(bag => @hall.journeys[bag].place() == :on_cart)
 }
 
-fn loaded_bags(traffic: Traffic) -> Map<Int, List<Size>> {
+fn group_bags_by_flight(traffic: Traffic) -> Map<Int, List<Size>> {
   proved require every bag in traffic.bags { 0 <= bag.family < traffic.families.size }
   claim never panics
-  claim are_bags_of(traffic, result)
+  claim has_bag_indexes_in_range(traffic, result)
 
   indexes(traffic.bags.size).group_by(bag => traffic.families[traffic.bags[bag].family].flight)
 }
 
-spec fn are_bags_of(traffic: Traffic, loaded: Map<Int, List<Size>>) -> Bool {
+spec fn has_bag_indexes_in_range(traffic: Traffic, groups: Map<Int, List<Size>>) -> Bool {
   opaque
 
-  every _, bags in loaded {
+  every _, bags in groups {
     every bag in bags { bag < traffic.bags.size }
   }
 }

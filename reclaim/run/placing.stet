@@ -112,7 +112,7 @@ fn Run.offer_places(edit self, families: [Size], yielding: Set<Size>) {
     invariant @edge.length == @carousel.length and @edge.walls == @carousel.walls
     invariant @edge.remembers(old @edge, @hall.now)
     invariant @edge.is_as_of(@hall.now) and stood_while_present(@traffic, @edge, @hall.departures)
-    invariant assisted_stayed(@carousel, @traffic, @edge.finished, @hall.departures)
+    invariant assisted_stayed(@carousel, @traffic, @edge.past_stands, @hall.departures)
     invariant every other, theirs in (old @edge).occupants {
       yielding.has(other) or @edge.occupants.get(other) == theirs
     }
@@ -153,7 +153,7 @@ spec fn stood_while_present(traffic: Traffic, edge: Edge, departures: [Int?]) ->
     and (every family, ours in edge.occupants {
       could_stand(traffic, family, ours.place, ours.since) and departures[family] is none
     })
-    and every stand in edge.finished {
+    and every stand in edge.past_stands {
       could_stand(traffic, stand.family, stand.place, stand.from)
         and if departures[stand.family] is some(left) { stand.until <= left }
     }
@@ -169,12 +169,12 @@ spec fn could_stand(traffic: Traffic, family: Size, place: ring.Arc, from: Int) 
 spec fn assisted_stayed(
   carousel: Carousel,
   traffic: Traffic,
-  finished: [edge.Stand],
+  past_stands: [edge.Stand],
   departures: [Int?],
 ) -> Bool {
   opaque
 
-  carousel.porters.is_empty() or every stand in finished {
+  carousel.porters.is_empty() or every stand in past_stands {
     if is_assisted(traffic, stand.family) {
       stand.family < departures.size and departures[stand.family] == stand.until
     }

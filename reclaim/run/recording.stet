@@ -19,7 +19,7 @@ fn Run.history(self) -> History {
   claim result.keeps_bags_apart(@carousel, @traffic)
 
   record = History {
-    trips: @hall.journeys.map(finished),
+    trips: @hall.journeys.map(trip_of),
     departures: @hall.departures.map(left => left else panic("a run ends when all have left")),
     stands: @edge.stands(),
     ended: @hall.now,
@@ -44,7 +44,7 @@ fn Run.history(self) -> History {
   record
 }
 
-fn finished(steps: Journey) -> Trip {
+fn trip_of(steps: Journey) -> Trip {
   Journey { stored, offered: some(offered), entry: some(entry), lift, pickup: some(pickup) } =
     steps else panic("a run ends only when every bag has been picked up")
 

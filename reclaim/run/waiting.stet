@@ -88,7 +88,7 @@ proof fn still_waiting(
   claim wait_for_the_feed(traffic, dormant, to_unload, journeys)
 }
 
-fn bags_by_flight(traffic: Traffic) -> Map<Int, Int> {
+fn count_bags_by_flight(traffic: Traffic) -> Map<Int, Int> {
   proved require every bag in traffic.bags { 0 <= bag.family < traffic.families.size }
   claim every party in traffic.families {
     result.get(party.flight) is some(count)
