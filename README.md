@@ -130,17 +130,17 @@ Up to 256 calls, and one more for each core, run at once. The rest wait for a tu
 waits for long ones only when there are that many.
 
 One large flight takes about 10 ms, and a month of hourly ones about 10 s, with a store or without,
-and with one family in fifty assisted or none. A jammed day that leaves 3,000 families waiting takes
+and with one family in fifty assisted or none. A congested day that leaves 3,000 families waiting takes
 under 1 s, and a week that leaves 20,000 about 8 s.
 
-With no porter, assisted families can make a jam last much longer, and so take longer to run. With one
+With no porter, assisted families can make congestion last much longer, and so take longer to run. With one
 in fifty assisted, that week takes about seven times as long. With everyone assisted, a day of hourly
 flights takes ten days to clear and about 10 s to run, and a month takes many minutes.
 
-Those times are for `Simulate`. `Compare` takes about twice as long **if the belt doesn't stay jammed,**
+Those times are for `Simulate`. `Compare` takes about twice as long **if the hall doesn't stay congested,**
 as when porters lift the unclaimed bags. Their owners may then come as late as 31 days. With no porter,
-each flight alone sits through its own jam, so that jammed week takes about four times as long, and
-later owners make it worse. A jam with assisted families stays slow in both calls. Thousands of flights
+each flight alone sits through its own congestion, so that week takes about four times as long, and
+later owners make it worse. Congestion with assisted families stays slow in both calls. Thousands of flights
 cost more too, and 4,000 small ones take three times as long.
 
 A call can't be canceled, has no limit on its memory, and takes a step for each second that it

@@ -1,7 +1,7 @@
 // Simulates a baggage carousel for an airport's planner. reclaim/plan.stet describes what goes in.
 
 import ./reclaim/history { History }
-import ./reclaim/jams { Jams }
+import ./reclaim/blockages { Blockages }
 import ./reclaim/plan { Carousel, Problem, Traffic }
 import ./reclaim/run
 import ./reclaim/sharing { Effect }
@@ -74,9 +74,9 @@ export fn compare(carousel: Carousel, traffic: Traffic) -> List<Effect> fails Pr
 fn summarize_flights(carousel: Carousel, traffic: Traffic, history: History) -> List<Summary> {
   proved require history.waits_for_arrivals(traffic) and history.accounts_for_every_bag(traffic)
 
-  jams = Jams(carousel, traffic, history)
+  blockages = Blockages(carousel, traffic, history)
   summary.flights(traffic)
-    .map(flight => summary.summarize(carousel, traffic, history, jams, flight))
+    .map(flight => summary.summarize(carousel, traffic, history, blockages, flight))
 }
 
 fn fare_alone(carousel: Carousel, traffic: Traffic, flight: Int) -> Summary fails Problem {
@@ -93,7 +93,7 @@ fn fare_alone(carousel: Carousel, traffic: Traffic, flight: Int) -> Summary fail
 
   own = sharing.only(traffic, flight)
   history = run.run(carousel, own)
-  summary.summarize(carousel, own, history, Jams(carousel, own, history), flight)
+  summary.summarize(carousel, own, history, Blockages(carousel, own, history), flight)
 }
 
 // Says why a plan was refused. A caller in C or Go has no other way to get this text.

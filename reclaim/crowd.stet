@@ -1,5 +1,5 @@
-// The families in the hall. In a jam there are thousands, and most can only wait for the feed, so
-// those are set aside until something happens that concerns them.
+// The families in the hall. When it's congested there are thousands, and most can only wait for the
+// feed, so those are set aside until something happens that concerns them.
 
 import ./plan { Family }
 

@@ -408,11 +408,11 @@ test "a run with a store agrees with the model" (seed: Int) {
 
 test "a run agrees with the model on plans with and without a stored bag that gets stuck" {
   runs = upto(300).map(seed => expect_agreement(samples.plan_with_store(seed)))
-  jammed = runs.count(history => {
+  stuck = runs.count(history => {
     history.trips.any(trip => trip.stored is not none and trip.offered < trip.entry.time)
   })
 
-  expect 50 <= jammed <= 250
+  expect 50 <= stuck <= 250
 }
 
 test "a run with assisted families agrees with the model" (seed: Int) {

@@ -1,7 +1,7 @@
 // Sums up a run for each flight. Times are in seconds.
 
 import ./history { History, Trip }
-import ./jams { Jams }
+import ./blockages { Blockages }
 import ./plan { Carousel, Traffic }
 
 // A family's wait lasts from when it gets to the carousel until it leaves.
@@ -86,13 +86,13 @@ pub fn summarize(
   carousel: Carousel,
   traffic: Traffic,
   history: History,
-  jams: Jams,
+  blockages: Blockages,
   flight: Int,
 ) -> Summary {
   require traffic.families.any(family => family.flight == flight)
   proved require history.waits_for_arrivals(traffic) and history.accounts_for_every_bag(traffic)
   claim result.flight == flight and result.is_true_of(traffic, history)
-  claim if jams.are_those_of(carousel, traffic, history) {
+  claim if blockages.are_those_of(carousel, traffic, history) {
     result.blocked == history.blocked_time(carousel, traffic, flight)
   }
 
@@ -116,7 +116,7 @@ pub fn summarize(
     trips.push(history.trips[index])
   }
 
-  blocked = jams.blocked_time(carousel, traffic, history, bags)
+  blocked = blockages.blocked_time(carousel, traffic, history, bags)
   Summary {
     flight,
     families: waits.size,

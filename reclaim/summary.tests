@@ -21,7 +21,13 @@ expect flights(late_and_early()) == [9, 4]
 
 fn summary_of(carousel: Carousel, flight: Int) -> Summary {
   history = run.run(carousel, late_and_early())
-  summarize(carousel, late_and_early(), history, Jams(carousel, late_and_early(), history), flight)
+  summarize(
+    carousel,
+    late_and_early(),
+    history,
+    Blockages(carousel, late_and_early(), history),
+    flight,
+  )
 }
 
 test "blocked time goes to the flight whose bag was kept back" {

@@ -123,7 +123,7 @@ func TestAMonthWithAssistedFamiliesIsAboutAsQuickToRun(t *testing.T) {
 	expectAssistanceToBeQuick(t, belt(2), arrivals(manyDesks, regularFlights(31*24, 60*minute)...))
 }
 
-func TestAJammedDayWithAssistedFamiliesIsAboutAsQuickToRun(t *testing.T) {
+func TestACongestedDayWithAssistedFamiliesIsAboutAsQuickToRun(t *testing.T) {
 	expectAssistanceToBeQuick(t, belt(0), arrivals(3, regularFlights(24, 60*minute)...))
 }
 
@@ -144,7 +144,7 @@ func expectAssistanceToBeQuick(t *testing.T, shape carousel.Carousel, traffic ca
 }
 
 // With three desks and no porters the belt can't keep up, and some 3,000 families end up waiting.
-func TestAJammedDayIsAboutAsQuickToRunAsAClearOne(t *testing.T) {
+func TestACongestedDayIsAboutAsQuickToRunAsAClearOne(t *testing.T) {
 	runDay := func(desks int) time.Duration {
 		traffic := arrivals(desks, regularFlights(24, 60*minute)...)
 		return cpu.Time(func() {
@@ -153,8 +153,8 @@ func TestAJammedDayIsAboutAsQuickToRunAsAClearOne(t *testing.T) {
 			}
 		})
 	}
-	if flowing, jammed := runDay(manyDesks), runDay(3); jammed > 10*flowing {
-		t.Errorf("the clear day took %v, and the jammed one %v", flowing, jammed)
+	if flowing, congested := runDay(manyDesks), runDay(3); congested > 10*flowing {
+		t.Errorf("the clear day took %v, and the congested one %v", flowing, congested)
 	}
 }
 

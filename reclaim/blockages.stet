@@ -5,9 +5,9 @@ import ./plan { Carousel, Traffic }
 import ./spells { Spell, Tally }
 
 // The seconds in which each chute was blocked.
-pub type Jams { at_chutes: List<Tally> }
+pub type Blockages { at_chutes: List<Tally> }
 
-pub spec fn Jams.are_those_of(
+pub spec fn Blockages.are_those_of(
   self,
   carousel: Carousel,
   traffic: Traffic,
@@ -18,7 +18,7 @@ pub spec fn Jams.are_those_of(
   }
 }
 
-pub fn Jams.new(carousel: Carousel, traffic: Traffic, history: History) -> Jams {
+pub fn Blockages.new(carousel: Carousel, traffic: Traffic, history: History) -> Blockages {
   claim result.are_those_of(carousel, traffic, history)
 
   var stuck = List.filled(carousel.chutes.size, List<Spell>())
@@ -32,11 +32,11 @@ pub fn Jams.new(carousel: Carousel, traffic: Traffic, history: History) -> Jams 
     stuck[cart.chute].push(Spell { from: trip.offered, until: trip.entry.time })
   }
 
-  Jams { at_chutes: stuck.map(each => Tally(each)) }
+  Blockages { at_chutes: stuck.map(each => Tally(each)) }
 }
 
 // Returns the seconds, chute by chute, in which any of these bags was waiting at a blocked chute.
-pub fn Jams.blocked_time(
+pub fn Blockages.blocked_time(
   self,
   carousel: Carousel,
   traffic: Traffic,
