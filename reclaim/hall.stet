@@ -75,8 +75,10 @@ pub fn Hall.new(length: Centimeters, bags: [Bag], families: Size, capacity: Capa
 }
 
 pub fn Hall.advance(edit self, seconds: Size = 1) {
+  proved require seconds > 0
+
   @now = Time.of(@now + seconds) else out_of_time()
-  if seconds > 0 { @room_taken = @in_store }
+  @room_taken = @in_store
 }
 
 // This is the only panic that a run can reach.

@@ -53,8 +53,6 @@ test "a stored bag keeps its room through the second in which it enters the belt
 
   hall.advance()
   expect hall.feed(0, around(0)) and not hall.feed(1, around(0)) and not hall.store(2)
-  hall.advance(0)
-  expect not hall.store(2)
   hall.advance()
   expect hall.store(2) and hall.store_peak == 2
 }
