@@ -15,21 +15,7 @@ pub data Report { history: History, flights: List<Summary>, timeline: List<Sampl
 export fn simulate(carousel: Carousel, traffic: Traffic) -> Report fails Problem {
   claim terminates
   claim succeeds == plan.is_sound(carousel, traffic)
-  claim if succeeds { result.history.accounts_for_every_bag(traffic) }
-  claim if succeeds { result.history.reunites_every_bag(traffic) }
-  claim if succeeds { result.history.waits_for_arrivals(traffic) }
-  claim if succeeds { result.history.keeps_families_apart(carousel, traffic) }
-  claim if succeeds { result.history.keeps_assisted_in_place(carousel, traffic) }
-  claim if succeeds { result.history.grabs_within_reach(carousel, traffic) }
-  claim if succeeds { result.history.lifts_only_overdue_bags(carousel, traffic) }
-  claim if succeeds { result.history.stores_bags_until_due(carousel, traffic) }
-  claim if succeeds { result.history.keeps_within_the_store(carousel) }
-  claim if succeeds { result.history.uses_a_store_with_room(carousel, traffic) }
-  claim if succeeds {
-    result.history.blocks_only_for_lack_of_a_gap(carousel, traffic)
-  }
-
-  claim if succeeds { result.history.keeps_bags_apart(carousel, traffic) }
+  claim if succeeds { result.history.follows_the_rules(carousel, traffic) }
   claim if succeeds {
     result.flights.map(each => each.flight) == summary.flights(traffic)
       and every each in result.flights { each.is_true_of(traffic, result.history) }

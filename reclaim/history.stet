@@ -36,6 +36,22 @@ pub data History {
   store_peak: Int,
 }
 
+// All that's claimed of every run's history. A new rule only has to be added here.
+pub spec fn History.follows_the_rules(self, carousel: Carousel, traffic: Traffic) -> Bool {
+  @accounts_for_every_bag(traffic)
+    and @reunites_every_bag(traffic)
+    and @waits_for_arrivals(traffic)
+    and @keeps_families_apart(carousel, traffic)
+    and @keeps_assisted_in_place(carousel, traffic)
+    and @grabs_within_reach(carousel, traffic)
+    and @lifts_only_overdue_bags(carousel, traffic)
+    and @stores_bags_until_due(carousel, traffic)
+    and @keeps_within_the_store(carousel)
+    and @uses_a_store_with_room(carousel, traffic)
+    and @blocks_only_for_lack_of_a_gap(carousel, traffic)
+    and @keeps_bags_apart(carousel, traffic)
+}
+
 // Each bag has one trip, whose steps are in order, so at any time it's in exactly one place.
 pub spec fn History.accounts_for_every_bag(self, traffic: Traffic) -> Bool {
   @trips.size == traffic.bags.size and every trip in @trips {

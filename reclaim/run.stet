@@ -64,18 +64,7 @@ pub fn run(carousel: Carousel, traffic: Traffic) -> History fails Problem {
   claim never panics except [hall.out_of_time]
   claim terminates
   claim succeeds == plan.is_sound(carousel, traffic)
-  claim if succeeds { result.accounts_for_every_bag(traffic) }
-  claim if succeeds { result.reunites_every_bag(traffic) }
-  claim if succeeds { result.waits_for_arrivals(traffic) }
-  claim if succeeds { result.keeps_families_apart(carousel, traffic) }
-  claim if succeeds { result.keeps_assisted_in_place(carousel, traffic) }
-  claim if succeeds { result.grabs_within_reach(carousel, traffic) }
-  claim if succeeds { result.lifts_only_overdue_bags(carousel, traffic) }
-  claim if succeeds { result.stores_bags_until_due(carousel, traffic) }
-  claim if succeeds { result.keeps_within_the_store(carousel) }
-  claim if succeeds { result.uses_a_store_with_room(carousel, traffic) }
-  claim if succeeds { result.blocks_only_for_lack_of_a_gap(carousel, traffic) }
-  claim if succeeds { result.keeps_bags_apart(carousel, traffic) }
+  claim if succeeds { result.follows_the_rules(carousel, traffic) }
 
   plan.check(carousel, traffic)
   var state = Run(carousel, traffic)

@@ -5,18 +5,7 @@ part of run
 fn Run.history(self) -> History {
   proved require @is_over()
   claim never panics
-  claim result.accounts_for_every_bag(@traffic)
-  claim result.reunites_every_bag(@traffic)
-  claim result.waits_for_arrivals(@traffic)
-  claim result.keeps_families_apart(@carousel, @traffic)
-  claim result.keeps_assisted_in_place(@carousel, @traffic)
-  claim result.grabs_within_reach(@carousel, @traffic)
-  claim result.lifts_only_overdue_bags(@carousel, @traffic)
-  claim result.stores_bags_until_due(@carousel, @traffic)
-  claim result.keeps_within_the_store(@carousel)
-  claim result.uses_a_store_with_room(@carousel, @traffic)
-  claim result.blocks_only_for_lack_of_a_gap(@carousel, @traffic)
-  claim result.keeps_bags_apart(@carousel, @traffic)
+  claim result.follows_the_rules(@carousel, @traffic)
 
   record = History {
     trips: @hall.journeys.map(trip_of),
@@ -40,6 +29,15 @@ fn Run.history(self) -> History {
   prove every time in 0..=@hall.now {
     record.room_taken(time) == journey.room_taken(@hall.journeys, time)
   }
+
+  // A bag had no gap in any second from when it was offered until it entered.
+  prove every bag, trip in record.trips {
+    every time in trip.offered..trip.entry.time {
+      had_no_gap(@carousel, @traffic, @hall.journeys, bag, time)
+    }
+  }
+
+  prove record.blocks_only_for_lack_of_a_gap(@carousel, @traffic)
 
   record
 }
