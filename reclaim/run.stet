@@ -138,7 +138,7 @@ fn Run.step(edit self) {
   claim @hall.now == old @hall.now
   claim every chute in 0..@chutes.size { @has_no_gap_at(chute) }
   claim @has_moved_since(old self) or @is_still_since(old self)
-  claim if (old self).is_rested_by(@hall.now) and not @has_moved_since(old self) {
+  claim if @has_rested_since(old self) {
     (old self).has_none_in_reach()
       and (old self).has_none_at_porter()
       and (@is_over() or @can_move())

@@ -49,6 +49,11 @@ spec fn Run.is_rested_by(self, time: Int) -> Bool {
     }
 }
 
+// Whether the hall was rested at `before`, earlier in this second, and no bag has moved since.
+spec fn Run.has_rested_since(self, before: Run) -> Bool {
+  before.is_rested_by(@hall.now) and not @has_moved_since(before)
+}
+
 spec fn are_free_by(families: [Int], porters: [Int], chutes: [Chute], time: Int) -> Bool {
   (every until in families { until <= time })
     and (every until in porters { until <= time })

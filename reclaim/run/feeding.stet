@@ -55,26 +55,20 @@ fn Run.feed_bags(edit self) {
   claim never panics
   claim every chute in 0..@chutes.size { @has_no_gap_at(chute) }
   claim @has_moved_since(old self) or @is_still_since(old self)
-  claim if (old self).is_rested_by(@hall.now)
-      and (old self).has_none(:on_belt)
-      and not @has_moved_since(old self) {
+  claim if @has_rested_since(old self) and (old self).has_none(:on_belt) {
     @has_none(:on_cart) and @has_none(:in_store)
   }
 
-  claim if (old self).is_rested_by(@hall.now) and not @has_moved_since(old self) {
-    @have_all_offered()
-  }
+  claim if @has_rested_since(old self) { @have_all_offered() }
 
   for index in 0..@chutes.size {
-    invariant if (old self).is_rested_by(@hall.now) and not @has_moved_since(old self) {
+    invariant if @has_rested_since(old self) {
       every done in 0..index { @has_offered(done) }
     }
 
     invariant every done in 0..index { @has_no_gap_at(done) }
     invariant @has_moved_since(old self) or @is_still_since(old self)
-    invariant if (old self).is_rested_by(@hall.now)
-        and (old self).has_none(:on_belt)
-        and not @has_moved_since(old self) {
+    invariant if @has_rested_since(old self) and (old self).has_none(:on_belt) {
       every done in 0..index { @chutes[done].is_done() }
     }
 
@@ -94,15 +88,11 @@ fn Run.take_turn(edit self, index: Size) {
   }
 
   claim @has_moved_since(old self) or @is_still_since(old self)
-  claim if (old self).is_rested_by(@hall.now)
-      and (old self).has_none(:on_belt)
-      and not @has_moved_since(old self) {
+  claim if @has_rested_since(old self) and (old self).has_none(:on_belt) {
     @chutes[index].is_done()
   }
 
-  claim if (old self).is_rested_by(@hall.now) and not @has_moved_since(old self) {
-    @has_offered(index)
-  }
+  claim if @has_rested_since(old self) { @has_offered(index) }
 
   claim every other in 0..@chutes.size {
     other == index or identical(@chutes[other], (old @chutes)[other])

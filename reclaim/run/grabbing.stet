@@ -6,16 +6,12 @@ fn Run.grab_bags(edit self) {
   proved require @edge.is_as_of(@hall.now - 1)
   claim never panics
   claim @has_moved_since(old self) or @is_still_since(old self)
-  claim if (old self).is_rested_by(@hall.now)
-      and @expected.is_empty()
-      and not @has_moved_since(old self) {
-    @has_none_in_reach()
-  }
+  claim if @has_rested_since(old self) and @expected.is_empty() { @has_none_in_reach() }
 
   for at in 0..@crowd.active.size {
     invariant @has_moved_since(old self)
       or (identical(@hall, old @hall) and @family_busy_until == old @family_busy_until)
-    invariant if (old self).is_rested_by(@hall.now) and not @has_moved_since(old self) {
+    invariant if @has_rested_since(old self) {
       every bag in 0..@traffic.bags.size {
         if @crowd.active[..at].has(@traffic.bags[bag].family) { not @is_in_reach(bag) }
       }
@@ -34,7 +30,7 @@ fn Run.grab_bag(edit self, family: Size) {
   claim never panics
   claim @has_moved_since(old self)
     or (identical(@hall, old @hall) and @family_busy_until == old @family_busy_until)
-  claim if (old self).is_rested_by(@hall.now) and not @has_moved_since(old self) {
+  claim if @has_rested_since(old self) {
     every bag in 0..@traffic.bags.size {
       if @traffic.bags[bag].family == family { not @is_in_reach(bag) }
     }

@@ -5,19 +5,13 @@ part of run
 fn Run.lift_bags(edit self) {
   claim never panics
   claim @has_moved_since(old self) or @is_still_since(old self)
-  claim if (old self).is_rested_by(@hall.now) and not @has_moved_since(old self) {
-    (old self).has_none_at_porter()
-  }
+  claim if @has_rested_since(old self) { (old self).has_none_at_porter() }
 
   for index, porter in @carousel.porters {
     invariant lifted_fairly(@carousel, @traffic, @hall.journeys)
     invariant @has_moved_since(old self)
       or (identical(@hall, old @hall) and @porter_busy_until == old @porter_busy_until)
-    invariant if index > 0
-        and (old self).is_rested_by(@hall.now)
-        and not @has_moved_since(old self) {
-      (old self).has_none_at_porter()
-    }
+    invariant if index > 0 and @has_rested_since(old self) { (old self).has_none_at_porter() }
 
     if @hall.now < @porter_busy_until[index] { continue }
 
