@@ -58,7 +58,9 @@ type Run {
   claim counts_the_carts(@traffic, @to_unload, @hall.journeys)
   claim @family_busy_until.size == @traffic.families.size
     and @porter_busy_until.size == @carousel.porters.size
-  claim are_free_by(@family_busy_until, @porter_busy_until, @chutes, @hall.now + plan.max_seconds)
+
+  // A grab, a lift or a turn at a chute takes one delay.
+  claim are_free_by(@family_busy_until, @porter_busy_until, @chutes, @hall.now + plan.max_delay)
 
 pub fn run(carousel: Carousel, traffic: Traffic) -> History fails Problem {
   claim never panics except [hall.out_of_time]

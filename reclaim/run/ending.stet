@@ -2,7 +2,8 @@
 //
 // Each bag moves at most four times, so it's enough that the hall can't stay still for ever. If it
 // has been still for long enough, it's *rested*: everyone has arrived, every stored bag is due,
-// every bag on the belt has made a porter's laps, and nobody is busy. Then:
+// every bag on the belt has made a porter's laps, every bag on the floor has been there long enough
+// to be found, and nobody is busy. Then:
 // - If the belt is empty, any bag on a cart or in the store is fed, and any on the floor is found.
 //   With none of those, every family leaves.
 // - Otherwise there's a porter, or a gap for a bag that's stuck at its chute, or a family that has
@@ -38,14 +39,20 @@ spec fn keeps_places(hall_now: Hall, edge_now: Edge, before: Edge) -> Bool {
 // The most seconds that a bag can take to make a porter's laps.
 spec fn longest_ride() -> Int { plan.max_laps * ring.max_length }
 
-spec fn time_to_rest() -> Int { max(2 * plan.max_seconds, longest_ride()) }
+// The last arrival that a plan can have, and one delay after it. By then every stored bag is due,
+// since a family is called no later than it arrives, and everyone has had time to search the floor.
+spec fn end_of_schedule() -> Int { plan.max_seconds + plan.max_delay }
+
+// How long the hall may have to be still before it's rested. Its last move may have been at time 0,
+// with the whole schedule to come, or have put a bag on the belt. Any other wait is just one delay.
+spec fn time_to_rest() -> Int { max(end_of_schedule(), longest_ride()) }
 
 spec fn Run.is_rested_by(self, time: Int) -> Bool {
-  time >= 2 * plan.max_seconds
+  time >= end_of_schedule()
     and are_free_by(@family_busy_until, @porter_busy_until, @chutes, time)
     and every steps in @hall.journeys {
       (if steps.entry is some(entry) { entry.time + longest_ride() <= time })
-        and if steps.lift is some(lift) { lift.time + plan.max_seconds <= time }
+        and if steps.lift is some(lift) { lift.time + plan.max_delay <= time }
     }
 }
 

@@ -66,7 +66,7 @@ fn Run.fetch_bag(edit self, index: Size) {
   proved require index < @chutes.size
   claim never panics
   claim @is_still_since(old self)
-  claim if @hall.now >= 2 * plan.max_seconds and @chutes[index].queue.is_empty() {
+  claim if @hall.now >= end_of_schedule() and @chutes[index].queue.is_empty() {
     @chutes[index].is_done()
   }
 
