@@ -37,29 +37,39 @@ type Run {
   }
   claim plan.is_sound(@carousel, @traffic)
   claim @hall.bags == @traffic.bags and @hall.length == @carousel.length
-  claim tracks_families(@expected.items(), @crowd.present, @hall.departures)
-  claim wait_for_the_feed(@traffic, @crowd.dormant, @to_unload, @hall.journeys)
-  claim have_arrived(@traffic, @crowd.present, @hall.now)
-  claim left_after_arriving(@traffic, @hall.departures, @hall.now)
-  claim picked_up_after_arriving(@traffic, @hall.journeys)
-  claim @edge.length == @carousel.length and @edge.walls == @carousel.walls
-  claim @edge.is_as_of(@hall.now) and stood_while_present(@traffic, @edge, @hall.departures)
-  claim assisted_stayed(@carousel, @traffic, @edge.past_stands, @hall.departures)
-  claim grabbed_within_reach(@carousel, @traffic, @edge, @hall.journeys)
-  claim lifted_fairly(@carousel, @traffic, @hall.journeys)
-  claim queues_the_carts(@carousel, @traffic, @chutes, @hall.journeys)
-  claim holds_the_stored(@carousel, @traffic, @chutes, @hall.journeys)
-  claim offered_at_chutes(@carousel, @traffic, @chutes, @hall.journeys, @hall.now)
-  claim stored_until_due(@carousel, @traffic, @chutes, @hall.journeys, @hall.now)
-  claim @hall.capacity == @carousel.store.capacity
-  claim @hall.store_peak == @hall.capacity or turned_none_away(@carousel, @traffic, @hall.journeys)
-  claim blocked_for_cause(@carousel, @traffic, @hall.journeys, @hall.now)
-  claim has_bag_indexes_in_range(@traffic, @bags_by_flight)
-  claim counts_the_carts(@traffic, @to_unload, @hall.journeys)
   claim @family_busy_until.size == @traffic.families.size
     and @porter_busy_until.size == @carousel.porters.size
 
-  // A grab, a lift or a turn at a chute takes one delay.
+  // Arriving, waiting and leaving.
+  claim tracks_families(@expected.items(), @crowd.present, @hall.departures)
+  claim have_arrived(@traffic, @crowd.present, @hall.now)
+  claim left_after_arriving(@traffic, @hall.departures, @hall.now)
+  claim wait_for_the_feed(@traffic, @crowd.dormant, @to_unload, @hall.journeys)
+  claim counts_the_carts(@traffic, @to_unload, @hall.journeys)
+
+  // Placing and locking.
+  claim @edge.length == @carousel.length and @edge.walls == @carousel.walls
+  claim @edge.is_as_of(@hall.now) and stood_while_present(@traffic, @edge, @hall.departures)
+  claim assisted_stayed(@carousel, @traffic, @edge.past_stands, @hall.departures)
+  claim has_bag_indexes_in_range(@traffic, @bags_by_flight)
+
+  // Grabbing and lifting.
+  claim picked_up_after_arriving(@traffic, @hall.journeys)
+  claim grabbed_within_reach(@carousel, @traffic, @edge, @hall.journeys)
+  claim lifted_fairly(@carousel, @traffic, @hall.journeys)
+
+  // Feeding.
+  claim queues_the_carts(@carousel, @traffic, @chutes, @hall.journeys)
+  claim offered_at_chutes(@carousel, @traffic, @chutes, @hall.journeys, @hall.now)
+  claim blocked_for_cause(@carousel, @traffic, @hall.journeys, @hall.now)
+
+  // Storing.
+  claim holds_the_stored(@carousel, @traffic, @chutes, @hall.journeys)
+  claim stored_until_due(@carousel, @traffic, @chutes, @hall.journeys, @hall.now)
+  claim @hall.capacity == @carousel.store.capacity
+  claim @hall.store_peak == @hall.capacity or turned_none_away(@carousel, @traffic, @hall.journeys)
+
+  // Ending. A grab, a lift or a turn at a chute keeps someone busy for one delay.
   claim are_free_by(@family_busy_until, @porter_busy_until, @chutes, @hall.now + plan.max_delay)
 
 pub fn run(carousel: Carousel, traffic: Traffic) -> History fails Problem {
