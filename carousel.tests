@@ -1,4 +1,4 @@
-import ./reclaim/model
+import ./reclaim/agreement { expect_figures_of_model }
 import ./reclaim/plan { Bag, Capacity, Cart, Family, Porter, Seconds, Store }
 import ./reclaim/ring { Arc, Centimeters, Position }
 import ./reclaim/samples { bag, brisk_family, cart, family, small_carousel }
@@ -81,46 +81,6 @@ test "sharing lowers blocked time if the owners come while their cart waits its 
   traffic.carts = [cart(1), Cart { ..cart(0), feed_time: 3600 }]
   first = compare(small_carousel(), traffic)[0]
   expect first.alone.blocked > 3500 and first.shared.blocked == 0
-}
-
-// Returns whether sharing made a difference to any flight.
-fn expect_figures_of_model(sample: (Carousel, Traffic)) -> Bool {
-  (carousel, traffic) = sample
-  var flights = List<Int>()
-  for party in traffic.families { _ = flights.push_unique(party.flight) }
-
-  expected = flights.map(flight => {
-    alone = model.fares(carousel, traffic, flight, is_alone: true)
-    shared = model.fares(carousel, traffic, flight, is_alone: false)
-    extra = Extra {
-      mean_wait: shared.waits.mean - alone.waits.mean,
-      longest_wait: shared.waits.longest - alone.waits.longest,
-      blocked: shared.blocked - alone.blocked,
-    }
-
-    Effect { alone, shared, extra }
-  })
-
-  expect compare(carousel, traffic) == expected
-  expect simulate(carousel, traffic).flights == expected.map(effect => effect.shared)
-  expected.any(effect => effect.alone != effect.shared)
-}
-
-test "each flight's figures, alone and shared, are the model's" (seed: Int) {
-  _ = expect_figures_of_model(samples.crowded_plan(seed))
-}
-
-test "the figures are the model's on plans where sharing does and doesn't matter" {
-  seeds = List<Int>.filled_by(100, seed => seed)
-  expect 30 <= seeds.count(seed => expect_figures_of_model(samples.crowded_plan(seed))) <= 90
-}
-
-test "each flight's figures with a store, alone and shared, are the model's" (seed: Int) {
-  _ = expect_figures_of_model(samples.plan_with_store(seed))
-}
-
-test "each flight's figures with assistance, alone and shared, are the model's" (seed: Int) {
-  _ = expect_figures_of_model(samples.plan_with_assistance(seed))
 }
 
 test "a flight that shares with nobody pays nothing" (seed: Int) {

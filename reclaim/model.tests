@@ -1,25 +1,22 @@
-// Compares a run with a slow model that shares none of its code. The model's belt and edge have a
-// cell for each centimeter, and the belt really moves.
+// A slow model of a run, which shares none of its code. Its belt and edge have a cell for each
+// centimeter, and the belt really moves. agreement.tests compares the two.
 
 import ./edge { Stand }
-import ./history { History }
 import ./journey { Entry, Journey, Lift, Pickup }
 import ./plan { Carousel, Cart, Traffic }
 import ./ring { Arc }
-import ./run
-import ./samples
 import ./summary { Summary, Waits }
 
-type Model {
+pub type Model {
   carousel: Carousel,
   traffic: Traffic,
   // The bag at each position, as this second begins.
   cells: List<Int?>,
-  now: Int = -1,
-  journeys: List<Journey>,
-  departures: List<Int?>,
-  stands: List<Stand> = [],
-  store_peak: Int = 0,
+  pub readonly now: Int = -1,
+  pub readonly journeys: List<Journey>,
+  pub readonly departures: List<Int?>,
+  pub readonly stands: List<Stand> = [],
+  pub readonly store_peak: Int = 0,
   // The seconds for which each flight has been blocked.
   blocked: Map<Int, Int> = Map(),
   // Those of them in which the stuck bag was another flight's.
@@ -336,6 +333,13 @@ fn Model.finish(edit self) {
   }
 }
 
+// Returns the model once every family has left.
+pub fn full_run(carousel: Carousel, traffic: Traffic) -> Model {
+  var model = Model(carousel, traffic)
+  model.finish()
+  model
+}
+
 // Returns how a flight fares in the model, either with the others or on its own.
 pub fn fares(carousel: Carousel, traffic: Traffic, flight: Int, is_alone: Bool) -> Summary {
   var model = Model(carousel, traffic)
@@ -371,86 +375,9 @@ fn time_to_clear(waits: [Int], percent: Int) -> Int {
   time
 }
 
-fn expect_agreement(sample: (Carousel, Traffic)) -> History {
-  (carousel, traffic) = sample
-  history = run.run(carousel, traffic)
-  var model = Model(carousel, traffic)
-  model.finish()
-  model.stands.sort_by(stand => (stand.from, stand.family))
-  expect history.stands == model.stands and history.ended == model.now
-  expect history.departures.map(left => some(left)) == model.departures
-  expect history.store_peak == model.store_peak
-  expect model.journeys == history.trips.map(trip => Journey {
-    stored: trip.stored,
-    offered: trip.offered,
-    entry: trip.entry,
-    lift: trip.lift,
-    pickup: trip.pickup,
-  })
-
-  history
-}
-
-fn has_step_back(history: History) -> Bool {
-  history.stands.any(stand => history.departures[stand.family] != stand.until)
-}
-
-test "a run agrees with the model" (seed: Int) { _ = expect_agreement(samples.crowded_plan(seed)) }
-
-test "a run agrees with the model on plans with and without families that step back" {
-  runs = upto(300).map(seed => expect_agreement(samples.crowded_plan(seed)))
-  expect 50 <= runs.count(history => has_step_back(history)) <= 250
-}
-
-test "a run with a store agrees with the model" (seed: Int) {
-  _ = expect_agreement(samples.plan_with_store(seed))
-}
-
-test "a run agrees with the model on plans with and without a stored bag that gets stuck" {
-  runs = upto(300).map(seed => expect_agreement(samples.plan_with_store(seed)))
-  stuck = runs.count(history => {
-    history.trips.any(trip => trip.stored is not none and trip.offered < trip.entry.time)
-  })
-
-  expect 50 <= stuck <= 250
-}
-
-test "a run with assisted families agrees with the model" (seed: Int) {
-  _ = expect_agreement(samples.plan_with_assistance(seed))
-}
-
-test "a run that skips quiet seconds agrees with the model, which plays them all" (seed: Int) {
-  _ = expect_agreement(samples.plan_with_lulls(seed))
-}
-
-test "a run that's likely to lock agrees with the model" (seed: Int) {
-  _ = expect_agreement(samples.plan_likely_to_lock(seed))
-}
-
-// How many assisted families stepped back in each second in which any did.
-fn moved_by_locks(traffic: Traffic, history: History) -> List<Int> {
-  var moved = Map<Int, Int>()
-  for stand in history.stands {
-    if traffic.families[stand.family].assisted and stand.until != history.departures[stand.family] {
-      moved.increment(stand.until)
-    }
-  }
-
-  moved.values()
-}
-
-test "a run agrees with the model on locks that move one assisted family, and several" {
-  locks = upto(200).flat_map(seed => {
-    sample = samples.plan_likely_to_lock(seed)
-    moved_by_locks(sample.1, expect_agreement(sample))
-  })
-
-  expect locks.count(moved => moved == 1) >= 50 and locks.count(moved => moved > 1) >= 50
-}
-
 // Returns how a small plan ends if no assisted family ever steps back, or none if it doesn't. This
 // only watches the bags, and knows nothing of what locks a hall.
-fn strict_run(carousel: Carousel, traffic: Traffic) -> Model? {
+pub fn strict_run(carousel: Carousel, traffic: Traffic) -> Model? {
   // Nothing in a small plan arrives, falls due or takes anywhere near this long.
   patience = 300
 
@@ -463,29 +390,4 @@ fn strict_run(carousel: Carousel, traffic: Traffic) -> Model? {
   }
 
   model
-}
-
-// Returns whether an assisted family stepped back.
-fn expect_places_kept_if_possible(seed: Int) -> Bool {
-  (carousel, traffic) = samples.plan_with_assistance(seed)
-  history = expect_agreement((carousel, traffic))
-  stepped_back = history.stands.any(stand => {
-    traffic.families[stand.family].assisted and stand.until != history.departures[stand.family]
-  })
-
-  strict = strict_run(carousel, traffic)
-  expect stepped_back == (strict is none)
-  if strict is some(model) {
-    expect history.stands == model.stands.sorted_by(stand => (stand.from, stand.family))
-  }
-
-  stepped_back
-}
-
-test "an assisted family steps back only if the run could never end otherwise" (seed: Int) {
-  _ = expect_places_kept_if_possible(seed)
-}
-
-test "assisted families keep their places if they can, on plans that do and don't lock" {
-  expect 30 <= upto(300).count(seed => expect_places_kept_if_possible(seed)) <= 150
 }
