@@ -1,5 +1,6 @@
 import ./reclaim/agreement { expect_figures_of_model }
 import ./reclaim/plan { Bag, Capacity, Cart, Family, Porter, Seconds, Store }
+import ./reclaim/readings { Stay, entry_times, stays_of }
 import ./reclaim/ring { Arc, Centimeters, Position }
 import ./reclaim/samples { bag, brisk_family, cart, family, small_carousel }
 import ./reclaim/sharing { Extra }
@@ -101,7 +102,6 @@ fn with_store(capacity: Capacity = 20, chutes: List<Position> = [0]) -> Carousel
 }
 
 fn stored_times(report: Report) -> List<Int?> { report.history.trips.map(trip => trip.stored) }
-fn entry_times(report: Report) -> List<Int> { report.history.trips.map(trip => trip.entry.time) }
 
 fn stored_blocked_and_behind(report: Report) -> List<(Int, Int, Int)> {
   report.flights.map(each => (Int(each.stored), each.blocked, each.behind))
@@ -115,7 +115,7 @@ fn offered_and_entered(report: Report, index: Size) -> (Int, Int) {
 test "a store keeps unclaimed bags off the belt until they're due" {
   report = simulate(with_store(), jammed())
   expect stored_times(report) == [0, 2, 4, 6, 8, 10, 12, 14, 16, 18, 20, none]
-  expect entry_times(report) == List<Int>.filled_by(10, at => 3570 + 2 * at) + [3604, 60]
+  expect entry_times(report.history) == List<Int>.filled_by(10, at => 3570 + 2 * at) + [3604, 60]
   expect offered_and_entered(report, 10) == (3590, 3604)
   expect report.history.departures == [3616, 61] and report.history.store_peak == 11
   expect stored_blocked_and_behind(report) == [(11, 14, 0), (0, 0, 0)]
@@ -153,7 +153,7 @@ test "no bag is stored from the second that its family is called" {
   report = simulate(with_store(), called_early())
   expect stored_times(report) == [0, 2, 4, 6, 8, none, none, none, none, none, none, none]
   expect offered_and_entered(report, 5) == (10, 10) and offered_and_entered(report, 0) == (40, 42)
-  expect offered_and_entered(report, 4) == (50, 86) and entry_times(report)[11] == 88
+  expect offered_and_entered(report, 4) == (50, 86) and entry_times(report.history)[11] == 88
   expect stored_blocked_and_behind(report) == [(5, 38, 0), (0, 26, 26)]
 }
 
@@ -166,7 +166,7 @@ test "due bags go before a half-unloaded cart, earliest first, at their own cart
 
   report = simulate(with_store(), traffic)
   expect stored_times(report) == [0, 2, 4, none, none]
-  expect entry_times(report) == [77, 73, 75, 68, 79]
+  expect entry_times(report.history) == [77, 73, 75, 68, 79]
   expect report.flights[0].blocked == 0 and report.history.departures == [102, 115, 80]
 }
 
@@ -182,7 +182,7 @@ fn rivals(second_cart: Seconds, length: Centimeters = 100) -> Traffic {
 test "the last room goes to the first chute, and is free the second after its bag enters" {
   (arrives, stored, entered) = each((0, none, 0), (3570, none, 3570), (3571, some(3571), 3970))
   report = simulate(with_store(1, [0, 500]), rivals(arrives))
-  expect stored_times(report) == [0, stored] and entry_times(report)[1] == entered
+  expect stored_times(report) == [0, stored] and entry_times(report.history)[1] == entered
   expect report.history.store_peak == 1
 }
 
@@ -209,7 +209,7 @@ test "a slow fetch costs a wait, but no blocked time" {
   families = [brisk_family(2_678_400, 1), brisk_family(60, 1)]
   traffic = Traffic { families, carts: [cart(0)], bags: [bag(0), bag(1)] }
   report = simulate(Carousel { ..small_carousel(), store }, traffic)
-  expect stored_times(report) == [0, none] and entry_times(report) == [2_678_540, 2]
+  expect stored_times(report) == [0, none] and entry_times(report.history) == [2_678_540, 2]
   expect report.history.trips[0].offered == 2_678_540
   expect report.history.departures == [2_678_541, 62]
   expect report.flights[0].blocked == 0 and report.history.store_peak == 1
@@ -241,35 +241,31 @@ fn early_pair(assisted: [Size]) -> Traffic {
   Traffic { families, carts: [cart(110), cart(20)], bags: [bag(0), bag(1), bag(2, on_cart: 1)] }
 }
 
-// Where a family stood, from when and until when.
-fn spells_of(report: Report, party: Size) -> List<(Int, Int, Int)> {
-  report.history.stands
-    .filter(stand => stand.family == party)
-    .map(stand => (Int(stand.place.start), stand.from, stand.until))
-}
-
 test "assistance changes nothing for a family that wouldn't have stepped back" {
   report = simulate(two_places(), early_pair([]))
-  expect spells_of(report, 0) == [(0, 0, 20), (0, 21, 111)]
+  expect stays_of(report.history, 0)
+    == [Stay { at: 0, from: 0, until: 20 }, Stay { at: 0, from: 21, until: 111 }]
   expect report.history.departures == [111, 114, 21]
   expect simulate(two_places(), early_pair([each(1, 2)])) == report
 }
 
 test "an assisted family keeps its place, and the next one steps back" {
-  report = simulate(two_places(), early_pair([0]))
-  expect spells_of(report, 0) == [(0, 0, 111)]
-  expect spells_of(report, 1) == [(100, 0, 20), (100, 22, 114)]
-  expect spells_of(report, 2) == [(100, 20, 22)]
-  expect report.history.departures == [111, 114, 22]
+  history = simulate(two_places(), early_pair([0])).history
+  expect stays_of(history, 0) == [Stay { at: 0, from: 0, until: 111 }]
+  expect stays_of(history, 1)
+    == [Stay { at: 100, from: 0, until: 20 }, Stay { at: 100, from: 22, until: 114 }]
+  expect stays_of(history, 2) == [Stay { at: 100, from: 20, until: 22 }]
+  expect history.departures == [111, 114, 22]
 }
 
 test "a family waits while assisted ones have every place, even if it's assisted too" {
   var traffic = early_pair([0, 1])
   traffic.families[2].assisted = each(false, true)
-  report = simulate(two_places(), traffic)
-  expect spells_of(report, 0) == [(0, 0, 111)] and spells_of(report, 1) == [(100, 0, 114)]
-  expect spells_of(report, 2) == [(0, 111, 120)]
-  expect report.history.departures == [111, 114, 120]
+  history = simulate(two_places(), traffic).history
+  expect stays_of(history, 0) == [Stay { at: 0, from: 0, until: 111 }]
+  expect stays_of(history, 1) == [Stay { at: 100, from: 0, until: 114 }]
+  expect stays_of(history, 2) == [Stay { at: 0, from: 111, until: 120 }]
+  expect history.departures == [111, 114, 120]
 
   second = compare(two_places(), traffic)[1]
   expect second.alone.waits.mean == 11 and second.shared.waits.mean == 110
@@ -277,27 +273,30 @@ test "a family waits while assisted ones have every place, even if it's assisted
 
 test "a porter lifts the bag of a family that assisted ones keep from the edge" {
   porters: List<Porter> = [Porter { position: 500, laps: 1, lift_time: 0 }]
-  report = simulate(Carousel { ..two_places(), porters, floor_time: 30 }, early_pair([0, 1]))
-  expect report.history.trips[2].lift?.time == 50 and spells_of(report, 2).is_empty()
-  expect report.history.departures == [111, 114, 80]
+  history =
+    simulate(Carousel { ..two_places(), porters, floor_time: 30 }, early_pair([0, 1])).history
+  expect history.trips[2].lift?.time == 50 and stays_of(history, 2).is_empty()
+  expect history.departures == [111, 114, 80]
 }
 
 test "nobody steps back if that wouldn't make enough room" {
   var traffic = early_pair([1])
   traffic.families[2].width = 200
-  report = simulate(two_places(), traffic)
-  expect spells_of(report, 0) == [(0, 0, 111)] and spells_of(report, 2) == [(0, 114, 120)]
-  expect report.history.departures == [111, 114, 120]
+  history = simulate(two_places(), traffic).history
+  expect stays_of(history, 0) == [Stay { at: 0, from: 0, until: 111 }]
+  expect stays_of(history, 2) == [Stay { at: 0, from: 114, until: 120 }]
+  expect history.departures == [111, 114, 120]
 }
 
 test "an assisted family keeps its place while it waits for a bag that wasn't loaded" {
   var traffic = early_pair([0])
   traffic.families[0].has_missing_bag = true
   _ = traffic.bags.remove(0)
-  report = simulate(two_places(), traffic)
-  expect spells_of(report, 0) == [(0, 0, 110)]
-  expect spells_of(report, 1) == [(100, 0, 20), (100, 22, 112)]
-  expect report.history.departures == [110, 112, 22]
+  history = simulate(two_places(), traffic).history
+  expect stays_of(history, 0) == [Stay { at: 0, from: 0, until: 110 }]
+  expect stays_of(history, 1)
+    == [Stay { at: 100, from: 0, until: 20 }, Stay { at: 100, from: 22, until: 112 }]
+  expect history.departures == [110, 112, 22]
 }
 
 test "a family is assisted when its flight is alone, too" {
@@ -315,9 +314,11 @@ fn locked() -> Traffic {
 }
 
 test "one assisted family steps back as soon as the hall is locked" {
-  report = simulate(two_places(), locked())
-  expect spells_of(report, 0) == [(0, 0, 110), (100, 118, 119)]
-  expect spells_of(report, 1) == [(100, 0, 118)] and spells_of(report, 2)[0].1 == 110
+  history = simulate(two_places(), locked()).history
+  expect stays_of(history, 0)
+    == [Stay { at: 0, from: 0, until: 110 }, Stay { at: 100, from: 118, until: 119 }]
+  expect stays_of(history, 1) == [Stay { at: 100, from: 0, until: 118 }]
+  expect stays_of(history, 2)[0].from == 110
   _ = expect_figures_of_model((two_places(), locked()))
 }
 
@@ -333,37 +334,43 @@ fn locked_out(width: Centimeters, by_widths: [Centimeters], assisted: [Size]) ->
 }
 
 test "a lock moves one assisted family, if that one's place is wide enough" {
-  report = simulate(two_places(), locked_out(100, [60, 140], assisted: [0, 1]))
-  expect spells_of(report, 0) == [(0, 0, 38)]
-  expect spells_of(report, 1) == [(60, 0, 20), (60, 37, 40)]
-  expect spells_of(report, 2) == [(60, 20, 37)]
-  expect report.history.departures == [38, 40, 37]
+  history = simulate(two_places(), locked_out(100, [60, 140], assisted: [0, 1])).history
+  expect stays_of(history, 0) == [Stay { at: 0, from: 0, until: 38 }]
+  expect stays_of(history, 1)
+    == [Stay { at: 60, from: 0, until: 20 }, Stay { at: 60, from: 37, until: 40 }]
+  expect stays_of(history, 2) == [Stay { at: 60, from: 20, until: 37 }]
+  expect history.departures == [38, 40, 37]
 }
 
 test "a lock is broken at the first place downstream, of those that move equally few" {
-  report = simulate(two_places(), locked_out(100, [100, 100], assisted: [0, 1]))
-  expect spells_of(report, 2) == [(0, 20, 38)] and report.history.departures == [27, 26, 38]
+  history = simulate(two_places(), locked_out(100, [100, 100], assisted: [0, 1])).history
+  expect stays_of(history, 2) == [Stay { at: 0, from: 20, until: 38 }]
+  expect history.departures == [27, 26, 38]
 }
 
 test "a lock moves two assisted families, if both places are needed" {
-  report = simulate(two_places(), locked_out(200, [60, 140], assisted: [0, 1]))
-  expect spells_of(report, 0)[0] == (0, 0, 20) and spells_of(report, 1)[0] == (60, 0, 20)
-  expect report.history.departures == [42, 45, 36]
+  history = simulate(two_places(), locked_out(200, [60, 140], assisted: [0, 1])).history
+  expect stays_of(history, 0)[0] == Stay { at: 0, from: 0, until: 20 }
+  expect stays_of(history, 1)[0] == Stay { at: 60, from: 0, until: 20 }
+  expect history.departures == [42, 45, 36]
 }
 
 test "a lock moves more families, if fewer of them are assisted" {
-  report = simulate(two_places(), locked_out(100, [50, 50, 30, 30, 40], assisted: [0, 1, 4]))
-  expect spells_of(report, 5) == [(50, 20, 37)]
-  expect spells_of(report, 0) == [(0, 0, 38)] and spells_of(report, 4) == [(160, 0, 48)]
-  expect report.history.departures == [38, 40, 43, 45, 48, 37]
+  history =
+    simulate(two_places(), locked_out(100, [50, 50, 30, 30, 40], assisted: [0, 1, 4])).history
+  expect stays_of(history, 5) == [Stay { at: 50, from: 20, until: 37 }]
+  expect stays_of(history, 0) == [Stay { at: 0, from: 0, until: 38 }]
+  expect stays_of(history, 4) == [Stay { at: 160, from: 0, until: 48 }]
+  expect history.departures == [38, 40, 43, 45, 48, 37]
 }
 
 test "the place that breaks a lock may run past the end of the belt" {
   carousel = Carousel { ..small_carousel(), chutes: [950] }
-  report = simulate(carousel, locked_out(100, [500, 500], assisted: [0, 1]))
-  expect spells_of(report, 0) == [(950, 0, 20), (50, 25, 26)]
-  expect spells_of(report, 1) == [(450, 0, 25)]
-  expect spells_of(report, 2) == [(950, 20, 38)]
+  history = simulate(carousel, locked_out(100, [500, 500], assisted: [0, 1])).history
+  expect stays_of(history, 0)
+    == [Stay { at: 950, from: 0, until: 20 }, Stay { at: 50, from: 25, until: 26 }]
+  expect stays_of(history, 1) == [Stay { at: 450, from: 0, until: 25 }]
+  expect stays_of(history, 2) == [Stay { at: 950, from: 20, until: 38 }]
 }
 
 test "a locked hall doesn't wait for a flight that can't unlock it" {
@@ -371,15 +378,15 @@ test "a locked hall doesn't wait for a flight that can't unlock it" {
   traffic.families.push(brisk_family(90_000, 3))
   traffic.carts.push(cart(90_000, chute: 1))
   traffic.bags.push(bag(3, on_cart: 2))
-  report = simulate(Carousel { ..two_places(), chutes: [0, 500] }, traffic)
-  expect spells_of(report, 2)[0].1 == 110
+  history = simulate(Carousel { ..two_places(), chutes: [0, 500] }, traffic).history
+  expect stays_of(history, 2)[0].from == 110
 }
 
 test "assisted families keep their places for as long as a porter takes to clear the belt" {
   porters: List<Porter> = [Porter { position: 500, laps: 1000, lift_time: 3600 }]
-  report = simulate(Carousel { ..two_places(), porters }, locked())
-  expect spells_of(report, 0).size == 1 and spells_of(report, 1).size == 1
-  expect report.history.departures.all(left => left > 20_000)
+  history = simulate(Carousel { ..two_places(), porters }, locked()).history
+  expect stays_of(history, 0).size == 1 and stays_of(history, 1).size == 1
+  expect history.departures.all(left => left > 20_000)
 }
 
 test "assisted families keep their places if one who comes later can make a gap" {
@@ -387,9 +394,9 @@ test "assisted families keep their places if one who comes later can make a gap"
   traffic.families.push(family(90_000, width: 50))
   traffic.bags[2].family = 3
   carousel = Carousel { ..small_carousel(), walls: [Arc { start: 250, length: 750 }] }
-  report = simulate(carousel, traffic)
-  expect spells_of(report, 0).size == 1 and spells_of(report, 1).size == 1
-  expect report.history.departures.all(left => left > 90_000)
+  history = simulate(carousel, traffic).history
+  expect stays_of(history, 0).size == 1 and stays_of(history, 1).size == 1
+  expect history.departures.all(left => left > 90_000)
 }
 
 test "assisted families keep their places if one's short bag is still to come by another chute" {
@@ -397,9 +404,9 @@ test "assisted families keep their places if one's short bag is still to come by
   traffic.bags[11].length = 50
   traffic.carts.push(cart(90_000, chute: 1))
   traffic.bags[1] = bag(1, length: 50, on_cart: 2)
-  report = simulate(Carousel { ..two_places(), chutes: [0, 500] }, traffic)
-  expect spells_of(report, 0).size == 1 and spells_of(report, 1).size == 1
-  expect report.history.departures.all(left => left > 90_000)
+  history = simulate(Carousel { ..two_places(), chutes: [0, 500] }, traffic).history
+  expect stays_of(history, 0).size == 1 and stays_of(history, 1).size == 1
+  expect history.departures.all(left => left > 90_000)
 }
 
 test "a hall waits for a latecomer with room to stand, even one that turns out not to help" {
@@ -410,9 +417,9 @@ test "a hall waits for a latecomer with room to stand, even one that turns out n
   ]
 
   bags = [bag(2, length: 50)] + List.filled(9, bag(1)) + [bag(0, length: 150)]
-  report = simulate(two_places(), Traffic { families, carts: [cart(0)], bags })
-  expect spells_of(report, 0)[0] == (0, 0, 86_403)
-  expect report.history.departures == [86_419, 86_418, 86_403]
+  history = simulate(two_places(), Traffic { families, carts: [cart(0)], bags }).history
+  expect stays_of(history, 0)[0] == Stay { at: 0, from: 0, until: 86_403 }
+  expect history.departures == [86_419, 86_418, 86_403]
 }
 
 test "a hall waits for a late cart at a chute that isn't jammed, even one that doesn't help" {
@@ -420,18 +427,23 @@ test "a hall waits for a late cart at a chute that isn't jammed, even one that d
   var traffic = locked_out(100, [200], assisted: [0])
   traffic.carts.push(cart(3600, chute))
   traffic.bags.push(bag(0, on_cart: 1))
-  report = simulate(Carousel { ..two_places(), chutes: [0, 500] }, traffic)
-  expect spells_of(report, 0)[0] == (0, 0, steps_back) and report.history.departures[1] == leaves
+  history = simulate(Carousel { ..two_places(), chutes: [0, 500] }, traffic).history
+  expect stays_of(history, 0)[0] == Stay { at: 0, from: 0, until: steps_back }
+  expect history.departures[1] == leaves
+}
+
+// Where a family first stood, and from when.
+fn first_place(history: History, party: Size) -> (Int, Int)? {
+  stays_of(history, party).first().map(stay => (stay.at, stay.from))
 }
 
 test "being assisted doesn't get a family its first place any sooner" (seed: Int) {
   (carousel, traffic) = samples.plan_with_assistance(seed)
-  report = simulate(carousel, traffic)
+  history = simulate(carousel, traffic).history
   for index, party in traffic.families {
     var other = copy traffic
     other.families[index].assisted = not party.assisted
-    expect spells_of(simulate(carousel, other), index).first().map(spell => (spell.0, spell.1))
-      == spells_of(report, index).first().map(spell => (spell.0, spell.1))
+    expect first_place(simulate(carousel, other).history, index) == first_place(history, index)
   }
 }
 
@@ -440,7 +452,7 @@ test "assisting all those who never stepped back changes nothing" (seed: Int) {
   report = simulate(carousel, traffic)
   var other = traffic
   for index, left in report.history.departures {
-    other.families[index].assisted = spells_of(report, index).all(spell => spell.2 == left)
+    other.families[index].assisted = stays_of(report.history, index).all(stay => stay.until == left)
   }
 
   expect simulate(carousel, other) == report

@@ -1,17 +1,11 @@
 import ../carousel { simulate }
 import ./plan { Bag, Cart, Family, Porter }
+import ./readings { Stay, entry_times, stays_of }
 import ./ring { Arc }
 import ./samples { bag, brisk_family, cart, family, small_carousel }
 
 fn from_one_cart(families: [Family], bags: [Bag]) -> Traffic {
   Traffic { families, carts: [cart(0)], bags }
-}
-
-fn entry_times(history: History) -> List<Int> { history.trips.map(each => each.entry.time) }
-
-// Who stood at the edge, from when and until when.
-fn spells(history: History) -> List<(Int, Int, Int)> {
-  history.stands.map(stand => (Int(stand.family), stand.from, stand.until))
 }
 
 // The only open part of the edge is the meter that starts halfway round.
@@ -103,28 +97,33 @@ test "a family stands by the chute of its first listed bag, or else by the first
   }
 
   history = run(Carousel { ..small_carousel(), chutes: [700, 200] }, traffic)
-  expect history.stands.map(stand => stand.place.start) == [200, 700]
-  expect spells(history) == [(0, 0, 51), (1, 0, 50)] and history.trips[1].pickup.time == 10
+  expect stays_of(history, 0) == [Stay { at: 200, from: 0, until: 51 }]
+  expect stays_of(history, 1) == [Stay { at: 700, from: 0, until: 50 }]
+  expect history.trips[1].pickup.time == 10
 }
 
 test "a family waits behind a full edge, and steps up when someone leaves" {
   history = run(with_one_place(), from_one_cart([family(2), family(0)], [bag(0), bag(1)]))
-  expect spells(history) == [(1, 0, 12), (0, 12, 13)]
+  expect history.stands.map(stand => stand.family) == [1, 0]
+  expect stays_of(history, 1) == [Stay { at: 500, from: 0, until: 12 }]
+  expect stays_of(history, 0) == [Stay { at: 500, from: 12, until: 13 }]
   expect history.departures == [13, 12]
 }
 
 test "a narrow family takes a place that an earlier, wider one can't use" {
   families = [family(0, width: 60), family(1, width: 60), family(2, width: 40)]
   history = run(with_one_place(), from_one_cart(families, [bag(0), bag(1), bag(2)]))
-  expect spells(history).map(spell => (spell.0, spell.1)) == [(0, 0), (2, 2), (1, 10)]
+  expect history.stands.map(stand => stand.family) == [0, 2, 1]
+  expect history.stands.map(stand => stand.from) == [0, 2, 10]
 }
 
 test "a family with nothing on the belt steps back for one whose bags are in the way" {
   bags = List.filled(10, bag(0)) + [bag(1)]
   history = run(with_one_place(), from_one_cart([family(600), family(0)], bags))
-  [first, second, third] = spells(history) else panic("the second family steps up again")
-  expect first == (1, 0, 600) and second.0 == 0 and second.1 == 600
-  expect third.0 == 1 and third.1 == second.2
+  [first, second, third] = history.stands else panic("the second family steps up again")
+  expect first.family == 1 and first.from == 0 and first.until == 600
+  expect second.family == 0 and second.from == 600
+  expect third.family == 1 and third.from == second.until
 }
 
 fn with_porter(carousel: Carousel) -> Carousel {
@@ -167,7 +166,7 @@ test "a family whose bag wasn't loaded waits for the last bag of its own flight"
   history =
     run(small_carousel(), Traffic { families, carts: [cart(0), cart(100), cart(210)], bags })
   expect history.departures[0] == 100 and history.departures[1] == 100
-  expect spells(history).has((1, 0, 100))
+  expect stays_of(history, 1) == [Stay { at: 100, from: 0, until: 100 }]
 
   // Nothing at all was loaded on the third flight.
   expect history.departures[4] == 0
