@@ -1,5 +1,5 @@
-import ../carousel { simulate }
-import ./plan { Bag, Cart, Family, Porter }
+import /carousel { simulate }
+import ./plan { Bag, Cart }
 import ./readings { Stay, entry_times, stays_of }
 import ./ring { Arc }
 import ./samples { bag, brisk_family, cart, family, small_carousel }

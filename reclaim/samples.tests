@@ -1,4 +1,4 @@
-// Short ways for tests to write a plan.
+// Short ways for tests to write a plan, the plans that several subjects share, and generated ones.
 
 import random
 import ./plan { Bag, Carousel, Cart, Family, Porter, Seconds, Store, Traffic }
@@ -20,6 +20,16 @@ pub fn cart(arrives: Seconds, chute: Int = 0) -> Cart { Cart { arrives, chute, f
 
 pub fn bag(owner: Int, length: Centimeters = 100, on_cart: Int = 0) -> Bag {
   Bag { family: owner, cart: on_cart, length }
+}
+
+// Flight 1's last bag is stuck at the chute until its family comes, after an hour. Flight 2's cart
+// stands behind it from second 60.
+pub fn jammed() -> Traffic {
+  Traffic {
+    families: [brisk_family(3600, 1), brisk_family(60, 2)],
+    carts: [cart(0), cart(60)],
+    bags: List.filled(11, bag(0)) + [bag(1, on_cart: 1)],
+  }
 }
 
 // A tiny random plan for up to three flights, in which things often tie, wrap round or don't fit.
