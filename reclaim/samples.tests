@@ -32,6 +32,19 @@ pub fn jammed() -> Traffic {
   }
 }
 
+// The edge has room for two families, at 0 and at 100.
+pub fn two_places() -> Carousel {
+  Carousel { ..small_carousel(), walls: [Arc { start: 200, length: 800 }] }
+}
+
+// Families 0 and 1 take both places, and wait for a cart that comes in second 110. Family 2's bag
+// enters in second 20.
+pub fn early_pair(assisted: [Size]) -> Traffic {
+  var families = [brisk_family(0, 1), brisk_family(0, 1), brisk_family(10, 2)]
+  for index in assisted { families[index].assisted = true }
+  Traffic { families, carts: [cart(110), cart(20)], bags: [bag(0), bag(1), bag(2, on_cart: 1)] }
+}
+
 // A tiny random plan for up to three flights, in which things often tie, wrap round or don't fit.
 pub fn crowded_plan(seed: Int) -> (Carousel, Traffic) {
   var rng = random.new(seed)
