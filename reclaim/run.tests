@@ -1,17 +1,8 @@
 import /carousel { simulate }
-import ./plan { Bag, Cart }
+import ./plan { Cart }
 import ./readings { Stay, entry_times, stays_of }
 import ./ring { Arc }
-import ./samples { bag, brisk_family, cart, family, small_carousel }
-
-fn from_one_cart(families: [Family], bags: [Bag]) -> Traffic {
-  Traffic { families, carts: [cart(0)], bags }
-}
-
-// The only open part of the edge is the meter that starts halfway round.
-fn with_one_place() -> Carousel {
-  Carousel { ..small_carousel(), walls: [Arc { start: 600, length: 900 }] }
-}
+import ./samples { bag, brisk_family, cart, family, from_one_cart, small_carousel, with_one_place }
 
 test "a run with nobody in it ends at once" {
   expect run(small_carousel(), from_one_cart([], [])).ended == 0
@@ -27,20 +18,6 @@ test "a bag rides to its family" {
   expect history.stands
     == [edge.Stand { family: 0, place: Arc { start: 500, length: 100 }, from: 0, until: 10 }]
   expect history.departures == [10] and history.ended == 10
-}
-
-test "families stand clear of every wall, and pass over a gap that's too narrow" {
-  // These leave 300 to 350, 500 to 600 and 800 to 900.
-  walls = [
-    Arc { start: 600, length: 200 },
-    Arc { start: 900, length: 300 },
-    Arc { start: 350, length: 150 },
-    Arc { start: 100, length: 200 },
-  ]
-
-  traffic = from_one_cart([family(0), family(0), family(0, width: 50)], [bag(0), bag(1), bag(2)])
-  history = run(Carousel { ..small_carousel(), walls }, traffic)
-  expect history.stands.map(stand => stand.place.start) == [500, 800, 300]
 }
 
 test "a family with a longer reach gets its bag sooner" {
@@ -87,43 +64,6 @@ test "a chute feeds at most one bag a second" {
   report = simulate(Carousel { ..small_carousel(), speed: 1000 }, traffic)
   expect entry_times(report.history) == [0, 1, 2] and report.history.departures == [3]
   expect report.flights[0].blocked == 0
-}
-
-test "a family stands by the chute of its first listed bag, or else by the first chute" {
-  traffic = Traffic {
-    families: [brisk_family(0, 1), Family { ..brisk_family(0, 1), has_missing_bag: true }],
-    carts: [cart(0), cart(50, chute: 1)],
-    bags: [bag(0, on_cart: 1), bag(0)],
-  }
-
-  history = run(Carousel { ..small_carousel(), chutes: [700, 200] }, traffic)
-  expect stays_of(history, 0) == [Stay { at: 200, from: 0, until: 51 }]
-  expect stays_of(history, 1) == [Stay { at: 700, from: 0, until: 50 }]
-  expect history.trips[1].pickup.time == 10
-}
-
-test "a family waits behind a full edge, and steps up when someone leaves" {
-  history = run(with_one_place(), from_one_cart([family(2), family(0)], [bag(0), bag(1)]))
-  expect history.stands.map(stand => stand.family) == [1, 0]
-  expect stays_of(history, 1) == [Stay { at: 500, from: 0, until: 12 }]
-  expect stays_of(history, 0) == [Stay { at: 500, from: 12, until: 13 }]
-  expect history.departures == [13, 12]
-}
-
-test "a narrow family takes a place that an earlier, wider one can't use" {
-  families = [family(0, width: 60), family(1, width: 60), family(2, width: 40)]
-  history = run(with_one_place(), from_one_cart(families, [bag(0), bag(1), bag(2)]))
-  expect history.stands.map(stand => stand.family) == [0, 2, 1]
-  expect history.stands.map(stand => stand.from) == [0, 2, 10]
-}
-
-test "a family with nothing on the belt steps back for one whose bags are in the way" {
-  bags = List.filled(10, bag(0)) + [bag(1)]
-  history = run(with_one_place(), from_one_cart([family(600), family(0)], bags))
-  [first, second, third] = history.stands else panic("the second family steps up again")
-  expect first.family == 1 and first.from == 0 and first.until == 600
-  expect second.family == 0 and second.from == 600
-  expect third.family == 1 and third.from == second.until
 }
 
 fn with_porter(carousel: Carousel) -> Carousel {

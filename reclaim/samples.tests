@@ -45,6 +45,15 @@ pub fn early_pair(assisted: [Size]) -> Traffic {
   Traffic { families, carts: [cart(110), cart(20)], bags: [bag(0), bag(1), bag(2, on_cart: 1)] }
 }
 
+pub fn from_one_cart(families: [Family], bags: [Bag]) -> Traffic {
+  Traffic { families, carts: [cart(0)], bags }
+}
+
+// The only open part of the edge is the meter that starts halfway round.
+pub fn with_one_place() -> Carousel {
+  Carousel { ..small_carousel(), walls: [Arc { start: 600, length: 900 }] }
+}
+
 // A tiny random plan for up to three flights, in which things often tie, wrap round or don't fit.
 pub fn crowded_plan(seed: Int) -> (Carousel, Traffic) {
   var rng = random.new(seed)
