@@ -1,13 +1,8 @@
+// What the two calls promise of any plan. Each subject's tests are beside its code, in reclaim/.
+
 import ./reclaim/plan { Family }
 import ./reclaim/samples { bag, cart, family, small_carousel }
 import ./reclaim/sharing { Extra }
-
-test "the flights' summaries account for every family and bag" (seed: Int) {
-  (carousel, traffic) = samples.crowded_plan(seed)
-  report = simulate(carousel, traffic)
-  expect report.flights.sum(flight => flight.families) == traffic.families.size
-  expect report.flights.sum(flight => flight.bags) == traffic.bags.size
-}
 
 // Flight 1's bags fill the belt while its family is at passport control. Flight 2's family is
 // waiting for a cart that comes in second 40.
@@ -17,6 +12,13 @@ fn two_flights() -> Traffic {
     carts: [cart(0), cart(40)],
     bags: List.filled(10, bag(0)) + [bag(1, on_cart: 1)],
   }
+}
+
+test "the flights' summaries account for every family and bag" (seed: Int) {
+  (carousel, traffic) = samples.crowded_plan(seed)
+  report = simulate(carousel, traffic)
+  expect report.flights.sum(flight => flight.families) == traffic.families.size
+  expect report.flights.sum(flight => flight.bags) == traffic.bags.size
 }
 
 test "a flight pays for another's unclaimed bags" {
