@@ -1,8 +1,11 @@
-package carousel
+package carousel_test
 
 import (
 	"slices"
 	"testing"
+
+	. "carousel"
+	"carousel/internal/must"
 )
 
 // Two assisted families take the only two places, and wait for a cart that comes in second 110. The
@@ -23,7 +26,7 @@ func assistedPair() (Carousel, Traffic) {
 func TestOnlyAFamilyThatIsNotAssistedStepsBack(t *testing.T) {
 	carousel, traffic := assistedPair()
 	traffic.Families[1].Assisted = false
-	expectEqual(t, simulate(t, carousel, traffic).Stands, []Stand{
+	expectEqual(t, must.Simulate(t, carousel, traffic).Stands, []Stand{
 		{0, Arc{0, 100}, 0, 111},
 		{1, Arc{100, 100}, 0, 20},
 		{2, Arc{100, 100}, 20, 22},
@@ -32,15 +35,13 @@ func TestOnlyAFamilyThatIsNotAssistedStepsBack(t *testing.T) {
 }
 
 func TestWhatAssistedFamiliesCostAnotherFlight(t *testing.T) {
-	effects, err := Compare(assistedPair())
-	if err != nil {
-		t.Fatal(err)
-	}
+	carousel, traffic := assistedPair()
+	effects := must.Compare(t, carousel, traffic)
 	expectEqual(t, []Seconds{effects[1].Alone.Waits.Mean, effects[1].Shared.Waits.Mean}, []Seconds{11, 110})
 }
 
 func TestARunEndsThoughAssistedFamiliesLockTheHall(t *testing.T) {
 	carousel, traffic := assistedPair()
 	traffic.Bags = append(traffic.Bags, slices.Repeat([]Bag{{2, 1, 100}}, 9)...)
-	expectEqual(t, simulate(t, carousel, traffic).Stands[0], Stand{0, Arc{0, 100}, 0, 110})
+	expectEqual(t, must.Simulate(t, carousel, traffic).Stands[0], Stand{0, Arc{0, 100}, 0, 110})
 }

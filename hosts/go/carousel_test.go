@@ -1,4 +1,4 @@
-package carousel
+package carousel_test
 
 import (
 	"encoding/json"
@@ -6,6 +6,9 @@ import (
 	"slices"
 	"sync"
 	"testing"
+
+	. "carousel"
+	"carousel/internal/must"
 )
 
 func expectEqual(t *testing.T, got, want any) {
@@ -84,38 +87,26 @@ func twoFlights() (Carousel, Traffic) {
 	return Carousel{Length: 1000, Speed: 50, Chutes: []Centimeters{0}}, traffic
 }
 
-func simulate(t *testing.T, carousel Carousel, traffic Traffic) Report {
-	t.Helper()
-	report, err := Simulate(carousel, traffic)
-	if err != nil {
-		t.Error(err)
-	}
-	return report
-}
-
 func TestSimulate(t *testing.T) {
 	carousel, traffic := smallPlan()
-	expectEqual(t, simulate(t, carousel, traffic), smallReport())
+	expectEqual(t, must.Simulate(t, carousel, traffic), smallReport())
 }
 
 func TestNoTraffic(t *testing.T) {
 	carousel, _ := smallPlan()
-	report := simulate(t, carousel, Traffic{})
+	report := must.Simulate(t, carousel, Traffic{})
 	expectEqual(t, report.Flights, []Summary{})
 	expectEqual(t, report.Timeline, []Sample{{}})
 }
 
 func TestCompareWithNoTraffic(t *testing.T) {
-	effects, err := Compare(Carousel{Length: 1000, Speed: 50, Chutes: []Centimeters{0}}, Traffic{})
-	if err != nil {
-		t.Fatal(err)
-	}
+	effects := must.Compare(t, Carousel{Length: 1000, Speed: 50, Chutes: []Centimeters{0}}, Traffic{})
 	expectEqual(t, effects, []Effect{})
 }
 
 func TestBlockedFeed(t *testing.T) {
 	carousel, traffic := twoFlights()
-	report := simulate(t, carousel, traffic)
+	report := must.Simulate(t, carousel, traffic)
 	expectEqual(t, report.Trips[0], Trip{nil, 40, Entry{116, Arc{800, 100}}, nil, Pickup{117, 1}})
 	expectEqual(t, report.Timeline[1],
 		Sample{Time: 60, OnCarts: 1, OnBelt: 10, Unclaimed: 10, BlockedChutes: 1, Waiting: 1, WaitingForFeed: 1})
@@ -134,11 +125,8 @@ func jammed() (Carousel, Traffic) {
 
 func TestAFlightBehindAnothersBag(t *testing.T) {
 	carousel, traffic := jammed()
-	flights := simulate(t, carousel, traffic).Flights
-	effects, err := Compare(carousel, traffic)
-	if err != nil {
-		t.Fatal(err)
-	}
+	flights := must.Simulate(t, carousel, traffic).Flights
+	effects := must.Compare(t, carousel, traffic)
 	figures := func(flight Summary) []Seconds { return []Seconds{flight.Blocked, flight.Behind} }
 	expectEqual(t, figures(flights[0]), []Seconds{3596, 0})
 	expectEqual(t, figures(flights[1]), []Seconds{3556, 3556})
@@ -158,14 +146,14 @@ func TestLongestDelays(t *testing.T) {
 		Carts:    []Cart{{Arrives: month, FeedTime: hour}},
 		Bags:     slices.Repeat([]Bag{{Length: 100}}, month/hour+1),
 	}
-	expectEqual(t, simulate(t, carousel, traffic).Departures, []Seconds{2*month + 1})
+	expectEqual(t, must.Simulate(t, carousel, traffic).Departures, []Seconds{2*month + 1})
 }
 
 func TestAFeedTimeOfAnHourIsTheLongest(t *testing.T) {
 	carousel, traffic := jammed()
 	traffic.Bags = traffic.Bags[10:]
 	traffic.Carts[0].FeedTime = 3600
-	expectEqual(t, simulate(t, carousel, traffic).Departures, []Seconds{3602, 3603})
+	expectEqual(t, must.Simulate(t, carousel, traffic).Departures, []Seconds{3602, 3603})
 
 	traffic.Carts[0].FeedTime = 3601
 	expectRefusal(t, carousel, traffic, "Traffic.Carts[0].FeedTime is 3601, and must be from 0 to 3600")
@@ -175,10 +163,7 @@ func TestCompare(t *testing.T) {
 	carousel, traffic := twoFlights()
 	traffic.Families = append(traffic.Families, Family{Flight: 2, Width: 100})
 	traffic.Families[1].Arrives = 50
-	effects, err := Compare(carousel, traffic)
-	if err != nil {
-		t.Fatal(err)
-	}
+	effects := must.Compare(t, carousel, traffic)
 	expectEqual(t, effects[1], Effect{
 		Alone:  Summary{Flight: 2, Families: 2, Waits: Waits{5, 0, 10, 10}, Bags: 1},
 		Shared: Summary{Flight: 2, Families: 2, Waits: Waits{34, 0, 67, 67}, Bags: 1, Blocked: 76},
@@ -252,7 +237,8 @@ func TestGoodAndBadCallsAtOnce(t *testing.T) {
 			defer callers.Done()
 			for range 100 {
 				expectRefusals(t)
-				expectEqual(t, simulate(t, carousel, traffic), smallReport())
+				report, err := Simulate(carousel, traffic)
+				expectEqual(t, []any{report, err}, []any{smallReport(), nil})
 			}
 		}()
 	}

@@ -1,4 +1,4 @@
-package carousel
+package carousel_test
 
 import (
 	"fmt"
@@ -7,7 +7,9 @@ import (
 	"testing"
 	"time"
 
+	. "carousel"
 	"carousel/internal/cpu"
+	"carousel/internal/must"
 )
 
 // Each of these keeps a crowd in the hall for about `wait`. The crowd's bags are all on cart 0.
@@ -112,7 +114,7 @@ func expectCostsToAddUp(t *testing.T, name string, start Seconds, plan func(size
 	cost := func(size int, wait Seconds) time.Duration {
 		belt, traffic := plan(size, wait)
 		var report Report
-		spent := cpu.Time(func() { report = simulate(t, belt, traffic) })
+		spent := cpu.Time(func() { report = must.Simulate(t, belt, traffic) })
 		if waiting := report.Timeline[(start+wait)/60-1].Waiting; waiting != size {
 			t.Fatalf("%s: only %d of %d families were held up", name, waiting, size)
 		}

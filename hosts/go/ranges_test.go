@@ -1,4 +1,4 @@
-package carousel
+package carousel_test
 
 import (
 	"fmt"
@@ -8,6 +8,8 @@ import (
 	"regexp"
 	"slices"
 	"testing"
+
+	. "carousel"
 )
 
 // These two tables and Flight have to cover every number in a plan, including any that's added.

@@ -1,6 +1,11 @@
-package carousel
+package carousel_test
 
-import "testing"
+import (
+	"testing"
+
+	. "carousel"
+	"carousel/internal/must"
+)
 
 // The jammed plan, with a store that has room for all of flight 1's bags.
 func withStore() (Carousel, Traffic) {
@@ -11,7 +16,7 @@ func withStore() (Carousel, Traffic) {
 
 func TestAStoreHoldsBagsUntilTheyAreDue(t *testing.T) {
 	carousel, traffic := withStore()
-	report := simulate(t, carousel, traffic)
+	report := must.Simulate(t, carousel, traffic)
 	for bag, trip := range report.Trips[:11] {
 		stored := Seconds(2 * bag)
 		expectEqual(t, trip.Stored, &stored)
@@ -26,7 +31,7 @@ func TestAStoreHoldsBagsUntilTheyAreDue(t *testing.T) {
 	expectEqual(t, report.StorePeak, 11)
 
 	carousel.Store.Capacity = report.StorePeak
-	expectEqual(t, simulate(t, carousel, traffic), report)
+	expectEqual(t, must.Simulate(t, carousel, traffic), report)
 }
 
 func TestAFlightAloneHasTheWholeStore(t *testing.T) {
@@ -36,10 +41,7 @@ func TestAFlightAloneHasTheWholeStore(t *testing.T) {
 	traffic.Families[1].Arrives = 4000
 	traffic.Carts[1] = Cart{Arrives: 0, Chute: 1, FeedTime: 2}
 	traffic.Bags = traffic.Bags[10:]
-	effects, err := Compare(carousel, traffic)
-	if err != nil {
-		t.Fatal(err)
-	}
+	effects := must.Compare(t, carousel, traffic)
 	expectEqual(t, []int{effects[1].Alone.Stored, effects[1].Shared.Stored}, []int{1, 0})
 }
 

@@ -1,7 +1,6 @@
 package main
 
 import (
-	"errors"
 	"fmt"
 	"reflect"
 	"strings"
@@ -10,6 +9,7 @@ import (
 
 	"carousel"
 	"carousel/internal/cpu"
+	"carousel/internal/must"
 )
 
 type outcome struct{ smartGateWait, blocked carousel.Seconds }
@@ -17,10 +17,7 @@ type outcome struct{ smartGateWait, blocked carousel.Seconds }
 func oneFlight(t *testing.T, desks, porters int) outcome {
 	t.Helper()
 	traffic := arrivals(desks, fromLondon)
-	report, err := carousel.Simulate(belt(porters), traffic)
-	if err != nil {
-		t.Fatal(err)
-	}
+	report := must.Simulate(t, belt(porters), traffic)
 	return outcome{smartGateWait(traffic, report), report.Flights[0].Blocked}
 }
 
@@ -40,11 +37,7 @@ func TestPortersRelieveAFullBelt(t *testing.T) {
 
 func oneFlightWithStore(t *testing.T, capacity int) carousel.Report {
 	t.Helper()
-	report, err := carousel.Simulate(withStore(belt(0), capacity), arrivals(fewDesks, fromLondon))
-	if err != nil {
-		t.Fatal(err)
-	}
-	return report
+	return must.Simulate(t, withStore(belt(0), capacity), arrivals(fewDesks, fromLondon))
 }
 
 func TestAnAmpleStoreShowsHowLargeOneMustBe(t *testing.T) {
@@ -72,10 +65,7 @@ func TestTheFirstTableShowsThePeaksOfASmallStoreAndAnAmpleOne(t *testing.T) {
 }
 
 func TestTheLaterFlightWaitsLongerOnASharedBelt(t *testing.T) {
-	effects, err := carousel.Compare(belt(2), arrivals(manyDesks, fromLondon, fromMumbai))
-	if err != nil {
-		t.Fatal(err)
-	}
+	effects := must.Compare(t, belt(2), arrivals(manyDesks, fromLondon, fromMumbai))
 	if extra := effects[1].Extra; extra.MeanWait <= 0 {
 		t.Errorf("sharing costs it %+v", extra)
 	}
@@ -83,8 +73,8 @@ func TestTheLaterFlightWaitsLongerOnASharedBelt(t *testing.T) {
 
 func TestTheTableOfTwoFlightsShowsTheTimeBehind(t *testing.T) {
 	var table strings.Builder
-	effects, err := carousel.Compare(belt(2), arrivals(manyDesks, fromLondon, fromMumbai))
-	if err := errors.Join(err, showSharing(&table)); err != nil {
+	effects := must.Compare(t, belt(2), arrivals(manyDesks, fromLondon, fromMumbai))
+	if err := showSharing(&table); err != nil {
 		t.Fatal(err)
 	}
 	behind := effects[1].Shared.Behind
@@ -129,11 +119,7 @@ func TestACongestedDayWithAssistedFamiliesIsAboutAsQuickToRun(t *testing.T) {
 
 // Runs the traffic as it is, and then with one family in fifty assisted.
 func expectAssistanceToBeQuick(t *testing.T, shape carousel.Carousel, traffic carousel.Traffic) {
-	run := func() {
-		if _, err := carousel.Simulate(shape, traffic); err != nil {
-			t.Fatal(err)
-		}
-	}
+	run := func() { must.Simulate(t, shape, traffic) }
 	without := cpu.Time(run)
 	for index := range traffic.Families {
 		traffic.Families[index].Assisted = index%50 == 0
@@ -147,11 +133,7 @@ func expectAssistanceToBeQuick(t *testing.T, shape carousel.Carousel, traffic ca
 func TestACongestedDayIsAboutAsQuickToRunAsAClearOne(t *testing.T) {
 	runDay := func(desks int) time.Duration {
 		traffic := arrivals(desks, regularFlights(24, 60*minute)...)
-		return cpu.Time(func() {
-			if _, err := carousel.Simulate(belt(0), traffic); err != nil {
-				t.Fatal(err)
-			}
-		})
+		return cpu.Time(func() { must.Simulate(t, belt(0), traffic) })
 	}
 	if flowing, congested := runDay(manyDesks), runDay(3); congested > 10*flowing {
 		t.Errorf("the clear day took %v, and the congested one %v", flowing, congested)
@@ -169,16 +151,12 @@ func regularFlights(count int, interval carousel.Seconds) []flight {
 func expectAllCollected(t *testing.T, shape carousel.Carousel, flights int, interval carousel.Seconds) {
 	schedule := regularFlights(flights, interval)
 	traffic := arrivals(manyDesks, schedule...)
-	report, err := carousel.Simulate(shape, traffic)
-	if err != nil {
-		t.Fatal(err)
-	}
+	report := must.Simulate(t, shape, traffic)
 	if last := report.Timeline[len(report.Timeline)-1]; last.Collected != len(traffic.Bags) || last.Waiting != 0 {
 		t.Errorf("of %d bags, the run ended with %+v", len(traffic.Bags), last)
 	}
 
-	effects, err := carousel.Compare(shape, traffic)
-	if err != nil || len(effects) != len(schedule) {
-		t.Fatal(err, len(effects))
+	if effects := must.Compare(t, shape, traffic); len(effects) != len(schedule) {
+		t.Errorf("got %d effects for %d flights", len(effects), len(schedule))
 	}
 }

@@ -12,6 +12,7 @@ import (
 	"time"
 
 	"carousel"
+	"carousel/internal/must"
 )
 
 // A call returns its result, and the text of its error.
@@ -100,6 +101,7 @@ func TestAShortCallDoesNotWaitForLongOnes(t *testing.T) {
 		var ended atomic.Int64
 		starting.Add(load.calls)
 		running.Add(load.calls)
+		t.Cleanup(running.Wait) // in case the short call fails
 		for range load.calls {
 			go func() {
 				defer running.Done()
@@ -113,9 +115,7 @@ func TestAShortCallDoesNotWaitForLongOnes(t *testing.T) {
 		starting.Wait()
 		time.Sleep(50 * time.Millisecond) // for them to get into the library
 
-		if _, err := carousel.Simulate(belt(2), short); err != nil {
-			t.Error(err)
-		}
+		must.Simulate(t, belt(2), short)
 		if sooner := ended.Load(); sooner > 0 {
 			t.Errorf("%d of %d long calls ended before the short one", sooner, load.calls)
 		}

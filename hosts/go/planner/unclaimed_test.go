@@ -7,6 +7,7 @@ import (
 
 	"carousel"
 	"carousel/internal/cpu"
+	"carousel/internal/must"
 )
 
 // The latest that a family can arrive, which is how a plan says that nobody comes for a bag.
@@ -15,11 +16,7 @@ const never = 31 * 24 * 60 * minute
 func timeCompare(t *testing.T, shape carousel.Carousel, traffic carousel.Traffic) ([]carousel.Effect, time.Duration) {
 	t.Helper()
 	var effects []carousel.Effect
-	var err error
-	spent := cpu.Time(func() { effects, err = carousel.Compare(shape, traffic) })
-	if err != nil {
-		t.Fatal(err)
-	}
+	spent := cpu.Time(func() { effects = must.Compare(t, shape, traffic) })
 	return effects, spent
 }
 
