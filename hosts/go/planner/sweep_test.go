@@ -1,3 +1,5 @@
+// Tests many calls at once.
+
 package main
 
 import (
@@ -59,9 +61,7 @@ func expectAnswersAsIfAlone(t *testing.T, count int, calls ...call) {
 }
 
 func TestALargeSweep(t *testing.T) {
-	if testing.Short() {
-		t.Skip("slow/sweep.sh runs this")
-	}
+	leaveTo(t, "slow/sweep.sh")
 	good, bad := arrivals(fewDesks, fromLondon), arrivals(fewDesks, fromLondon)
 	bad.Bags[0].Cart = 9999
 	expectAnswersAsIfAlone(t, 20_000, simulating(belt(2), good), comparing(belt(2), good), simulating(belt(2), bad))
