@@ -4,7 +4,6 @@ import (
 	"encoding/json"
 	"reflect"
 	"slices"
-	"sync"
 	"testing"
 
 	. "carousel"
@@ -149,14 +148,11 @@ func TestLongestDelays(t *testing.T) {
 	expectEqual(t, must.Simulate(t, carousel, traffic).Departures, []Seconds{2*month + 1})
 }
 
-func TestAFeedTimeOfAnHourIsTheLongest(t *testing.T) {
+func TestAFeedTimeOfAnHour(t *testing.T) {
 	carousel, traffic := jammed()
 	traffic.Bags = traffic.Bags[10:]
 	traffic.Carts[0].FeedTime = 3600
 	expectEqual(t, must.Simulate(t, carousel, traffic).Departures, []Seconds{3602, 3603})
-
-	traffic.Carts[0].FeedTime = 3601
-	expectRefusal(t, carousel, traffic, "Traffic.Carts[0].FeedTime is 3601, and must be from 0 to 3600")
 }
 
 func TestCompare(t *testing.T) {
@@ -169,78 +165,4 @@ func TestCompare(t *testing.T) {
 		Shared: Summary{Flight: 2, Families: 2, Waits: Waits{34, 0, 67, 67}, Bags: 1, Blocked: 76},
 		Extra:  Extra{MeanWait: 29, LongestWait: 57, Blocked: 76},
 	})
-}
-
-// Each spoils the jammed plan in one way.
-var badPlans = []struct {
-	spoil func(*Carousel, *Traffic)
-	want  string
-}{
-	{func(c *Carousel, _ *Traffic) { c.Chutes = nil }, "the carousel has no chute"},
-	{func(_ *Carousel, t *Traffic) { t.Bags[2].Family = 2 }, "bag 2 belongs to a family that doesn't exist"},
-	{func(_ *Carousel, t *Traffic) { t.Bags[3].Family = 1 << 62 }, "bag 3 belongs to a family that doesn't exist"},
-	{func(_ *Carousel, t *Traffic) { t.Bags[3].Cart = -1 }, "bag 3 is on a cart that doesn't exist"},
-	{func(_ *Carousel, t *Traffic) { t.Bags[3].Length = 1001 }, "bag 3 is longer than the belt"},
-	{
-		func(_ *Carousel, t *Traffic) { t.Bags[1].Length = 0 },
-		"Traffic.Bags[1].Length is 0, and must be from 1 to 100000",
-	},
-	{
-		func(_ *Carousel, t *Traffic) { t.Families[1].Arrives = 2678401 },
-		"Traffic.Families[1].Arrives is 2678401, and must be from 0 to 2678400",
-	},
-	{
-		func(_ *Carousel, t *Traffic) { t.Families[1].Arrives = 1_800_000_000 },
-		"Traffic.Families[1].Arrives is 1800000000, and must be from 0 to 2678400",
-	},
-	{
-		func(c *Carousel, _ *Traffic) { c.Speed = 0 },
-		"Carousel.Speed is 0, and must be from 1 to 1000",
-	},
-	{
-		func(c *Carousel, _ *Traffic) { c.Chutes[0] = -1 },
-		"Carousel.Chutes[0] is -1, and must be from 0 to 99999",
-	},
-	{
-		func(c *Carousel, _ *Traffic) { c.Walls = []Arc{{Start: 200}} },
-		"Carousel.Walls[0].Length is 0, and must be from 1 to 100000",
-	},
-}
-
-func expectRefusal(t *testing.T, carousel Carousel, traffic Traffic, want string) {
-	t.Helper()
-	_, fromSimulate := Simulate(carousel, traffic)
-	_, fromCompare := Compare(carousel, traffic)
-	for _, err := range []error{fromSimulate, fromCompare} {
-		if err == nil || err.Error() != "carousel: "+want {
-			t.Errorf("got the error %v, want %q", err, want)
-		}
-	}
-}
-
-func expectRefusals(t *testing.T) {
-	for _, bad := range badPlans {
-		carousel, traffic := jammed()
-		bad.spoil(&carousel, &traffic)
-		expectRefusal(t, carousel, traffic, bad.want)
-	}
-}
-
-func TestBadPlans(t *testing.T) { expectRefusals(t) }
-
-func TestGoodAndBadCallsAtOnce(t *testing.T) {
-	carousel, traffic := smallPlan()
-	var callers sync.WaitGroup
-	for range 8 {
-		callers.Add(1)
-		go func() {
-			defer callers.Done()
-			for range 100 {
-				expectRefusals(t)
-				report, err := Simulate(carousel, traffic)
-				expectEqual(t, []any{report, err}, []any{smallReport(), nil})
-			}
-		}()
-	}
-	callers.Wait()
 }

@@ -101,7 +101,8 @@ func (n number) wrongValues(t *testing.T) []int64 {
 	if n.field == flightField {
 		return nil
 	}
-	return []int64{low - 1, high + 1, 1<<32 + low, 1 << 56, 1<<56 + 1, math.MinInt64, math.MaxInt64}
+	const unixTime = 1_800_000_000
+	return []int64{low - 1, high + 1, unixTime, 1<<32 + low, 1 << 56, 1<<56 + 1, math.MinInt64, math.MaxInt64}
 }
 
 // refusal returns the words that name the number, now that it's wrong.
@@ -113,15 +114,33 @@ func (n number) refusal(t *testing.T) string {
 	return fmt.Sprintf("%s is %d, and must be from %d to %d", n.name, n.value.Int(), low, high)
 }
 
-func TestEveryNumberOutOfRangeIsNamed(t *testing.T) {
+type refusedPlan struct {
+	carousel Carousel
+	traffic  Traffic
+	want     string
+}
+
+// plansOutOfRange gives each number of the small plan each wrong value, with a store and without.
+func plansOutOfRange(t *testing.T) []refusedPlan {
+	var plans []refusedPlan
 	carousel, traffic := smallPlan()
-	for _, n := range numbersOf(&carousel, &traffic) {
-		sound := n.value.Int()
+	for at, n := range numbersOf(&carousel, &traffic) {
 		for _, wrong := range n.wrongValues(t) {
-			n.value.SetInt(wrong)
-			expectRefusal(t, carousel, traffic, n.refusal(t))
+			for _, store := range []Store{{}, {Capacity: 20, Notice: 60, FetchTime: 30}} {
+				carousel, traffic := smallPlan()
+				carousel.Store = store
+				spoiled := numbersOf(&carousel, &traffic)[at]
+				spoiled.value.SetInt(wrong)
+				plans = append(plans, refusedPlan{carousel, traffic, spoiled.refusal(t)})
+			}
 		}
-		n.value.SetInt(sound)
+	}
+	return plans
+}
+
+func TestEveryNumberOutOfRangeIsNamed(t *testing.T) {
+	for _, bad := range plansOutOfRange(t) {
+		expectRefusal(t, bad.carousel, bad.traffic, bad.want)
 	}
 }
 
