@@ -5,6 +5,7 @@ package main
 import (
 	"fmt"
 	"reflect"
+	"strconv"
 	"strings"
 	"testing"
 
@@ -51,15 +52,26 @@ func TestAnAmpleStoreShowsHowLargeOneMustBe(t *testing.T) {
 	}
 }
 
+// shownPeak returns the last column of the first table's row for few desks, no porters and this store.
+func shownPeak(table string, store int) string {
+	hall := fmt.Sprintf("%d 0 %d ", fewDesks, store)
+	for row := range strings.Lines(table) {
+		if columns := strings.Fields(row); strings.HasPrefix(strings.Join(columns, " "), hall) {
+			return columns[len(columns)-1]
+		}
+	}
+	return "no such row"
+}
+
 func TestTheFirstTableShowsThePeaksOfASmallStoreAndAnAmpleOne(t *testing.T) {
 	var table strings.Builder
 	if err := showPassportControl(&table); err != nil {
 		t.Fatal(err)
 	}
 	peak := oneFlightWithStore(t, ampleStore).StorePeak
-	rows := strings.Split(table.String(), "\n")
 	if peak <= smallStore || peak >= ampleStore ||
-		!strings.HasSuffix(rows[5], fmt.Sprint(" ", smallStore)) || !strings.HasSuffix(rows[6], fmt.Sprint(" ", peak)) {
+		shownPeak(table.String(), smallStore) != strconv.Itoa(smallStore) ||
+		shownPeak(table.String(), ampleStore) != strconv.Itoa(peak) {
 		t.Errorf("the ample store's peak is %d, and the table is\n%s", peak, &table)
 	}
 }
