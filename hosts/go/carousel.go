@@ -25,44 +25,60 @@ var _ embed.FS
 // Simulate runs all the traffic on one carousel, until every family has left.
 // If a number is out of range, or the parts of the plan don't fit together, the error says which.
 func Simulate(carousel Carousel, traffic Traffic) (Report, error) {
-	if err := checkRanges(carousel, traffic); err != nil {
-		return Report{}, err
-	}
-	c := beginCall()
-	defer c.end()
-
-	var result C.carousel_ReportOrProblem
-	status := C.carousel_try_simulate(c.heap, c.carousel(carousel), c.traffic(traffic), &result)
-	if status != C.carousel_RETURNED {
-		return Report{}, stopped()
-	}
-	payload := unsafe.Pointer(&result.anon0)
-	if result.kind != C.carousel_ReportOrProblem_ok {
-		return Report{}, c.refusal((*C.carousel_Problem)(payload))
-	}
-	return goReport((*C.carousel_Report)(payload)), nil
+	return callLibrary(carousel, traffic, trySimulate, goReport)
 }
 
 // Compare runs the flights together, and then each with the carousel to itself. It returns an
 // Effect for each flight, in the order of Report.Flights, and refuses the plans that Simulate does.
 func Compare(carousel Carousel, traffic Traffic) ([]Effect, error) {
+	return callLibrary(carousel, traffic, tryCompare, func(effects *C.carousel_EffectList) []Effect {
+		return goSlice(effects.data, effects.size, goEffect)
+	})
+}
+
+// callLibrary gives a plan to one of the library's exports, and converts its answer for Go.
+func callLibrary[Answer, Result any](
+	carousel Carousel,
+	traffic Traffic,
+	export func(*C.carousel_Heap, *C.carousel_Carousel, *C.carousel_Traffic) outcome,
+	convert func(*Answer) Result,
+) (Result, error) {
+	var none Result
 	if err := checkRanges(carousel, traffic); err != nil {
-		return nil, err
+		return none, err
 	}
 	c := beginCall()
 	defer c.end()
 
+	got := export(c.heap, c.carousel(carousel), c.traffic(traffic))
+	if got.status != C.carousel_RETURNED {
+		return none, stopped()
+	}
+	if !got.accepted {
+		return none, c.refusal((*C.carousel_Problem)(got.union))
+	}
+	return convert((*Answer)(got.union)), nil
+}
+
+// An outcome is how an export ended. If it returned, its result is a C union, which holds the answer
+// if the plan was accepted, and otherwise a Problem. Go has no unions, so cgo shows that as an array
+// of bytes named anon0, and a cast through unsafe.Pointer is the only way to read a member in place.
+type outcome struct {
+	status   C.carousel_TryStatus
+	accepted bool
+	union    unsafe.Pointer
+}
+
+func trySimulate(heap *C.carousel_Heap, carousel *C.carousel_Carousel, traffic *C.carousel_Traffic) outcome {
+	var result C.carousel_ReportOrProblem
+	status := C.carousel_try_simulate(heap, carousel, traffic, &result)
+	return outcome{status, result.kind == C.carousel_ReportOrProblem_ok, unsafe.Pointer(&result.anon0)}
+}
+
+func tryCompare(heap *C.carousel_Heap, carousel *C.carousel_Carousel, traffic *C.carousel_Traffic) outcome {
 	var result C.carousel_EffectListOrProblem
-	status := C.carousel_try_compare(c.heap, c.carousel(carousel), c.traffic(traffic), &result)
-	if status != C.carousel_RETURNED {
-		return nil, stopped()
-	}
-	payload := unsafe.Pointer(&result.anon0)
-	if result.kind != C.carousel_EffectListOrProblem_ok {
-		return nil, c.refusal((*C.carousel_Problem)(payload))
-	}
-	effects := (*C.carousel_EffectList)(payload)
-	return goSlice(effects.data, effects.size, goEffect), nil
+	status := C.carousel_try_compare(heap, carousel, traffic, &result)
+	return outcome{status, result.kind == C.carousel_EffectListOrProblem_ok, unsafe.Pointer(&result.anon0)}
 }
 
 // A call holds the memory that the library uses, until its result has been copied into Go's.
