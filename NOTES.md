@@ -39,9 +39,9 @@ None.
 - A chute feeds or stores at most one bag a second. It unloads one cart at a time, in order of arrival.
 - A bag that has been offered to the belt keeps its chute until it enters. Nothing passes it, not even
   a shorter bag or a due one, and it isn't stored if room appears.
-- A bag is stored when its turn comes on its cart, and needs no gap for that. It takes up room from
-  that second through the second it enters the belt. Chutes that want room in the same second get it
-  in their listed order.
+- A bag can be stored only when its turn comes on its cart, and needs no gap for that. It takes up room
+  from that second through the second it enters the belt. Chutes that want room in the same second get
+  it in their listed order.
 - Due bags go ahead of even a half-unloaded cart. The earliest due goes first, and ties go to the first
   listed.
 - Each time that a chute stores or feeds a bag, its next one is ready after the `FeedTime` of that
@@ -63,8 +63,8 @@ None.
     for its flight's bags that are on carts.
 
   The first in turn of the families that are there with a bag on the belt then breaks the lock. Of the
-  places that rule 9 allows, it takes the first downstream. All who stand there step back, assisted or
-  not, and wait for their turns like any other family. The rest then choose as usual.
+  places clear of walls that rule 9 allows, it takes the first downstream. All who stand there step
+  back, assisted or not, and wait for their turns like any other family. The rest then choose as usual.
 
 ### Collecting bags and leaving
 - A family can grab from the second after it takes its place, and grabs one bag at a time. It can
